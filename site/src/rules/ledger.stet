@@ -1,0 +1,89 @@
+// What has been put into service, and what has been lost and where.
+import json { Json }
+import ./linen { Counts, Item }
+import ./places { Place }
+
+// One place's running totals. `handled` is all that has passed through it.
+pub data Tally is Json {
+  handled: Counts = Counts {},
+  lost: Counts = Counts {},
+  found: Counts = Counts {},
+}
+
+// This is negative for a place that turns up linen which was lost elsewhere.
+pub fn Tally.missing(self, item: Item) -> Int { @lost.get(item) - @found.get(item) }
+
+// How a count differs from what was expected. A surplus is `found` as far as missing linen can
+// explain it, and the rest is `unknown` to the ledger.
+pub data Difference is Json {
+  lost: Counts = Counts {},
+  found: Counts = Counts {},
+  unknown: Counts = Counts {},
+}
+
+pub type Ledger {
+  pub readonly put_into_service: Counts = Counts {},
+  pub readonly worn_out: Counts = Counts {},
+  pub readonly tallies: Map<Place, Tally> = Map(),
+}
+  // No more is ever found than was lost.
+  claim @tallies.values().sum(tally => tally.missing(:sheets)) >= 0
+  claim @tallies.values().sum(tally => tally.missing(:towels)) >= 0
+
+pub Ledger is Json
+
+pub fn Ledger.new() -> Ledger { Ledger {} }
+
+// All that has been lost anywhere, and not found since.
+pub fn Ledger.missing(self) -> Counts {
+  tallies = @tallies.values()
+  Counts(tallies.sum(tally => tally.missing(:sheets)), tallies.sum(tally => tally.missing(:towels)))
+}
+
+pub fn Ledger.tally(self, place: Place) -> Tally { @tallies.get(place) else Tally {} }
+
+pub fn Ledger.compare(self, expected: Counts, counted: Counts) -> Difference {
+  surplus = counted.beyond(expected)
+  Difference {
+    lost: expected.beyond(counted),
+    found: surplus.at_most(@missing()),
+    unknown: surplus.beyond(@missing()),
+  }
+}
+
+// Records a count that was taken at `place`. Any unknown pieces are put into service.
+pub fn Ledger.reconcile(edit self, place: Place, expected: Counts, counted: Counts) -> Difference {
+  difference = @compare(expected, counted)
+  tally = @tally(place)
+  @tallies[place] = Tally {
+    ..tally,
+    lost: tally.lost.plus(difference.lost),
+    found: tally.found.plus(difference.found),
+  }
+
+  @put_into_service = @put_into_service.plus(difference.unknown)
+  difference
+}
+
+pub fn Ledger.add_handled(edit self, place: Place, pieces: Counts) {
+  tally = @tally(place)
+  @tallies[place] = Tally { ..tally, handled: tally.handled.plus(pieces) }
+}
+
+pub fn Ledger.add_new(edit self, pieces: Counts) {
+  @put_into_service = @put_into_service.plus(pieces)
+}
+
+pub fn Ledger.add_worn_out(edit self, pieces: Counts) { @worn_out = @worn_out.plus(pieces) }
+
+test "a surplus is found linen while any is missing, and new linen after that" {
+  var ledger = Ledger()
+  expect ledger.reconcile(:ward(1), Counts(10, 10), Counts(7, 9))
+    == Difference { lost: Counts(3, 1) }
+  expect ledger.reconcile(:washing, Counts(7, 9), Counts(9, 14))
+    == Difference { found: Counts(2, 1), unknown: Counts(0, 4) }
+  expect ledger.missing() == Counts(1, 0)
+  expect ledger.put_into_service == Counts(0, 4)
+  expect ledger.tally(:ward(1)).missing(:sheets) == 3
+  expect ledger.tally(:washing).missing(:sheets) == -2
+}
