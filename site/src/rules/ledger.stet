@@ -21,24 +21,20 @@ pub data Difference is Json {
   unknown: Counts = Counts {},
 }
 
+// `missing` is all that has been lost anywhere, and not found since.
 pub type Ledger {
   pub readonly put_into_service: Counts = Counts {},
   pub readonly worn_out: Counts = Counts {},
+  pub readonly missing: Counts = Counts {},
   pub readonly tallies: Map<Place, Tally> = Map(),
 }
-  // No more is ever found than was lost.
-  claim @tallies.values().sum(tally => tally.missing(:sheets)) >= 0
-  claim @tallies.values().sum(tally => tally.missing(:towels)) >= 0
+  // Every missing piece is charged to a place.
+  claim @tallies.values().sum(tally => tally.missing(:sheets)) == @missing.sheets
+  claim @tallies.values().sum(tally => tally.missing(:towels)) == @missing.towels
 
 pub Ledger is Json
 
 pub fn Ledger.new() -> Ledger { Ledger {} }
-
-// All that has been lost anywhere, and not found since.
-pub fn Ledger.missing(self) -> Counts {
-  tallies = @tallies.values()
-  Counts(tallies.sum(tally => tally.missing(:sheets)), tallies.sum(tally => tally.missing(:towels)))
-}
 
 pub fn Ledger.tally(self, place: Place) -> Tally { @tallies.get(place) else Tally {} }
 
@@ -46,8 +42,8 @@ pub fn Ledger.compare(self, expected: Counts, counted: Counts) -> Difference {
   surplus = counted.beyond(expected)
   Difference {
     lost: expected.beyond(counted),
-    found: surplus.at_most(@missing()),
-    unknown: surplus.beyond(@missing()),
+    found: surplus.at_most(@missing),
+    unknown: surplus.beyond(@missing),
   }
 }
 
@@ -61,6 +57,7 @@ pub fn Ledger.reconcile(edit self, place: Place, expected: Counts, counted: Coun
     found: tally.found.plus(difference.found),
   }
 
+  @missing = @missing.beyond(difference.found).plus(difference.lost)
   @put_into_service = @put_into_service.plus(difference.unknown)
   difference
 }
@@ -82,7 +79,7 @@ test "a surplus is found linen while any is missing, and new linen after that" {
     == Difference { lost: Counts(3, 1) }
   expect ledger.reconcile(:washing, Counts(7, 9), Counts(9, 14))
     == Difference { found: Counts(2, 1), unknown: Counts(0, 4) }
-  expect ledger.missing() == Counts(1, 0)
+  expect ledger.missing == Counts(1, 0)
   expect ledger.put_into_service == Counts(0, 4)
   expect ledger.tally(:ward(1)).missing(:sheets) == 3
   expect ledger.tally(:washing).missing(:sheets) == -2

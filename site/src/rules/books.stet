@@ -1,0 +1,139 @@
+// Where every cart and every piece of linen is. No other file can move either.
+import json { Json }
+import ./ledger { Difference, Ledger }
+import ./linen { Counts, Item }
+import ./places { Place }
+import ./refusal { Refusal }
+
+pub type CartNumber = Int
+
+// `load` is what the cart held at its last count, and `since` is when it reached its place.
+pub data Cart is Json { place: Place, load: Counts, since: Moment, circuits: Int = 0 }
+
+// `shelf` is the clean linen in the store that isn't on a cart.
+pub type Books {
+  pub readonly carts: Map<CartNumber, Cart> = Map(),
+  pub readonly shelf: Counts = Counts {},
+  pub readonly ledger: Ledger = Ledger(),
+  pub readonly next_number: CartNumber = 1,
+}
+  // For each item, the pieces in the loop plus the recorded losses are those put into service.
+  claim @shelf.sheets
+      + @carts.values().sum(cart => cart.load.sheets)
+      + @ledger.missing.sheets
+      + @ledger.worn_out.sheets
+    == @ledger.put_into_service.sheets
+  claim @shelf.towels
+      + @carts.values().sum(cart => cart.load.towels)
+      + @ledger.missing.towels
+      + @ledger.worn_out.towels
+    == @ledger.put_into_service.towels
+  // A number is never used again, so a new cart can't be mistaken for an old one.
+  claim every number, _ in @carts { number < @next_number }
+
+pub Books is Json
+
+pub fn Books.new() -> Books { Books {} }
+
+pub fn Books.place_of(self, number: CartNumber) -> Place? { @carts.get(number)?.place }
+
+// A new cart is clean and empty.
+pub fn Books.add_cart(edit self, now: Moment) -> CartNumber {
+  number = @next_number
+  @carts[number] = Cart { place: :store, load: Counts {}, since: now }
+  @next_number += 1
+  number
+}
+
+// Only a clean cart can be unloaded, so nothing soiled reaches the shelf.
+pub fn Books.unload(edit self, number: CartNumber) -> Counts {
+  claim succeeds == (old @place_of(number) == some(Place.store))
+
+  cart = @carts.get(number) else fail Refusal.no_such_cart
+  if cart.place is not :store { fail Refusal.not_in_store }
+  @shelf = @shelf.plus(cart.load)
+  @carts[number] = Cart { ..cart, load: Counts {} }
+  cart.load
+}
+
+// Returns the linen that was on the cart, which goes on the shelf.
+pub fn Books.retire(edit self, number: CartNumber) -> Counts {
+  unloaded = @unload(number)
+  _ = @carts.swap_remove(number)
+  unloaded
+}
+
+pub fn Books.put_into_service(edit self, pieces: Counts) {
+  @ledger.add_new(pieces)
+  @shelf = @shelf.plus(pieces)
+}
+
+pub fn Books.write_off(edit self, pieces: Counts) {
+  if not @shelf.covers(pieces) { fail Refusal.not_enough_linen(pieces.beyond(@shelf)) }
+  @ledger.add_worn_out(pieces)
+  @shelf = @shelf.beyond(pieces)
+}
+
+// A count of more linen than can be explained is likely a slip, so it needs `accepts_unknown`.
+pub data Count { pieces: Counts, accepts_unknown: Bool = false }
+
+fn Books.check(self, expected: Counts, count: Count) {
+  unknown = @ledger.compare(expected, count.pieces).unknown
+  if not (unknown.is_empty() or count.accepts_unknown) { fail Refusal.unknown_linen(unknown) }
+}
+
+pub fn Books.count_shelf(edit self, count: Count) -> Difference {
+  @check(@shelf, count)
+  difference = @ledger.reconcile(:store, @shelf, count.pieces)
+  @shelf = count.pieces
+  difference
+}
+
+// Moves a cart on by one stage. One that leaves the store is packed to its count from the shelf.
+// Anywhere else, what the count is short by is recorded as lost at the place that it leaves.
+pub fn Books.hand_over(
+  edit self,
+  number: CartNumber,
+  to: Place,
+  count: Count,
+  now: Moment,
+) -> Difference {
+  claim if fails { identical(self, old self) }
+  claim if succeeds {
+    @place_of(number) == to and @carts.get(number)?.load == count.pieces
+  }
+
+  claim count.accepts_unknown or @ledger.put_into_service == old @ledger.put_into_service
+
+  // No place is blamed for linen that went missing at another.
+  claim every place: Place {
+    old @place_of(number) == place or @ledger.tally(place) == old @ledger.tally(place)
+  }
+
+  // A cart is never stuck: it can go on with all that it had, or with less.
+  claim if old @carts.get(number) is some(before) {
+    if before.place.leads_to(to) and before.load.covers(count.pieces) { succeeds }
+  }
+
+  cart = @carts.get(number) else fail Refusal.no_such_cart
+  if not cart.place.leads_to(to) { fail Refusal.out_of_turn(cart.place, to) }
+
+  var difference = Difference {}
+  if cart.place is :store {
+    available = @shelf.plus(cart.load)
+    if not available.covers(count.pieces) {
+      fail Refusal.not_enough_linen(count.pieces.beyond(available))
+    }
+
+    @shelf = available.beyond(count.pieces)
+    @ledger.add_handled(:store, count.pieces)
+  } else {
+    @check(cart.load, count)
+    difference = @ledger.reconcile(cart.place, cart.load, count.pieces)
+    @ledger.add_handled(cart.place, cart.load)
+  }
+
+  circuits = if to is :store { cart.circuits + 1 } else { cart.circuits }
+  @carts[number] = Cart { place: to, load: count.pieces, since: now, circuits }
+  difference
+}
