@@ -8,3 +8,10 @@ pub type Refusal =
   | not_in_store
   | not_enough_linen(short_by: Counts)
   | unknown_linen(Counts)
+  | more_unused_than_counted
+  | no_such_ward
+  | ward_has_carts
+  | blank_name
+  | name_taken
+  | empty_full_load
+  | count_too_large

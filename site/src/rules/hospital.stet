@@ -1,0 +1,164 @@
+// A hospital's wards, books and journal, and every change that can be made to them.
+import json { Json }
+import unicode
+import ./books { Books, CartNumber, Count }
+import ./hygiene
+import ./journal { Journal, Move }
+import ./linen { Counts }
+import ./places { Place, WardId }
+import ./refusal { Refusal }
+
+// `guess` is what the ward is thought to use in a day, until its counts say otherwise. A closed
+// ward is kept so that its losses still have a name.
+pub data Ward { name: Text, guess: Counts, opened: Moment, is_closed: Bool = false }
+
+// `unused` only matters for a cart that's leaving a ward.
+pub data Handover { cart: CartNumber, to: Place, count: Count, unused: Counts = Counts {} }
+
+pub type Change =
+  | hand_over(Handover)
+  | add_ward(name: Text, guess: Counts)
+  | edit_ward(ward: WardId, name: Text, guess: Counts)
+  | close_ward(WardId)
+  | count_ward(ward: WardId, clean: Counts)
+  | add_cart
+  | unload_cart(CartNumber)
+  | retire_cart(CartNumber)
+  | set_full_load(Counts)
+  | put_into_service(Counts)
+  | write_off(Counts)
+  | count_shelf(Count)
+
+// A larger count is surely a slip of the finger, and a huge one would overflow the totals.
+pub const max_count = 999_999
+
+fn Change.pieces(self) -> Counts {
+  match self {
+    :hand_over(handover) => handover.count.pieces
+    :count_shelf(count) => count.pieces
+    :add_ward(_, pieces) | :edit_ward(_, _, pieces) | :count_ward(_, pieces) => pieces
+    :set_full_load(pieces) | :put_into_service(pieces) | :write_off(pieces) => pieces
+    :close_ward(_) | :add_cart | :unload_cart(_) | :retire_cart(_) => Counts {}
+  }
+}
+
+pub type Hospital {
+  pub readonly wards: Map<WardId, Ward> = Map(),
+  pub readonly books: Books = Books(),
+  pub readonly journal: Journal = Journal(),
+  pub readonly full_load: Counts = Counts(40, 60),
+}
+  claim @full_load.sheets > 0 and @full_load.towels > 0
+  // No cart is stranded on a ward that the board doesn't show.
+  claim every _, cart in @books.carts {
+    if cart.place is :ward(id) { is_open_in(@wards, id) }
+  }
+
+pub Hospital is Json
+
+pub fn Hospital.new() -> Hospital { Hospital {} }
+
+fn is_open_in(wards: Map<WardId, Ward>, id: WardId) -> Bool {
+  wards.get(id) is some(ward) and not ward.is_closed
+}
+
+pub fn Hospital.is_open(self, id: WardId) -> Bool { is_open_in(@wards, id) }
+
+pub fn Hospital.open_wards(self) -> List<WardId> { @wards.keys().filter(id => @is_open(id)) }
+
+pub fn Hospital.name_of(self, place: Place) -> Text {
+  if place is :ward(id) and @wards.get(id) is some(ward) { ward.name } else { place.stage().label }
+}
+
+// The carts at a place, beginning with the one that has been there longest.
+pub fn Hospital.carts_at(self, place: Place) -> List<CartNumber> {
+  @books.carts.keys()
+    .filter(number => @books.place_of(number) == place)
+    .sorted_by(number => (@books.carts[number].since, number))
+}
+
+// This is the only way to change a hospital.
+pub fn Hospital.apply(edit self, change: Change, now: Moment) {
+  claim if fails { identical(self, old self) }
+  claim every cart: CartNumber {
+    hygiene.is_hygienic_step(old @books.place_of(cart), @books.place_of(cart))
+  }
+
+  if not Counts(max_count, max_count).covers(change.pieces()) { fail Refusal.count_too_large }
+  match change {
+    :hand_over(handover) => @hand_over(handover, now)
+    :add_ward(name, guess) => @add_ward(name, guess, now)
+    :edit_ward(id, name, guess) => @edit_ward(id, name, guess)
+    :close_ward(id) => @close_ward(id)
+    :count_ward(id, clean) => {
+      if not @is_open(id) { fail Refusal.no_such_ward }
+      @journal.add(now, :ward_counted(id, clean))
+    }
+    :add_cart => @journal.add(now, :cart_added(@books.add_cart(now)))
+    :unload_cart(number) => @journal.add(now, :cart_unloaded(number, @books.unload(number)))
+    :retire_cart(number) => @journal.add(now, :cart_retired(number, @books.retire(number)))
+    :set_full_load(load) => {
+      if not load.covers(Counts(1, 1)) { fail Refusal.empty_full_load }
+      @full_load = load
+    }
+    :put_into_service(pieces) => {
+      @books.put_into_service(pieces)
+      @journal.add(now, :put_into_service(pieces))
+    }
+    :write_off(pieces) => {
+      @books.write_off(pieces)
+      @journal.add(now, :wrote_off(pieces))
+    }
+    :count_shelf(count) =>
+      @journal.add(now, :shelf_counted(count.pieces, @books.count_shelf(count)))
+  }
+}
+
+fn Hospital.hand_over(edit self, handover: Handover, now: Moment) {
+  Handover { cart, to, count, unused } = handover
+  before = @books.carts.get(cart) else fail Refusal.no_such_cart
+  if to is :ward(id) and not @is_open(id) { fail Refusal.no_such_ward }
+  if not count.pieces.covers(unused) { fail Refusal.more_unused_than_counted }
+
+  difference = @books.hand_over(cart, to, count, now)
+  move = Move {
+    cart,
+    from: before.place,
+    to,
+    since: before.since,
+    expected: before.load,
+    counted: count.pieces,
+    unused,
+    difference,
+  }
+
+  @journal.add(now, :moved(move))
+}
+
+fn Hospital.add_ward(edit self, name: Str, guess: Counts, now: Moment) {
+  id = @wards.size + 1
+  @wards[id] = Ward { name: @checked_name(id, name), guess, opened: now }
+}
+
+fn Hospital.edit_ward(edit self, id: WardId, name: Str, guess: Counts) {
+  if not @is_open(id) { fail Refusal.no_such_ward }
+  @wards[id] = Ward { ..@wards[id], name: @checked_name(id, name), guess }
+}
+
+fn Hospital.close_ward(edit self, id: WardId) {
+  if not @is_open(id) { fail Refusal.no_such_ward }
+  if @books.carts.any((_, cart) => cart.place == :ward(id)) { fail Refusal.ward_has_carts }
+  @wards[id].is_closed = true
+}
+
+// Two open wards with one name couldn't be told apart on the board.
+fn Hospital.checked_name(self, id: WardId, typed: Str) -> Text {
+  name = unicode.trim(typed)
+  if name.is_empty() { fail Refusal.blank_name }
+  for other_id, other in @wards {
+    if other_id == id or other.is_closed { continue }
+    if unicode.name_key(other.name) == unicode.name_key(name) { fail Refusal.name_taken }
+  }
+
+  name
+}

@@ -1,0 +1,62 @@
+import ./scenes { hour, move, small_hospital }
+
+test "a handover is written in the journal" {
+  var hospital = small_hospital()
+  move(edit hospital, 1, 2, :ward(1))
+  move(edit hospital, 9, 2, :pickup, counted: Counts(39, 60), unused: Counts(5, 6))
+  some(entry) = hospital.journal.entries.last() else panic("the journal is empty")
+  :moved(moved) = entry.event else panic("that isn't a handover")
+  expect (entry.at, moved.since, moved.from) == (hour(9), hour(1), Place.ward(1))
+  expect [moved.expected, moved.counted, moved.unused, moved.difference.lost]
+    == [Counts(40, 60), Counts(39, 60), Counts(5, 6), Counts(1, 0)]
+}
+
+test "more can't be unused than was counted" {
+  var hospital = small_hospital()
+  move(edit hospital, 1, 1, :ward(1))
+  expect move(edit hospital, 2, 1, :pickup, unused: Counts(41, 0)) fails :more_unused_than_counted
+}
+
+test "a ward needs a name of its own" {
+  var hospital = small_hospital()
+  expect hospital.apply(:add_ward(" ", Counts {}), hour(0)) fails :blank_name
+  expect hospital.apply(:add_ward(" ALDER ", Counts {}), hour(0)) fails :name_taken
+  expect hospital.apply(:edit_ward(2, "alder", Counts {}), hour(0)) fails :name_taken
+  hospital.apply(:edit_ward(1, " alder ", Counts {}), hour(0))
+  expect hospital.name_of(:ward(1)) == "alder"
+}
+
+test "a ward closes only once its carts have gone, and then takes no more" {
+  var hospital = small_hospital()
+  move(edit hospital, 1, 1, :ward(1))
+  expect hospital.apply(:close_ward(1), hour(2)) fails :ward_has_carts
+  move(edit hospital, 2, 1, :pickup)
+  hospital.apply(:close_ward(1), hour(2))
+  expect hospital.open_wards() == [2]
+  expect move(edit hospital, 3, 2, :ward(1)) fails :no_such_ward
+}
+
+test "a retired cart leaves its linen on the shelf, and its number isn't used again" {
+  var hospital = small_hospital()
+  for to in [Place.ward(1), :pickup, :washing, :store] { move(edit hospital, 1, 4, to) }
+  hospital.apply(:retire_cart(4), hour(2))
+  hospital.apply(:add_cart, hour(2))
+  expect hospital.books.shelf == Counts(200, 300)
+  expect hospital.carts_at(:store) == [1, 2, 3, 5]
+}
+
+test "whatever is done to a hospital, it's read back as it was saved" (changes: List<Change>) {
+  var hospital = small_hospital()
+  move(edit hospital, 1, 1, :ward(1))
+  for change in changes {
+    hospital.apply(change, hour(2)) catch _ {}
+  }
+
+  expect json.try_decode<Hospital>(json.encode(hospital)) == hospital
+}
+
+test "a count that would overflow the totals is refused" {
+  var hospital = small_hospital()
+  huge = Counts(0, 9223372036854775508)
+  expect hospital.apply(:put_into_service(huge), hour(0)) fails :count_too_large
+}

@@ -1,0 +1,52 @@
+// A record of what has happened to the carts and the linen, which the forecasts learn from.
+import json { Json }
+import ./books { CartNumber }
+import ./ledger { Difference }
+import ./linen { Counts }
+import ./places { Place, WardId }
+
+// A browser gives a page about 5 MB, so older entries are dropped. The ledger keeps their totals.
+pub const max_entries = 3000
+
+// A finished handover. The cart had been at `from` since `since`, and arrived there with
+// `expected`. Of the pieces that were `counted` off a ward, `unused` were still clean.
+pub data Move {
+  cart: CartNumber,
+  from: Place,
+  to: Place,
+  since: Moment,
+  expected: Counts,
+  counted: Counts,
+  unused: Counts,
+  difference: Difference,
+}
+
+pub type Event =
+  | moved(Move)
+  | ward_counted(ward: WardId, clean: Counts)
+  | shelf_counted(counted: Counts, difference: Difference)
+  | put_into_service(Counts)
+  | wrote_off(Counts)
+  | cart_added(CartNumber)
+  | cart_unloaded(cart: CartNumber, load: Counts)
+  | cart_retired(cart: CartNumber, load: Counts)
+
+pub data Entry { at: Moment, event: Event }
+
+// The oldest entry comes first.
+pub type Journal { pub readonly entries: List<Entry> = [] }
+pub Journal is Json
+
+pub fn Journal.new() -> Journal { Journal {} }
+
+pub fn Journal.add(edit self, at: Moment, event: Event) {
+  if @entries.size >= max_entries { _ = @entries.remove(0) }
+  @entries.push(Entry { at, event })
+}
+
+test "a full journal drops its oldest entry" {
+  var journal = Journal()
+  for number in 0..=max_entries { journal.add(Moment.epoch(), :cart_added(number)) }
+  expect journal.entries.size == max_entries
+  expect journal.entries[0].event == :cart_added(1)
+}

@@ -1,0 +1,31 @@
+// Helpers that set a hospital up for a test.
+import ./books { Count }
+import ./hospital { Handover, Hospital }
+import ./linen { Counts }
+import ./places { Place }
+
+// Hour 0 is when a page test's clock starts.
+pub fn hour(hours: Int) -> Moment { Moment.from_seconds(1_803_891_600) + 1h * hours }
+
+// Ward 1 is Alder and ward 2 is Birch. Four empty carts are in the store, and there's plenty of
+// linen.
+pub fn small_hospital(opened: Int = 0) -> Hospital {
+  var hospital = Hospital()
+  hospital.apply(:add_ward("Alder", Counts(24, 24)), hour(opened))
+  hospital.apply(:add_ward("Birch", Counts(24, 120)), hour(opened))
+  hospital.apply(:put_into_service(Counts(200, 300)), hour(opened))
+  for _ in 0..4 { hospital.apply(:add_cart, hour(opened)) }
+  hospital
+}
+
+pub fn move(
+  edit hospital: Hospital,
+  at: Int,
+  cart: Int,
+  to: Place,
+  counted: Counts = Counts(40, 60),
+  unused: Counts = Counts {},
+) {
+  handover = Handover { cart, to, count: Count { pieces: counted }, unused }
+  hospital.apply(:hand_over(handover), hour(at))
+}
