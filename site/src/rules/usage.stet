@@ -1,0 +1,67 @@
+// How much linen a ward uses, as learned from the carts that have been collected from it.
+import ./hospital { Hospital }
+import ./linen { Counts, Item }
+import ./places { WardId }
+
+pub const day = 24h
+
+// A week evens out busy and quiet days, and still follows a ward that changes.
+const memory = day * 7
+
+// Pieces a day. Until a whole day has been counted, the ward's guess stands in for the rest of it.
+pub data Usage { sheets: F64, towels: F64, collections: Int, is_learned: Bool }
+
+pub fn Usage.get(self, item: Item) -> F64 {
+  match item {
+    :sheets => @sheets
+    :towels => @towels
+  }
+}
+
+// A clock can be put back, and then no time is taken to have passed.
+pub fn days_between(from: Moment, to: Moment) -> F64 { in_days(max(to - from, 0s)) }
+
+pub fn in_days(time: Duration) -> F64 { time.float_seconds() / day.float_seconds() }
+
+// One cart's time on a ward. `taken` includes what went missing, since that has to be replaced too.
+type Stay { from: Moment, to: Moment, taken: Counts }
+
+pub fn learn(hospital: Hospital, ward: WardId) -> Usage {
+  stays = recent_stays(hospital, ward)
+  days = days_covered(stays)
+  guess = hospital.wards[ward].guess
+  Usage {
+    sheets: daily(stays.sum(stay => stay.taken.sheets), days, guess.sheets),
+    towels: daily(stays.sum(stay => stay.taken.towels), days, guess.towels),
+    collections: stays.size,
+    is_learned: days >= 1.0,
+  }
+}
+
+fn daily(taken: Int, days: F64, guess: Int) -> F64 {
+  if days >= 1.0 { F64(taken) / days } else { F64(taken) + F64(guess) * (1.0 - days) }
+}
+
+// The stays that ended in the week up to the ward's latest collection.
+fn recent_stays(hospital: Hospital, ward: WardId) -> List<Stay> {
+  var stays = List<Stay>()
+  for entry in hospital.journal.entries {
+    if entry.event is :moved(move) and move.from == :ward(ward) {
+      stays.push(Stay { from: move.since, to: entry.at, taken: move.expected.beyond(move.unused) })
+    }
+  }
+
+  latest = stays.last()?.to else return []
+  stays.filter(stay => latest - stay.to < memory)
+}
+
+// Time when several carts were on the ward only counts once.
+fn days_covered(stays: [Stay]) -> F64 {
+  var covered = 0s, reached = Moment.epoch()
+  for stay in stays.sorted_by(stay => stay.from) {
+    covered += max(stay.to - max(stay.from, reached), 0s)
+    reached = max(reached, stay.to)
+  }
+
+  in_days(covered)
+}

@@ -1,0 +1,50 @@
+import ./scenes { move, small_hospital }
+
+fn stay(edit hospital: Hospital, cart: Int, from: Int, to: Int, unused: Counts) {
+  move(edit hospital, from, cart, :ward(1))
+  move(edit hospital, to, cart, :pickup, unused: unused)
+}
+
+fn rates(hospital: Hospital) -> (F64, F64) {
+  usage = learn(hospital, 1)
+  (usage.sheets, usage.towels)
+}
+
+test "the guess fades as the first day is counted" {
+  var hospital = small_hospital()
+  expect rates(hospital) == (24.0, 24.0)
+  stay(edit hospital, 1, 0, 12, Counts(10, 54))
+  expect rates(hospital) == (42.0, 18.0) and not learn(hospital, 1).is_learned
+  stay(edit hospital, 2, 12, 24, Counts(20, 50))
+  expect rates(hospital) == (50.0, 16.0) and learn(hospital, 1).is_learned
+  expect learn(hospital, 2).collections == 0
+}
+
+test "time with two carts on the ward counts once, and time with none doesn't count" {
+  var hospital = small_hospital()
+  move(edit hospital, 0, 1, :ward(1))
+  stay(edit hospital, 2, 6, 18, Counts(0, 0))
+  move(edit hospital, 24, 1, :pickup)
+  stay(edit hospital, 3, 48, 72, Counts(20, 0))
+  expect rates(hospital) == (50.0, 90.0)
+}
+
+test "linen that goes missing on a ward counts toward what it needs" {
+  var hospital = small_hospital()
+  move(edit hospital, 0, 1, :ward(1))
+  move(edit hospital, 24, 1, :pickup, counted: Counts(35, 60), unused: Counts(10, 10))
+  expect rates(hospital) == (30.0, 50.0)
+}
+
+test "stays from over a week before the latest are forgotten" {
+  var hospital = small_hospital()
+  stay(edit hospital, 1, 0, 24, Counts(0, 0))
+  stay(edit hospital, 2, 200, 224, Counts(30, 30))
+  expect rates(hospital) == (10.0, 30.0)
+}
+
+test "a stay of no time, or one that ends before it began, gives a sane rate" {
+  var hospital = small_hospital()
+  stay(edit hospital, 1, 5, each(5, 2), Counts(30, 60))
+  expect rates(hospital) == (34.0, 24.0)
+}
