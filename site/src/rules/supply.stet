@@ -1,0 +1,110 @@
+// An estimate of the clean linen on a ward. Between counts, it falls at the ward's daily rate.
+import ./books { CartNumber }
+import ./hospital { Hospital }
+import ./linen { Counts, Item }
+import ./places { WardId }
+import ./usage { day, days_between }
+
+pub data Level { at: Moment, pieces: F64 }
+
+// One item's level over time, as the corners of a line. The last is where it's expected to end up.
+pub type Supply { pub readonly levels: List<Level>, pub readonly per_day: F64 }
+  where levels.size > 0
+
+type Visitor { cart: CartNumber, since: Moment, load: Counts }
+type Step = delivered(Counts) | collected(unused: Counts, staying: List<Visitor>) | counted(Counts)
+
+pub fn estimate(hospital: Hospital, ward: WardId, item: Item, per_day: F64) -> Supply {
+  opened = hospital.wards[ward].opened
+  var supply = Supply { levels: [Level { at: opened, pieces: 0.0 }], per_day }
+  var last_counted = Moment.epoch()
+  for (at, step) in steps_on(hospital, ward) {
+    before = supply.use_until(at)
+    pieces = match step {
+      :delivered(load) => before + F64(load.get(item))
+      :counted(clean) => F64(clean.get(item))
+      :collected(unused, staying) => {
+        // A cart that stays has at most what it came with, and at least what it would have if the
+        // ward had used no other. A count that was taken since it came knows better than that.
+        most = F64(staying.sum(cart => cart.load.get(item)))
+        least = staying.filter(cart => cart.since > last_counted).sum(cart => {
+          supply.left_of(Level { at: cart.since, pieces: F64(cart.load.get(item)) }, at)
+        })
+
+        min(most, max(least, before - F64(unused.get(item))))
+      }
+    }
+
+    if step is :counted(_) { last_counted = at }
+    supply.levels.push(Level { at, pieces })
+  }
+
+  if supply.runs_out() is some(at) and supply.latest().pieces > 0.0 {
+    supply.levels.push(Level { at, pieces: 0.0 })
+  }
+
+  supply
+}
+
+// This works back from the carts that are on the ward now, so a cart still counts if its delivery
+// has dropped out of the journal.
+fn steps_on(hospital: Hospital, ward: WardId) -> List<(Moment, Step)> {
+  var steps = List<(Moment, Step)>()
+  var present = hospital.carts_at(:ward(ward)).map(number => {
+    cart = hospital.books.carts[number]
+    Visitor { cart: number, since: cart.since, load: cart.load }
+  })
+
+  for entry in reverse hospital.journal.entries {
+    match entry.event {
+      :ward_counted(id, clean) if id == ward => steps.push((entry.at, :counted(clean)))
+      :moved(move) if move.to == :ward(ward) => {
+        steps.push((entry.at, :delivered(move.counted)))
+        present.retain(visitor => visitor.cart != move.cart)
+      }
+      :moved(move) if move.from == :ward(ward) => {
+        steps.push((entry.at, :collected(move.unused, present)))
+        present.push(Visitor { cart: move.cart, since: move.since, load: move.expected })
+      }
+      else => {}
+    }
+  }
+
+  for visitor in reverse present.sorted_by(visitor => visitor.since) {
+    steps.push((visitor.since, :delivered(visitor.load)))
+  }
+
+  steps.reversed()
+}
+
+fn Supply.latest(self) -> Level { @levels[@levels.size - 1] }
+
+fn Supply.left_of(self, level: Level, at: Moment) -> F64 {
+  max(0.0, level.pieces - @per_day * days_between(level.at, at))
+}
+
+// Extends the line to `at`, and returns what's left then.
+fn Supply.use_until(edit self, at: Moment) -> F64 {
+  pieces = @left_of(@latest(), at)
+  if @latest().pieces > 0.0 and @runs_out() is some(end) and end < at {
+    @levels.push(Level { at: end, pieces: 0.0 })
+  }
+
+  @levels.push(Level { at, pieces })
+  pieces
+}
+
+pub fn Supply.left_at(self, at: Moment) -> F64 {
+  level = @levels.last_where(level => level.at <= at) else return 0.0
+  @left_of(level, at)
+}
+
+// When the last piece goes, which may be in the past. It's none if some is left and none is used.
+pub fn Supply.runs_out(self) -> Moment? {
+  last_stocked = @levels.find_last_where(level => level.pieces > 0.0) else return @levels[0].at
+  if @levels.get(last_stocked + 1) is some(empty) { return empty.at }
+  if @per_day == 0.0 { return none }
+
+  seconds = @latest().pieces / @per_day * day.float_seconds()
+  @latest().at + try Duration.from_float_seconds(seconds.round())
+}

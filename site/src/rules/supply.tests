@@ -1,0 +1,69 @@
+import ./journal
+import ./scenes { hour, move, small_hospital }
+
+// At 24 a day, a sheet goes every hour.
+fn sheets(hospital: Hospital) -> Supply { estimate(hospital, 1, :sheets, 24.0) }
+
+fn with_delivery() -> Hospital {
+  var hospital = small_hospital()
+  move(edit hospital, 2, 1, :ward(1))
+  hospital
+}
+
+test "a ward that has never had a cart has been out since it opened" {
+  expect sheets(small_hospital()).runs_out() == hour(0)
+}
+
+test "a delivery adds to what's left" {
+  var hospital = with_delivery()
+  expect sheets(hospital).runs_out() == hour(42) and sheets(hospital).left_at(hour(14)) == 28.0
+  move(edit hospital, 14, 2, :ward(1), counted: Counts(10, 0))
+  move(edit hospital, 15, 3, :ward(2))
+  expect sheets(hospital).runs_out() == hour(52)
+}
+
+test "time with no linen isn't taken out of the next delivery" {
+  var hospital = with_delivery()
+  move(edit hospital, 50, 2, :ward(1))
+  expect sheets(hospital).runs_out() == hour(90) and sheets(hospital).left_at(hour(45)) == 0.0
+}
+
+test "a ward is out once its last cart goes, if it wasn't before" {
+  (collected, out) = each((10, 10), (60, 42))
+  var hospital = with_delivery()
+  move(edit hospital, collected, 1, :pickup)
+  expect sheets(hospital).runs_out() == hour(out)
+}
+
+test "after a swap the ward has just the new cart, however much the old one took away" {
+  var hospital = with_delivery()
+  move(edit hospital, 26, 2, :ward(1))
+  move(edit hospital, 26, 1, :pickup, unused: Counts(each(0, 16, 40), 0))
+  expect sheets(hospital).runs_out() == hour(66)
+}
+
+test "a cart that's taken back untouched leaves the ward as it was" {
+  var hospital = with_delivery()
+  move(edit hospital, 14, 2, :ward(1))
+  move(edit hospital, 20, 2, :pickup, unused: Counts(40, 60))
+  expect sheets(hospital).runs_out() == hour(42)
+}
+
+test "a count on the ward replaces the estimate, and a collection doesn't undo it" {
+  var hospital = with_delivery()
+  move(edit hospital, 3, 2, :ward(1))
+  hospital.apply(:count_ward(1, Counts(10, 0)), hour(4))
+  expect sheets(hospital).runs_out() == hour(14)
+  move(edit hospital, 4, 1, :pickup, unused: Counts(3, 0))
+  expect sheets(hospital).runs_out() == hour(11)
+}
+
+test "linen that isn't used never runs out" {
+  expect estimate(with_delivery(), 1, :sheets, 0.0).runs_out() is none
+}
+
+test "a cart still counts after its delivery has dropped out of the journal" {
+  var hospital = with_delivery()
+  for _ in 0..journal.max_entries { hospital.apply(:count_ward(2, Counts {}), hour(3)) }
+  expect sheets(hospital).runs_out() == hour(42)
+}
