@@ -1,0 +1,65 @@
+// What lies ahead for one ward.
+import ./hospital { Hospital }
+import ./linen { Item }
+import ./places { WardId }
+import ./supply { Supply }
+import ./usage { Usage }
+
+pub data Shortage { at: Moment, item: Item }
+
+// `shortage` is the first item to run out, or none if the ward isn't expected to run out.
+pub data Outlook {
+  key ward: WardId,
+  name: Text,
+  use: Usage,
+  sheets: Supply,
+  towels: Supply,
+  shortage: Shortage?,
+}
+
+pub fn forecast(hospital: Hospital, ward: WardId) -> Outlook {
+  claim result.ward == ward
+
+  use = usage.learn(hospital, ward)
+  sheets = supply.estimate(hospital, ward, :sheets, use.sheets)
+  towels = supply.estimate(hospital, ward, :towels, use.towels)
+  shortage = first_shortage(sheets, towels)
+  Outlook { ward, name: hospital.name_of(:ward(ward)), use, sheets, towels, shortage }
+}
+
+// A ward doesn't miss an item that it never uses. But one with no linen at all is out even so, or
+// a single quiet day could stop its deliveries for good.
+fn first_shortage(sheets: Supply, towels: Supply) -> Shortage? {
+  is_bare = sheets.runs_out() is not none and towels.runs_out() is not none
+  is_idle = sheets.per_day == 0.0 and towels.per_day == 0.0
+  var shortages = List<Shortage>()
+  for (item, stock) in [(Item.sheets, sheets), (Item.towels, towels)] {
+    at = stock.runs_out() else continue
+    if stock.per_day > 0.0 or (is_idle and is_bare) { shortages.push(Shortage { at, item }) }
+  }
+
+  shortages.min_by(shortage => shortage.at)
+}
+
+pub fn Outlook.supply(self, item: Item) -> read Supply {
+  match item {
+    :sheets => @sheets
+    :towels => @towels
+  }
+}
+
+pub type Urgency = out | urgent | soon | stocked
+
+pub fn Outlook.urgency(self, now: Moment) -> Urgency {
+  shortage = @shortage else return :stocked
+  left = shortage.at - now
+  if left <= 0s {
+    :out
+  } else if left < 4h {
+    :urgent
+  } else if left < 12h {
+    :soon
+  } else {
+    :stocked
+  }
+}
