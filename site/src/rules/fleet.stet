@@ -1,0 +1,56 @@
+// How many carts each ward needs. By Little's law, the carts that are out at once are those that
+// leave in a day, times the days that a circuit takes.
+import ./hospital { Hospital }
+import ./linen { Counts }
+import ./places { WardId }
+import ./timing
+import ./usage { Usage }
+
+pub const margin_percent = 20
+
+// A ward needs one cart to use while another is washed.
+pub const fewest_carts = 2
+
+// This stands in until any cart has been all the way round.
+pub const assumed_circuit = 36h
+
+// `circuits_timed` is 0 if the time is the whole hospital's, or is assumed.
+pub data Need {
+  ward: WardId,
+  use: Usage,
+  loads_a_day: F64,
+  circuit: Duration,
+  circuits_timed: Int,
+  carts: Int,
+}
+
+// `linen` is what it takes to fill all the `carts`.
+pub data Fleet { needs: List<Need>, carts: Int, linen: Counts, circuit: Duration? }
+
+pub fn recommend(hospital: Hospital) -> Fleet {
+  full = hospital.full_load
+  circuits = timing.circuits(hospital.journal)
+  overall = timing.typical(circuits.map(circuit => circuit.time))
+  needs = hospital.open_wards().map(ward => {
+    times = circuits.filter(circuit => circuit.ward == ward).map(circuit => circuit.time)
+    circuit = timing.typical(times) else overall else assumed_circuit
+    use = usage.learn(hospital, ward)
+    loads_a_day = max(use.sheets / F64(full.sheets), use.towels / F64(full.towels))
+    carts = carts_for(loads_a_day, circuit)
+    Need { ward, use, loads_a_day, circuit, circuits_timed: times.size, carts }
+  })
+
+  total = needs.sum(need => need.carts)
+  Fleet {
+    needs,
+    carts: total,
+    linen: Counts(total * full.sheets, total * full.towels),
+    circuit: overall,
+  }
+}
+
+fn carts_for(loads_a_day: F64, circuit: Duration) -> Int {
+  // Rounding to hundredths keeps a float's last digit from costing a whole cart.
+  hundredths = (loads_a_day * usage.in_days(circuit) * F64(100 + margin_percent)).round()
+  max(fewest_carts, (hundredths.to_int() else panic("counts and times are bounded")).ceil_div(100))
+}
