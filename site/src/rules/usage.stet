@@ -1,5 +1,6 @@
 // How much linen a ward uses, as learned from the carts that have been collected from it.
 import ./hospital { Hospital }
+import ./journal { Move }
 import ./linen { Counts, Item }
 import ./places { WardId }
 
@@ -23,7 +24,7 @@ pub fn days_between(from: Moment, to: Moment) -> F64 { in_days(max(to - from, 0s
 
 pub fn in_days(time: Duration) -> F64 { time.float_seconds() / day.float_seconds() }
 
-// One cart's time on a ward. `taken` includes what went missing, since that has to be replaced too.
+// One cart's time on a ward.
 type Stay { from: Moment, to: Moment, taken: Counts }
 
 pub fn learn(hospital: Hospital, ward: WardId) -> Usage {
@@ -47,12 +48,23 @@ fn recent_stays(hospital: Hospital, ward: WardId) -> List<Stay> {
   var stays = List<Stay>()
   for entry in hospital.journal.entries {
     if entry.event is :moved(move) and move.from == :ward(ward) {
-      stays.push(Stay { from: move.since, to: entry.at, taken: move.expected.beyond(move.unused) })
+      stays.push(Stay { from: move.since, to: entry.at, taken: demand(move) })
     }
   }
 
   latest = stays.last()?.to else return []
   stays.filter(stay => latest - stay.to < memory)
+}
+
+// Missing linen counts too, since it has to be replaced. If none of an item is left, the ward may
+// have wanted more, so a tenth is added. Otherwise a ward that's kept short would seem to need just
+// what it gets, and would stay short.
+fn demand(move: Move) -> Counts {
+  taken = move.expected.beyond(move.unused)
+  taken.plus(Counts {
+    sheets: if move.unused.sheets == 0 { taken.sheets / 10 } else { 0 },
+    towels: if move.unused.towels == 0 { taken.towels / 10 } else { 0 },
+  })
 }
 
 // Time when several carts were on the ward only counts once.

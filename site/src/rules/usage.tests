@@ -26,7 +26,9 @@ test "time with two carts on the ward counts once, and time with none doesn't co
   stay(edit hospital, 2, 6, 18, Counts(0, 0))
   move(edit hospital, 24, 1, :pickup)
   stay(edit hospital, 3, 48, 72, Counts(20, 0))
-  expect rates(hospital) == (50.0, 90.0)
+
+  // Each emptied item counts a tenth more, so that's 44 + 44 + 20 sheets and 3 × 66 towels.
+  expect rates(hospital) == (54.0, 99.0)
 }
 
 test "linen that goes missing on a ward counts toward what it needs" {
@@ -47,4 +49,10 @@ test "a stay of no time, or one that ends before it began, gives a sane rate" {
   var hospital = small_hospital()
   stay(edit hospital, 1, 5, each(5, 2), Counts(30, 60))
   expect rates(hospital) == (34.0, 24.0)
+}
+
+test "a ward that uses up an item is taken to want more of it" {
+  var hospital = small_hospital()
+  stay(edit hospital, 1, 0, 24, Counts(0, 1))
+  expect rates(hospital) == (44.0, 59.0)
 }
