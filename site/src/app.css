@@ -1,0 +1,10 @@
+.app { max-width: 92rem; margin-inline: auto; padding: 0 1.5rem 1rem }
+
+.top { display: flex; flex-wrap: wrap; align-items: center; gap: 0.5rem 2rem; padding-block: 0.75rem }
+
+h1 { display: flex; align-items: center; gap: 0.6rem; font-size: 1.35rem; white-space: nowrap }
+h1 img { width: 1.75rem }
+
+@media (max-width: 40rem) {
+  .app { padding-inline: 0.5rem }
+}

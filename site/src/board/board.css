@@ -1,0 +1,7 @@
+.board {
+  position: relative;
+  container-type: inline-size;
+  width: min(100%, max(100dvh - 5.25rem, 34rem));
+  margin-inline: auto;
+  user-select: none;
+}

@@ -1,0 +1,28 @@
+.hub {
+  position: absolute;
+  inset: 33.2%;
+  display: flex;
+  flex-direction: column;
+  align-items: center;
+  justify-content: center;
+  gap: 0.45em;
+  padding: 0.8em;
+  border-radius: 50%;
+  background: var(--card);
+  box-shadow: 0 0.2em 1.4em #0001;
+  font-size: max(2.1cqw, 10px);
+  line-height: 1.2;
+  text-align: center;
+}
+
+h2 { font: 600 0.8em var(--font-sans); letter-spacing: 0.1em; text-transform: uppercase; color: var(--muted-foreground) }
+
+strong {
+  display: -webkit-box;
+  -webkit-box-orient: vertical;
+  -webkit-line-clamp: 2;
+  flex: none;
+  overflow: hidden;
+  overflow-wrap: anywhere;
+  font: 700 4cqw / 1.15 var(--font-heading);
+}

@@ -1,0 +1,76 @@
+// The drawing of the ring itself, on which the cart cards lie.
+import ../desk
+import ../words
+import ./geometry { Arc }
+import ./ring { Sector, inner_radius, outer_radius, rim_radius }
+
+const name_size = 25.0
+
+// About how wide a letter is, as a share of its font's size.
+const letter_width = 0.58
+
+pub view Track(sectors: [Sector]) {
+  <svg
+    viewBox="-500 -500 1000 1000"
+    role="img"
+    aria-label="The loop runs clockwise from the clean store to the wards, soiled pickup and washing."
+  >
+    for index, sector in sectors { <SectorShape index={index} sector={sector}/> }
+    <circle class="flow-line" r={inner_radius - 14.0}/>
+    for step in 0..12 {
+      <path
+        class="flow-arrow"
+        d="M -4 -7 L 4 0 L -4 7"
+        transform="rotate({step * 30}) translate(0 {14.0 - inner_radius})"
+      />
+    }
+  </svg>
+}
+
+view SectorShape(index: Int, sector: Sector) {
+  live outlook = desk.plan.ranking.first_where(ranked => sector.place == :ward(ranked.ward))
+  live detail = if @outlook is some(outlook) {
+    words.time_left(outlook, desk.now)
+  } else {
+    desk.shown.carts_at(sector.place).size.with_noun("cart", "carts")
+  }
+
+  <g class="sector" data-stage={sector.place.stage()} data-urgency={@outlook?.urgency(desk.now)}>
+    <path class="floor" d={sector.arc.band(inner_radius, outer_radius)}/>
+    <path class="rim" d={sector.arc.band(outer_radius, rim_radius)}/>
+    <Label
+      id={index * 2}
+      arc={sector.arc}
+      rise={12.0}
+      size={name_size}
+      text={desk.shown.name_of(sector.place)}
+    />
+    <Label id={index * 2 + 1} arc={sector.arc} rise={-16.0} size={19.0} text={@detail}/>
+  </g>
+}
+
+// A line of text along the rim. In the lower half it runs the other way, so it's never upside down.
+// It shrinks to fit a narrow sector, and past a point it's cut short.
+view Label(id: Int, arc: Arc, rise: F64, size: F64, text: Str) {
+  middle = (outer_radius + rim_radius) / 2.0
+  is_low = 95.0 < arc.middle() < 265.0
+  room = arc.length(outer_radius) / letter_width
+  fitted = (room / F64(text.char_count())).clamp(size * 0.6, size)
+
+  <path
+    id="label-{id}"
+    fill="none"
+    d={if is_low { arc.reversed().line(middle - rise) } else { arc.line(middle + rise) }}
+  />
+  <text font-size={fitted} class.name={size == name_size}>
+    <textPath href="#label-{id}" startOffset="50%">
+      {shorten(text, (room / fitted).round().to_int_clamped(2, 200))}
+    </textPath>
+  </text>
+}
+
+fn shorten(text: Str, letters: Int) -> Text {
+  if text.char_count() <= letters { text } else { "{text.first_chars(letters - 1)}…" }
+}
+
+expect shorten("Children’s", 10) == "Children’s" and shorten("Children’s", 6) == "Child…"
