@@ -1,11 +1,21 @@
 // A circular board of a hospital's linen carts.
-import ./board/board { Board }
+import ./desk
+import ./panels/overview { Overview }
+import ./toolbar { Toolbar }
 
 view Page() {
   <div class="app">
     <header class="top">
       <h1><img src="/icon.svg" alt=""/>"Linen Cart Loop"</h1>
+      <Toolbar/>
     </header>
-    <main><Board/></main>
+    <main>
+      if desk.is_unreadable {
+        <p class="alert danger" role="alert">
+          "The hospital that’s saved in this browser couldn’t be read. A change will replace it."
+        </p>
+      }
+      <Overview/>
+    </main>
   </div>
 }

@@ -1,4 +1,6 @@
-import test_tabs { css, open_tab }
+import json
+import test_tabs { css, open_tab, role }
+import ./visits { busy_hospital, open_hospital, sums }
 
 with test_tabs
 
@@ -8,4 +10,19 @@ test "the first visit shows the sample hospital, with a cart at every stage" {
   for stage in ["store", "ward", "pickup", "washing"] {
     expect tab.count(css(".cart[data-stage={stage}]")) > 0
   }
+}
+
+test "a person's own hospital starts empty, and is shown again after a reload" {
+  tab = open_tab("/")
+  tab.click("My hospital")
+  tab.reload()
+  expect tab.count(css(".cart")) == 0 and tab.is_visible("Your wards will be ranked here.")
+}
+
+test "saved books that don't balance aren't shown, and the page says so" {
+  tab = open_hospital(busy_hospital())
+  tab.store(:unsent, "hospital", json.encode(busy_hospital()).replace(`"sheets":80`, `"sheets":81`))
+  tab.reload()
+  expect tab.has_text(role(:alert), "couldn’t be read")
+  expect sums(tab) == ["0", "0", "0", "0", "0", "0"]
 }

@@ -1,4 +1,4 @@
-// The distributor's desk: the hospital that's on show, and all that's worked out from it.
+// The distributor's desk: the hospital that's on show, its clock, and the way to change it.
 import json { Json }
 import storage
 import ./rules/dispatch
@@ -6,15 +6,38 @@ import ./rules/hospital { Hospital }
 import ./rules/sample
 
 // The sample has a clock of its own, so its wards don't all run out between two visits.
-data Sample is Json { hospital: Hospital, now: Moment }
+data Snapshot is Json { hospital: Hospital, now: Moment }
 
 var fresh_sample = sample_at(Clock.now().round_down(1h))
+var clock = Clock.now()
+
 live sample_slot = storage.slot("sample", @fresh_sample)
 
-pub live shown = @sample_slot.value.hospital
-pub live now = @sample_slot.value.now
-pub live plan = dispatch.plan(@shown)
+live own_slot =
+  storage.slot("hospital", Hospital(), area: :unsent, on.outside_change: @clock = Clock.now())
 
-fn sample_at(moment: Moment) -> Sample {
-  Sample { hospital: sample.hospital_at(moment), now: moment }
+live opens_sample = storage.slot("opens-sample", true)
+
+// This doesn't follow other tabs, or a count that was meant for the sample could reach real books.
+pub var is_sample = @opens_sample.value
+
+pub live shown = if @is_sample { @sample_slot.value.hospital } else { @own_slot.value }
+pub live now = if @is_sample { @sample_slot.value.now } else { @clock }
+pub live plan = dispatch.plan(@shown)
+pub live is_unreadable = not @is_sample and @own_slot.is_unreadable
+
+task keep_time {
+  loop {
+    await sleep(10s)
+    @clock = Clock.now()
+  }
+}
+
+fn sample_at(moment: Moment) -> Snapshot {
+  Snapshot { hospital: sample.hospital_at(moment), now: moment }
+}
+
+pub fn show_sample(wants_sample: Bool) {
+  @is_sample = wants_sample
+  @opens_sample.set(wants_sample)
 }

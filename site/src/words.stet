@@ -16,6 +16,8 @@ pub fn span(time: Duration) -> Text {
   "{max(minutes, 0)}m"
 }
 
+pub fn whole(number: F64) -> Int { number.round().to_int() else panic("estimates are finite") }
+
 pub fn time_left(outlook: Outlook, now: Moment) -> Text {
   shortage = outlook.shortage else return "Stocked"
   if shortage.at <= now { "Out now" } else { "{span(shortage.at - now)} left" }

@@ -37,6 +37,17 @@ pub fn Books.new() -> Books { Books {} }
 
 pub fn Books.place_of(self, number: CartNumber) -> Place? { @carts.get(number)?.place }
 
+// This adds up the carts and the shelf, and doesn't look at the ledger.
+pub fn Books.in_loop(self) -> Counts {
+  claim every item: Item {
+    result.get(item) + @ledger.missing.get(item) + @ledger.worn_out.get(item)
+      == @ledger.put_into_service.get(item)
+  }
+
+  carts = @carts.values()
+  @shelf.plus(Counts(carts.sum(cart => cart.load.sheets), carts.sum(cart => cart.load.towels)))
+}
+
 // A new cart is clean and empty.
 pub fn Books.add_cart(edit self, now: Moment) -> CartNumber {
   number = @next_number

@@ -36,6 +36,8 @@ pub Ledger is Json
 
 pub fn Ledger.new() -> Ledger { Ledger {} }
 
+pub fn Ledger.losses(self) -> Counts { @missing.plus(@worn_out) }
+
 pub fn Ledger.tally(self, place: Place) -> Tally { @tallies.get(place) else Tally {} }
 
 pub fn Ledger.compare(self, expected: Counts, counted: Counts) -> Difference {

@@ -1,0 +1,27 @@
+import test_tabs { css, wait }
+import ../visits { busy_hospital, open_hospital, sums }
+
+with test_tabs
+
+test "the wards are ranked by the time that they have left" {
+  tab = open_hospital(busy_hospital())
+  wait(30s)
+  expect tab.texts(css(".ranking b")) == ["Birch", "Alder"]
+  expect tab.texts(css(".ranking .left")) == ["2h 59m left", "1d 5h left"]
+  expect tab.texts(css(".ranking small"))
+    == ["About 31 sheets 15 towels", "About 30 sheets 50 towels"]
+  expect tab.attribute(css("li:first-child .gauge span"), "style") == "width: 12%;"
+  expect tab.texts(css(".sector[data-urgency=urgent] text")) == ["Birch", "2h 59m left"]
+  expect tab.texts(css(".hub strong, .hub .reason")) == ["Birch", "Towels run out in 2h 59m"]
+}
+
+test "a ward runs out as time passes" {
+  tab = open_hospital(busy_hospital())
+  wait(181m)
+  expect tab.texts(css(".sector[data-urgency=out] text")) == ["Birch", "Out now"]
+  expect tab.is_visible("Out of towels now")
+}
+
+test "the pieces in the loop and the losses add up to those put into service" {
+  expect sums(open_hospital(busy_hospital())) == ["198", "2", "200", "295", "5", "300"]
+}

@@ -1,0 +1,30 @@
+// Helpers for page tests.
+import json
+import test_tabs { BrowserTab, css, open_blank_tab }
+import ./rules/hospital { Hospital }
+import ./rules/linen { Counts }
+import ./rules/scenes { hour, move, small_hospital }
+
+// Cart 1 has been on Alder for 10 hours, and cart 2 on Birch for 9. Cart 3 spent the day before on
+// Alder, which got through 24 of each item and lost 2 sheets, and is now at soiled pickup. Cart 4
+// is empty in the store. 5 towels have worn out, which leaves 80 sheets and 115 towels on the
+// shelf.
+pub fn busy_hospital() -> Hospital {
+  var hospital = small_hospital(opened: -40)
+  move(edit hospital, -34, 3, :ward(1))
+  move(edit hospital, -10, 1, :ward(1))
+  move(edit hospital, -10, 3, :pickup, counted: Counts(38, 60), unused: Counts(16, 36))
+  move(edit hospital, -9, 2, :ward(2))
+  hospital.apply(:write_off(Counts(0, 5)), hour(-1))
+  hospital
+}
+
+pub fn open_hospital(hospital: Hospital) -> BrowserTab {
+  tab = open_blank_tab()
+  tab.store(:local, "opens-sample", "false")
+  tab.visit("/")
+  tab.store(:unsent, "hospital", json.encode(hospital))
+  tab
+}
+
+pub fn sums(tab: BrowserTab) -> List<Text> { tab.texts(css(".sum b")) }
