@@ -1,5 +1,7 @@
 // A circular board of a hospital's linen carts.
+import widgets/toasts
 import ./desk
+import ./forms/forms { OpenPopup }
 import ./panels/overview { Overview }
 import ./toolbar { Toolbar }
 
@@ -17,5 +19,7 @@ view Page() {
       }
       <Overview/>
     </main>
+    <OpenPopup/>
+    <toasts.ToastList/>
   </div>
 }

@@ -2,7 +2,7 @@
 import json { Json }
 import storage
 import ./rules/dispatch
-import ./rules/hospital { Hospital }
+import ./rules/hospital { Change, Hospital }
 import ./rules/sample
 
 // The sample has a clock of its own, so its wards don't all run out between two visits.
@@ -40,4 +40,15 @@ fn sample_at(moment: Moment) -> Snapshot {
 pub fn show_sample(wants_sample: Bool) {
   @is_sample = wants_sample
   @opens_sample.set(wants_sample)
+}
+
+// Fails with a Refusal if the rules don't allow the change.
+pub fn apply(change: Change) {
+  moment = Clock.now()
+  @clock = moment
+  if @is_sample {
+    @sample_slot.change(it => it.hospital.apply(change, it.now))
+  } else {
+    @own_slot.change(it => it.apply(change, moment))
+  }
 }

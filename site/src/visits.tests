@@ -1,6 +1,6 @@
 // Helpers for page tests.
 import json
-import test_tabs { BrowserTab, css, open_blank_tab }
+import test_tabs { BrowserTab, css, open_blank_tab, wait }
 import ./rules/hospital { Hospital }
 import ./rules/linen { Counts }
 import ./rules/scenes { hour, move, small_hospital }
@@ -24,7 +24,17 @@ pub fn open_hospital(hospital: Hospital) -> BrowserTab {
   tab.store(:local, "opens-sample", "false")
   tab.visit("/")
   tab.store(:unsent, "hospital", json.encode(hospital))
+
+  // This keeps the times that are shown clear of a minute's edge.
+  wait(30s)
   tab
 }
 
 pub fn sums(tab: BrowserTab) -> List<Text> { tab.texts(css(".sum b")) }
+
+pub fn card(number: Int) -> Text { css("#cart-{number}") }
+
+pub fn enter(tab: BrowserTab, title: Str, sheets: Int, towels: Int) {
+  tab.type("{title}: sheets", "{sheets}")
+  tab.type("{title}: towels", "{towels}")
+}

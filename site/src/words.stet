@@ -1,5 +1,6 @@
 // How the page puts things.
 import ./rules/outlook { Outlook }
+import ./rules/refusal { Refusal }
 
 // As in "45m", "3h 6m" or "2d 4h". It rounds down, so a ward never seems to have longer than it
 // has.
@@ -21,6 +22,27 @@ pub fn whole(number: F64) -> Int { number.round().to_int() else panic("estimates
 pub fn time_left(outlook: Outlook, now: Moment) -> Text {
   shortage = outlook.shortage else return "Stocked"
   if shortage.at <= now { "Out now" } else { "{span(shortage.at - now)} left" }
+}
+
+pub fn explain(refusal: Refusal) -> Text {
+  match refusal {
+    :out_of_turn(:store, _) => "A clean cart goes to a ward next."
+    :out_of_turn(:ward(_), _) => "A cart from a ward counts as soiled, so it goes to soiled pickup."
+    :out_of_turn(:pickup, _) => "A soiled cart has to go through washing first."
+    :out_of_turn(:washing, _) => "A washed cart is counted back into the clean store first."
+    :no_such_cart => "That cart has been retired."
+    :not_in_store => "That cart isn’t in the clean store."
+    :not_enough_linen(short_by) => "The shelf is short by {short_by.in_words()}."
+    :unknown_linen(extra) =>
+      "That’s {extra.in_words()} more than the books can explain. Count again, or tick the box."
+    :more_unused_than_counted => "More can’t be unused than is on the cart."
+    :count_too_large => "A count has to be under a million."
+    :no_such_ward => "That ward has been closed."
+    :ward_has_carts => "Collect this ward’s carts before you close it."
+    :blank_name => "Give the ward a name."
+    :name_taken => "Another ward has that name."
+    :empty_full_load => "A full cart has at least one sheet and one towel."
+  }
 }
 
 expect [-5m, 59s, 45m, 3h, 186m, 24h, 52h + 59m].map(span)

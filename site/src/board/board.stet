@@ -1,5 +1,6 @@
 // The circular board.
 import ../desk
+import ../popup
 import ./card { Card }
 import ./geometry { board_size }
 import ./hub { Hub }
@@ -14,7 +15,7 @@ pub view Board() {
     <Hub/>
     for spot in @layout.spots {
       cart = desk.shown.books.carts.get(spot.cart) else continue
-      <Card cart={cart} spot={spot}/>
+      <Card cart={cart} spot={spot} on.click={popup.move_on(spot.cart)}/>
     }
   </div>
 }

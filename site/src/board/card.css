@@ -41,6 +41,14 @@
   background: repeating-linear-gradient(135deg, var(--popover) 0 0.3em, var(--wash) 0.3em 0.6em);
 }
 
+.suggested b { color: white }
+.suggested { background: var(--fill); animation: beckon 2s ease-out infinite }
+
+@keyframes beckon {
+  from { box-shadow: 0 0 0 0 #17786f99 }
+  to { box-shadow: 0 0 0 0.9em #17786f00 }
+}
+
 b { flex: 1; font-size: 1.35em; font-weight: 700; text-align: center }
 
 .load { display: grid; gap: 0.14em; min-width: 2em; font-size: 0.8em; font-weight: 600; text-align: center }
@@ -58,5 +66,5 @@ b { flex: 1; font-size: 1.35em; font-weight: 700; text-align: center }
 }
 
 @media (prefers-reduced-motion: reduce) {
-  .cart { transition: none }
+  .cart { transition: none; animation: none }
 }

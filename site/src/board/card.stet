@@ -11,6 +11,7 @@ pub view Card(cart: Cart, spot: Spot, ...button) {
 
   <button
     class="cart plain"
+    class.suggested={desk.plan.advice is :deliver(next) and next.cart == spot.cart}
     id="cart-{spot.cart}"
     data-stage={cart.place.stage()}
     aria-label="Cart {spot.cart}, {desk.shown.name_of(cart.place)}, {cart.load.in_words()}"

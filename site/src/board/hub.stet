@@ -1,5 +1,6 @@
 // The middle of the ring, which says what to do next.
 import ../desk
+import ../popup
 import ../rules/outlook { Outlook }
 import ../words
 
@@ -10,7 +11,22 @@ pub view Hub() {
       <strong>{first.name}</strong>
       <p class="reason">{reason(first, desk.now)}</p>
     }
+    <NextStep/>
   </section>
+}
+
+view NextStep() {
+  match desk.plan.advice {
+    :deliver(next) => <button
+      class="primary"
+      on.click={popup.hand_over(next.cart, :ward(next.ward))}
+    >
+      "Send cart {next.cart}"
+    </button>
+    :no_wards => <p>"There are no wards yet."</p>
+    :no_clean_cart => <p class="warning">"No clean cart is in the store."</p>
+    :no_linen(item) => <p class="warning">"The store has no {item.name}."</p>
+  }
 }
 
 fn reason(outlook: Outlook, now: Moment) -> Text {

@@ -5,7 +5,6 @@ with test_tabs
 
 test "the wards are ranked by the time that they have left" {
   tab = open_hospital(busy_hospital())
-  wait(30s)
   expect tab.texts(css(".ranking b")) == ["Birch", "Alder"]
   expect tab.texts(css(".ranking .left")) == ["2h 59m left", "1d 5h left"]
   expect tab.texts(css(".ranking small"))
