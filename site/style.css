@@ -38,4 +38,5 @@ html, body { background: var(--paper) }
 }
 
 .panel > header { display: flex; flex-wrap: wrap; gap: 0.5rem; align-items: center; justify-content: space-between }
-.panel h2, dialog h2 { font-size: 1.2rem }
+h1, h2, h3, p { margin-block: 0 }
+.panel h2, dialog h2 { font: 700 1.2rem / 1.3 var(--font-heading); overflow-wrap: anywhere }

@@ -5,3 +5,5 @@
   margin-inline: auto;
   user-select: none;
 }
+
+.dragging { cursor: grabbing }

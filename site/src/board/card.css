@@ -20,8 +20,14 @@
   font-variant-numeric: tabular-nums;
   line-height: 1;
   transform: rotate(var(--angle)) translateY(calc(-1 * var(--distance))) rotate(calc(-1 * var(--angle)));
-  transition: transform 0.7s ease-in-out, border-color 0.7s;
+  translate: var(--pull-x) var(--pull-y);
+  transition: transform 0.7s ease-in-out, border-color 0.7s, translate 0.25s;
+  cursor: grab;
+  touch-action: none;
 }
+
+.cart:hover { box-shadow: 0 0.2em 0.7em #0004 }
+.cart.held { z-index: 1; box-shadow: 0 0.6em 1.4em #0005; transition: none; animation: none }
 
 .cart::before, .cart::after {
   content: "";

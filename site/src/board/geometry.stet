@@ -5,6 +5,9 @@ pub const board_size = 1000.0
 
 const radians_per_degree = 3.141592653589793 / 180.0
 
+// A length as a share of the board's width, for CSS.
+pub fn percent(length: F64) -> F64 { length * 100.0 / board_size }
+
 pub data Point { x: F64, y: F64 }
 
 pub fn polar(angle: F64, radius: F64) -> Point {

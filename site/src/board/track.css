@@ -10,3 +10,8 @@ text.name { font-weight: 700 }
 .flow-line, .flow-arrow { fill: none; stroke: var(--input); stroke-linecap: round; stroke-linejoin: round }
 .flow-line { stroke-width: 2; stroke-dasharray: 0.1 8 }
 .flow-arrow { stroke-width: 2.5 }
+
+.sector { transition: opacity 0.2s }
+[data-drop="barred"] { opacity: 0.35 }
+[data-drop="chosen"] .floor { fill: color-mix(in srgb, var(--success-mark) 35%, var(--wash)) }
+[data-drop="refusing"] .floor { fill: color-mix(in srgb, var(--destructive) 25%, var(--wash)) }

@@ -1,5 +1,6 @@
 // The drawing of the ring itself, on which the cart cards lie.
 import ../desk
+import ../rules/places { Place }
 import ../words
 import ./geometry { Arc }
 import ./ring { Sector, inner_radius, outer_radius, rim_radius }
@@ -9,13 +10,30 @@ const name_size = 25.0
 // About how wide a letter is, as a share of its font's size.
 const letter_width = 0.58
 
-pub view Track(sectors: [Sector]) {
+// Where a cart that's being dragged came from, and what it's over.
+pub data Aim { from: Place, over: Place? }
+
+type Welcome = home | allowed | chosen | barred | refusing
+
+fn Aim.welcome_at(self, place: Place) -> Welcome {
+  if place == @from { return :home }
+  match (@from.leads_to(place), @over == place) {
+    (true, false) => :allowed
+    (true, true) => :chosen
+    (false, false) => :barred
+    (false, true) => :refusing
+  }
+}
+
+pub view Track(sectors: [Sector], aim: Aim?) {
   <svg
     viewBox="-500 -500 1000 1000"
     role="img"
     aria-label="The loop runs clockwise from the clean store to the wards, soiled pickup and washing."
   >
-    for index, sector in sectors { <SectorShape index={index} sector={sector}/> }
+    for index, sector in sectors {
+      <SectorShape index={index} sector={sector} welcome={aim?.welcome_at(sector.place)}/>
+    }
     <circle class="flow-line" r={inner_radius - 14.0}/>
     for step in 0..12 {
       <path
@@ -27,7 +45,7 @@ pub view Track(sectors: [Sector]) {
   </svg>
 }
 
-view SectorShape(index: Int, sector: Sector) {
+view SectorShape(index: Int, sector: Sector, welcome: Welcome?) {
   live outlook = desk.plan.ranking.first_where(ranked => sector.place == :ward(ranked.ward))
   live detail = if @outlook is some(outlook) {
     words.time_left(outlook, desk.now)
@@ -35,7 +53,12 @@ view SectorShape(index: Int, sector: Sector) {
     desk.shown.carts_at(sector.place).size.with_noun("cart", "carts")
   }
 
-  <g class="sector" data-stage={sector.place.stage()} data-urgency={@outlook?.urgency(desk.now)}>
+  <g
+    class="sector"
+    data-drop={welcome}
+    data-stage={sector.place.stage()}
+    data-urgency={@outlook?.urgency(desk.now)}
+  >
     <path class="floor" d={sector.arc.band(inner_radius, outer_radius)}/>
     <path class="rim" d={sector.arc.band(outer_radius, rim_radius)}/>
     <Label
