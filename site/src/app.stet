@@ -1,12 +1,20 @@
 // A circular board of a hospital's linen carts.
+import widgets/shortcuts
 import widgets/toasts
+import widgets/tooltips
+import ./commands
 import ./desk
 import ./forms/forms { OpenPopup }
 import ./panels/overview { Overview }
 import ./toolbar { Toolbar }
 
 view Page() {
-  <div class="app">
+  var keys = shortcuts.Listener()
+
+  <div
+    class="app"
+    on.keydown={if @keys.press(event, commands.all) is some(id) { commands.run(id) }}
+  >
     <header class="top">
       <h1><img src="/icon.svg" alt=""/>"Linen Cart Loop"</h1>
       <Toolbar/>
@@ -21,5 +29,6 @@ view Page() {
     </main>
     <OpenPopup/>
     <toasts.ToastList/>
+    <tooltips.Tooltips/>
   </div>
 }

@@ -1,6 +1,7 @@
 // The distributor's desk: the hospital that's on show, its clock, and the way to change it.
 import json { Json }
 import storage
+import extra/undo
 import ./rules/dispatch
 import ./rules/hospital { Change, Hospital }
 import ./rules/sample
@@ -10,11 +11,17 @@ data Snapshot is Json { hospital: Hospital, now: Moment }
 
 var fresh_sample = sample_at(Clock.now().round_down(1h))
 var clock = Clock.now()
+var history = undo.History<Snapshot>.new(max_steps: 50)
 
-live sample_slot = storage.slot("sample", @fresh_sample)
+live sample_slot =
+  storage.slot("sample", @fresh_sample, on.outside_change: take_outside_change(of_sample: true))
 
-live own_slot =
-  storage.slot("hospital", Hospital(), area: :unsent, on.outside_change: @clock = Clock.now())
+live own_slot = storage.slot(
+  "hospital",
+  Hospital(),
+  area: :unsent,
+  on.outside_change: take_outside_change(of_sample: false),
+)
 
 live opens_sample = storage.slot("opens-sample", true)
 
@@ -24,6 +31,8 @@ pub var is_sample = @opens_sample.value
 pub live shown = if @is_sample { @sample_slot.value.hospital } else { @own_slot.value }
 pub live now = if @is_sample { @sample_slot.value.now } else { @clock }
 pub live plan = dispatch.plan(@shown)
+pub live can_undo = @history.can_undo()
+pub live can_redo = @history.can_redo()
 pub live is_unreadable = not @is_sample and @own_slot.is_unreadable
 
 task keep_time {
@@ -37,7 +46,15 @@ fn sample_at(moment: Moment) -> Snapshot {
   Snapshot { hospital: sample.hospital_at(moment), now: moment }
 }
 
+fn take_outside_change(of_sample: Bool) {
+  @clock = Clock.now()
+
+  // Undoing a step from before it would erase the other tab's work.
+  if of_sample == @is_sample { @history.clear() }
+}
+
 pub fn show_sample(wants_sample: Bool) {
+  if wants_sample != @is_sample { @history.clear() }
   @is_sample = wants_sample
   @opens_sample.set(wants_sample)
 }
@@ -46,9 +63,34 @@ pub fn show_sample(wants_sample: Bool) {
 pub fn apply(change: Change) {
   moment = Clock.now()
   @clock = moment
-  if @is_sample {
-    @sample_slot.change(it => it.hospital.apply(change, it.now))
+  before = if @is_sample {
+    @sample_slot.change(it => apply_to(edit it.hospital, change, it.now))
   } else {
-    @own_slot.change(it => it.apply(change, moment))
+    @own_slot.change(it => apply_to(edit it, change, moment))
   }
+
+  @history.record(before)
+}
+
+// Returns the hospital as it was.
+fn apply_to(edit hospital: Hospital, change: Change, moment: Moment) -> Snapshot {
+  before = Snapshot { hospital, now: moment }
+  hospital.apply(change, moment)
+  before
+}
+
+fn snapshot() -> Snapshot { Snapshot { hospital: @shown, now: @now } }
+
+fn save(state: Snapshot) {
+  if @is_sample { @sample_slot.set(state) } else { @own_slot.set(state.hospital) }
+}
+
+pub fn step_back() {
+  var state = snapshot()
+  if @history.undo(edit state) { save(state) }
+}
+
+pub fn step_forward() {
+  var state = snapshot()
+  if @history.redo(edit state) { save(state) }
 }

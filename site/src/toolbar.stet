@@ -1,4 +1,5 @@
 // The controls at the top of every screen.
+import icons { Icon }
 import ./desk
 
 pub view Toolbar() {
@@ -9,5 +10,23 @@ pub view Toolbar() {
         "My hospital"
       </button>
     </div>
+    <button
+      class="ghost icon"
+      aria-label="Undo"
+      data-tip="Undo"
+      disabled={not desk.can_undo}
+      on.click={desk.step_back()}
+    >
+      <Icon name={icons.undo_2}/>
+    </button>
+    <button
+      class="ghost icon"
+      aria-label="Redo"
+      data-tip="Redo"
+      disabled={not desk.can_redo}
+      on.click={desk.step_forward()}
+    >
+      <Icon name={icons.redo_2}/>
+    </button>
   </div>
 }

@@ -1,0 +1,52 @@
+import test_tabs { open_tab, role }
+import ./visits { busy_hospital, card, enter, open_hospital, sums }
+
+with test_tabs
+
+test "Undo takes back a handover and its loss, and Redo makes them again" {
+  tab = open_hospital(busy_hospital())
+  expect tab.is_disabled("Undo") and tab.is_disabled("Redo")
+  tab.click(card(3))
+  enter(tab, "On the cart", 3, 60)
+  tab.click("Wash")
+  tab.click("Undo")
+  expect tab.name_of(card(3)) == "Cart 3, Soiled pickup, 38 sheets and 60 towels"
+  expect sums(tab)[..3] == ["198", "2", "200"]
+  tab.click("Redo")
+  expect sums(tab)[..3] == ["163", "37", "200"]
+  tab.press("ctrl+z")
+  tab.reload()
+  expect sums(tab)[..3] == ["198", "2", "200"]
+}
+
+test "a refused change isn't a step to undo" {
+  tab = open_hospital(busy_hospital())
+  tab.press("n")
+  expect tab.is_visible(role(:dialog, "Deliver cart 4"))
+  enter(tab, "On the cart", 500, 0)
+  tab.click("Deliver")
+  tab.click("Cancel")
+  expect tab.is_disabled("Undo")
+}
+
+test "Undo can't erase another tab's work" {
+  (first, second) = (open_hospital(busy_hospital()), open_tab("/"))
+  first.click("Send cart 4")
+  first.click("Deliver")
+  expect first.is_enabled("Undo")
+  second.click(card(3))
+  second.click("Wash")
+  expect first.is_disabled("Undo")
+  expect first.name_of(card(3)).contains("Washing") and second.name_of(card(4)).contains("Birch")
+}
+
+test "work on the sample never reaches a person's own hospital" {
+  tab = open_hospital(busy_hospital())
+  saved = tab.stored(:unsent, "hospital")
+  tab.click("Sample")
+  tab.press("n")
+  tab.click("Deliver")
+  tab.click("My hospital")
+  tab.press("ctrl+z")
+  expect tab.stored(:unsent, "hospital") == saved
+}
