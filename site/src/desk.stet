@@ -4,6 +4,8 @@ import storage
 import extra/undo
 import ./rules/dispatch
 import ./rules/hospital { Change, Hospital }
+import ./rules/outlook { Outlook }
+import ./rules/places { Place }
 import ./rules/sample
 
 // The sample has a clock of its own, so its wards don't all run out between two visits.
@@ -40,6 +42,10 @@ task keep_time {
     await sleep(10s)
     @clock = Clock.now()
   }
+}
+
+pub fn outlook_at(place: Place) -> Outlook? {
+  @plan.ranking.first_where(ranked => place == :ward(ranked.ward))
 }
 
 fn sample_at(moment: Moment) -> Snapshot {

@@ -2,21 +2,31 @@
 import widgets/toasts
 import ./desk
 import ./rules/books { Cart, CartNumber }
-import ./rules/places { Place }
+import ./rules/hospital { Change }
+import ./rules/places { Place, WardId }
 import ./words
 
 // A handover keeps its cart as it was when the dialog opened, since another tab may move it.
-pub type Popup = handover(number: CartNumber, cart: Cart, to: Place)
+pub type Popup =
+  | handover(number: CartNumber, cart: Cart, to: Place)
+  | ward(WardId)
+  | add_ward
+  | edit_ward(WardId)
+  | count_ward(WardId)
 
 pub var current: Popup? = none
 
-live is_outdated =
-  @current is some(:handover(number, cart, _)) and desk.shown.books.carts.get(number) != cart
+live why_outdated: Text? = match @current {
+  some(:handover(number, cart, _)) if desk.shown.books.carts.get(number) != cart =>
+    "That cart has already been moved."
+  some(:ward(id)) if not desk.shown.is_open(id) => words.explain(:no_such_ward)
+  else => none
+}
 
 task close_when_outdated {
-  run while @is_outdated
+  restart on @why_outdated
 
-  toasts.show("That cart has already been moved.", kind: :warning)
+  toasts.show(@why_outdated else return, kind: :warning)
   close()
 }
 
@@ -27,6 +37,12 @@ pub fn close() { @current = none }
 pub fn finish(message: Str) {
   toasts.show(message, kind: :success, duration: 3s)
   close()
+}
+
+// Makes a change that needs no form.
+pub fn make(change: Change, message: Str) {
+  desk.apply(change) catch refusal { return toasts.show(words.explain(refusal), kind: :warning) }
+  finish(message)
 }
 
 // Asks for a cart's count, or says why it can't go there.

@@ -38,3 +38,5 @@ pub fn enter(tab: BrowserTab, title: Str, sheets: Int, towels: Int) {
   tab.type("{title}: sheets", "{sheets}")
   tab.type("{title}: towels", "{towels}")
 }
+
+pub fn open_ward(tab: BrowserTab, name: Str) { tab.click(css(".ranking button", showing: name)) }

@@ -1,6 +1,7 @@
 // How the page puts things.
 import ./rules/outlook { Outlook }
 import ./rules/refusal { Refusal }
+import ./rules/usage { Usage }
 
 // As in "45m", "3h 6m" or "2d 4h". It rounds down, so a ward never seems to have longer than it
 // has.
@@ -24,6 +25,20 @@ pub fn time_left(outlook: Outlook, now: Moment) -> Text {
   if shortage.at <= now { "Out now" } else { "{span(shortage.at - now)} left" }
 }
 
+pub fn shortage(outlook: Outlook, now: Moment) -> Text {
+  first = outlook.shortage else return "Not expected to run out"
+  if first.at <= now { return "Out of {first.item.name} now" }
+  "{first.item.label} run out in {span(first.at - now)}"
+}
+
+pub fn basis(use: Usage) -> Text {
+  if use.is_learned {
+    return "learned from {use.collections.with_noun("collection", "collections")}"
+  }
+
+  if use.collections == 0 { "still a guess" } else { "partly a guess" }
+}
+
 pub fn explain(refusal: Refusal) -> Text {
   match refusal {
     :out_of_turn(:store, _) => "A clean cart goes to a ward next."
@@ -37,8 +52,8 @@ pub fn explain(refusal: Refusal) -> Text {
       "That’s {extra.in_words()} more than the books can explain. Count again, or tick the box."
     :more_unused_than_counted => "More can’t be unused than is on the cart."
     :count_too_large => "A count has to be under a million."
-    :no_such_ward => "That ward has been closed."
-    :ward_has_carts => "Collect this ward’s carts before you close it."
+    :no_such_ward => "That ward has been removed."
+    :ward_has_carts => "Collect this ward’s carts before you remove it."
     :blank_name => "Give the ward a name."
     :name_taken => "Another ward has that name."
     :empty_full_load => "A full cart has at least one sheet and one towel."

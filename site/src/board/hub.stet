@@ -1,7 +1,6 @@
 // The middle of the ring, which says what to do next.
 import ../desk
 import ../popup
-import ../rules/outlook { Outlook }
 import ../words
 
 pub view Hub() {
@@ -9,7 +8,7 @@ pub view Hub() {
     if desk.plan.ranking.first() is some(first) {
       <h2>"Next delivery"</h2>
       <strong>{first.name}</strong>
-      <p class="reason">{reason(first, desk.now)}</p>
+      <p class="reason">{words.shortage(first, desk.now)}</p>
     }
     <NextStep/>
   </section>
@@ -27,10 +26,4 @@ view NextStep() {
     :no_clean_cart => <p class="warning">"No clean cart is in the store."</p>
     :no_linen(item) => <p class="warning">"The store has no {item.name}."</p>
   }
-}
-
-fn reason(outlook: Outlook, now: Moment) -> Text {
-  shortage = outlook.shortage else return "No ward is expected to run out"
-  if shortage.at <= now { return "Out of {shortage.item.name} now" }
-  "{shortage.item.label} run out in {words.span(shortage.at - now)}"
 }

@@ -46,7 +46,7 @@ pub view Track(sectors: [Sector], aim: Aim?) {
 }
 
 view SectorShape(index: Int, sector: Sector, welcome: Welcome?) {
-  live outlook = desk.plan.ranking.first_where(ranked => sector.place == :ward(ranked.ward))
+  live outlook = desk.outlook_at(sector.place)
   live detail = if @outlook is some(outlook) {
     words.time_left(outlook, desk.now)
   } else {

@@ -13,6 +13,8 @@ li { margin: 0 }
   text-align: start;
 }
 
+.ward:hover { background: var(--secondary) }
+
 .rank {
   grid-row: span 2;
   display: grid;

@@ -1,5 +1,7 @@
 // The wards, in the order that they'll run out.
+import icons { Icon }
 import ../desk
+import ../popup
 import ../rules/linen { Item }
 import ../rules/outlook { Outlook }
 import ../rules/usage { days_between }
@@ -7,7 +9,12 @@ import ../words
 
 pub view Ranking() {
   <section class="panel">
-    <header><h2>"Who runs out first"</h2></header>
+    <header>
+      <h2>"Who runs out first"</h2>
+      <button class="ghost small" on.click={popup.open(:add_ward)}>
+        <Icon name={icons.plus}/>"Add ward"
+      </button>
+    </header>
     if desk.plan.ranking.is_empty() { <p class="muted">"Your wards will be ranked here."</p> }
     <ol class="ranking">
       for index, outlook in desk.plan.ranking { <li><Row rank={index + 1} outlook={outlook}/></li> }
@@ -16,7 +23,11 @@ pub view Ranking() {
 }
 
 view Row(rank: Int, outlook: Outlook) {
-  <div class="ward" data-urgency={outlook.urgency(desk.now)}>
+  <button
+    class="ward plain"
+    data-urgency={outlook.urgency(desk.now)}
+    on.click={popup.open(:ward(outlook.ward))}
+  >
     <span class="rank">"{rank}"</span>
     <b>{outlook.name}</b>
     <span class="left">{words.time_left(outlook, desk.now)}</span>
@@ -29,7 +40,7 @@ view Row(rank: Int, outlook: Outlook) {
       }
     </small>
     <span class="gauge"><span style.width="{percent_of_day_left(outlook, desk.now)}%"></span></span>
-  </div>
+  </button>
 }
 
 fn percent_of_day_left(outlook: Outlook, now: Moment) -> Int {
