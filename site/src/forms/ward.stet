@@ -8,6 +8,7 @@ import ../rules/outlook { Outlook }
 import ../rules/places { WardId }
 import ../words
 import ./change_form { ChangeForm }
+import ./chart { SupplyChart }
 import ./fields { CountFields, Draft }
 
 pub view WardDetails(outlook: Outlook) {
@@ -19,6 +20,7 @@ pub view WardDetails(outlook: Outlook) {
           {words.shortage(outlook, desk.now)}
         </span>
       </header>
+      <SupplyChart outlook={outlook} now={desk.now}/>
       <dl class="figures">
         for item in Item.all {
           <div data-item={item}>

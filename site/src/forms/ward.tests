@@ -69,3 +69,15 @@ test "a ward is removed once its carts have gone, and its details close in every
   tab.click("Undo")
   expect ranked(other) == ["Birch", "Alder"] and other.count(role(:dialog)) == 0
 }
+
+test "the chart rises at a delivery, and falls to nothing when each item runs out" {
+  tab = open_hospital(busy_hospital())
+  open_ward(tab, "Birch")
+  expect tab.texts(css(".scale span")) == ["60", "30", "0"]
+
+  // Now is at 72. The ward opened 40 hours ago, and its cart came 9 hours ago.
+  expect tab.attribute(css("polyline[data-item=towels]"), "points")
+    == "0.0,100.0 32.0,100.0 63.0,100.0 63.0,0.0 75.0,100.0 120.0,100.0"
+  expect tab.attribute(css("polyline[data-item=sheets]"), "points")
+    == "0.0,100.0 32.0,100.0 63.0,100.0 63.0,33.3 103.0,100.0 120.0,100.0"
+}

@@ -99,6 +99,12 @@ pub fn Supply.left_at(self, at: Moment) -> F64 {
   @left_of(level, at)
 }
 
+pub fn Supply.between(self, from: Moment, to: Moment) -> List<Level> {
+  [Level { at: from, pieces: @left_at(from) }]
+    + @levels.filter(level => from < level.at <= to)
+    + [Level { at: to, pieces: @left_at(to) }]
+}
+
 // When the last piece goes, which may be in the past. It's none if some is left and none is used.
 pub fn Supply.runs_out(self) -> Moment? {
   last_stocked = @levels.find_last_where(level => level.pieces > 0.0) else return @levels[0].at
