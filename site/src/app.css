@@ -5,6 +5,12 @@
 h1 { display: flex; align-items: center; gap: 0.6rem; font-size: 1.35rem; white-space: nowrap }
 h1 img { width: 1.75rem }
 
+.screen { margin: 0; padding: 0 }
+
+@media (max-width: 60rem) {
+  .screens { order: 1; flex-basis: 100% }
+}
+
 @media (max-width: 40rem) {
   .app { padding-inline: 0.5rem }
 }

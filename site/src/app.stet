@@ -1,14 +1,22 @@
 // A circular board of a hospital's linen carts.
 import widgets/shortcuts
+import widgets/tabs
 import widgets/toasts
 import widgets/tooltips
 import ./commands
 import ./desk
 import ./forms/forms { OpenPopup }
 import ./panels/overview { Overview }
+import ./panels/stock { Stock }
 import ./toolbar { Toolbar }
 
+table Screen | label: Str {
+  board      | "Board"
+  stock      | "Stock"
+}
+
 view Page() {
+  var screen = Screen.board
   var keys = shortcuts.Listener()
 
   <div
@@ -17,6 +25,16 @@ view Page() {
   >
     <header class="top">
       <h1><img src="/icon.svg" alt=""/>"Linen Cart Loop"</h1>
+      <tabs.Tabs
+        id="screens"
+        class="screens"
+        aria-label="Screens"
+        items={Screen.all}
+        selected={@screen}
+        on.select={@screen = value}
+      >
+        view label(tab) { {tab.label} }
+      </tabs.Tabs>
       <Toolbar/>
     </header>
     <main>
@@ -25,7 +43,12 @@ view Page() {
           "The hospital that’s saved in this browser couldn’t be read. A change will replace it."
         </p>
       }
-      <Overview/>
+      <tabs.Panel id="screens" class="screen">
+        match @screen {
+          :board => <Overview/>
+          :stock => <Stock/>
+        }
+      </tabs.Panel>
     </main>
     <OpenPopup/>
     <toasts.ToastList/>

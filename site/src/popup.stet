@@ -13,6 +13,10 @@ pub type Popup =
   | add_ward
   | edit_ward(WardId)
   | count_ward(WardId)
+  | new_linen
+  | write_off
+  | count_shelf
+  | full_load
 
 pub var current: Popup? = none
 
@@ -43,6 +47,10 @@ pub fn finish(message: Str) {
 pub fn make(change: Change, message: Str) {
   desk.apply(change) catch refusal { return toasts.show(words.explain(refusal), kind: :warning) }
   finish(message)
+}
+
+pub fn add_cart() {
+  make(:add_cart, "Cart {desk.shown.books.next_number} is in the clean store.")
 }
 
 // Asks for a cart's count, or says why it can't go there.

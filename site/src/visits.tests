@@ -40,3 +40,5 @@ pub fn enter(tab: BrowserTab, title: Str, sheets: Int, towels: Int) {
 }
 
 pub fn open_ward(tab: BrowserTab, name: Str) { tab.click(css(".ranking button", showing: name)) }
+
+pub fn rows(tab: BrowserTab) -> List<Text> { tab.texts(css("tbody tr:has(td + td)")) }

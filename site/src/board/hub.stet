@@ -22,8 +22,17 @@ view NextStep() {
     >
       "Send cart {next.cart}"
     </button>
-    :no_wards => <p>"There are no wards yet."</p>
-    :no_clean_cart => <p class="warning">"No clean cart is in the store."</p>
-    :no_linen(item) => <p class="warning">"The store has no {item.name}."</p>
+    :no_wards => {
+      <strong>"An empty loop"</strong>
+      <button class="primary" on.click={popup.open(:add_ward)}>"Add your first ward"</button>
+    }
+    :no_clean_cart => {
+      <p class="warning">"No clean cart is in the store."</p>
+      <button on.click={popup.add_cart()}>"Add a cart"</button>
+    }
+    :no_linen(item) => {
+      <p class="warning">"The store has no {item.name}."</p>
+      <button on.click={popup.open(:new_linen)}>"Add linen"</button>
+    }
   }
 }

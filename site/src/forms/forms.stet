@@ -2,6 +2,7 @@
 import ../desk
 import ../popup
 import ./handover { HandoverForm }
+import ./shelf { FullLoadForm, NewLinenForm, ShelfCountForm, WriteOffForm }
 import ./ward { WardCountForm, WardDetails, WardForm }
 
 pub view OpenPopup() {
@@ -13,5 +14,9 @@ pub view OpenPopup() {
     :add_ward => <WardForm id={none}/>
     :edit_ward(id) => <WardForm id={id}/>
     :count_ward(id) => <WardCountForm id={id}/>
+    :new_linen => <NewLinenForm/>
+    :write_off => <WriteOffForm/>
+    :count_shelf => <ShelfCountForm/>
+    :full_load => <FullLoadForm/>
   }
 }

@@ -62,11 +62,7 @@ pub view HandoverForm(number: CartNumber, cart: Cart, destination: Place) {
       has_focus={true}
     />
     if cart.place is :ward(_) {
-      <CountFields
-        title="Still unused"
-        hint="The ward’s use is learned from this"
-        draft={edit @unused}
-      />
+      <CountFields title="Still unused" hint="What the ward didn’t need" draft={edit @unused}/>
     }
     if @counted.counts() is some(pieces) {
       if cart.place is :store {

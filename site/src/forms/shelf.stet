@@ -1,0 +1,83 @@
+// The dialogs about the linen in the clean store.
+import ../desk
+import ../rules/books { Count }
+import ../rules/hospital { Change }
+import ./change_form { ChangeForm }
+import ./fields { CountFields, Draft }
+import ./verdict { Verdict }
+
+pub view NewLinenForm() {
+  var added = Draft {}
+  live change = @added.counts().map(pieces => Change.put_into_service(pieces))
+
+  <ChangeForm
+    title="Put linen into service"
+    accept="Add"
+    change={@change}
+    done="The new linen is on the shelf."
+  >
+    <CountFields
+      title="New linen"
+      hint="It goes on the store’s shelf"
+      draft={edit @added}
+      has_focus={true}
+    />
+  </ChangeForm>
+}
+
+pub view WriteOffForm() {
+  var worn = Draft {}
+  live change = @worn.counts().map(pieces => Change.write_off(pieces))
+
+  <ChangeForm
+    title="Write off worn linen"
+    accept="Record"
+    change={@change}
+    done="That’s recorded as worn out."
+  >
+    <CountFields
+      title="Worn out"
+      hint="It comes off the store’s shelf"
+      draft={edit @worn}
+      has_focus={true}
+    />
+  </ChangeForm>
+}
+
+pub view ShelfCountForm() {
+  var counted = Draft(desk.shown.books.shelf)
+  var accepts_unknown = false
+  live change = @counted.counts()
+    .map(pieces => Change.count_shelf(Count { pieces, accepts_unknown: @accepts_unknown }))
+
+  <ChangeForm title="Count the shelf" accept="Record" change={@change} done="The shelf is counted.">
+    <CountFields
+      title="On the shelf"
+      hint="Leave out what’s on carts"
+      draft={edit @counted}
+      has_focus={true}
+    />
+    if @counted.counts() is some(pieces) {
+      <Verdict
+        place={:store}
+        expected={desk.shown.books.shelf}
+        counted={pieces}
+        accepts_unknown={edit @accepts_unknown}
+      />
+    }
+  </ChangeForm>
+}
+
+pub view FullLoadForm() {
+  var load = Draft(desk.shown.full_load)
+  live change = @load.counts().map(pieces => Change.set_full_load(pieces))
+
+  <ChangeForm
+    title="Change the full load"
+    accept="Save"
+    change={@change}
+    done="Carts will be packed to that load."
+  >
+    <CountFields title="A full cart" draft={edit @load} has_focus={true}/>
+  </ChangeForm>
+}

@@ -1,0 +1,109 @@
+// The shelf and the carts, and the ways to add to them or take from them.
+import fields
+import icons { Icon }
+import extra/data_table { column }
+import ../desk
+import ../popup
+import ../rules/books { Cart, CartNumber }
+import ../rules/linen { Counts, Item }
+import ../words
+
+pub view Stock() {
+  <div class="stock">
+    <div class="stack">
+      <section class="panel shelf">
+        <h2>"On the shelf"</h2>
+        <p class="muted">"Carts are topped up from here as they leave the clean store."</p>
+        <Figures counts={desk.shown.books.shelf}/>
+        <div class="row">
+          <button on.click={popup.open(:new_linen)}>"Add linen"</button>
+          <button on.click={popup.open(:count_shelf)}>"Count"</button>
+          <button on.click={popup.open(:write_off)}>"Write off"</button>
+        </div>
+      </section>
+      <section class="panel full-load">
+        <h2>"A full load"</h2>
+        <Figures counts={desk.shown.full_load}/>
+        <div class="row"><button on.click={popup.open(:full_load)}>"Change"</button></div>
+      </section>
+    </div>
+    <Carts/>
+  </div>
+}
+
+view Figures(counts: Counts) {
+  <dl class="figures">
+    for item in Item.all {
+      <div data-item={item}><dt>{item.label}</dt><dd>{counts.get(item).with_commas()}</dd></div>
+    }
+  </dl>
+}
+
+data Row { number: CartNumber, place: Text, waited: Duration, load: Counts, is_clean: Bool }
+Row is fields.Fields
+
+fn row_of(number: CartNumber, cart: Cart) -> Row {
+  Row {
+    number,
+    place: desk.shown.name_of(cart.place),
+    waited: desk.now - cart.since,
+    load: cart.load,
+    is_clean: cart.place is :store,
+  }
+}
+
+view Carts() {
+  live columns = [
+    column("number", "Cart", width: 80),
+    column("place", "Place", cell_class: "wrap"),
+    column("waited", "There for"),
+    column("load.sheets", "Sheets"),
+    column("load.towels", "Towels"),
+    data_table.actions_column("Actions", width: 170),
+  ]
+  live rows = desk.shown.books.carts.map((number, cart) => row_of(number, cart))
+  live table = data_table.table(
+    @rows,
+    row => "{row.number}",
+    @columns,
+    default_sort: "number",
+    is_paged: false,
+  )
+
+  <section class="panel">
+    <header>
+      <h2>{@rows.size.with_noun("cart", "carts")}</h2>
+      <button on.click={popup.add_cart()}><Icon name={icons.plus}/>"Add a cart"</button>
+    </header>
+    <data_table.Table table={@table} label="Carts" empty="There are no carts yet.">
+      view cell(row, field) {
+        match field {
+          "number" => "Cart {row.number}"
+          "waited" => "{words.span(row.waited)}"
+          "actions" => if row.is_clean {
+            <div class="cart-actions"><CartActions number={row.number} load={row.load}/></div>
+          }
+          else => "{@table.cell_text(row, field)}"
+        }
+      }
+    </data_table.Table>
+  </section>
+}
+
+view CartActions(number: CartNumber, load: Counts) {
+  <button
+    class="ghost small"
+    aria-label="Unload cart {number}"
+    disabled={load.is_empty()}
+    on.click={popup.make(:unload_cart(number), "Cart {number}’s linen is on the shelf.")}
+  >
+    "Unload"
+  </button>
+  <button
+    class="ghost small"
+    aria-label="Retire cart {number}"
+    on.click={popup.make(:retire_cart(number), "Cart {number} retired.")}
+  >
+    "Retire"
+  </button>
+}
