@@ -41,6 +41,8 @@ html, body { background: var(--paper) }
 h1, h2, h3, p { margin-block: 0 }
 .panel h2, dialog h2 { font: 700 1.2rem / 1.3 var(--font-heading); overflow-wrap: anywhere }
 
+.panel h2.headline { font-size: 1.7rem }
+
 .figures { display: grid; grid-template-columns: repeat(auto-fit, minmax(8.5rem, 1fr)); gap: 0.75rem; margin: 0 }
 .figures > div { padding: 0.7rem 1rem; border: 1px solid var(--border); border-radius: 14px; background: var(--card) }
 .figures dt { color: var(--item, var(--muted-foreground)); font-weight: 600 }

@@ -6,12 +6,14 @@ import widgets/tooltips
 import ./commands
 import ./desk
 import ./forms/forms { OpenPopup }
+import ./panels/needs { Needs }
 import ./panels/overview { Overview }
 import ./panels/stock { Stock }
 import ./toolbar { Toolbar }
 
 table Screen | label: Str {
   board      | "Board"
+  needs      | "Carts needed"
   stock      | "Stock"
 }
 
@@ -46,6 +48,7 @@ view Page() {
       <tabs.Panel id="screens" class="screen">
         match @screen {
           :board => <Overview/>
+          :needs => <Needs/>
           :stock => <Stock/>
         }
       </tabs.Panel>

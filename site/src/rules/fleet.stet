@@ -14,15 +14,8 @@ pub const fewest_carts = 2
 // This stands in until any cart has been all the way round.
 pub const assumed_circuit = 36h
 
-// `circuits_timed` is 0 if the time is the whole hospital's, or is assumed.
-pub data Need {
-  ward: WardId,
-  use: Usage,
-  loads_a_day: F64,
-  circuit: Duration,
-  circuits_timed: Int,
-  carts: Int,
-}
+// A ward whose carts haven't been timed has the whole hospital's `circuit`.
+pub data Need { ward: WardId, use: Usage, loads_a_day: F64, circuit: Duration, carts: Int }
 
 // `linen` is what it takes to fill all the `carts`.
 pub data Fleet { needs: List<Need>, carts: Int, linen: Counts, circuit: Duration? }
@@ -37,7 +30,7 @@ pub fn recommend(hospital: Hospital) -> Fleet {
     use = usage.learn(hospital, ward)
     loads_a_day = max(use.sheets / F64(full.sheets), use.towels / F64(full.towels))
     carts = carts_for(loads_a_day, circuit)
-    Need { ward, use, loads_a_day, circuit, circuits_timed: times.size, carts }
+    Need { ward, use, loads_a_day, circuit, carts }
   })
 
   total = needs.sum(need => need.carts)

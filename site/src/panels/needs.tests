@@ -1,0 +1,32 @@
+import test_tabs { css }
+import ../rules/linen { Counts }
+import ../rules/scenes { move }
+import ../visits { busy_hospital, open_hospital, rows }
+
+expect [advice(7, 5), advice(5, 5)] == ["so you can spare 2", "which is just right"]
+
+test "before any circuit is timed, the page says what it assumes" with test_tabs {
+  tab = open_hospital(busy_hospital())
+  tab.click("Carts needed")
+  expect tab.has_text(css(".circuit"), "taken to last 1d 12h")
+  expect tab.texts(css(".recommendation > *")) == [
+    "The wards need 6 carts",
+    "You have 4, so add 2. Filling 6 would take another 42 sheets and 65 towels.",
+  ]
+}
+
+test "a timed circuit sets each ward's carts" with test_tabs {
+  var hospital = busy_hospital()
+  move(edit hospital, -9, 3, :washing, counted: Counts(38, 60))
+  move(edit hospital, -5, 3, :store, counted: Counts(38, 60))
+  tab = open_hospital(hospital)
+  tab.click("Carts needed")
+  expect tab.is_visible("A circuit takes 1d 5h")
+  expect tab.texts(css(".leg")) == ["1d On a ward", "1h Soiled pickup", "4h Washing"]
+
+  // For Birch, 2 loads × 29/24 days × 1.2 is 2.9.
+  expect rows(tab) == [
+    "Birch still a guess 24 120 2.00 1d 5h 3",
+    "Alder learned from 1 collection 24 24 0.60 1d 5h 2",
+  ]
+}
