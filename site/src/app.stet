@@ -6,6 +6,7 @@ import widgets/tooltips
 import ./commands
 import ./desk
 import ./forms/forms { OpenPopup }
+import ./panels/losses { Losses }
 import ./panels/needs { Needs }
 import ./panels/overview { Overview }
 import ./panels/stock { Stock }
@@ -14,6 +15,7 @@ import ./toolbar { Toolbar }
 table Screen | label: Str {
   board      | "Board"
   needs      | "Carts needed"
+  losses     | "Losses"
   stock      | "Stock"
 }
 
@@ -49,6 +51,7 @@ view Page() {
         match @screen {
           :board => <Overview/>
           :needs => <Needs/>
+          :losses => <Losses/>
           :stock => <Stock/>
         }
       </tabs.Panel>

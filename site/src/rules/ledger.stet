@@ -40,6 +40,17 @@ pub fn Ledger.losses(self) -> Counts { @missing.plus(@worn_out) }
 
 pub fn Ledger.tally(self, place: Place) -> Tally { @tallies.get(place) else Tally {} }
 
+pub data Leak { place: Place, tally: Tally }
+
+pub fn Leak.pieces(self) -> Int { @tally.missing(:sheets) + @tally.missing(:towels) }
+
+pub fn Ledger.leaks(self) -> List<Leak> { @tallies.map((place, tally) => Leak { place, tally }) }
+
+// This is none if nothing is missing.
+pub fn Ledger.worst_place(self) -> Place? {
+  if @missing.is_empty() { none } else { @leaks().max_by(leak => leak.pieces())?.place }
+}
+
 pub fn Ledger.compare(self, expected: Counts, counted: Counts) -> Difference {
   surplus = counted.beyond(expected)
   Difference {
