@@ -6,6 +6,7 @@ import widgets/tooltips
 import ./commands
 import ./desk
 import ./forms/forms { OpenPopup }
+import ./panels/history { History }
 import ./panels/losses { Losses }
 import ./panels/needs { Needs }
 import ./panels/overview { Overview }
@@ -17,6 +18,7 @@ table Screen | label: Str {
   needs      | "Carts needed"
   losses     | "Losses"
   stock      | "Stock"
+  journal    | "Journal"
 }
 
 view Page() {
@@ -53,6 +55,7 @@ view Page() {
           :needs => <Needs/>
           :losses => <Losses/>
           :stock => <Stock/>
+          :journal => <History/>
         }
       </tabs.Panel>
     </main>

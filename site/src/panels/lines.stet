@@ -1,0 +1,82 @@
+// The journal's entries in words, for a table or a spreadsheet.
+import csv
+import fields
+import ../rules/hospital { Hospital }
+import ../rules/journal { Event, Move }
+import ../rules/ledger { Difference }
+import ../rules/linen { Counts }
+
+pub data Line { number: Int, at: Moment, what: Text, sheets: Int?, towels: Int?, note: Text }
+pub Line is fields.Fields
+
+// The newest line comes first.
+pub fn lines_of(hospital: Hospital) -> List<Line> {
+  var lines = List<Line>()
+  for number, entry in reverse hospital.journal.entries {
+    (what, pieces) = describe(hospital, entry.event)
+    note = note_on(entry.event)
+    lines.push(Line {
+      number,
+      at: entry.at,
+      what,
+      sheets: pieces?.sheets,
+      towels: pieces?.towels,
+      note,
+    })
+  }
+
+  lines
+}
+
+fn describe(hospital: Hospital, event: Event) -> (Text, Counts?) {
+  match event {
+    :moved(move) => (route(hospital, move), move.counted)
+    :ward_counted(ward, clean) => ("Clean linen counted on {hospital.name_of(:ward(ward))}", clean)
+    :shelf_counted(counted, _) => ("Shelf counted", counted)
+    :put_into_service(pieces) => ("Put into service", pieces)
+    :wrote_off(pieces) => ("Written off as worn out", pieces)
+    :cart_added(cart) => ("Cart {cart} added", none)
+    :cart_unloaded(cart, load) => ("Cart {cart} unloaded", load)
+    :cart_retired(cart, load) => ("Cart {cart} unloaded and retired", load)
+  }
+}
+
+fn route(hospital: Hospital, move: Move) -> Text {
+  "Cart {move.cart}: {hospital.name_of(move.from)} → {hospital.name_of(move.to)}"
+}
+
+fn note_on(event: Event) -> Text {
+  match event {
+    :moved(move) => remarks(move.difference, move.unused)
+    :shelf_counted(_, difference) => remarks(difference, Counts {})
+    else => ""
+  }
+}
+
+fn remarks(difference: Difference, unused: Counts) -> Text {
+  parts = [
+    (difference.lost, "missing"),
+    (difference.found, "found"),
+    (difference.unknown, "put into service"),
+    (unused, "unused"),
+  ]
+  parts
+    .filter(((pieces, _)) => not pieces.is_empty())
+    .map(((pieces, fate)) => "{pieces.in_words()} {fate}")
+    .join("; ")
+}
+
+pub fn as_csv(lines: [Line]) -> Text {
+  var writer = csv.Writer.for_people(',')
+  writer.write_row(["When (UTC)", "What", "Sheets", "Towels", "Note"])
+  for line in lines {
+    writer.write_row(["{line.at}", line.what, cell(line.sheets), cell(line.towels), line.note])
+  }
+
+  // Excel needs this mark to read the file as UTF-8.
+  "\u{feff}{writer.take_text()}"
+}
+
+fn cell(pieces: Int?) -> Text {
+  if pieces is some(number) { "{number}" } else { "" }
+}
