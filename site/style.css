@@ -25,6 +25,7 @@ html, body { background: var(--paper) }
 
 [data-item="sheets"] { --item: var(--sheets) }
 [data-item="towels"] { --item: var(--towels) }
+b[data-item] { color: var(--item) }
 
 .panel {
   padding: 1rem 1.25rem;

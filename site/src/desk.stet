@@ -91,6 +91,20 @@ fn save(state: Snapshot) {
   if @is_sample { @sample_slot.set(state) } else { @own_slot.set(state.hospital) }
 }
 
+pub fn work_sample_hour() {
+  if not @is_sample { panic("the crew only works in the sample") }
+
+  var next = snapshot()
+  next.now += 1h
+  sample.work(edit next.hospital, next.now)
+  replace_with(next)
+}
+
+fn replace_with(next: Snapshot) {
+  @history.record(snapshot())
+  save(next)
+}
+
 pub fn step_back() {
   var state = snapshot()
   if @history.undo(edit state) { save(state) }

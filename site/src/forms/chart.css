@@ -14,4 +14,3 @@ polyline { stroke: var(--item); stroke-width: 2; stroke-linejoin: round }
 .days span { display: flex; justify-content: center; width: 0; white-space: nowrap }
 
 figcaption { grid-column: 1 / -1 }
-b { color: var(--item) }

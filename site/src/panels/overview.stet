@@ -1,12 +1,14 @@
 // The first screen: the board, and beside it what a distributor checks all day.
 import ../board/board { Board }
 import ./balance { Balance }
+import ./guide { Guide }
 import ./ranking { Ranking }
 
 pub view Overview() {
   <div class="overview">
     <Board/>
     <div class="panels">
+      <Guide/>
       <Ranking/>
       <Balance/>
     </div>

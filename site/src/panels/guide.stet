@@ -1,0 +1,47 @@
+// What to do on the board, and the sample's clock.
+import icons { Icon }
+import locale
+import ../desk
+import ../popup
+
+// This is a little longer than a card takes to glide.
+const time_per_hour = 900ms
+
+pub view Guide() {
+  <section class="panel">
+    <p>
+      "Drag a cart clockwise to its next stop, or just click it, and enter its count of "
+      <b data-item="sheets">"sheets"</b>" and "<b data-item="towels">"towels"</b>"."
+    </p>
+    if desk.is_sample { <SampleClock/> }
+  </section>
+}
+
+view SampleClock() {
+  var is_playing = false
+
+  // The crew waits while a dialog is open, so it can't take a cart that's being counted.
+  task play {
+    run while @is_playing and popup.current is none
+
+    loop {
+      desk.work_sample_hour()
+      await sleep(time_per_hour)
+    }
+  }
+
+  <div class="row">
+    <p class="clock">
+      <small class="muted">"Sample time "</small>
+      <b>"{locale.moment_date(desk.now, :short_weekday)} {locale.moment_time(desk.now)}"</b>
+    </p>
+    <button class="end small" on.click={@is_playing = not @is_playing}>
+      if @is_playing {
+        <Icon name={icons.pause}/>"Pause"
+      } else {
+        <Icon name={icons.play}/>"Watch it run"
+      }
+    </button>
+    <button class="small" on.click={desk.work_sample_hour()}>"Next hour"</button>
+  </div>
+}

@@ -1,0 +1,35 @@
+import test_tabs { BrowserTab, css, open_tab, wait }
+
+with test_tabs
+
+fn clock(tab: BrowserTab) -> Text { tab.texts(css(".clock b"))[0] }
+
+test "the sample's time only passes when it's asked to, and that can be undone" {
+  tab = open_tab("/")
+  wait(2h)
+  before = tab.texts(css(".ranking"))
+  expect clock(tab) == "Mon 9:00 AM"
+  tab.click("Next hour")
+  expect clock(tab) == "Mon 10:00 AM" and tab.texts(css(".ranking")) != before
+  tab.click("Undo")
+  expect clock(tab) == "Mon 9:00 AM" and tab.texts(css(".ranking")) == before
+}
+
+test "the sample runs until it's paused, and waits for a dialog" {
+  tab = open_tab("/")
+  tab.click("Watch it run")
+  wait(2s)
+  tab.click(each("Pause", "Add ward"))
+  wait(10s)
+  expect clock(tab) == "Mon 12:00 PM"
+}
+
+test "leaving the sample stops it" {
+  tab = open_tab("/")
+  tab.click("Watch it run")
+  tab.click("My hospital")
+  wait(10s)
+  expect tab.is_disabled("Undo")
+  tab.click("Sample")
+  expect clock(tab) == "Mon 10:00 AM"
+}
