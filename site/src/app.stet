@@ -11,18 +11,10 @@ import ./panels/losses { Losses }
 import ./panels/needs { Needs }
 import ./panels/overview { Overview }
 import ./panels/stock { Stock }
+import ./screens { Screen }
 import ./toolbar { Toolbar }
 
-table Screen | label: Str {
-  board      | "Board"
-  needs      | "Carts needed"
-  losses     | "Losses"
-  stock      | "Stock"
-  journal    | "Journal"
-}
-
 view Page() {
-  var screen = Screen.board
   var keys = shortcuts.Listener()
 
   <div
@@ -36,8 +28,8 @@ view Page() {
         class="screens"
         aria-label="Screens"
         items={Screen.all}
-        selected={@screen}
-        on.select={@screen = value}
+        selected={screens.current}
+        on.select={screens.show(value)}
       >
         view label(tab) { {tab.label} }
       </tabs.Tabs>
@@ -50,7 +42,7 @@ view Page() {
         </p>
       }
       <tabs.Panel id="screens" class="screen">
-        match @screen {
+        match screens.current {
           :board => <Overview/>
           :needs => <Needs/>
           :losses => <Losses/>

@@ -1,6 +1,7 @@
 // The first screen: the board, and beside it what a distributor checks all day.
 import ../board/board { Board }
 import ./balance { Balance }
+import ./findings { Findings }
 import ./guide { Guide }
 import ./ranking { Ranking }
 
@@ -10,6 +11,7 @@ pub view Overview() {
     <div class="panels">
       <Guide/>
       <Ranking/>
+      <Findings/>
       <Balance/>
     </div>
   </div>

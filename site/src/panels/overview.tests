@@ -24,3 +24,10 @@ test "a ward runs out as time passes" {
 test "the pieces in the loop and the losses add up to those put into service" {
   expect sums(open_hospital(busy_hospital())) == ["198", "2", "200", "295", "5", "300"]
 }
+
+test "the findings lead to their screens" {
+  tab = open_hospital(busy_hospital())
+  expect tab.texts(css(".finding")) == ["You have 4 carts Wards need 6", "Biggest losses Alder"]
+  tab.click(css(".finding", showing: "Alder"))
+  expect tab.is_visible("Alder loses the most")
+}

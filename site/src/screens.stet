@@ -1,0 +1,13 @@
+// Which screen is showing.
+
+pub table Screen | label: Str {
+  board          | "Board"
+  needs          | "Carts needed"
+  losses         | "Losses"
+  stock          | "Stock"
+  journal        | "Journal"
+}
+
+pub var current = Screen.board
+
+pub fn show(screen: Screen) { @current = screen }
