@@ -1,4 +1,5 @@
 // A circular board of a hospital's linen carts.
+import widgets/dialog
 import widgets/shortcuts
 import widgets/tabs
 import widgets/toasts
@@ -52,6 +53,7 @@ view Page() {
       </tabs.Panel>
     </main>
     <OpenPopup/>
+    <dialog.ConfirmDialog/>
     <toasts.ToastList/>
     <tooltips.Tooltips/>
   </div>

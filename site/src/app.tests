@@ -26,3 +26,10 @@ test "saved books that don't balance aren't shown, and the page says so" {
   expect tab.has_text(role(:alert), "couldn’t be read")
   expect sums(tab) == ["0", "0", "0", "0", "0", "0"]
 }
+
+test "the shortcuts are listed" {
+  tab = open_tab("/")
+  tab.click("More")
+  tab.click("Keyboard shortcuts")
+  expect tab.has_text(role(:dialog), "Make the next delivery")
+}

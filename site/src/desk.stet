@@ -100,6 +100,12 @@ pub fn work_sample_hour() {
   replace_with(next)
 }
 
+pub fn start_over() {
+  if @is_sample { replace_with(@fresh_sample) } else { restore(Hospital()) }
+}
+
+pub fn restore(hospital: Hospital) { replace_with(Snapshot { hospital, now: @now }) }
+
 fn replace_with(next: Snapshot) {
   @history.record(snapshot())
   save(next)

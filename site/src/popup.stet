@@ -17,6 +17,8 @@ pub type Popup =
   | write_off
   | count_shelf
   | full_load
+  | backups
+  | shortcuts
 
 pub var current: Popup? = none
 

@@ -1,6 +1,9 @@
 // The controls at the top of every screen.
 import icons { Icon }
+import widgets/dialog
+import widgets/menus { Menu, MenuItem }
 import ./desk
+import ./popup
 
 pub view Toolbar() {
   <div class="row end toolbar">
@@ -28,5 +31,26 @@ pub view Toolbar() {
     >
       <Icon name={icons.redo_2}/>
     </button>
+    <MoreMenu/>
   </div>
+}
+
+view MoreMenu() {
+  <Menu class="ghost icon" aria-label="More">
+    view label() { <Icon name={icons.ellipsis}/> }
+    <MenuItem on.click={popup.open(:shortcuts)}>"Keyboard shortcuts"</MenuItem>
+    if desk.is_sample {
+      <MenuItem on.click={desk.start_over()}>"Reset the sample"</MenuItem>
+    } else {
+      <MenuItem on.click={popup.open(:backups)}>"Backups"</MenuItem>
+      <MenuItem on.click={ask_to_erase()}>"Erase my hospital"</MenuItem>
+    }
+  </Menu>
+}
+
+action ask_to_erase() {
+  skip if running
+
+  question = "Erase all your wards, carts and counts?"
+  if await dialog.confirm(question, accept: "Erase", is_destructive: true) { desk.start_over() }
 }

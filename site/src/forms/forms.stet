@@ -1,6 +1,10 @@
 // Draws whichever dialog is open.
+import widgets/dialog
+import widgets/shortcuts
+import ../commands
 import ../desk
 import ../popup
+import ./backup { BackupDialog }
 import ./handover { HandoverForm }
 import ./shelf { FullLoadForm, NewLinenForm, ShelfCountForm, WriteOffForm }
 import ./ward { WardCountForm, WardDetails, WardForm }
@@ -18,5 +22,18 @@ pub view OpenPopup() {
     :write_off => <WriteOffForm/>
     :count_shelf => <ShelfCountForm/>
     :full_load => <FullLoadForm/>
+    :backups => <BackupDialog/>
+    :shortcuts => <ShortcutsDialog/>
   }
+}
+
+view ShortcutsDialog() {
+  <dialog.Dialog aria-label="Keyboard shortcuts" on.close={popup.close()}>
+    <div class="stack">
+      <h2>"Keyboard shortcuts"</h2>
+      <p>"Tab to any cart, and press Enter to move it on."</p>
+      <shortcuts.Sheet commands={commands.all}/>
+      <footer class="row"><button class="end" on.click={popup.close()}>"Done"</button></footer>
+    </div>
+  </dialog.Dialog>
 }

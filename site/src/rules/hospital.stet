@@ -42,11 +42,12 @@ fn Change.pieces(self) -> Counts {
   }
 }
 
+// The fields have no defaults, or any JSON file would be read as an empty hospital.
 pub type Hospital {
-  pub readonly wards: Map<WardId, Ward> = Map(),
-  pub readonly books: Books = Books(),
-  pub readonly journal: Journal = Journal(),
-  pub readonly full_load: Counts = Counts(40, 60),
+  pub readonly wards: Map<WardId, Ward>,
+  pub readonly books: Books,
+  pub readonly journal: Journal,
+  pub readonly full_load: Counts,
 }
   claim @full_load.sheets > 0 and @full_load.towels > 0
   // No cart is stranded on a ward that the board doesn't show.
@@ -56,7 +57,9 @@ pub type Hospital {
 
 pub Hospital is Json
 
-pub fn Hospital.new() -> Hospital { Hospital {} }
+pub fn Hospital.new() -> Hospital {
+  Hospital { wards: Map(), books: Books(), journal: Journal(), full_load: Counts(40, 60) }
+}
 
 fn is_open_in(wards: Map<WardId, Ward>, id: WardId) -> Bool {
   wards.get(id) is some(ward) and not ward.is_closed
