@@ -28,6 +28,7 @@ html, body { background: var(--paper) }
 b[data-item] { color: var(--item) }
 
 .panel {
+  --background: var(--card);
   padding: 1rem 1.25rem;
   border: 1px solid var(--border);
   border-radius: 14px;

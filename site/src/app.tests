@@ -33,3 +33,13 @@ test "the shortcuts are listed" {
   tab.click("Keyboard shortcuts")
   expect tab.has_text(role(:dialog), "Make the next delivery")
 }
+
+test "every screen fits a phone" {
+  set_time_limit(120s)
+  tab = open_tab("/")
+  tab.resize(390, 800)
+  for screen in Screen.all {
+    tab.click(role(:tab, screen.label))
+    expect not tab.overflows_horizontally(css("html, .panel, .legs"))
+  }
+}

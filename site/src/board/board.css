@@ -7,3 +7,8 @@
 }
 
 .dragging { cursor: grabbing }
+
+/* A long ranking scrolls past the board. */
+@media (min-width: 60rem) {
+  .board { position: sticky; top: 0.5rem }
+}

@@ -11,6 +11,9 @@ import ./hub { Hub }
 import ./ring
 import ./track { Aim, Track }
 
+// In a smaller cell, a card only has room for its number.
+const roomy_cell = 80.0
+
 data Held { cart: CartNumber, at: Point }
 
 pub view Board() {
@@ -65,6 +68,7 @@ pub view Board() {
       <Card
         cart={cart}
         spot={spot}
+        is_small={@layout.cell < roomy_cell}
         held_at={if @held is some(held) and held.cart == spot.cart { held.at } else { none }}
         on.pointerdown={@drag.begin(spot.cart, event.handle, on_handle: true)}
         on.click={popup.move_on(spot.cart)}

@@ -66,9 +66,12 @@ b { flex: 1; font-size: 1.35em; font-weight: 700; text-align: center }
   color: var(--item);
 }
 
+.number-only .load { display: none }
+.number-only b { font-size: 1.8em }
+
 @container (max-width: 30rem) {
   .load { display: none }
-  b { font-size: 1.6em }
+  b { font-size: 1.8em }
 }
 
 @media (prefers-reduced-motion: reduce) {

@@ -5,7 +5,7 @@ import ../rules/linen { Item }
 import ./geometry { Point, percent, polar }
 import ./ring { Spot }
 
-pub view Card(cart: Cart, spot: Spot, held_at: Point?, ...button) {
+pub view Card(cart: Cart, spot: Spot, is_small: Bool, held_at: Point?, ...button) {
   // Each circuit adds a whole turn, so a card always glides on clockwise, even past the top.
   angle = spot.angle + 360.0 * F64(cart.circuits)
   home = polar(spot.angle, spot.radius)
@@ -14,6 +14,7 @@ pub view Card(cart: Cart, spot: Spot, held_at: Point?, ...button) {
   <button
     class="cart plain"
     class.suggested={desk.plan.advice is :deliver(next) and next.cart == spot.cart}
+    class.number-only={is_small}
     class.held={held_at is not none}
     id="cart-{spot.cart}"
     data-stage={cart.place.stage()}

@@ -17,6 +17,8 @@
 
 h2 { font: 600 0.8em var(--font-sans); letter-spacing: 0.1em; text-transform: uppercase; color: var(--muted-foreground) }
 
+button { margin-top: 0.3em }
+
 strong {
   display: -webkit-box;
   -webkit-box-orient: vertical;
@@ -25,4 +27,10 @@ strong {
   overflow: hidden;
   overflow-wrap: anywhere;
   font: 700 4cqw / 1.15 var(--font-heading);
+}
+
+@container (max-width: 30rem) {
+  .hub { gap: 0.2em; padding: 0.3em }
+  strong { -webkit-line-clamp: 1; max-width: 90% }
+  button { min-height: 0; height: 2.6em }
 }

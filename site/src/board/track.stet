@@ -92,8 +92,12 @@ view Label(id: Int, arc: Arc, rise: F64, size: F64, text: Str) {
   </text>
 }
 
+// The end is kept, since wards' names often differ only there.
 fn shorten(text: Str, letters: Int) -> Text {
-  if text.char_count() <= letters { text } else { "{text.first_chars(letters - 1)}…" }
+  if text.char_count() <= letters { return text }
+  kept = letters / 3
+  ending = text[text.first_chars(text.char_count() - kept).size..]
+  "{text.first_chars(letters - kept - 1)}…{ending}"
 }
 
-expect shorten("Children’s", 10) == "Children’s" and shorten("Children’s", 6) == "Child…"
+expect shorten("Surgical 2", 10) == "Surgical 2" and shorten("Surgical 2", 7) == "Surg… 2"

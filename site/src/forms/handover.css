@@ -9,5 +9,5 @@
   overflow-wrap: anywhere;
 }
 
-.stop small { font-weight: 400 }
+.stop small { display: block; font-weight: 400 }
 select { width: 100%; font-weight: 600 }

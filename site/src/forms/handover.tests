@@ -96,3 +96,10 @@ test "a tab that missed another's handover can't record it again" {
   tab.reload()
   expect tab.name_of(card(3)) == "Cart 3, Washing, 37 sheets and 60 towels"
 }
+
+test "a count is entered by the keys alone, over the one that was there" {
+  tab = open_hospital(busy_hospital())
+  tab.press_in(card(3), "enter")
+  for key in ["3", "5", "tab", "5", "9", "enter"] { tab.press(key) }
+  expect tab.name_of(card(3)) == "Cart 3, Washing, 35 sheets and 59 towels"
+}

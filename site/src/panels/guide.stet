@@ -9,6 +9,9 @@ const time_per_hour = 900ms
 
 pub view Guide() {
   <section class="panel">
+    if desk.shown.books.carts.is_empty() {
+      <p><b>"Begin by adding your wards here, and your carts and linen under Stock."</b></p>
+    }
     <p>
       "Drag a cart clockwise to its next stop, or just click it, and enter its count of "
       <b data-item="sheets">"sheets"</b>" and "<b data-item="towels">"towels"</b>"."

@@ -87,6 +87,7 @@ view ByPlace(leaks: [Leak]) {
       match field {
         "place" => <b>{row.place}</b>
         "total" => <Bar row={row} longest={@longest}/>
+        "handled" => "{row.handled.with_commas()}"
         "per_thousand" => "{row.per_thousand?.to_fixed(1) else "–"}"
         else => "{@table.cell_text(row, field)}"
       }

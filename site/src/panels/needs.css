@@ -1,7 +1,22 @@
-.columns { --gap: 1rem; align-items: stretch }
+.columns { --gap: 1rem; --column-width: 22rem; align-items: stretch }
 .recommendation p { font-size: 1.05rem }
 
 .legs { display: flex; gap: 3px; overflow: hidden; border-radius: var(--radius) }
 .leg { flex-basis: 0; padding: 0.4rem 0.7rem; background: var(--fill); color: var(--on-fill); white-space: nowrap }
 
-.needed { padding: 0.15rem 0.75rem; border-radius: 1rem; background: var(--primary); color: var(--primary-foreground) }
+small { display: block; font-weight: 400 }
+
+.needed { display: inline-flex; align-items: center; gap: 4px }
+.needed b { min-width: 1.5ch; font-size: 1.15rem }
+
+/* A small cart is a box on two wheels. */
+.needed i {
+  --wheel: radial-gradient(closest-side, var(--ring) 85%, transparent);
+  width: 22px;
+  height: 19px;
+  border-radius: 3px 3px 0 0;
+  background:
+    linear-gradient(var(--ring) 0 0) top / 100% 13px no-repeat,
+    var(--wheel) 3px 100% / 5px 5px no-repeat,
+    var(--wheel) 14px 100% / 5px 5px no-repeat;
+}

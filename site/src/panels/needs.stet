@@ -7,6 +7,8 @@ import ../rules/places { Stage }
 import ../rules/timing
 import ../words
 
+const most_carts_drawn = 6
+
 pub view Needs() {
   live advised = fleet.recommend(desk.shown)
 
@@ -44,7 +46,7 @@ fn advice(owned: Int, needed: Int) -> Text {
 view Circuit(time: Duration?) {
   <section class="panel circuit">
     if time is some(whole) {
-      <h2 class="headline">"A circuit takes {words.span(whole)}"</h2>
+      <h2 class="headline">"A circuit takes about {words.span(whole)}"</h2>
       <div class="legs">
         for stage in [Stage.ward, :pickup, :washing] {
           leg = timing.time_in(desk.shown.journal, stage) else continue
@@ -88,12 +90,12 @@ fn row_of(need: Need) -> Row {
 
 view ByWard(needs: [Need]) {
   live columns = [
-    column("ward", "Ward", cell_class: "wrap"),
+    column("ward", "Ward", width: 240),
     column("sheets", "Sheets a day"),
     column("towels", "Towels a day"),
     column("loads", "Loads a day"),
     column("circuit", "Circuit", numeric: true),
-    column("carts", "Carts needed"),
+    column("carts", "Carts needed", width: 240),
   ]
   live table = data_table.table(
     needs.map(need => row_of(need)),
@@ -115,7 +117,7 @@ view ByWard(needs: [Need]) {
           "ward" => <span><b>{row.ward}</b><small class="muted">" {row.basis}"</small></span>
           "loads" => "{row.loads.to_fixed(2)}"
           "circuit" => "{words.span(row.circuit)}"
-          "carts" => <b class="needed">"{row.carts}"</b>
+          "carts" => <CartRow count={row.carts}/>
           else => "{@table.cell_text(row, field)}"
         }
       }
@@ -126,4 +128,13 @@ view ByWard(needs: [Need]) {
       "clean store to coming back, and each time shown is the median of recent ones."
     </p>
   </section>
+}
+
+view CartRow(count: Int) {
+  <span class="needed">
+    if count <= most_carts_drawn {
+      for index in 0..count key index { <i></i> }
+    }
+    <b>"{count}"</b>
+  </span>
 }

@@ -21,7 +21,7 @@ test "a timed circuit sets each ward's carts" with test_tabs {
   move(edit hospital, -5, 3, :store, counted: Counts(38, 60))
   tab = open_hospital(hospital)
   tab.click("Carts needed")
-  expect tab.is_visible("A circuit takes 1d 5h")
+  expect tab.is_visible("A circuit takes about 1d 5h")
   expect tab.texts(css(".leg")) == ["1d On a ward", "1h Soiled pickup", "4h Washing"]
 
   // For Birch, 2 loads × 29/24 days × 1.2 is 2.9.

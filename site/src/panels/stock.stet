@@ -55,7 +55,7 @@ fn row_of(number: CartNumber, cart: Cart) -> Row {
 view Carts() {
   live columns = [
     column("number", "Cart", width: 80),
-    column("place", "Place", cell_class: "wrap"),
+    column("place", "Place", width: 200),
     column("waited", "There for"),
     column("load.sheets", "Sheets"),
     column("load.towels", "Towels"),
