@@ -1,6 +1,10 @@
 import json
 import test_tabs { css, open_tab, role }
-import ./visits { busy_hospital, open_hospital, sums }
+import ./rules/hospital { Hospital }
+import ./rules/linen { Counts }
+import ./rules/places { Place }
+import ./rules/scenes { hour, move }
+import ./visits { busy_hospital, card, open_hospital, sums }
 
 with test_tabs
 
@@ -42,4 +46,43 @@ test "every screen fits a phone" {
     tab.click(role(:tab, screen.label))
     expect not tab.overflows_horizontally(css("html, .panel, .legs"))
   }
+}
+
+// Each of its 20 wards has had a cart a day for 40 days, which is more than the journal keeps.
+fn large_hospital() -> Hospital {
+  var hospital = Hospital()
+  hospital.apply(:put_into_service(Counts(800, 1200)), hour(-960))
+  for ward in 1..=20 {
+    hospital.apply(:add_ward("Ward {ward}", Counts(1, 1)), hour(-960))
+    hospital.apply(:add_cart, hour(-960))
+  }
+
+  for start in -960..0 by 24 {
+    for cart in 1..=20 { move(edit hospital, start, cart, :ward(cart)) }
+    for later, to in [Place.pickup, :washing, :store] {
+      for cart in 1..=20 { move(edit hospital, start + 21 + later, cart, to) }
+    }
+  }
+
+  hospital
+}
+
+test "a large hospital with a full journal is saved, and still takes a delivery" {
+  set_time_limit(120s)
+  hospital = large_hospital()
+  expect json.encode(hospital).size < 1_200_000
+  tab = open_hospital(hospital)
+  tab.click("Send cart 1")
+  tab.click("Deliver")
+  tab.reload()
+  expect tab.name_of(card(1)) == "Cart 1, Ward 1, 40 sheets and 60 towels"
+}
+
+test "nothing that's done at random stops the page, or unbalances its sums" {
+  set_time_limit(120s)
+  tab = open_hospital(busy_hospital())
+  tab.run_random_steps(60)
+  tab.reload()
+  figures = sums(tab).filter_map(text => text.replace(",", "").to_int())
+  expect figures[0] + figures[1] == figures[2] and figures[3] + figures[4] == figures[5]
 }
