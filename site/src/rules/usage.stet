@@ -25,22 +25,25 @@ pub fn days_between(from: Moment, to: Moment) -> F64 { in_days(max(to - from, 0s
 pub fn in_days(time: Duration) -> F64 { time.float_seconds() / day.float_seconds() }
 
 // One cart's time on a ward.
-type Stay { from: Moment, to: Moment, taken: Counts }
+type Stay { from: Moment, to: Moment, load: Counts, taken: Counts }
 
 pub fn learn(hospital: Hospital, ward: WardId) -> Usage {
   stays = recent_stays(hospital, ward)
-  days = days_covered(stays)
   guess = hospital.wards[ward].guess
   Usage {
-    sheets: daily(stays.sum(stay => stay.taken.sheets), days, guess.sheets),
-    towels: daily(stays.sum(stay => stay.taken.towels), days, guess.towels),
+    sheets: daily(:sheets, stays, guess),
+    towels: daily(:towels, stays, guess),
     collections: stays.size,
-    is_learned: days >= 1.0,
+    is_learned: days_covered(stays) >= 1.0,
   }
 }
 
-fn daily(taken: Int, days: F64, guess: Int) -> F64 {
-  if days >= 1.0 { F64(taken) / days } else { F64(taken) + F64(guess) * (1.0 - days) }
+// A cart that had none of an item says nothing about how much of it the ward wants.
+fn daily(item: Item, stays: [Stay], guess: Counts) -> F64 {
+  stocked = stays.filter(stay => stay.load.get(item) > 0)
+  taken = F64(stocked.sum(stay => stay.taken.get(item)))
+  days = days_covered(stocked)
+  if days >= 1.0 { taken / days } else { taken + F64(guess.get(item)) * (1.0 - days) }
 }
 
 // The stays that ended in the week up to the ward's latest collection.
@@ -48,7 +51,7 @@ fn recent_stays(hospital: Hospital, ward: WardId) -> List<Stay> {
   var stays = List<Stay>()
   for entry in hospital.journal.entries {
     if entry.event is :moved(move) and move.from == :ward(ward) {
-      stays.push(Stay { from: move.since, to: entry.at, taken: demand(move) })
+      stays.push(Stay { from: move.since, to: entry.at, load: move.expected, taken: demand(move) })
     }
   }
 

@@ -56,3 +56,10 @@ test "a ward that uses up an item is taken to want more of it" {
   stay(edit hospital, 1, 0, 24, Counts(0, 1))
   expect rates(hospital) == (44.0, 59.0)
 }
+
+test "a ward that was sent no sheets isn't taken to need none" {
+  var hospital = small_hospital()
+  move(edit hospital, 0, 1, :ward(1), counted: Counts(0, 60))
+  move(edit hospital, 48, 1, :pickup, counted: Counts(0, 60), unused: Counts(0, 20))
+  expect rates(hospital) == (24.0, 20.0)
+}
