@@ -111,12 +111,19 @@ fn replace_with(next: Snapshot) {
   save(next)
 }
 
+// A tab that was frozen may not have heard of another tab's work.
+fn catch_up() {
+  if @is_sample { @sample_slot.read_again() } else { @own_slot.read_again() }
+}
+
 pub fn step_back() {
+  catch_up()
   var state = snapshot()
   if @history.undo(edit state) { save(state) }
 }
 
 pub fn step_forward() {
+  catch_up()
   var state = snapshot()
   if @history.redo(edit state) { save(state) }
 }

@@ -1,4 +1,5 @@
 import test_tabs { open_tab, role }
+import ./rules/scenes { hour }
 import ./visits { busy_hospital, card, enter, open_hospital, sums }
 
 with test_tabs
@@ -49,4 +50,23 @@ test "work on the sample never reaches a person's own hospital" {
   tab.click("My hospital")
   tab.press("ctrl+z")
   expect tab.stored(:unsent, "hospital") == saved
+}
+
+test "nor can it erase work that the tab didn't hear of" {
+  var hospital = busy_hospital()
+  tab = open_hospital(hospital)
+  tab.press("n")
+  tab.click("Deliver")
+  hospital.apply(:add_cart, hour(0))
+  tab.store(:unsent, "hospital", json.encode(hospital), is_heard: false)
+  tab.click("Undo")
+  expect tab.stored(:unsent, "hospital") == json.encode(hospital)
+}
+
+test "the person is told when a handover can't be saved" {
+  tab = open_hospital(busy_hospital())
+  tab.set_storage_full(true)
+  tab.press("n")
+  tab.click("Deliver")
+  expect tab.has_text(role(:alert), "save")
 }
