@@ -88,3 +88,12 @@ test "each card is drawn in its cart's place" {
     expect ring.lay_out(hospital).place_at(middle) == cart.place
   }
 }
+
+test "a click on a ward opens its details" {
+  tab = open_hospital(busy_hospital())
+  point = polar(alder, 460.0)
+  tab.point_at(css("#board > svg"), point.x, point.y)
+  tab.pointer_down()
+  tab.pointer_up()
+  expect tab.is_visible(role(:dialog, "Alder"))
+}

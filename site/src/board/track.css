@@ -12,6 +12,7 @@ text.name { font-weight: 700 }
 .flow-arrow { stroke-width: 2.5 }
 
 .sector { transition: opacity 0.2s }
+.sector[data-stage="ward"] { cursor: pointer }
 [data-drop="barred"] { opacity: 0.35 }
 [data-drop="chosen"] .floor { fill: color-mix(in srgb, var(--success-mark) 35%, var(--wash)) }
 [data-drop="refusing"] .floor { fill: color-mix(in srgb, var(--destructive) 25%, var(--wash)) }

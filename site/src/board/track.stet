@@ -1,5 +1,6 @@
 // The drawing of the ring itself, on which the cart cards lie.
 import ../desk
+import ../popup
 import ../rules/places { Place }
 import ../words
 import ./geometry { Arc }
@@ -56,6 +57,7 @@ view SectorShape(index: Int, sector: Sector, welcome: Welcome?) {
   <g
     class="sector"
     data-drop={welcome}
+    on.click={if sector.place is :ward(id) { popup.open(:ward(id)) }}
     data-stage={sector.place.stage()}
     data-urgency={@outlook?.urgency(desk.now)}
   >
