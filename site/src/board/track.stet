@@ -54,8 +54,10 @@ view SectorShape(index: Int, sector: Sector, welcome: Welcome?) {
     desk.shown.carts_at(sector.place).size.with_noun("cart", "carts")
   }
 
+  // A click here is only a short cut. The keys reach a ward's details through the ranking.
   <g
     class="sector"
+    role="presentation"
     data-drop={welcome}
     on.click={if sector.place is :ward(id) { popup.open(:ward(id)) }}
     data-stage={sector.place.stage()}
