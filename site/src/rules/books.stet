@@ -121,6 +121,14 @@ pub fn Books.hand_over(
     old @place_of(number) == place or @ledger.tally(place) == old @ledger.tally(place)
   }
 
+  // Outside the store, every piece that a count is short by is charged to the place that's left.
+  claim if succeeds and old @carts.get(number) is some(before) and before.place is not :store {
+    every item: Item {
+      @ledger.tally(before.place).lost.get(item) - (old @ledger).tally(before.place).lost.get(item)
+        == max(0, before.load.get(item) - count.pieces.get(item))
+    }
+  }
+
   // A cart is never stuck: it can go on with all that it had, or with less.
   claim if old @carts.get(number) is some(before) {
     if before.place.leads_to(to) and before.load.covers(count.pieces) { succeeds }

@@ -18,7 +18,10 @@ spec fn runs_out_before(one: Outlook, other: Outlook) -> Bool {
 
 pub fn plan(hospital: Hospital) -> Plan {
   claim result.ranking.size == hospital.open_wards().size
-  claim every ward in hospital.open_wards() { result.ranking.any(ranked => ranked.ward == ward) }
+  claim every id, ward in hospital.wards {
+    ward.is_closed != result.ranking.any(ranked => ranked.ward == id)
+  }
+
   claim every later in 0..result.ranking.size {
     every earlier in 0..later {
       not runs_out_before(result.ranking[later], result.ranking[earlier])

@@ -36,7 +36,12 @@ pub Ledger is Json
 
 pub fn Ledger.new() -> Ledger { Ledger {} }
 
-pub fn Ledger.losses(self) -> Counts { @missing.plus(@worn_out) }
+pub fn Ledger.losses(self) -> Counts {
+  claim result.sheets == @missing.sheets + @worn_out.sheets
+  claim result.towels == @missing.towels + @worn_out.towels
+
+  @missing.plus(@worn_out)
+}
 
 pub fn Ledger.tally(self, place: Place) -> Tally { @tallies.get(place) else Tally {} }
 
