@@ -103,3 +103,18 @@ test "a count is entered by the keys alone, over the one that was there" {
   for key in ["3", "5", "tab", "5", "9", "enter"] { tab.press(key) }
   expect tab.name_of(card(3)) == "Cart 3, Washing, 35 sheets and 59 towels"
 }
+
+test "a soiled cart is washed and put away, and goes out again with less" {
+  tab = open_hospital(busy_hospital())
+  for step in ["Wash", "Put away"] {
+    tab.press_in(card(3), "enter")
+    tab.click(step)
+  }
+
+  tab.press_in(card(3), "enter")
+  enter(tab, "On the cart", 40, 50)
+  expect tab.has_text(css(".verdict"), "Add 2 sheets to the cart. Put 10 towels back on the shelf.")
+  tab.click("Deliver")
+  expect tab.name_of(card(3)) == "Cart 3, Birch, 40 sheets and 50 towels"
+  expect sums(tab) == ["198", "2", "200", "295", "5", "300"]
+}

@@ -1,4 +1,4 @@
-import test_tabs { css }
+import test_tabs { css, in_row }
 import ../rules/linen { Counts }
 import ../rules/scenes { move, small_hospital }
 import ../visits { busy_hospital, open_hospital, rows }
@@ -19,6 +19,7 @@ test "each place's losses are shown against what it handled" {
     "Soiled pickup -1 -1 0 98 -10.2",
   ]
   expect tab.attribute(css(".bar [data-item=towels]"), "style") == "width: 75%;"
+  expect tab.attribute(in_row("Alder", css(".bar span")), "style") == "width: 25%;"
 }
 
 test "a hospital that has lost nothing is told so" {

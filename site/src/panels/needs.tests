@@ -23,6 +23,8 @@ test "a timed circuit sets each ward's carts" with test_tabs {
   tab.click("Carts needed")
   expect tab.is_visible("A circuit takes about 1d 5h")
   expect tab.texts(css(".leg")) == ["1d On a ward", "1h Soiled pickup", "4h Washing"]
+  expect tab.attribute(css(".leg[data-stage=washing]"), "style") == "flex-grow: 241;"
+  expect tab.count(css(".needed i")) == 5
 
   // For Birch, 2 loads × 29/24 days × 1.2 is 2.9.
   expect rows(tab) == [

@@ -31,3 +31,12 @@ test "the findings lead to their screens" {
   tab.click(css(".finding", showing: "Alder"))
   expect tab.is_visible("Alder loses the most")
 }
+
+test "the board shows each cart's count, and what's at each place" {
+  tab = open_hospital(busy_hospital())
+  expect tab.texts(css("#cart-3 b, #cart-3 [data-item]")) == ["3", "38", "60"]
+  expect tab.texts(css(".sector text:not(.name)"))
+    == ["1 cart", "1d 5h left", "2h 59m left", "1 cart", "0 carts"]
+  expect tab.texts(css("[data-urgency=urgent] .rank")) == ["1"]
+  expect tab.texts(css("[data-urgency=stocked] .rank")) == ["2"]
+}

@@ -57,3 +57,11 @@ test "the advice says what's lacking when there can be no delivery" {
   hospital.apply(:add_cart, hour(0))
   expect plan(hospital).advice is :no_linen(:sheets)
 }
+
+test "a ward is due soon under 12 hours, and urgent under 4" {
+  var hospital = small_hospital()
+  move(edit hospital, 0, 1, :ward(1))
+  alder = forecast(hospital, 1)
+  expect [28, 29, 36, 37, 40].map(hours => alder.urgency(hour(hours)))
+    == [:stocked, :soon, :soon, :urgent, :out]
+}
