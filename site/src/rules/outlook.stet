@@ -33,7 +33,8 @@ fn first_shortage(sheets: Supply, towels: Supply) -> Shortage? {
   is_bare = sheets.runs_out() is not none and towels.runs_out() is not none
   is_idle = sheets.per_day == 0.0 and towels.per_day == 0.0
   var shortages = List<Shortage>()
-  for (item, stock) in [(Item.sheets, sheets), (Item.towels, towels)] {
+  for item in Item.all {
+    stock = if item is :sheets { sheets } else { towels }
     at = stock.runs_out() else continue
     if stock.per_day > 0.0 or (is_idle and is_bare) { shortages.push(Shortage { at, item }) }
   }
