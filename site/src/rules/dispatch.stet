@@ -22,6 +22,9 @@ pub fn plan(hospital: Hospital) -> Plan {
     ward.is_closed != result.ranking.any(ranked => ranked.ward == id)
   }
 
+  // Each row is its own ward's forecast, and nothing else.
+  claim every ranked in result.ranking { identical(ranked, forecast(hospital, ranked.ward)) }
+
   claim every later in 0..result.ranking.size {
     every earlier in 0..later {
       not runs_out_before(result.ranking[later], result.ranking[earlier])
@@ -33,6 +36,15 @@ pub fn plan(hospital: Hospital) -> Plan {
     result.ranking.first() is some(first)
       and next.ward == first.ward
       and every other in result.ranking { not runs_out_before(other, first) }
+  }
+
+  // No ward is passed over for one that has longer left. This doesn't go by the ranking.
+  claim if result.advice is :deliver(next) {
+    hospital.wards.get(next.ward) is some(served)
+      and not served.is_closed
+      and every id, ward in hospital.wards {
+        ward.is_closed or not runs_out_before(forecast(hospital, id), forecast(hospital, next.ward))
+      }
   }
 
   // Nobody is sent for a cart that isn't clean, or for linen that isn't there.
