@@ -17,8 +17,35 @@ pub data Outlook {
   shortage: Shortage?,
 }
 
+spec fn uses_nothing(use: Usage) -> Bool { use.sheets == 0.0 and use.towels == 0.0 }
+
 pub fn forecast(hospital: Hospital, ward: WardId) -> Outlook {
-  claim result.ward == ward
+  claim result.ward == ward and result.name == hospital.wards.get(ward)?.name
+
+  // Each item's line is drawn from this ward's counts and use of that item.
+  claim identical(result.use, usage.learn(hospital, ward))
+  claim every item: Item {
+    identical(result.supply(item), supply.estimate(hospital, ward, item, result.use.get(item)))
+  }
+
+  // A ward never seems to last longer than an item that it uses.
+  claim every item: Item {
+    if result.use.get(item) > 0.0 and result.supply(item).runs_out() is some(at) {
+      result.shortage is some(first) and first.at <= at
+    }
+  }
+
+  // No shortage is made up, and a ward that uses one item doesn't miss the other.
+  claim if result.shortage is some(first) {
+    result.supply(first.item).runs_out() == first.at
+      and (result.use.get(first.item) > 0.0 or uses_nothing(result.use))
+  }
+
+  // A ward that uses nothing is out just when both items have gone.
+  claim if uses_nothing(result.use) {
+    (result.shortage is none)
+      == (result.sheets.runs_out() is none or result.towels.runs_out() is none)
+  }
 
   use = usage.learn(hospital, ward)
   sheets = supply.estimate(hospital, ward, :sheets, use.sheets)
