@@ -36,6 +36,7 @@ The brief leaves these open.
 - **A count that's too high** is missing linen that has been found. Beyond all that's missing, it's refused unless you tick a box to put the extra into service. A count has to be under a million.
 - **A ward's use** is what was delivered less what came back unused, over the time that it had a cart, in the week up to its latest collection. Your guess fills in until a day has been counted. An item that comes back used up counts a tenth more, since the ward may have gone short.
 - **A ward runs out** when either item does, at a steady rate day and night. Of wards that are already out, the one that has been out longest comes first.
+- **A ward that uses none of an item** doesn't miss it, and goes by the other. One that uses neither comes last while it has any linen, and is out from when its last piece went, so that a quiet spell can't stop its deliveries for good.
 - **The suggested cart** is the one that can be packed with the most of what the ward lacks, then the fullest, and then the one that has waited longest.
 - **A ward's carts** are its loads a day times the days in its circuit, plus 20%, rounded up, and at least 2. A circuit runs from leaving the store to coming back, and is the median of the last 15, or 36 hours until one has been timed.
 - **A handover is timed when it's entered.** The journal keeps 3,000 entries so that it fits in a browser's storage, and the totals of losses are kept for good.

@@ -42,6 +42,20 @@ test "a ward that uses nothing comes last while it has linen, and is out without
   expect plan(hospital).ranking[1].shortage is none
 }
 
+test "a ward that uses nothing has only been out since its last piece went" {
+  var hospital = small_hospital()
+  hospital.apply(:edit_ward(1, "Alder", Counts {}), hour(0))
+  move(edit hospital, 0, 1, :ward(1), counted: Counts(0, 10))
+  move(edit hospital, 0, 2, :ward(2))
+  move(edit hospital, 20, 1, :pickup, counted: Counts(0, 10), unused: Counts(0, 10))
+
+  // Alder has never had a sheet, but it still had towels when Birch ran out.
+  ranking = plan(hospital).ranking
+  expect ranking.map(ranked => ranked.name) == ["Birch", "Alder"]
+  expect ranking[0].shortage == Shortage { at: hour(12), item: :towels }
+  expect ranking[1].shortage == Shortage { at: hour(20), item: :towels }
+}
+
 test "a ward doesn't miss an item that it never uses" {
   var hospital = small_hospital()
   hospital.apply(:edit_ward(1, "Alder", Counts(0, 24)), hour(0))

@@ -41,10 +41,13 @@ pub fn forecast(hospital: Hospital, ward: WardId) -> Outlook {
       and (result.use.get(first.item) > 0.0 or uses_nothing(result.use))
   }
 
-  // A ward that uses nothing is out just when both items have gone.
+  // A ward that uses nothing is out once both items have gone, and no sooner.
   claim if uses_nothing(result.use) {
-    (result.shortage is none)
-      == (result.sheets.runs_out() is none or result.towels.runs_out() is none)
+    if result.sheets.runs_out() is some(one) and result.towels.runs_out() is some(other) {
+      result.shortage?.at == max(one, other)
+    } else {
+      result.shortage is none
+    }
   }
 
   use = usage.learn(hospital, ward)
@@ -57,16 +60,17 @@ pub fn forecast(hospital: Hospital, ward: WardId) -> Outlook {
 // A ward doesn't miss an item that it never uses. But one with no linen at all is out even so, or
 // a single quiet day could stop its deliveries for good.
 fn first_shortage(sheets: Supply, towels: Supply) -> Shortage? {
-  is_bare = sheets.runs_out() is not none and towels.runs_out() is not none
   is_idle = sheets.per_day == 0.0 and towels.per_day == 0.0
   var shortages = List<Shortage>()
   for item in Item.all {
     stock = if item is :sheets { sheets } else { towels }
     at = stock.runs_out() else continue
-    if stock.per_day > 0.0 or (is_idle and is_bare) { shortages.push(Shortage { at, item }) }
+    if stock.per_day > 0.0 or is_idle { shortages.push(Shortage { at, item }) }
   }
 
-  shortages.min_by(shortage => shortage.at)
+  if not is_idle { return shortages.min_by(shortage => shortage.at) }
+  if shortages.size < Item.all.size { return none }
+  shortages.max_by(shortage => shortage.at)
 }
 
 pub fn Outlook.supply(self, item: Item) -> read Supply {
