@@ -1,10 +1,11 @@
 // A hospital's wards, books and journal, and every change that can be made to them.
 import json { Json }
 import unicode
+import ./audit
 import ./books { Books, CartNumber, Count }
 import ./hygiene
 import ./journal { Journal, Move }
-import ./linen { Counts }
+import ./linen { Counts, Item }
 import ./places { Place, WardId }
 import ./refusal { Refusal }
 
@@ -85,6 +86,38 @@ pub fn Hospital.apply(edit self, change: Change, now: Moment) {
   claim if fails { identical(self, old self) }
   claim every cart: CartNumber {
     hygiene.is_hygienic_step(old @books.place_of(cart), @books.place_of(cart))
+  }
+
+  // A place is charged with what its own count is short by, and credited with what it turns up.
+  spec books = old @books
+  claim if succeeds {
+    every place: Place {
+      every item: Item {
+        @books.ledger.tally(place).lost.get(item) - books.ledger.tally(place).lost.get(item)
+            == audit.lost_at(place, books, change, item)
+          and @books.ledger.tally(place).found.get(item) - books.ledger.tally(place).found.get(item)
+            == audit.found_at(place, books, change, item)
+      }
+    }
+  }
+
+  // The books can't be made to balance by linen that nobody put into service or wrote off.
+  claim if succeeds {
+    every item: Item {
+      @books.ledger.put_into_service.get(item) - books.ledger.put_into_service.get(item)
+          == audit.put_into_service(books, change, item)
+        and @books.ledger.worn_out.get(item) - books.ledger.worn_out.get(item)
+          == audit.worn_out(change, item)
+    }
+  }
+
+  // A cart arrives where it was sent with what was counted, and no other cart is touched.
+  claim if succeeds and change is :hand_over(handover) {
+    @books.carts.get(handover.cart) is some(cart)
+      and (cart.place, cart.load, cart.since) == (handover.to, handover.count.pieces, now)
+      and every other: CartNumber {
+        other == handover.cart or @books.carts.get(other) == books.carts.get(other)
+      }
   }
 
   if not Counts(max_count, max_count).covers(change.pieces()) { fail Refusal.count_too_large }

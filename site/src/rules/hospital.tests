@@ -11,6 +11,20 @@ test "a handover is written in the journal" {
     == [Counts(40, 60), Counts(39, 60), Counts(5, 6), Counts(1, 0)]
 }
 
+test "a handover is charged by its count, and adds unknown linen only if that's accepted" {
+  var hospital = small_hospital()
+  move(edit hospital, 1, 1, :ward(1))
+  move(edit hospital, 2, 1, :pickup, counted: Counts(37, 60))
+  expect hospital.books.ledger.tally(:ward(1)).lost == Counts(3, 0)
+  expect move(edit hospital, 3, 1, :washing, counted: Counts(41, 60)) fails :unknown_linen(_)
+
+  count = Count { pieces: Counts(41, 58), accepts_unknown: true }
+  hospital.apply(:hand_over(Handover { cart: 1, to: :washing, count }), hour(3))
+  tally = hospital.books.ledger.tally(:pickup)
+  expect (tally.lost, tally.found) == (Counts(0, 2), Counts(3, 0))
+  expect hospital.books.ledger.put_into_service == Counts(201, 300)
+}
+
 test "more can't be unused than was counted" {
   var hospital = small_hospital()
   move(edit hospital, 1, 1, :ward(1))

@@ -13,6 +13,8 @@ pub data Counts is Json { sheets: Pieces = 0, towels: Pieces = 0 }
 pub fn Counts.new(sheets: Pieces, towels: Pieces) -> Counts { Counts { sheets, towels } }
 
 pub fn Counts.get(self, item: Item) -> Pieces {
+  claim result == if item is :sheets { @sheets } else { @towels }
+
   match item {
     :sheets => @sheets
     :towels => @towels

@@ -1,0 +1,50 @@
+// What a change should do to the books, in plain numbers. `Hospital.apply` is proved to do just
+// this. It doesn't use the ledger's arithmetic, so it can't share a slip in that.
+import ./books { Books, Count }
+import ./hospital { Change }
+import ./linen { Counts, Item }
+import ./places { Place }
+
+// A count that's taken at a place, beside what the books say is there.
+spec data Check { place: Place, expected: Counts, count: Count }
+
+// A cart that leaves the store is packed to its count, so that count isn't a check.
+spec fn check_in(books: Books, change: Change) -> Check? {
+  match change {
+    :count_shelf(count) => Check { place: :store, expected: books.shelf, count }
+    :hand_over(handover) => {
+      cart = books.carts.get(handover.cart) else return none
+      if cart.place is :store { return none }
+      Check { place: cart.place, expected: cart.load, count: handover.count }
+    }
+    else => none
+  }
+}
+
+// This is negative for a count that's short.
+spec fn surplus(books: Books, change: Change, item: Item) -> Int {
+  check = check_in(books, change) else return 0
+  check.count.pieces.get(item) - check.expected.get(item)
+}
+
+pub spec fn lost_at(place: Place, books: Books, change: Change, item: Item) -> Int {
+  if check_in(books, change)?.place != place { return 0 }
+  max(0, -surplus(books, change, item))
+}
+
+pub spec fn found_at(place: Place, books: Books, change: Change, item: Item) -> Int {
+  if check_in(books, change)?.place != place { return 0 }
+  min(max(0, surplus(books, change, item)), books.ledger.missing.get(item))
+}
+
+// A surplus that missing linen can't explain only goes into service if that's accepted.
+pub spec fn put_into_service(books: Books, change: Change, item: Item) -> Int {
+  if change is :put_into_service(pieces) { return pieces.get(item) }
+  check = check_in(books, change) else return 0
+  if not check.count.accepts_unknown { return 0 }
+  max(0, surplus(books, change, item) - books.ledger.missing.get(item))
+}
+
+pub spec fn worn_out(change: Change, item: Item) -> Int {
+  if change is :write_off(pieces) { pieces.get(item) } else { 0 }
+}
