@@ -1,7 +1,7 @@
 // What a change should do to the books, in plain numbers. `Hospital.apply` is proved to do just
 // this. It doesn't use the ledger's arithmetic, so it can't share a slip in that.
-import ./books { Books, Count }
-import ./hospital { Change }
+import ./books { Books, Cart, Count }
+import ./hospital { Change, Handover, Hospital }
 import ./linen { Counts, Item }
 import ./places { Place }
 
@@ -47,4 +47,26 @@ pub spec fn put_into_service(books: Books, change: Change, item: Item) -> Int {
 
 pub spec fn worn_out(change: Change, item: Item) -> Int {
   if change is :write_off(pieces) { pieces.get(item) } else { 0 }
+}
+
+// A handover is sound if it takes a cart to its next stop, with a count that can be explained.
+pub spec fn is_sound(hospital: Hospital, handover: Handover) -> Bool {
+  cart = hospital.books.carts.get(handover.cart) else return false
+  is_next_stop = match cart.place {
+    :store => handover.to is :ward(id) and hospital.wards.get(id)?.is_closed == false
+    :ward(_) => handover.to is :pickup
+    :pickup => handover.to is :washing
+    :washing => handover.to is :store
+  }
+
+  is_next_stop and every item: Item {
+    handover.unused.get(item) <= handover.count.pieces.get(item) < 1_000_000
+      and is_explained(hospital.books, cart, handover.count, item)
+  }
+}
+
+spec fn is_explained(books: Books, cart: Cart, count: Count, item: Item) -> Bool {
+  extra = count.pieces.get(item) - cart.load.get(item)
+  if cart.place is :store { return extra <= books.shelf.get(item) }
+  extra <= books.ledger.missing.get(item) or count.accepts_unknown
 }

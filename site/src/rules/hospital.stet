@@ -55,6 +55,12 @@ pub type Hospital {
   claim every _, cart in @books.carts {
     if cart.place is :ward(id) { is_open_in(@wards, id) }
   }
+  // No soiled cart skips washing, in `apply` or in any method that's added beside it.
+  claim every pub method {
+    every cart: CartNumber {
+      hygiene.is_hygienic_step(old @books.place_of(cart), @books.place_of(cart))
+    }
+  }
 
 pub Hospital is Json
 
@@ -84,9 +90,6 @@ pub fn Hospital.carts_at(self, place: Place) -> List<CartNumber> {
 // This is the only way to change a hospital.
 pub fn Hospital.apply(edit self, change: Change, now: Moment) {
   claim if fails { identical(self, old self) }
-  claim every cart: CartNumber {
-    hygiene.is_hygienic_step(old @books.place_of(cart), @books.place_of(cart))
-  }
 
   // A place is charged with what its own count is short by, and credited with what it turns up.
   spec books = old @books
@@ -119,6 +122,18 @@ pub fn Hospital.apply(edit self, change: Change, now: Moment) {
         other == handover.cart or @books.carts.get(other) == books.carts.get(other)
       }
   }
+
+  // Nothing else moves a cart, and only a clean one is added, emptied or taken off the books.
+  claim if change is not :hand_over(_) {
+    every number: CartNumber {
+      @books.carts.get(number) == books.carts.get(number)
+        or (books.place_of(number) is none | some(:store)
+          and @books.place_of(number) is none | some(:store))
+    }
+  }
+
+  // The rules aren't kept by refusing everything: a handover is accepted just when it's sound.
+  claim if change is :hand_over(handover) { succeeds == audit.is_sound(old self, handover) }
 
   if not Counts(max_count, max_count).covers(change.pieces()) { fail Refusal.count_too_large }
   match change {

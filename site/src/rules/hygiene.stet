@@ -5,7 +5,7 @@ import ./places { Place }
 // A cart's place is none before it's added, and after it's retired.
 pub spec fn is_soiled(place: Place?) -> Bool { place is some(:ward(_)) | some(:pickup) }
 
-// `Hospital.apply` is proved to do this to every cart, whatever the change.
+// Each public method of a Hospital is proved to do this to every cart, whatever the change.
 pub spec fn is_hygienic_step(from: Place?, to: Place?) -> Bool {
   not is_soiled(from) or to == from or to is some(:pickup) | some(:washing)
 }
