@@ -2,6 +2,7 @@
 // this. It doesn't use the ledger's arithmetic, so it can't share a slip in that.
 import ./books { Books, Cart, Count }
 import ./hospital { Change, Handover, Hospital }
+import ./journal { Entry }
 import ./linen { Counts, Item }
 import ./places { Place }
 
@@ -69,4 +70,19 @@ spec fn is_explained(books: Books, cart: Cart, count: Count, item: Item) -> Bool
   extra = count.pieces.get(item) - cart.load.get(item)
   if cart.place is :store { return extra <= books.shelf.get(item) }
   extra <= books.ledger.missing.get(item) or count.accepts_unknown
+}
+
+// This covers the changes, and the parts of them, that the forecasts read.
+pub spec fn is_recorded(latest: Entry?, books: Books, change: Change, now: Moment) -> Bool {
+  match change {
+    :count_ward(ward, clean) => latest == Entry { at: now, event: :ward_counted(ward, clean) }
+    :hand_over(handover) => {
+      cart = books.carts.get(handover.cart) else return false
+      some(Entry { at, event: :moved(move) }) = latest else return false
+      (at, move.cart, move.to) == (now, handover.cart, handover.to)
+        and (move.from, move.since, move.expected) == (cart.place, cart.since, cart.load)
+        and (move.counted, move.unused) == (handover.count.pieces, handover.unused)
+    }
+    else => true
+  }
 }

@@ -123,6 +123,11 @@ pub fn Hospital.apply(edit self, change: Change, now: Moment) {
       }
   }
 
+  // The forecasts learn from the journal, so it has each count just as it was given.
+  claim if succeeds {
+    audit.is_recorded(@journal.entries.last(), books, change, now)
+  }
+
   // Nothing else moves a cart, and only a clean one is added, emptied or taken off the books.
   claim if change is not :hand_over(_) {
     every number: CartNumber {

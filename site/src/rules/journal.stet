@@ -40,6 +40,10 @@ pub Journal is Json
 pub fn Journal.new() -> Journal { Journal {} }
 
 pub fn Journal.add(edit self, at: Moment, event: Event) {
+  // Only the oldest entry is ever dropped, and only from a journal that has 3,000.
+  spec dropped = if old @entries.size < 3000 { 0 } else { 1 }
+  claim @entries == (old @entries)[dropped..] + [Entry { at, event }]
+
   if @entries.size >= max_entries { _ = @entries.remove(0) }
   @entries.push(Entry { at, event })
 }
