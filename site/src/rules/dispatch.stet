@@ -1,5 +1,5 @@
 // Which ward should get the next delivery, and on which cart.
-import ./books { CartNumber }
+import ./books { Cart, CartNumber }
 import ./hospital { Hospital }
 import ./linen { Counts, Item }
 import ./outlook { Outlook, forecast }
@@ -14,6 +14,29 @@ pub data Plan { ranking: List<Outlook>, advice: Advice }
 
 spec fn runs_out_before(one: Outlook, other: Outlook) -> Bool {
   one.shortage is some(first) and if other.shortage is some(second) { first.at < second.at }
+}
+
+spec fn lacked(ward: Outlook) -> Item { ward.shortage?.item else :sheets }
+
+spec fn packable(hospital: Hospital, cart: Cart, item: Item) -> Int {
+  min(cart.load.get(item) + hospital.books.shelf.get(item), hospital.full_load.get(item))
+}
+
+spec fn is_better(hospital: Hospital, item: Item, one: Cart, other: Cart) -> Bool {
+  sheets = packable(hospital, one, :sheets) - packable(hospital, other, :sheets)
+  towels = packable(hospital, one, :towels) - packable(hospital, other, :towels)
+  wanted = if item is :sheets { sheets } else { towels }
+  if wanted != 0 { return wanted > 0 }
+  if sheets + towels != 0 { return sheets + towels > 0 }
+  one.since < other.since
+}
+
+spec fn is_best(hospital: Hospital, item: Item, number: CartNumber) -> Bool {
+  hospital.books.carts.get(number) is some(cart)
+    and cart.place is :store
+    and every _, other in hospital.books.carts {
+      other.place is not :store or not is_better(hospital, item, other, cart)
+    }
 }
 
 pub fn plan(hospital: Hospital) -> Plan {
@@ -56,6 +79,22 @@ pub fn plan(hospital: Hospital) -> Plan {
       and next.load.towels <= cart.load.towels + hospital.books.shelf.towels
   }
 
+  // The cart is packed as full as it can be, and no clean cart would be better.
+  claim if result.advice is :deliver(next) {
+    hospital.books.carts.get(next.cart) is some(cart)
+      and next.load.sheets == packable(hospital, cart, :sheets)
+      and next.load.towels == packable(hospital, cart, :towels)
+      and result.ranking.first() is some(first)
+      and is_best(hospital, lacked(first), next.cart)
+  }
+
+  // Linen that's already on a clean cart is offered too, though the shelf has none.
+  claim every _, cart in hospital.books.carts {
+    if cart.place is :store and result.ranking.first() is some(first) {
+      cart.load.get(lacked(first)) == 0 or result.advice is :deliver(_)
+    }
+  }
+
   // No ward is left waiting while there's a clean cart, and linen on the shelf.
   claim every _, cart in hospital.books.carts {
     if cart.place is :store and hospital.books.shelf.covers(Counts(1, 1)) {
@@ -68,19 +107,25 @@ pub fn plan(hospital: Hospital) -> Plan {
   Plan { advice: advise(hospital, ranking), ranking }
 }
 
-// The best cart can be packed with the most of what the ward is short of. Among equals it's the one
-// that has waited longest, so that the linen wears evenly.
 fn advise(hospital: Hospital, ranking: [Outlook]) -> Advice {
   neediest = ranking.first() else return :no_wards
   item = neediest.shortage?.item else :sheets
-  cart = hospital.carts_at(:store).min_by(number => {
-    packed = packed_load(hospital, number)
-    (-packed.get(item), -packed.total())
-  }) else return :no_clean_cart
-
+  cart = best_cart(hospital, item) else return :no_clean_cart
   load = packed_load(hospital, cart)
   if load.get(item) == 0 { return :no_linen(item) }
   :deliver(Delivery { ward: neediest.ward, cart, load })
+}
+
+// The best cart can be packed with the most of what the ward is short of. Among equals it's the
+// fullest, and then the one that has waited longest, so that the linen wears evenly.
+fn best_cart(hospital: Hospital, item: Item) -> CartNumber? {
+  claim every _, cart in hospital.books.carts { cart.place is not :store or result is not none }
+  claim if result is some(number) { is_best(hospital, item, number) }
+
+  hospital.carts_at(:store).min_by(number => {
+    packed = packed_load(hospital, number)
+    (-packed.get(item), -packed.total())
+  })
 }
 
 // What a clean cart would hold once it was topped up from the shelf.

@@ -33,6 +33,37 @@ test "the cart that has waited longest goes, unless the shelf can't fill it" {
   expect plan(hospital).advice == :deliver(Delivery { ward: 2, cart: 1, load: Counts(39, 60) })
 }
 
+// Carts 4, 3, 2 and 1 come back in that order with these loads. The shelf is bare, and Birch, which
+// comes first, uses only `item`.
+fn cart_for(item: Item, loads: [Counts]) -> CartNumber? {
+  var hospital = small_hospital()
+  for index, load in loads { go_round(edit hospital, index + 1, 4 - index, load) }
+  guess = if item is :sheets { Counts(24, 0) } else { Counts(0, 24) }
+  hospital.apply(:edit_ward(2, "Birch", guess), hour(5))
+  hospital.apply(:write_off(hospital.books.shelf), hour(5))
+  :deliver(next) = plan(hospital).advice else return none
+  expect next.ward == 2 and next.load == loads[4 - next.cart]
+  next.cart
+}
+
+test "the cart with the most of what the ward lacks goes, though another is fuller" {
+  loads = [Counts(20, 40), Counts(21, 1), Counts(1, 41)]
+  expect cart_for(:sheets, loads) == 3 and cart_for(:towels, loads) == 2
+}
+
+test "among carts with as much of that, the fullest goes, though another has waited longer" {
+  expect cart_for(:sheets, [Counts(20, 10), Counts(20, 11), Counts(20, 9)]) == 3
+  expect cart_for(:towels, [Counts(10, 20), Counts(11, 20), Counts(9, 20)]) == 3
+}
+
+test "among the fullest, the one that has waited longest goes, whatever its number" {
+  expect cart_for(:sheets, [Counts(20, 9), Counts(20, 10), Counts(20, 10), Counts(20, 10)]) == 3
+}
+
+test "no cart goes without any of what the ward lacks" {
+  expect cart_for(:towels, [Counts(40, 0)]) is none
+}
+
 test "a ward that uses nothing comes last while it has linen, and is out without any" {
   var hospital = small_hospital()
   hospital.apply(:edit_ward(1, "Alder", Counts {}), hour(0))

@@ -82,6 +82,14 @@ pub fn Hospital.name_of(self, place: Place) -> Text {
 
 // The carts at a place, beginning with the one that has been there longest.
 pub fn Hospital.carts_at(self, place: Place) -> List<CartNumber> {
+  claim every number in result { @books.place_of(number) == place }
+  claim every number, cart in @books.carts { cart.place != place or result.has(number) }
+  claim every later in 0..result.size {
+    every earlier in 0..later {
+      @books.carts[result[earlier]].since <= @books.carts[result[later]].since
+    }
+  }
+
   @books.carts.keys()
     .filter(number => @books.place_of(number) == place)
     .sorted_by(number => (@books.carts[number].since, number))
