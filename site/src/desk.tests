@@ -20,6 +20,27 @@ test "Undo takes back a handover and its loss, and Redo makes them again" {
   expect sums(tab)[..3] == ["198", "2", "200"]
 }
 
+test "Undo takes back the last 50 changes, and no more" {
+  set_time_limit(120s)
+  tab = open_hospital(busy_hospital())
+  tab.click("Stock")
+  for _ in 0..52 { tab.click("Add a cart") }
+  for _ in 0..50 { tab.click("Undo") }
+  expect tab.is_disabled("Undo") and tab.is_visible("6 carts")
+  for _ in 0..50 { tab.click("Redo") }
+  expect tab.is_disabled("Redo") and tab.is_visible("56 carts")
+}
+
+test "Undo forgets its changes at a reload, or a switch of hospitals" {
+  tab = open_hospital(busy_hospital())
+  tab.press("n")
+  tab.click("Deliver")
+  tab.click("My hospital")
+  expect tab.is_enabled("Undo")
+  if each(false, true) { tab.reload() } else { tab.click("Sample") }
+  expect tab.is_disabled("Undo")
+}
+
 test "a refused change isn't a step to undo" {
   tab = open_hospital(busy_hospital())
   tab.press("n")
