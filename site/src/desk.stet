@@ -94,6 +94,7 @@ fn save(state: Snapshot) {
 pub fn work_sample_hour() {
   if not @is_sample { panic("the crew only works in the sample") }
 
+  catch_up()
   var next = snapshot()
   next.now += 1h
   sample.work(edit next.hospital, next.now)
@@ -107,6 +108,7 @@ pub fn start_over() {
 pub fn restore(hospital: Hospital) { replace_with(Snapshot { hospital, now: @now }) }
 
 fn replace_with(next: Snapshot) {
+  catch_up()
   @history.record(snapshot())
   save(next)
 }

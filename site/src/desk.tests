@@ -1,5 +1,5 @@
-import test_tabs { open_tab, role }
-import ./rules/scenes { hour }
+import test_tabs { BrowserTab, open_tab, role }
+import ./rules/scenes { hour, move }
 import ./visits { busy_hospital, card, enter, open_hospital, sums }
 
 with test_tabs
@@ -82,6 +82,36 @@ test "nor can it erase work that the tab didn't hear of" {
   tab.store(:unsent, "hospital", json.encode(hospital), is_heard: false)
   tab.click("Undo")
   expect tab.stored(:unsent, "hospital") == json.encode(hospital)
+}
+
+// The tab has made a change, and then missed another tab's collection of cart 1.
+fn frozen_tab() -> BrowserTab {
+  tab = open_hospital(busy_hospital())
+  tab.press("n")
+  tab.click("Deliver")
+  var hospital = json.decode<Hospital>(tab.stored(:unsent, "hospital") else "")
+  move(edit hospital, 0, 1, :pickup)
+  tab.store(:unsent, "hospital", json.encode(hospital), is_heard: false)
+  tab
+}
+
+test "a handover in a frozen tab keeps the work that it missed, and so does undoing it" {
+  tab = frozen_tab()
+  latest = tab.stored(:unsent, "hospital")
+  tab.press_in(card(3), "enter")
+  tab.click("Wash")
+  expect tab.name_of(card(1)).contains("Soiled pickup") and tab.name_of(card(3)).contains("Washing")
+  tab.click("Undo")
+  tab.press("ctrl+z")
+  expect tab.stored(:unsent, "hospital") == latest
+}
+
+test "undoing an erase in a frozen tab brings back the work that it missed too" {
+  tab = frozen_tab()
+  latest = tab.stored(:unsent, "hospital")
+  for step in ["More", "Erase my hospital", "Erase", "Undo"] { tab.click(step) }
+  expect tab.name_of(card(1)).contains("Soiled pickup")
+  expect tab.stored(:unsent, "hospital") == latest and tab.is_disabled("Undo")
 }
 
 test "the person is told when a handover can't be saved" {

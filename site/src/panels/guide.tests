@@ -33,3 +33,13 @@ test "leaving the sample stops it" {
   tab.click("Sample")
   expect clock(tab) == "Mon 10:00 AM"
 }
+
+test "a frozen tab goes on from the hour that another tab reached" {
+  tab = open_tab("/")
+  tab.click("Next hour")
+  later = tab.stored(:local, "sample") else panic("the sample isn't saved")
+  tab.click("Undo")
+  tab.store(:local, "sample", later, is_heard: false)
+  tab.click("Next hour")
+  expect clock(tab) == "Mon 11:00 AM"
+}
