@@ -12,22 +12,28 @@ pub type Supply { pub readonly levels: List<Level>, pub readonly per_day: F64 }
   where levels.size > 0
 
 type Visitor { cart: CartNumber, since: Moment, load: Counts }
-type Step = delivered(Counts) | collected(unused: Counts, staying: List<Visitor>) | counted(Counts)
+
+type Step =
+  | delivered(cart: CartNumber, load: Counts)
+  | collected(unused: Counts, staying: List<Visitor>)
+  | counted(Counts)
 
 pub fn estimate(hospital: Hospital, ward: WardId, item: Item, per_day: F64) -> Supply {
   opened = hospital.wards[ward].opened
   var supply = Supply { levels: [Level { at: opened, pieces: 0.0 }], per_day }
-  var last_counted = Moment.epoch()
+
+  // This goes by the order of the steps, since several can have the same time.
+  var came_since_count = Set<CartNumber>()
   for (at, step) in steps_on(hospital, ward) {
     before = supply.use_until(at)
     pieces = match step {
-      :delivered(load) => before + F64(load.get(item))
+      :delivered(_, load) => before + F64(load.get(item))
       :counted(clean) => F64(clean.get(item))
       :collected(unused, staying) => {
         // A cart that stays has at most what it came with, and at least what it would have if the
         // ward had used no other. A count that was taken since it came knows better than that.
         most = F64(staying.sum(cart => cart.load.get(item)))
-        least = staying.filter(cart => cart.since > last_counted).sum(cart => {
+        least = staying.filter(cart => came_since_count.has(cart.cart)).sum(cart => {
           supply.left_of(Level { at: cart.since, pieces: F64(cart.load.get(item)) }, at)
         })
 
@@ -35,7 +41,8 @@ pub fn estimate(hospital: Hospital, ward: WardId, item: Item, per_day: F64) -> S
       }
     }
 
-    if step is :counted(_) { last_counted = at }
+    if step is :delivered(cart, _) { came_since_count.add(cart) }
+    if step is :counted(_) { came_since_count.clear() }
     supply.levels.push(Level { at, pieces })
   }
 
@@ -59,7 +66,7 @@ fn steps_on(hospital: Hospital, ward: WardId) -> List<(Moment, Step)> {
     match entry.event {
       :ward_counted(id, clean) if id == ward => steps.push((entry.at, :counted(clean)))
       :moved(move) if move.to == :ward(ward) => {
-        steps.push((entry.at, :delivered(move.counted)))
+        steps.push((entry.at, :delivered(move.cart, move.counted)))
         present.retain(visitor => visitor.cart != move.cart)
       }
       :moved(move) if move.from == :ward(ward) => {
@@ -71,7 +78,7 @@ fn steps_on(hospital: Hospital, ward: WardId) -> List<(Moment, Step)> {
   }
 
   for visitor in reverse present.sorted_by(visitor => visitor.since) {
-    steps.push((visitor.since, :delivered(visitor.load)))
+    steps.push((visitor.since, :delivered(visitor.cart, visitor.load)))
   }
 
   steps.reversed()

@@ -58,6 +58,15 @@ test "a count on the ward replaces the estimate, and a collection doesn't undo i
   expect sheets(hospital).runs_out() == hour(11)
 }
 
+test "a count from before a cart came says nothing of that cart, whatever the clock said" {
+  // The sample's clock stands still between changes, and a real one can be put back.
+  var hospital = with_delivery()
+  hospital.apply(:count_ward(1, Counts(5, 0)), hour(each(25, 26, 27)))
+  move(edit hospital, 26, 2, :ward(1))
+  move(edit hospital, 26, 1, :pickup, unused: Counts(16, 0))
+  expect sheets(hospital).runs_out() == hour(66)
+}
+
 test "linen that isn't used never runs out" {
   expect estimate(with_delivery(), 1, :sheets, 0.0).runs_out() is none
 }
@@ -66,4 +75,19 @@ test "a cart still counts after its delivery has dropped out of the journal" {
   var hospital = with_delivery()
   for _ in 0..journal.max_entries { hospital.apply(:count_ward(2, Counts {}), hour(3)) }
   expect sheets(hospital).runs_out() == hour(42)
+}
+
+test "a collection leaves no more than the other carts came with, even after a higher count" {
+  var hospital = with_delivery()
+  move(edit hospital, 3, 2, :ward(1), counted: Counts(30, 0))
+  hospital.apply(:count_ward(1, Counts(100, 0)), hour(4))
+  move(edit hospital, 5, 1, :pickup)
+  expect sheets(hospital).left_at(hour(5)) == 30.0
+  hospital.apply(:count_ward(1, Counts(100, 0)), hour(6))
+  move(edit hospital, 7, 2, :pickup, counted: Counts(30, 0))
+  expect sheets(hospital).runs_out() == hour(7)
+
+  // A count after the collection stands, though there's no cart.
+  hospital.apply(:count_ward(1, Counts(6, 0)), hour(8))
+  expect sheets(hospital).runs_out() == hour(14)
 }
