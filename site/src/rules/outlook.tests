@@ -1,0 +1,152 @@
+// The forecasts against a plain model of README.md's rules. The model keeps its own diary, and goes
+// through it an hour at a time. It shares no code with the forecasts, so keep the two apart.
+import random
+import ./linen { Counts }
+import ./scenes { hour, move, small_hospital }
+
+// `left` is none while the cart is still on the ward.
+data Visit { cart: Int, came: Int, load: Counts, left: Int? = none, unused: Counts = Counts {} }
+type Note = came(visit: Int) | left(visit: Int) | counted(Counts)
+data Diary { guess: Counts, visits: List<Visit> = [], notes: List<(Int, Note)> = [] }
+
+fn Diary.daily_use(self, item: Item) -> F64 {
+  latest = @visits.filter_map(visit => visit.left).max() else 0
+  var taken = 0, hours = Set<Int>()
+  for visit in @visits {
+    left = visit.left else continue
+    (load, unused) = (visit.load.get(item), visit.unused.get(item))
+    if latest - left >= 168 or load == 0 { continue }
+    taken += if unused == 0 { load * 11 / 10 } else { max(0, load - unused) }
+    for covered in visit.came..left { hours.add(covered) }
+  }
+
+  guessed = @guess.get(item) * max(0, 24 - hours.size)
+  F64(taken * 24 + guessed) / F64(max(24, hours.size))
+}
+
+// `gone_at` is the hour at which the last piece went or will go, and is none if it never will.
+data Stock { pieces: F64, gone_at: F64? }
+
+fn Diary.stock(self, item: Item, now: Int) -> Stock {
+  hourly = @daily_use(item) / 24.0
+  var pieces = 0.0, gone_at = 0.0
+
+  // What each cart on the ward must still hold, by its visit.
+  var surely_held = Map<Int, F64>()
+  for time in 0..=now {
+    if 0.0 < pieces <= hourly { gone_at = F64(time - 1) + pieces / hourly }
+    pieces = max(0.0, pieces - hourly)
+    for visit in surely_held.keys() { surely_held[visit] = max(0.0, surely_held[visit] - hourly) }
+
+    for (at, note) in @notes {
+      if at != time { continue }
+      had_some = pieces > 0.0
+      match note {
+        :came(visit) => {
+          surely_held[visit] = F64(@visits[visit].load.get(item))
+          pieces += surely_held[visit]
+        }
+        :counted(clean) => {
+          pieces = F64(clean.get(item))
+          for visit in surely_held.keys() { surely_held[visit] = 0.0 }
+        }
+        :left(visit) => {
+          _ = surely_held.swap_remove(visit)
+          brought = surely_held.keys().sum(other => @visits[other].load.get(item))
+          pieces -= F64(@visits[visit].unused.get(item))
+          pieces = pieces.clamp(surely_held.values().sum(), F64(brought))
+        }
+      }
+
+      if had_some and pieces == 0.0 { gone_at = F64(time) }
+    }
+  }
+
+  if pieces == 0.0 { return Stock { pieces, gone_at } }
+  Stock { pieces, gone_at: if hourly > 0.0 { F64(now) + pieces / hourly } else { none } }
+}
+
+fn Diary.out_at(self, now: Int) -> F64? {
+  (sheets, towels) = (@stock(:sheets, now).gone_at, @stock(:towels, now).gone_at)
+  match (@daily_use(:sheets) > 0.0, @daily_use(:towels) > 0.0) {
+    (true, true) => min(try sheets, try towels)
+    (true, false) => sheets
+    (false, true) => towels
+    (false, false) => max(try sheets, try towels)
+  }
+}
+
+// None and all are as likely as anything between, since the rules turn on those.
+fn some_of(all: Counts, edit dice: random.Rng) -> Counts {
+  sheets = [0, all.sheets, dice.below(all.sheets + 1)]
+  towels = [0, all.towels, dice.below(all.towels + 1)]
+  Counts(sheets[dice.below(3)], towels[dice.below(3)])
+}
+
+fn move_a_cart(
+  edit hospital: Hospital,
+  edit diaries: List<Diary>,
+  now: Int,
+  edit dice: random.Rng,
+) {
+  cart = 1 + dice.below(4)
+  load = hospital.books.carts[cart].load
+  match copy hospital.books.carts[cart].place {
+    :store => {
+      (ward, packed) = (1 + dice.below(2), some_of(Counts(40, 60), edit dice))
+      move(edit hospital, now, cart, :ward(ward), counted: packed)
+      edit diary = diaries[ward - 1]
+      diary.notes.push((now, :came(diary.visits.size)))
+      diary.visits.push(Visit { cart, came: now, load: packed })
+    }
+    :ward(ward) => {
+      unused = some_of(load, edit dice)
+      counted = unused.plus(some_of(load.beyond(unused), edit dice))
+      move(edit hospital, now, cart, :pickup, counted: counted, unused: unused)
+      edit diary = diaries[ward - 1]
+      visit = diary.visits.find_last_where(it => it.cart == cart) else panic("it never came")
+      diary.visits[visit] = Visit { ..diary.visits[visit], left: now, unused }
+      diary.notes.push((now, :left(visit)))
+    }
+    :pickup => move(edit hospital, now, cart, :washing, counted: load)
+    :washing => move(edit hospital, now, cart, :store, counted: load)
+  }
+}
+
+fn expect_agreement(outlook: Outlook, diary: Diary, now: Int) {
+  for item in Item.all {
+    expect (outlook.use.get(item) - diary.daily_use(item)).abs() < 1e-6
+    expect (outlook.supply(item).left_at(hour(now)) - diary.stock(item, now).pieces).abs() < 1e-6
+  }
+
+  out_at = diary.out_at(now)
+  expect (outlook.shortage is none) == (out_at is none)
+  if outlook.shortage is some(shortage) and out_at is some(hours) {
+    // A forecast is rounded to the second.
+    expect ((shortage.at - hour(0)).float_seconds() - hours * 3600.0).abs() < 0.51
+  }
+}
+
+test "each ward's forecast agrees with a plain model, after every step of a long run" (seed: u64) {
+  var dice = random.new(seed), hospital = small_hospital(), diaries = List<Diary>(), now = 0
+  hospital.apply(:put_into_service(Counts(5000, 5000)), hour(0))
+  for ward in 1..=2 {
+    guess = some_of(Counts(24, 48), edit dice)
+    hospital.apply(:edit_ward(ward, "Ward {ward}", guess), hour(0))
+    diaries.push(Diary { guess })
+  }
+
+  for _ in 0..60 {
+    // Half of the steps have the time of the one before, and a run lasts about twelve days.
+    if dice.below(2) == 0 { now += dice.below(20) }
+    if dice.below(6) == 0 {
+      (ward, clean) = (1 + dice.below(2), some_of(Counts(70, 90), edit dice))
+      hospital.apply(:count_ward(ward, clean), hour(now))
+      diaries[ward - 1].notes.push((now, :counted(clean)))
+    } else {
+      move_a_cart(edit hospital, edit diaries, now, edit dice)
+    }
+
+    for index, diary in diaries { expect_agreement(forecast(hospital, index + 1), diary, now) }
+  }
+}
