@@ -145,6 +145,13 @@ pub fn Hospital.apply(edit self, change: Change, now: Moment) {
     }
   }
 
+  // A ward only leaves the ranking when it's removed, and no new one takes over its losses.
+  claim every id, ward in old @wards {
+    @wards.get(id) == ward
+      or change == :close_ward(id)
+      or (change is :edit_ward(edited, _, _) and edited == id and @is_open(id))
+  }
+
   // The rules aren't kept by refusing everything: a handover is accepted just when it's sound.
   claim if change is :hand_over(handover) { succeeds == audit.is_sound(old self, handover) }
 
@@ -200,7 +207,7 @@ fn Hospital.hand_over(edit self, handover: Handover, now: Moment) {
 }
 
 fn Hospital.add_ward(edit self, name: Str, guess: Counts, now: Moment) {
-  id = @wards.size + 1
+  id = (@wards.keys().max() else 0) + 1
   @wards[id] = Ward { name: @checked_name(id, name), guess, opened: now }
 }
 

@@ -50,6 +50,26 @@ test "a ward closes only once its carts have gone, and then takes no more" {
   expect move(edit hospital, 3, 2, :ward(1)) fails :no_such_ward
 }
 
+test "a removed ward can't be changed, and a new one can take its name but not its number" {
+  var hospital = small_hospital()
+  hospital.apply(:close_ward(1), hour(1))
+  for change in [Change.count_ward(1, Counts {}), :edit_ward(1, "Ash", Counts {}), :close_ward(1)] {
+    expect hospital.apply(change, hour(1)) fails :no_such_ward
+  }
+
+  hospital.apply(:add_ward("Alder", Counts {}), hour(2))
+  expect hospital.open_wards() == [2, 3]
+  expect hospital.wards.values().map(ward => ward.name) == ["Alder", "Birch", "Alder"]
+}
+
+test "a new ward replaces no other, even if a backup has a gap in its numbers" {
+  var hospital = Hospital()
+  hospital.apply(:add_ward("Alder", Counts {}), hour(0))
+  hospital = json.decode<Hospital>(json.encode(hospital).replace("[[1,", "[[2,"))
+  hospital.apply(:add_ward("Birch", Counts {}), hour(0))
+  expect hospital.open_wards() == [2, 3]
+}
+
 test "a retired cart leaves its linen on the shelf, and its number isn't used again" {
   var hospital = small_hospital()
   for to in [Place.ward(1), :pickup, :washing, :store] { move(edit hospital, 1, 4, to) }
