@@ -18,6 +18,7 @@ test "each shortfall round the loop is charged to the place that the cart left" 
   _ = books.hand_over(1, :store, count(36, 54), start + 9h)
   expect [Place.store, :ward(7), :pickup, :washing].map(place => books.ledger.tally(place).lost)
     == [Counts(0, 0), Counts(3, 0), Counts(0, 2), Counts(1, 4)]
+  expect books.ledger.tally(:washing).handled == Counts(37, 58)
   expect books.carts.get(1)
     == Cart { place: :store, load: Counts(36, 54), since: start + 9h, circuits: 1 }
   expect books.shelf == Counts(60, 90)

@@ -102,3 +102,13 @@ test "a surplus is found linen while any is missing, and new linen after that" {
   expect ledger.tally(:ward(1)).missing(:sheets) == 3
   expect ledger.tally(:washing).missing(:sheets) == -2
 }
+
+test "the worst place goes by what's still missing, and not by what was found or worn out" {
+  var ledger = Ledger()
+  ledger.add_worn_out(Counts(5, 5))
+  _ = ledger.reconcile(:washing, Counts(10, 10), Counts(1, 10))
+  _ = ledger.reconcile(:washing, Counts(1, 10), Counts(10, 10))
+  expect ledger.worst_place() is none
+  _ = ledger.reconcile(:pickup, Counts(10, 10), Counts(10, 9))
+  expect ledger.worst_place() == Place.pickup
+}

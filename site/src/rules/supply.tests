@@ -91,3 +91,17 @@ test "a collection leaves no more than the other carts came with, even after a h
   hospital.apply(:count_ward(1, Counts(6, 0)), hour(8))
   expect sheets(hospital).runs_out() == hour(14)
 }
+
+test "a clock that's put back gives a ward no linen" {
+  var hospital = with_delivery()
+  move(edit hospital, 1, 2, :ward(1), counted: Counts(10, 0))
+  expect sheets(hospital).left_at(hour(1)) == 50.0
+}
+
+test "carts whose deliveries have dropped out still count in the order that they came" {
+  var hospital = with_delivery()
+  move(edit hospital, 50, 2, :ward(1))
+  for _ in 0..journal.max_entries { hospital.apply(:count_ward(2, Counts {}), hour(50)) }
+  if each(false, true) { move(edit hospital, 51, 1, :pickup) }
+  expect sheets(hospital).runs_out() == hour(90) and sheets(hospital).left_at(hour(12)) == 30.0
+}

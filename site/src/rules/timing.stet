@@ -43,3 +43,6 @@ pub fn typical(times: [Duration]) -> Duration? {
 expect typical([]) is none
 expect typical([9h, 200h, 1h]) == 9h and typical([4h, 2h]) == 3h
 expect typical(List.filled(20, 9h) + List.filled(8, 1h)) == 1h
+
+// A clock that's put back can make a time negative.
+expect typical([-3h]) == 0s

@@ -63,3 +63,9 @@ test "a ward that was sent no sheets isn't taken to need none" {
   move(edit hospital, 48, 1, :pickup, counted: Counts(0, 60), unused: Counts(0, 20))
   expect rates(hospital) == (24.0, 20.0)
 }
+
+test "a ward's use isn't called learned until a whole day has been counted" {
+  var hospital = small_hospital()
+  stay(edit hospital, 1, 0, 23, Counts(10, 10))
+  expect not learn(hospital, 1).is_learned
+}
