@@ -15,6 +15,20 @@ import ./panels/stock { Stock }
 import ./screens { Screen }
 import ./toolbar { Toolbar }
 
+// Erasing a hospital or restoring a backup goes round the rules, so the person has to say yes.
+claim before desk.restore(_) { dialog.confirm returned true }
+
+// Nothing else on the page may save. A new kind of change belongs in `Hospital.apply`, and not here.
+claim never uses Storage.set except [
+  desk.apply,
+  desk.restore,
+  desk.step_back,
+  desk.step_forward,
+  desk.work_sample_hour,
+  desk.reset_sample,
+  desk.show_sample,
+]
+
 view Page() {
   var keys = shortcuts.Listener()
 

@@ -101,8 +101,10 @@ pub fn work_sample_hour() {
   replace_with(next)
 }
 
-pub fn start_over() {
-  if @is_sample { replace_with(@fresh_sample) } else { restore(Hospital()) }
+pub fn reset_sample() {
+  if not @is_sample { panic("only the sample can be reset") }
+
+  replace_with(@fresh_sample)
 }
 
 pub fn restore(hospital: Hospital) { replace_with(Snapshot { hospital, now: @now }) }

@@ -4,6 +4,7 @@ import widgets/dialog
 import widgets/menus { Menu, MenuItem }
 import ./desk
 import ./popup
+import ./rules/hospital { Hospital }
 
 pub view Toolbar() {
   <div class="row end toolbar">
@@ -40,7 +41,7 @@ view MoreMenu() {
     view label() { <Icon name={icons.ellipsis}/> }
     <MenuItem on.click={popup.open(:shortcuts)}>"Keyboard shortcuts"</MenuItem>
     if desk.is_sample {
-      <MenuItem on.click={desk.start_over()}>"Reset the sample"</MenuItem>
+      <MenuItem on.click={desk.reset_sample()}>"Reset the sample"</MenuItem>
     } else {
       <MenuItem on.click={popup.open(:backups)}>"Backups"</MenuItem>
       <MenuItem on.click={ask_to_erase()}>"Erase my hospital"</MenuItem>
@@ -52,5 +53,7 @@ action ask_to_erase() {
   skip if running
 
   question = "Erase all your wards, carts and counts?"
-  if await dialog.confirm(question, accept: "Erase", is_destructive: true) { desk.start_over() }
+  if await dialog.confirm(question, accept: "Erase", is_destructive: true) {
+    desk.restore(Hospital())
+  }
 }
