@@ -17,15 +17,30 @@ It's written in Stet, whose pages are experimental. It has no server, and has on
 
 ## The rules, and what's proved
 
-These are proved of the code in site/src/rules, for every call that returns.
+These are proved of the code in site/src/rules, for every call that returns. The page makes each change by `Hospital.apply`, and gets its ranking from `dispatch.plan`.
 
-1. **A soiled cart never reaches a ward without passing through washing.** A cart counts as soiled once it has been on a ward. After any run of changes, until it has been in washing, it has either not moved or is at soiled pickup (hygiene.stet, and `Hospital.apply`).
-2. **For each item, the pieces in the loop plus the recorded losses equal the pieces put into service.** Outside the store, all that a handover's count is short by is charged to the place that the cart left, and no other place's totals change. A handover puts nothing into service unless that was accepted (books.stet).
-3. **The next delivery suggested is for the ward expected to run out first.** Every open ward is ranked, in the order of its forecast. The suggested cart is in the clean store, and the linen to pack it is there. There's always a suggestion if there's a ward, a clean cart and some of each item on the shelf (dispatch.stet). *The forecasts themselves are only tested.*
+1. **A soiled cart never reaches a ward without passing through washing** (hygiene.stet, hospital.stet).
+   - A cart counts as soiled once it has been on a ward. After any run of changes, until it has been in washing, it has either not moved or is at soiled pickup.
+   - A handover is accepted just when it's to the cart's next stop, with a count that's allowed. It touches no other cart, and only a clean cart can be unloaded or retired.
+2. **For each item, the pieces in the loop plus the recorded losses equal the pieces put into service** (books.stet, audit.stet, hospital.stet).
+   - A cart arrives with just what was counted. Outside the store, all that it's short by is charged to the place that it left, and a short count of the shelf is charged to the store. Linen that's found is credited in the same way, and no other place's losses change.
+   - Just the linen that was added, or accepted as extra, goes into service, and just what was written off is worn out.
+3. **The next delivery suggested is for the ward expected to run out first** (dispatch.stet, outlook.stet).
+   - Every open ward is ranked once, by its own forecast, and none is forecast to run out before the one that's suggested.
+   - A forecast goes by the first item to run out of those that the ward uses, or by the last if it uses neither. Each handover and each count on a ward reaches the journal as it was given. *Working out each item's use, and when it runs out, from that journal is only tested.*
+   - The suggested cart is the best in the clean store by the rule below, and is packed as near to a full load as the linen there allows. There's always a suggestion if there's a ward, a clean cart and some of each item on the shelf, or if a clean cart already has some of what the ward lacks.
 
-It's also proved that a refused change alters nothing, and that no cart is left on a ward that was removed.
+It's also proved that a refused change alters nothing, that a ward stays until it's removed, and that no cart is left on one that was. Two claims in app.stet cover the whole page, and rest on Stet's experimental model of pages: only seven named functions of desk.stet save anything, and the one that erases or restores a hospital is only called after the person has said yes.
 
-**Only tested:** each ward's use and time left, circuit times, cart numbers, which of the clean carts is chosen, and all of the page: what it draws, dragging, saving, backups, Undo and working in two tabs. Undo and backups put back an earlier record, so they're outside rule 1, which is about changes. Saved books are checked against rule 2 each time that they're read.
+**Checked at run time:** each time that a saved hospital or a backup is read, its books have to balance, and its carts can't be on a removed ward.
+
+**Only tested:**
+
+- Each ward's use and what it has left, by examples and against a plain model on long random runs (outlook.tests).
+- Circuit times, cart numbers, the pieces that each place has handled, and which place loses most.
+- The rest of the page: that a form passes on what was typed, what's drawn, dragging, what those seven functions save, backups, Undo and working in two tabs.
+
+Undo and backups put back an earlier record, so they're outside rule 1, which is about changes.
 
 ## What was decided
 
@@ -38,11 +53,11 @@ The brief leaves these open.
 - **What a ward has left** of each item starts at nothing, rises with each delivery and falls with its use. A count on the ward replaces that estimate, and doesn't change the books.
 - **Once a cart is collected,** the ward has its estimate less what left unused, within two limits. It has at most what the carts that stay came with, so it has nothing once its last cart goes. It has at least what each of them would still hold if the ward had used no other since it came, added up.
 - **After a count on the ward,** a collection starts from that count, and the lower limit leaves out the carts that were there for it. The upper limit still holds, so to record linen that a ward keeps off its carts, count it after the collection.
-- **A ward runs out** when either item does, at a steady rate day and night. Of wards that are already out, the one that has been out longest comes first.
+- **A ward runs out** when either item that it uses does, at a steady rate day and night. Of wards that are already out, the one that has been out longest comes first, and one that has never had linen has been out since it was added. In a tie, the ward that was added first comes first.
 - **A ward that uses none of an item** doesn't miss it, and goes by the other. One that uses neither comes last while it has any linen, and is out from when its last piece went, so that a quiet spell can't stop its deliveries for good.
 - **The suggested cart** is the one that can be packed with the most of what the ward lacks, then the fullest, and then the one that has waited longest.
 - **A ward's carts** are its loads a day times the days in its circuit, plus 20%, rounded up, and at least 2. A circuit runs from leaving the store to coming back, and is the median of the last 15, or 36 hours until one has been timed.
-- **A handover is timed when it's entered.** The journal keeps 3,000 entries so that it fits in a browser's storage, and the totals of losses are kept for good.
+- **A handover is timed when it's entered.** The journal keeps 3,000 entries so that it fits in a browser's storage, and the totals of losses are kept for good. A forecast forgets a count that has dropped out of it, but not a cart that's still on the ward.
 
 ## The code
 
