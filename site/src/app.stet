@@ -18,7 +18,8 @@ import ./toolbar { Toolbar }
 // Erasing a hospital or restoring a backup goes round the rules, so the person has to say yes.
 claim before desk.restore(_) { dialog.confirm returned true }
 
-// Nothing else on the page may save. A new kind of change belongs in `Hospital.apply`, and not here.
+// Nothing else on the page may save. A new kind of change belongs in `Hospital.apply`, and not
+// here.
 claim never uses Storage.set except [
   desk.apply,
   desk.restore,
