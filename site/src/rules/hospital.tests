@@ -94,3 +94,11 @@ test "a count that would overflow the totals is refused" {
   huge = Counts(0, 9223372036854775508)
   expect hospital.apply(:put_into_service(huge), hour(0)) fails :count_too_large
 }
+
+test "a saved hospital isn't read if it has a cart on a removed ward" {
+  var hospital = small_hospital()
+  is_delivered = each(false, true)
+  if is_delivered { move(edit hospital, 1, 1, :ward(1)) }
+  saved = json.encode(hospital).replace(`"is_closed":false`, `"is_closed":true`)
+  expect (json.try_decode<Hospital>(saved) is none) == is_delivered
+}
