@@ -69,3 +69,10 @@ test "a ward's use isn't called learned until a whole day has been counted" {
   stay(edit hospital, 1, 0, 23, Counts(10, 10))
   expect not learn(hospital, 1).is_learned
 }
+
+test "a ward that uses up a small load is taken to want more too" {
+  var hospital = small_hospital()
+  move(edit hospital, 0, 1, :ward(1), counted: Counts(5, 15))
+  move(edit hospital, 24, 1, :pickup, counted: Counts(5, 15))
+  expect rates(hospital) == (5.5, 16.5)
+}
