@@ -11,17 +11,17 @@ data Diary { guess: Counts, visits: List<Visit> = [], notes: List<(Int, Note)> =
 
 fn Diary.daily_use(self, item: Item) -> F64 {
   latest = @visits.filter_map(visit => visit.left).max() else 0
-  var taken = 0, hours = Set<Int>()
+  var taken = 0.0, hours = Set<Int>()
   for visit in @visits {
     left = visit.left else continue
     (load, unused) = (visit.load.get(item), visit.unused.get(item))
     if latest - left >= 168 or load == 0 { continue }
-    taken += if unused == 0 { load * 11 / 10 } else { max(0, load - unused) }
+    taken += if unused == 0 { F64(load) * 1.1 } else { F64(max(0, load - unused)) }
     for covered in visit.came..left { hours.add(covered) }
   }
 
   guessed = @guess.get(item) * max(0, 24 - hours.size)
-  F64(taken * 24 + guessed) / F64(max(24, hours.size))
+  (taken * 24.0 + F64(guessed)) / F64(max(24, hours.size))
 }
 
 // `gone_at` is the hour at which the last piece went or will go, and is none if it never will.
