@@ -1,6 +1,5 @@
 // How much linen a ward uses, as learned from the carts that have been collected from it.
 import ./hospital { Hospital }
-import ./journal { Move }
 import ./linen { Counts, Item }
 import ./places { WardId }
 
@@ -25,7 +24,7 @@ pub fn days_between(from: Moment, to: Moment) -> F64 { in_days(max(to - from, 0s
 pub fn in_days(time: Duration) -> F64 { time.float_seconds() / day.float_seconds() }
 
 // One cart's time on a ward.
-type Stay { from: Moment, to: Moment, load: Counts, taken: Counts }
+type Stay { from: Moment, to: Moment, load: Counts, unused: Counts }
 
 pub fn learn(hospital: Hospital, ward: WardId) -> Usage {
   stays = recent_stays(hospital, ward)
@@ -41,7 +40,7 @@ pub fn learn(hospital: Hospital, ward: WardId) -> Usage {
 // A cart that had none of an item says nothing about how much of it the ward wants.
 fn daily(item: Item, stays: [Stay], guess: Counts) -> F64 {
   stocked = stays.filter(stay => stay.load.get(item) > 0)
-  taken = F64(stocked.sum(stay => stay.taken.get(item)))
+  taken = stocked.sum(stay => stay.demand(item))
   days = days_covered(stocked)
   if days >= 1.0 { taken / days } else { taken + F64(guess.get(item)) * (1.0 - days) }
 }
@@ -51,7 +50,7 @@ fn recent_stays(hospital: Hospital, ward: WardId) -> List<Stay> {
   var stays = List<Stay>()
   for entry in hospital.journal.entries {
     if entry.event is :moved(move) and move.from == :ward(ward) {
-      stays.push(Stay { from: move.since, to: entry.at, load: move.expected, taken: demand(move) })
+      stays.push(Stay { from: move.since, to: entry.at, load: move.expected, unused: move.unused })
     }
   }
 
@@ -62,12 +61,9 @@ fn recent_stays(hospital: Hospital, ward: WardId) -> List<Stay> {
 // Missing linen counts too, since it has to be replaced. If none of an item is left, the ward may
 // have wanted more, so a tenth is added. Otherwise a ward that's kept short would seem to need just
 // what it gets, and would stay short.
-fn demand(move: Move) -> Counts {
-  taken = move.expected.beyond(move.unused)
-  taken.plus(Counts {
-    sheets: if move.unused.sheets == 0 { taken.sheets / 10 } else { 0 },
-    towels: if move.unused.towels == 0 { taken.towels / 10 } else { 0 },
-  })
+fn Stay.demand(self, item: Item) -> F64 {
+  taken = F64(@load.beyond(@unused).get(item))
+  if @unused.get(item) == 0 { taken + taken / 10.0 } else { taken }
 }
 
 // Time when several carts were on the ward only counts once.
