@@ -1,3 +1,4 @@
+import ./places { Place }
 import ./scenes { move, small_hospital }
 
 fn stay(edit hospital: Hospital, cart: Int, from: Int, to: Int, unused: Counts) {
@@ -75,4 +76,23 @@ test "a ward that uses up a small load is taken to want more too" {
   move(edit hospital, 0, 1, :ward(1), counted: Counts(5, 15))
   move(edit hospital, 24, 1, :pickup, counted: Counts(5, 15))
   expect rates(hospital) == (5.5, 16.5)
+}
+
+// The cart is collected and washed, and is back in the store at once.
+fn bring_back(edit hospital: Hospital, at: Int, cart: Int, used: Counts) {
+  load = hospital.books.carts[cart].load
+  move(edit hospital, at, cart, :pickup, counted: load, unused: load.beyond(used))
+  for to in [Place.washing, :store] { move(edit hospital, at, cart, to, counted: load) }
+}
+
+test "collecting a cart that stood for four weeks doesn't spread one week's use over them" {
+  var hospital = small_hospital()
+  move(edit hospital, 0, 2, :ward(1))
+  for start in 0..672 by 24 {
+    move(edit hospital, start, 1, :ward(1))
+    bring_back(edit hospital, start + 24, 1, Counts(30, 50))
+  }
+
+  bring_back(edit hospital, 672, 2, Counts {})
+  expect rates(hospital) == (30.0, 50.0)
 }
