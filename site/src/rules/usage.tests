@@ -1,5 +1,5 @@
 import ./places { Place }
-import ./scenes { move, small_hospital }
+import ./scenes { hour, move, small_hospital }
 
 fn stay(edit hospital: Hospital, cart: Int, from: Int, to: Int, unused: Counts) {
   move(edit hospital, from, cart, :ward(1))
@@ -95,4 +95,44 @@ test "collecting a cart that stood for four weeks doesn't spread one week's use 
 
   bring_back(edit hospital, 672, 2, Counts {})
   expect rates(hospital) == (30.0, 50.0)
+}
+
+type Hours = Int where 6 <= it <= 200
+type Kept = Int where 1 <= it <= 3
+
+fn well_stocked(guess: Int) -> Hospital {
+  var hospital = small_hospital()
+  hospital.apply(:put_into_service(Counts(9000, 9000)), hour(0))
+  hospital.apply(:edit_ward(1, "Alder", Counts(guess, guess)), hour(0))
+  hospital
+}
+
+// For over a week, Alder really uses one of each item an hour, from the oldest of its carts. That
+// one is swapped every `period` hours. Returns the hour of the last swap.
+fn work_steadily(edit hospital: Hospital, kept: Kept, period: Hours) -> Int {
+  (load, swaps) = (Counts(1000, 1000), 168 / period + 6)
+  for cart in 1..=kept { move(edit hospital, 0, cart, :ward(1), counted: load) }
+  for swap in 1..=swaps {
+    oldest = 1 + (swap - 1) % kept
+    bring_back(edit hospital, swap * period, oldest, Counts(period, period))
+    move(edit hospital, swap * period, oldest, :ward(1), counted: load)
+  }
+
+  swaps * period
+}
+
+fn expect_real_use(hospital: Hospital) {
+  for item in Item.all {
+    expect learn(hospital, 1).get(item).to_fixed(6) == "24.000000"
+  }
+}
+
+test "a steady ward's real use is learned, however many carts it keeps" (
+  kept: Kept,
+  period: Hours,
+  guess: u8,
+) {
+  var hospital = well_stocked(guess)
+  _ = work_steadily(edit hospital, kept, period)
+  expect_real_use(hospital)
 }
