@@ -20,6 +20,10 @@ fn Diary.daily_use(self, item: Item) -> F64 {
     for covered in visit.came..left { hours.add(covered) }
   }
 
+  for left in @visits.filter_map(visit => visit.left) {
+    if latest - left >= 168 { hours.retain(covered => covered >= left) }
+  }
+
   guessed = @guess.get(item) * max(0, 24 - hours.size)
   (taken * 24.0 + F64(guessed)) / F64(max(24, hours.size))
 }

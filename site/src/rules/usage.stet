@@ -45,7 +45,9 @@ fn daily(item: Item, stays: [Stay], guess: Counts) -> F64 {
   if days >= 1.0 { taken / days } else { taken + F64(guess.get(item)) * (1.0 - days) }
 }
 
-// The stays that ended in the week up to the ward's latest collection.
+// The stays that ended in the week up to the ward's latest collection. Their time counts from
+// the last collection before that week, since until then the ward was using carts that are left
+// out.
 fn recent_stays(hospital: Hospital, ward: WardId) -> List<Stay> {
   var stays = List<Stay>()
   for entry in hospital.journal.entries {
@@ -55,7 +57,10 @@ fn recent_stays(hospital: Hospital, ward: WardId) -> List<Stay> {
   }
 
   latest = stays.last()?.to else return []
-  stays.filter(stay => latest - stay.to < memory)
+  start = stays.map(stay => stay.to).filter(to => latest - to >= memory).max() else Moment.epoch()
+  stays
+    .filter(stay => latest - stay.to < memory)
+    .map(stay => Stay { ..stay, from: max(stay.from, start) })
 }
 
 // Missing linen counts too, since it has to be replaced. If none of an item is left, the ward may
