@@ -105,3 +105,10 @@ test "carts whose deliveries have dropped out still count in the order that they
   if each(false, true) { move(edit hospital, 51, 1, :pickup) }
   expect sheets(hospital).runs_out() == hour(90) and sheets(hospital).left_at(hour(12)) == 30.0
 }
+
+test "a ward that's counted empty is out, though its last entry was dated a year ahead" {
+  var hospital = with_delivery()
+  move(edit hospital, 8770, 1, :pickup)
+  hospital.apply(:count_ward(1, Counts {}), hour(11))
+  expect sheets(hospital).runs_out() == hour(11)
+}

@@ -136,3 +136,10 @@ test "a steady ward's real use is learned, however many carts it keeps" (
   _ = work_steadily(edit hospital, kept, period)
   expect_real_use(hospital)
 }
+
+test "a collection that was dated a year ahead doesn't drown out the ones after it" {
+  var hospital = small_hospital()
+  stay(edit hospital, 1, 0, 8784, Counts(10, 10))
+  stay(edit hospital, 2, 24, 48, Counts(10, 10))
+  expect rates(hospital) == (30.0, 50.0)
+}
