@@ -1,4 +1,5 @@
 import ./journal
+import ./places { Place }
 import ./scenes { hour, move, small_hospital }
 
 // At 24 a day, a sheet goes every hour.
@@ -111,4 +112,23 @@ test "a ward that's counted empty is out, though its last entry was dated a year
   move(edit hospital, 8770, 1, :pickup)
   hospital.apply(:count_ward(1, Counts {}), hour(11))
   expect sheets(hospital).runs_out() == hour(11)
+}
+
+test "a count puts the forecast right, whatever dates came before it" (
+  opened: i16,
+  earlier: List<(i16, Bool)>,
+  clean: u8,
+) {
+  var hospital = small_hospital(opened: opened)
+  for (at, is_first) in earlier {
+    cart = if is_first { 1 } else { 2 }
+    is_clean = hospital.books.place_of(cart) is some(:store)
+    stops: List<Place> = if is_clean { [:ward(1)] } else { [:pickup, :washing, :store] }
+    for to in stops { move(edit hospital, at, cart, to) }
+  }
+
+  hospital.apply(:count_ward(1, Counts(clean, 0)), hour(0))
+  out = sheets(hospital).runs_out() else panic("it uses sheets")
+  expect sheets(hospital).left_at(hour(0)) == F64(clean)
+  if clean == 0 { expect out <= hour(0) } else { expect out == hour(clean) }
 }

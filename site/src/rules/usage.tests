@@ -143,3 +143,14 @@ test "a collection that was dated a year ahead doesn't drown out the ones after 
   stay(edit hospital, 2, 24, 48, Counts(10, 10))
   expect rates(hospital) == (30.0, 50.0)
 }
+
+test "a steady ward's real use is learned after a collection with any date" (
+  wrong: i16,
+  period: Hours,
+) {
+  var hospital = well_stocked(0)
+  move(edit hospital, -1, 4, :ward(1))
+  bring_back(edit hospital, wrong, 4, Counts {})
+  _ = work_steadily(edit hospital, 1, period)
+  expect_real_use(hospital)
+}
