@@ -57,7 +57,8 @@ The brief leaves these open.
 - **A ward that uses none of an item** doesn't miss it, and goes by the other. One that uses neither comes last while it has any linen, and is out from when its last piece went, so that a quiet spell can't stop its deliveries for good.
 - **The suggested cart** is the one that can be packed with the most of what the ward lacks, then the fullest, and then the one that has waited longest.
 - **A ward's carts** are its loads a day times the days in its circuit, plus 20%, rounded up, and at least 2. A circuit runs from leaving the store to coming back, and is the median of the last 15, or 36 hours until one has been timed.
-- **A handover is timed when it's entered.** The journal keeps 3,000 entries so that it fits in a browser's storage, and the totals of losses are kept for good. A forecast forgets a count that has dropped out of it, but not a cart that's still on the ward.
+- **A handover is timed when it's entered.** A collection that's dated after the ward's latest one is left out of its use, and a count on the ward sets what it has left, whatever the dates before it.
+- **The journal** keeps 3,000 entries so that it fits in a browser's storage, and the totals of losses are kept for good. A forecast forgets a count that has dropped out of it, but not a cart that's still on the ward.
 
 ## The code
 

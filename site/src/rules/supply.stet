@@ -114,8 +114,10 @@ pub fn Supply.between(self, from: Moment, to: Moment) -> List<Level> {
 
 // When the last piece goes, which may be in the past. It's none if some is left and none is used.
 pub fn Supply.runs_out(self) -> Moment? {
-  last_stocked = @levels.find_last_where(level => level.pieces > 0.0) else return @levels[0].at
-  if @levels.get(last_stocked + 1) is some(empty) { return empty.at }
+  last_stocked = @levels.find_last_where(level => level.pieces > 0.0) else -1
+
+  // The first empty level needn't be the earliest, since a clock can be put back.
+  if @levels[last_stocked + 1..].min_by(level => level.at) is some(empty) { return empty.at }
   if @per_day == 0.0 { return none }
 
   seconds = @latest().pieces / @per_day * day.float_seconds()

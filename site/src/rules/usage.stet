@@ -57,9 +57,11 @@ fn recent_stays(hospital: Hospital, ward: WardId) -> List<Stay> {
   }
 
   latest = stays.last()?.to else return []
-  start = stays.map(stay => stay.to).filter(to => latest - to >= memory).max() else Moment.epoch()
+  start = stays.last_where(stay => latest - stay.to >= memory)?.to else Moment.epoch()
+
+  // A stay that seems to end after the latest one was timed by a clock that ran ahead.
   stays
-    .filter(stay => latest - stay.to < memory)
+    .filter(stay => 0s <= latest - stay.to < memory)
     .map(stay => Stay { ..stay, from: max(stay.from, start) })
 }
 
