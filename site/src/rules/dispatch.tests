@@ -110,3 +110,14 @@ test "a ward is due soon under 12 hours, and urgent under 4" {
   expect [28, 29, 36, 37, 40].map(hours => alder.urgency(hour(hours)))
     == [:stocked, :soon, :soon, :urgent, :out]
 }
+
+test "a ward isn't passed over because a spare cart came back untouched" {
+  var hospital = small_hospital()
+  for cart in [1, 2] { move(edit hospital, 0, cart, :ward(1)) }
+  move(edit hospital, 24, each(1, 2), :pickup, unused: Counts(40, 60))
+  move(edit hospital, 100, 3, :ward(2))
+
+  // Alder has been using its other cart, whose sheets went days ago.
+  first = plan(hospital).ranking[0]
+  expect first.name == "Alder" and first.shortage == Shortage { at: hour(40), item: :sheets }
+}
