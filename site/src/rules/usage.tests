@@ -154,3 +154,21 @@ test "a steady ward's real use is learned after a collection with any date" (
   _ = work_steadily(edit hospital, 1, period)
   expect_real_use(hospital)
 }
+
+test "a ward's use doesn't seem to fall, however little of it came from a spare cart" (
+  period: Hours?,
+  spared: Hours,
+  share: u8,
+) {
+  // Either the use has been learned, or the ward is new and its guess is right.
+  var hospital = well_stocked(if period is none { 24 } else { 0 })
+  now = if period is some(hours) { work_steadily(edit hospital, 1, hours) } else { 0 }
+  if period is none {
+    move(edit hospital, now, 1, :ward(1), counted: Counts(1000, 1000))
+  }
+
+  move(edit hospital, now, 4, :ward(1), counted: Counts(1000, 1000))
+  used = Int(share) % (spared + 1)
+  bring_back(edit hospital, now + spared, 4, Counts(used, spared - used))
+  expect_real_use(hospital)
+}
