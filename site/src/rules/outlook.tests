@@ -10,9 +10,22 @@ type Note = came(visit: Int) | left(visit: Int) | counted(Counts)
 data Diary { guess: Counts, visits: List<Visit> = [], notes: List<(Int, Note)> = [] }
 
 fn Diary.daily_use(self, item: Item) -> F64 {
-  latest = @visits.filter_map(visit => visit.left).max() else 0
-  var taken = 0.0, hours = Set<Int>()
-  for visit in @visits {
+  var settled = copy @visits, uncounted = 0
+  for staying in @visits {
+    if staying.left is not none or staying.load.get(item) == 0 { continue }
+    beside = @visits.filter(it => it.left is some(left) and it.came + left > 2 * staying.came)
+    if not beside.is_empty() { uncounted += staying.load.get(item) }
+    settled.retain(it => not beside.has(it))
+  }
+
+  held = min(@use_by(settled, item, 0), @use_by(@visits, item, uncounted))
+  max(@use_by(@visits, item, 0), held)
+}
+
+fn Diary.use_by(self, visits: [Visit], item: Item, extra: Int) -> F64 {
+  latest = visits.filter_map(visit => visit.left).max() else 0
+  var taken = F64(extra), hours = Set<Int>()
+  for visit in visits {
     left = visit.left else continue
     (load, unused) = (visit.load.get(item), visit.unused.get(item))
     if latest - left >= 168 or load == 0 { continue }
@@ -20,7 +33,7 @@ fn Diary.daily_use(self, item: Item) -> F64 {
     for covered in visit.came..left { hours.add(covered) }
   }
 
-  for left in @visits.filter_map(visit => visit.left) {
+  for left in visits.filter_map(visit => visit.left) {
     if latest - left >= 168 { hours.retain(covered => covered >= left) }
   }
 

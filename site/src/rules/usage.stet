@@ -1,6 +1,7 @@
 // How much linen a ward uses, as learned from the carts that have been collected from it.
+import ./books { Cart }
 import ./hospital { Hospital }
-import ./linen { Counts, Item }
+import ./linen { Counts, Item, Pieces }
 import ./places { WardId }
 
 pub const day = 24h
@@ -27,28 +28,55 @@ pub fn in_days(time: Duration) -> F64 { time.float_seconds() / day.float_seconds
 type Stay { from: Moment, to: Moment, load: Counts, unused: Counts }
 
 pub fn learn(hospital: Hospital, ward: WardId) -> Usage {
-  stays = recent_stays(hospital, ward)
+  stays = stays_on(hospital, ward)
+  present = hospital.books.carts.values().filter(cart => cart.place == :ward(ward))
   guess = hospital.wards[ward].guess
+  recent = last_week(stays)
   Usage {
-    sheets: daily(:sheets, stays, guess),
-    towels: daily(:towels, stays, guess),
-    collections: stays.size,
-    is_learned: days_covered(stays) >= 1.0,
+    sheets: weigh(:sheets, stays, present).daily(guess.sheets),
+    towels: weigh(:towels, stays, present).daily(guess.towels),
+    collections: recent.size,
+    is_learned: days_covered(recent) >= 1.0,
   }
 }
 
-// A cart that had none of an item says nothing about how much of it the ward wants.
-fn daily(item: Item, stays: [Stay], guess: Counts) -> F64 {
-  stocked = stays.filter(stay => stay.load.get(item) > 0)
-  taken = stocked.sum(stay => stay.demand(item))
-  days = days_covered(stocked)
-  if days >= 1.0 { taken / days } else { taken + F64(guess.get(item)) * (1.0 - days) }
+// How much of one item a ward wanted, and over how long.
+type Reading { pieces: F64, days: F64 }
+
+fn Reading.daily(self, guess: Pieces) -> F64 {
+  if @days >= 1.0 { @pieces / @days } else { @pieces + F64(guess) * (1.0 - @days) }
 }
 
-// The stays that ended in the week up to the ward's latest collection. Their time counts from
-// the last collection before that week, since until then the ward was using carts that are left
-// out.
-fn recent_stays(hospital: Hospital, ward: WardId) -> List<Stay> {
+// A cart that had none of an item says nothing about how much of it the ward wants.
+fn reading_of(item: Item, stays: [Stay]) -> Reading {
+  stocked = last_week(stays).filter(stay => stay.load.get(item) > 0)
+  Reading { pieces: stocked.sum(stay => stay.demand(item)), days: days_covered(stocked) }
+}
+
+// A cart may come back full just because the ward was using another that's still there. `settled`
+// leaves out the carts that spent most of their stay like that, and `uncounted` is the most that
+// the ward can have taken from the others.
+type Evidence { all: Reading, settled: Reading, uncounted: Pieces }
+
+fn weigh(item: Item, stays: [Stay], present: [Cart]) -> Evidence {
+  others = present.filter(
+    cart => cart.load.get(item) > 0 and stays.any(stay => stay.was_mostly_beside(cart))
+  )
+  settled = stays.filter(stay => not others.any(cart => stay.was_mostly_beside(cart)))
+  Evidence {
+    all: reading_of(item, stays),
+    settled: reading_of(item, settled),
+    uncounted: others.sum(cart => cart.load.get(item)),
+  }
+}
+
+// The settled use stands, as far as all the counts allow.
+fn Evidence.daily(self, guess: Pieces) -> F64 {
+  most = Reading { ..@all, pieces: @all.pieces + F64(@uncounted) }
+  @settled.daily(guess).clamp(@all.daily(guess), most.daily(guess))
+}
+
+fn stays_on(hospital: Hospital, ward: WardId) -> List<Stay> {
   var stays = List<Stay>()
   for entry in hospital.journal.entries {
     if entry.event is :moved(move) and move.from == :ward(ward) {
@@ -56,6 +84,12 @@ fn recent_stays(hospital: Hospital, ward: WardId) -> List<Stay> {
     }
   }
 
+  stays
+}
+
+// The stays that ended in the week up to the latest of them. Their time counts from the last
+// collection before that week, since until then the ward was using carts that are left out.
+fn last_week(stays: [Stay]) -> List<Stay> {
   latest = stays.last()?.to else return []
   start = stays.last_where(stay => latest - stay.to >= memory)?.to else Moment.epoch()
 
@@ -64,6 +98,8 @@ fn recent_stays(hospital: Hospital, ward: WardId) -> List<Stay> {
     .filter(stay => 0s <= latest - stay.to < memory)
     .map(stay => Stay { ..stay, from: max(stay.from, start) })
 }
+
+fn Stay.was_mostly_beside(self, cart: Cart) -> Bool { @to - cart.since > cart.since - @from }
 
 // Missing linen counts too, since it has to be replaced. If none of an item is left, the ward may
 // have wanted more, so a tenth is added. Otherwise a ward that's kept short would seem to need just

@@ -172,3 +172,10 @@ test "a ward's use doesn't seem to fall, however little of it came from a spare 
   bring_back(edit hospital, now + spared, 4, Counts(used, spared - used))
   expect_real_use(hospital)
 }
+
+test "a cart that's never collected holds a ward's use up by no more than its load a week" {
+  var hospital = well_stocked(500)
+  move(edit hospital, 0, 4, :ward(1), counted: Counts(35, 0))
+  _ = work_steadily(edit hospital, 1, 24)
+  expect rates(hospital) == (29.0, 24.0)
+}
