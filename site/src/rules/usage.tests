@@ -179,3 +179,10 @@ test "a cart that's never collected holds a ward's use up by no more than its lo
   _ = work_steadily(edit hospital, 1, 24)
   expect rates(hospital) == (29.0, 24.0)
 }
+
+test "a ward's use isn't called learned while one item's is all a guess" {
+  var hospital = small_hospital()
+  move(edit hospital, 0, 1, :ward(1), counted: Counts(0, 60))
+  bring_back(edit hospital, 48, 1, Counts(0, 40))
+  expect not learn(hospital, 1).is_learned
+}
