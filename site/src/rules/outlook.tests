@@ -136,6 +136,12 @@ fn expect_agreement(outlook: Outlook, diary: Diary, now: Int) {
     expect (outlook.supply(item).left_at(hour(now)) - diary.stock(item, now).pieces).abs() < 1e-6
   }
 
+  // What's called learned owes nothing to the guess.
+  for item in Item.all {
+    guessing_high = Diary { ..diary, guess: Counts(9999, 9999) }
+    expect not outlook.use.is_learned or guessing_high.daily_use(item) == diary.daily_use(item)
+  }
+
   out_at = diary.out_at(now)
   expect (outlook.shortage is none) == (out_at is none)
   if outlook.shortage is some(shortage) and out_at is some(hours) {

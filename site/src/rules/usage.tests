@@ -135,6 +135,7 @@ test "a steady ward's real use is learned, however many carts it keeps" (
   var hospital = well_stocked(guess)
   _ = work_steadily(edit hospital, kept, period)
   expect_real_use(hospital)
+  expect learn(hospital, 1).is_learned
 }
 
 test "a collection that was dated a year ahead doesn't drown out the ones after it" {
