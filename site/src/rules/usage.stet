@@ -31,12 +31,12 @@ pub fn learn(hospital: Hospital, ward: WardId) -> Usage {
   stays = stays_on(hospital, ward)
   present = hospital.books.carts.values().filter(cart => cart.place == :ward(ward))
   guess = hospital.wards[ward].guess
-  recent = last_week(stays)
+  (sheets, towels) = (weigh(:sheets, stays, present), weigh(:towels, stays, present))
   Usage {
-    sheets: weigh(:sheets, stays, present).daily(guess.sheets),
-    towels: weigh(:towels, stays, present).daily(guess.towels),
-    collections: recent.size,
-    is_learned: days_covered(recent) >= 1.0,
+    sheets: sheets.daily(guess.sheets),
+    towels: towels.daily(guess.towels),
+    collections: last_week(stays).size,
+    is_learned: sheets.needs_no_guess() and towels.needs_no_guess(),
   }
 }
 
@@ -75,6 +75,8 @@ fn Evidence.daily(self, guess: Pieces) -> F64 {
   most = Reading { ..@all, pieces: @all.pieces + F64(@uncounted) }
   @settled.daily(guess).clamp(@all.daily(guess), most.daily(guess))
 }
+
+fn Evidence.needs_no_guess(self) -> Bool { @all.days >= 1.0 and @settled.days >= 1.0 }
 
 fn stays_on(hospital: Hospital, ward: WardId) -> List<Stay> {
   var stays = List<Stay>()
