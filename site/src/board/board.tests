@@ -97,3 +97,13 @@ test "a click on a ward opens its details" {
   tab.pointer_up()
   expect tab.is_visible(role(:dialog, "Alder"))
 }
+
+test "a cart that's dropped after N was pressed gets its own count, and not the delivery's" {
+  tab = open_hospital(busy_hospital())
+  carry(tab, 3, washing)
+  tab.press("n")
+  tab.pointer_up()
+  expect tab.value("On the cart: sheets") == "38"
+  tab.click("Wash")
+  expect tab.name_of(card(3)) == "Cart 3, Washing, 38 sheets and 60 towels"
+}
