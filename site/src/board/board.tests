@@ -107,3 +107,20 @@ test "a cart that's dropped after N was pressed gets its own count, and not the 
   tab.click("Wash")
   expect tab.name_of(card(3)) == "Cart 3, Washing, 38 sheets and 60 towels"
 }
+
+test "every drop opens the same dialog, whether or not another was open" {
+  (cart, angle) = each((1, pickup), (3, washing), (4, alder), (4, birch))
+  tab = open_hospital(busy_hospital())
+  var screens = List<Text>()
+  for is_interrupted in [false, true] {
+    carry(tab, cart, angle)
+    if is_interrupted { tab.press("n") }
+    tab.pointer_up()
+    expect tab.count(role(:dialog)) == 1
+    screens.push(tab.screen())
+    tab.click("Cancel")
+    wait(1s)
+  }
+
+  expect screens[0] == screens[1]
+}
