@@ -3,15 +3,18 @@ import widgets/dialog
 import widgets/shortcuts
 import ../commands
 import ../desk
-import ../popup
+import ../popup { Popup }
 import ./backup { BackupDialog }
 import ./handover { HandoverForm }
 import ./shelf { FullLoadForm, NewLinenForm, ShelfCountForm, WriteOffForm }
 import ./ward { WardCountForm, WardDetails, WardForm }
 
 pub view OpenPopup() {
-  current = popup.current else return
+  // With a key, a dialog that replaces another keeps none of that one's fields.
+  if popup.current is some(current) { <DialogFor key={current} current={current}/> }
+}
 
+view DialogFor(current: Popup) {
   match current {
     :handover(number, cart, to) => <HandoverForm number={number} cart={cart} destination={to}/>
     :ward(id) => if desk.outlook_at(:ward(id)) is some(outlook) { <WardDetails outlook={outlook}/> }
