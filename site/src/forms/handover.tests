@@ -118,3 +118,25 @@ test "a soiled cart is washed and put away, and goes out again with less" {
   expect tab.name_of(card(3)) == "Cart 3, Birch, 40 sheets and 50 towels"
   expect sums(tab) == ["198", "2", "200", "295", "5", "300"]
 }
+
+test "a tick for a few extra pieces doesn't let a slip put hundreds into service" {
+  tab = open_hospital(busy_hospital())
+  tab.click(card(3))
+  enter(tab, "On the cart", 43, 60)
+  tab.click("Put the extra 3 sheets into service")
+  tab.type("On the cart: towels", "600")
+  tab.press("enter")
+  expect sums(tab) == ["198", "2", "200", "295", "5", "300"]
+  expect not tab.is_checked("Put the extra 3 sheets and 540 towels into service")
+}
+
+test "a tick for extra linen on the shelf can be taken back, and given again" {
+  tab = open_hospital(busy_hospital())
+  for step in ["Stock", "Count"] { tab.click(step) }
+  enter(tab, "On the shelf", 80, 120)
+  box = "Put the extra 5 towels into service"
+  for step in [box, box, "Record"] { tab.click(step) }
+  expect tab.has_text(css("dialog .danger"), "5 towels more than the books can explain")
+  for step in [box, "Record", "Board"] { tab.click(step) }
+  expect sums(tab) == ["198", "2", "200", "300", "5", "305"]
+}
