@@ -32,10 +32,10 @@ pub view HandoverForm(number: CartNumber, cart: Cart, destination: Place) {
 
   // The ward's use is learned from this, so it has to be counted and isn't filled in.
   var unused = if cart.place is :ward(_) { Draft {} } else { Draft(Counts {}) }
-  var accepts_unknown = false
+  var accepted = Counts {}
 
   fn change() -> Change? {
-    count = Count { pieces: try @counted.counts(), accepts_unknown: @accepts_unknown }
+    count = Count { pieces: try @counted.counts(), accepted: @accepted }
     :hand_over(Handover { cart: number, to: @to, count, unused: try @unused.counts() })
   }
 
@@ -72,7 +72,7 @@ pub view HandoverForm(number: CartNumber, cart: Cart, destination: Place) {
           place={cart.place}
           expected={cart.load}
           counted={pieces}
-          accepts_unknown={edit @accepts_unknown}
+          accepted={edit @accepted}
         />
       }
     }

@@ -2,6 +2,7 @@
 import ../desk
 import ../rules/books { Count }
 import ../rules/hospital { Change }
+import ../rules/linen { Counts }
 import ./change_form { ChangeForm }
 import ./fields { CountFields, Draft }
 import ./verdict { Verdict }
@@ -46,9 +47,9 @@ pub view WriteOffForm() {
 
 pub view ShelfCountForm() {
   var counted = Draft(desk.shown.books.shelf)
-  var accepts_unknown = false
+  var accepted = Counts {}
   live change = @counted.counts()
-    .map(pieces => Change.count_shelf(Count { pieces, accepts_unknown: @accepts_unknown }))
+    .map(pieces => Change.count_shelf(Count { pieces, accepted: @accepted }))
 
   <ChangeForm title="Count the shelf" accept="Record" change={@change} done="The shelf is counted.">
     <CountFields
@@ -62,7 +63,7 @@ pub view ShelfCountForm() {
         place={:store}
         expected={desk.shown.books.shelf}
         counted={pieces}
-        accepts_unknown={edit @accepts_unknown}
+        accepted={edit @accepted}
       />
     }
   </ChangeForm>

@@ -3,7 +3,7 @@ import ../desk
 import ../rules/linen { Counts }
 import ../rules/places { Place }
 
-pub view Verdict(place: Place, expected: Counts, counted: Counts, edit accepts_unknown: Bool) {
+pub view Verdict(place: Place, expected: Counts, counted: Counts, edit accepted: Counts) {
   difference = desk.shown.books.ledger.compare(expected, counted)
 
   <div class="verdict stack" aria-live="polite">
@@ -20,7 +20,11 @@ pub view Verdict(place: Place, expected: Counts, counted: Counts, edit accepts_u
     }
     if not difference.unknown.is_empty() {
       <label>
-        <input type="checkbox" checked={edit @accepts_unknown}/>
+        <input
+          type="checkbox"
+          checked={not @accepted.is_empty()}
+          on.change={@accepted = if checked { difference.unknown } else { Counts {} }}
+        />
         "Put the extra {difference.unknown.in_words()} into service"
       </label>
     }

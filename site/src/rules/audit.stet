@@ -38,12 +38,12 @@ pub spec fn found_at(place: Place, books: Books, change: Change, item: Item) -> 
   min(max(0, surplus(books, change, item)), books.ledger.missing.get(item))
 }
 
-// A surplus that missing linen can't explain only goes into service if that's accepted.
+// A surplus that missing linen can't explain only goes into service as far as it was accepted.
 pub spec fn put_into_service(books: Books, change: Change, item: Item) -> Int {
   if change is :put_into_service(pieces) { return pieces.get(item) }
   check = check_in(books, change) else return 0
-  if not check.count.accepts_unknown { return 0 }
-  max(0, surplus(books, change, item) - books.ledger.missing.get(item))
+  unexplained = max(0, surplus(books, change, item) - books.ledger.missing.get(item))
+  min(unexplained, check.count.accepted.get(item))
 }
 
 pub spec fn worn_out(change: Change, item: Item) -> Int {
@@ -69,7 +69,7 @@ pub spec fn is_sound(hospital: Hospital, handover: Handover) -> Bool {
 spec fn is_explained(books: Books, cart: Cart, count: Count, item: Item) -> Bool {
   extra = count.pieces.get(item) - cart.load.get(item)
   if cart.place is :store { return extra <= books.shelf.get(item) }
-  extra <= books.ledger.missing.get(item) or count.accepts_unknown
+  extra <= books.ledger.missing.get(item) + count.accepted.get(item)
 }
 
 // This covers the changes, and the parts of them, that the forecasts read.

@@ -85,12 +85,12 @@ pub fn Books.write_off(edit self, pieces: Counts) {
   @shelf = @shelf.beyond(pieces)
 }
 
-// A count of more linen than can be explained is likely a slip, so it needs `accepts_unknown`.
-pub data Count { pieces: Counts, accepts_unknown: Bool = false }
+// A count of more linen than can be explained is likely a slip, so that much has to be `accepted`.
+pub data Count { pieces: Counts, accepted: Counts = Counts {} }
 
 fn Books.check(self, expected: Counts, count: Count) {
   unknown = @ledger.compare(expected, count.pieces).unknown
-  if not (unknown.is_empty() or count.accepts_unknown) { fail Refusal.unknown_linen(unknown) }
+  if not unknown.is_empty() and count.accepted.is_empty() { fail Refusal.unknown_linen(unknown) }
 }
 
 pub fn Books.count_shelf(edit self, count: Count) -> Difference {
@@ -114,7 +114,11 @@ pub fn Books.hand_over(
     @place_of(number) == to and @carts.get(number)?.load == count.pieces
   }
 
-  claim count.accepts_unknown or @ledger.put_into_service == old @ledger.put_into_service
+  claim every item: Item {
+    0
+      <= @ledger.put_into_service.get(item) - old @ledger.put_into_service.get(item)
+      <= count.accepted.get(item)
+  }
 
   // No place is blamed for linen that went missing at another.
   claim every place: Place {

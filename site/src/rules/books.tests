@@ -54,7 +54,7 @@ test "linen that was never put into service has to be accepted" {
     towels: 0,
   })
 
-  _ = books.hand_over(1, :pickup, Count { ..count(45, 60), accepts_unknown: true }, start)
+  _ = books.hand_over(1, :pickup, Count { ..count(45, 60), accepted: Counts(5, 0) }, start)
   expect books.ledger.put_into_service == Counts(105, 150)
 }
 

@@ -18,7 +18,7 @@ test "a handover is charged by its count, and adds unknown linen only if that's 
   expect hospital.books.ledger.tally(:ward(1)).lost == Counts(3, 0)
   expect move(edit hospital, 3, 1, :washing, counted: Counts(41, 60)) fails :unknown_linen(_)
 
-  count = Count { pieces: Counts(41, 58), accepts_unknown: true }
+  count = Count { pieces: Counts(41, 58), accepted: Counts(1, 0) }
   hospital.apply(:hand_over(Handover { cart: 1, to: :washing, count }), hour(3))
   tally = hospital.books.ledger.tally(:pickup)
   expect (tally.lost, tally.found) == (Counts(0, 2), Counts(3, 0))
