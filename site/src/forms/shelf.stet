@@ -48,8 +48,8 @@ pub view WriteOffForm() {
 pub view ShelfCountForm() {
   var counted = Draft(desk.shown.books.shelf)
   var accepted = Counts {}
-  live change = @counted.counts()
-    .map(pieces => Change.count_shelf(Count { pieces, accepted: @accepted }))
+  live change =
+    @counted.counts().map(pieces => Change.count_shelf(Count { pieces, accepted: @accepted }))
 
   <ChangeForm title="Count the shelf" accept="Record" change={@change} done="The shelf is counted.">
     <CountFields

@@ -22,7 +22,7 @@ pub view Verdict(place: Place, expected: Counts, counted: Counts, edit accepted:
       <label>
         <input
           type="checkbox"
-          checked={not @accepted.is_empty()}
+          checked={@accepted.covers(difference.unknown)}
           on.change={@accepted = if checked { difference.unknown } else { Counts {} }}
         />
         "Put the extra {difference.unknown.in_words()} into service"

@@ -90,7 +90,7 @@ pub data Count { pieces: Counts, accepted: Counts = Counts {} }
 
 fn Books.check(self, expected: Counts, count: Count) {
   unknown = @ledger.compare(expected, count.pieces).unknown
-  if not unknown.is_empty() and count.accepted.is_empty() { fail Refusal.unknown_linen(unknown) }
+  if not count.accepted.covers(unknown) { fail Refusal.unknown_linen(unknown) }
 }
 
 pub fn Books.count_shelf(edit self, count: Count) -> Difference {
