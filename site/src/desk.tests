@@ -1,6 +1,7 @@
 import test_tabs { BrowserTab, open_tab, role }
 import ./rules/scenes { hour, move }
 import ./visits { busy_hospital, card, enter, open_hospital, sums }
+import ./rules/linen
 
 with test_tabs
 
@@ -120,4 +121,16 @@ test "the person is told when a handover can't be saved" {
   tab.press("n")
   tab.click("Deliver")
   expect tab.has_text(role(:alert), "save")
+}
+
+test "a count of the shelf in a frozen tab doesn't turn linen that was added since into a loss" {
+  var hospital = busy_hospital()
+  tab = open_hospital(hospital)
+  for step in ["Stock", "Count"] { tab.click(step) }
+  hospital.apply(:put_into_service(linen.Counts(100, 100)), hour(0))
+  tab.store(:unsent, "hospital", json.encode(hospital), is_heard: false)
+  expect tab.is_visible("That matches the last count.")
+  for step in ["Record", "Board"] { tab.click(step) }
+  expect sums(tab) == ["298", "2", "300", "395", "5", "400"]
+  expect tab.is_visible("The shelf has changed meanwhile, so count it again.")
 }
