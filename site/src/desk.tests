@@ -1,4 +1,5 @@
 import test_tabs { BrowserTab, open_tab, role }
+import ./rules/places { Place }
 import ./rules/scenes { hour, move }
 import ./visits { busy_hospital, card, enter, open_hospital, sums }
 import ./rules/linen
@@ -133,4 +134,50 @@ test "a count of the shelf in a frozen tab doesn't turn linen that was added sin
   for step in ["Record", "Board"] { tab.click(step) }
   expect sums(tab) == ["298", "2", "300", "395", "5", "400"]
   expect tab.is_visible("The shelf has changed meanwhile, so count it again.")
+}
+
+// The cart ends up at the stage where it began, with other linen. The shelf changes too.
+fn send_round(edit hospital: Hospital, cart: Int) {
+  stops = [Place.store, :ward(2), :pickup, :washing]
+  start = Int(hospital.books.carts[cart].place.stage())
+  for step in 1..=4 {
+    to = stops[(start + step) % 4]
+    load = if to is :ward(_) { linen.Counts(45, 65) } else { copy hospital.books.carts[cart].load }
+    move(edit hospital, 0, cart, to, counted: load)
+  }
+}
+
+test "a count is recorded just if what it counted hasn't changed, even in a frozen tab" {
+  set_time_limit(120s)
+  counts = [(1, "Collect"), (3, "Wash"), (4, "Deliver"), (4, "Record")]
+  (cart, verb) = counts[each(0..counts.size)]
+  (is_changed, is_heard) = (each(false, true), each(false, true))
+  var hospital = busy_hospital()
+  tab = open_hospital(hospital)
+  if verb == "Record" {
+    for step in ["Stock", "Count"] { tab.click(step) }
+  } else {
+    tab.press_in(card(cart), "enter")
+    if verb == "Collect" { enter(tab, "Still unused", 0, 0) }
+  }
+
+  if is_changed { send_round(edit hospital, cart) } else { move(edit hospital, 0, 2, :pickup) }
+  tab.store(:unsent, "hospital", json.encode(hospital), is_heard: is_heard)
+  if not (is_changed and is_heard) { tab.click(verb) }
+  saved = json.decode<Hospital>(tab.stored(:unsent, "hospital") else "")
+  expect saved.journal.entries.size - hospital.journal.entries.size
+    == if is_changed { 0 } else { 1 }
+  expect tab.count(role(:dialog)) == 0
+}
+
+test "handovers that couldn't be saved are kept, and are saved once there's room" {
+  tab = open_hospital(busy_hospital())
+  for (cart, verb, is_full) in [(4, "Deliver", true), (3, "Wash", true), (3, "Put away", false)] {
+    tab.set_storage_full(is_full)
+    tab.press_in(card(cart), "enter")
+    tab.click(verb)
+  }
+
+  tab.reload()
+  expect tab.name_of(card(4)).contains("Birch") and tab.name_of(card(3)).contains("Clean store")
 }
