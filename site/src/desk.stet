@@ -116,7 +116,7 @@ fn replace_with(next: Snapshot) {
 }
 
 // A tab that was frozen may not have heard of another tab's work.
-fn catch_up() {
+pub fn catch_up() {
   if @is_sample { @sample_slot.read_again() } else { @own_slot.read_again() }
 }
 

@@ -2,7 +2,7 @@ import test_tabs { BrowserTab, open_tab, role }
 import ./rules/places { Place }
 import ./rules/scenes { hour, move }
 import ./visits { busy_hospital, card, enter, open_hospital, sums }
-import ./rules/linen
+import ./rules/linen { Counts }
 
 with test_tabs
 
@@ -128,7 +128,7 @@ test "a count of the shelf in a frozen tab doesn't turn linen that was added sin
   var hospital = busy_hospital()
   tab = open_hospital(hospital)
   for step in ["Stock", "Count"] { tab.click(step) }
-  hospital.apply(:put_into_service(linen.Counts(100, 100)), hour(0))
+  hospital.apply(:put_into_service(Counts(100, 100)), hour(0))
   tab.store(:unsent, "hospital", json.encode(hospital), is_heard: false)
   expect tab.is_visible("That matches the last count.")
   for step in ["Record", "Board"] { tab.click(step) }
@@ -142,7 +142,7 @@ fn send_round(edit hospital: Hospital, cart: Int) {
   start = Int(hospital.books.carts[cart].place.stage())
   for step in 1..=4 {
     to = stops[(start + step) % 4]
-    load = if to is :ward(_) { linen.Counts(45, 65) } else { copy hospital.books.carts[cart].load }
+    load = if to is :ward(_) { Counts(45, 65) } else { copy hospital.books.carts[cart].load }
     move(edit hospital, 0, cart, to, counted: load)
   }
 }

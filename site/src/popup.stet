@@ -3,10 +3,12 @@ import widgets/toasts
 import ./desk
 import ./rules/books { Cart, CartNumber }
 import ./rules/hospital { Change }
+import ./rules/linen { Counts }
 import ./rules/places { Place, WardId }
 import ./words
 
-// A handover keeps its cart as it was when the dialog opened, since another tab may move it.
+// A count keeps its cart or the shelf as it was when the dialog opened, since another tab may change
+// it.
 pub type Popup =
   | handover(number: CartNumber, cart: Cart, to: Place)
   | ward(WardId)
@@ -15,16 +17,18 @@ pub type Popup =
   | count_ward(WardId)
   | new_linen
   | write_off
-  | count_shelf
+  | count_shelf(Counts)
   | full_load
   | backups
   | shortcuts
 
 pub var current: Popup? = none
 
-live why_outdated: Text? = match @current {
+pub live why_outdated: Text? = match @current {
   some(:handover(number, cart, _)) if desk.shown.books.carts.get(number) != cart =>
     "That cart has already been moved."
+  some(:count_shelf(shelf)) if desk.shown.books.shelf != shelf =>
+    "The shelf has changed meanwhile, so count it again."
   some(:ward(id)) if not desk.shown.is_open(id) => words.explain(:no_such_ward)
   else => none
 }

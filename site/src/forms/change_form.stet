@@ -11,6 +11,11 @@ pub view ChangeForm(title: Str, accept: Str, change: Change?, done: Str, childre
 
   fn submit() {
     wanted = change else return
+
+    // A dialog that's outdated closes by itself, and says why.
+    desk.catch_up()
+    if popup.why_outdated is not none { return }
+
     desk.apply(wanted) catch refusal {
       @refused = (wanted, words.explain(refusal))
       return

@@ -23,7 +23,7 @@ view DialogFor(current: Popup) {
     :count_ward(id) => <WardCountForm id={id}/>
     :new_linen => <NewLinenForm/>
     :write_off => <WriteOffForm/>
-    :count_shelf => <ShelfCountForm/>
+    :count_shelf(expected) => <ShelfCountForm expected={expected}/>
     :full_load => <FullLoadForm/>
     :backups => <BackupDialog/>
     :shortcuts => <ShortcutsDialog/>

@@ -45,8 +45,8 @@ pub view WriteOffForm() {
   </ChangeForm>
 }
 
-pub view ShelfCountForm() {
-  var counted = Draft(desk.shown.books.shelf)
+pub view ShelfCountForm(expected: Counts) {
+  var counted = Draft(expected)
   var accepted = Counts {}
   live change =
     @counted.counts().map(pieces => Change.count_shelf(Count { pieces, accepted: @accepted }))
@@ -59,12 +59,7 @@ pub view ShelfCountForm() {
       has_focus={true}
     />
     if @counted.counts() is some(pieces) {
-      <Verdict
-        place={:store}
-        expected={desk.shown.books.shelf}
-        counted={pieces}
-        accepted={edit @accepted}
-      />
+      <Verdict place={:store} expected={expected} counted={pieces} accepted={edit @accepted}/>
     }
   </ChangeForm>
 }

@@ -17,7 +17,7 @@ pub view Stock() {
         <Figures counts={desk.shown.books.shelf}/>
         <div class="row">
           <button on.click={popup.open(:new_linen)}>"Add linen"</button>
-          <button on.click={popup.open(:count_shelf)}>"Count"</button>
+          <button on.click={popup.open(:count_shelf(desk.shown.books.shelf))}>"Count"</button>
           <button on.click={popup.open(:write_off)}>"Write off"</button>
         </div>
       </section>
