@@ -57,3 +57,12 @@ test "the sample can be put back as it began" {
   pick(tab, "Reset the sample")
   expect tab.texts(css(".ranking")) == before
 }
+
+test "the backup of a hospital that can't be read isn't an empty one" {
+  tab = open_hospital(busy_hospital())
+  tab.store(:unsent, "hospital", json.encode(busy_hospital()).replace(`"sheets":80`, `"sheets":81`))
+  tab.reload()
+  pick(tab, "Backups")
+  tab.click("Download")
+  expect tab.downloads()[0].text().contains("Alder")
+}
