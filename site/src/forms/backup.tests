@@ -66,3 +66,20 @@ test "the backup of a hospital that can't be read isn't an empty one" {
   tab.click("Download")
   expect tab.downloads()[0].text().contains("Alder")
 }
+
+test "a backup is whatever is saved, whether or not the tab has heard of it or can read it" {
+  sound = json.encode(busy_hospital())
+  saved = each(sound.replace("Alder", "Ash"), sound.replace("moved", "flew"), sound.first_bytes(99))
+  tab = open_hospital(busy_hospital())
+  pick(tab, "Backups")
+  tab.store(:unsent, "hospital", saved, is_heard: each(false, true))
+  tab.click("Download")
+  expect tab.downloads()[0].text() == saved
+}
+
+test "a backup has the work that a full store couldn't take" {
+  tab = open_hospital(busy_hospital())
+  tab.set_storage_full(true)
+  for step in ["Send cart 4", "Deliver", "More", "Backups", "Download"] { tab.click(step) }
+  expect json.decode<Hospital>(tab.downloads()[0].text()).carts_at(:ward(2)) == [2, 4]
+}
