@@ -54,7 +54,8 @@ view Page() {
     <main>
       if desk.is_unreadable {
         <p class="alert danger" role="alert">
-          "The hospital that’s saved in this browser couldn’t be read. A change will replace it."
+          "The hospital that’s saved in this browser couldn’t be read. A change will replace it, "
+          "so download it from Backups first."
         </p>
       }
       <tabs.Panel id="screens" class="screen">

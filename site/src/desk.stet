@@ -11,6 +11,8 @@ import ./rules/sample
 // The sample has a clock of its own, so its wards don't all run out between two visits.
 data Snapshot is Json { hospital: Hospital, now: Moment }
 
+const own_key = "hospital"
+
 var fresh_sample = sample_at(Clock.now().round_down(1h))
 var clock = Clock.now()
 var history = undo.History<Snapshot>.new(max_steps: 50)
@@ -19,7 +21,7 @@ live sample_slot =
   storage.slot("sample", @fresh_sample, on.outside_change: take_outside_change(of_sample: true))
 
 live own_slot = storage.slot(
-  "hospital",
+  own_key,
   Hospital(),
   area: :unsent,
   on.outside_change: take_outside_change(of_sample: false),
@@ -105,6 +107,13 @@ pub fn reset_sample() {
   if not @is_sample { panic("only the sample can be reset") }
 
   replace_with(@fresh_sample)
+}
+
+// A hospital that can't be read is given as it was saved, so that it can still be mended.
+pub fn backup_text() -> Text {
+  catch_up()
+  if @is_unreadable and Storage.get(:unsent, own_key) is some(saved) { return saved }
+  json.encode(@shown)
 }
 
 pub fn restore(hospital: Hospital) { replace_with(Snapshot { hospital, now: @now }) }

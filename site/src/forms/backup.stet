@@ -11,7 +11,7 @@ pub view BackupDialog() {
   var is_bad_file = false
 
   fn download() {
-    Files.download(File([json.encode(desk.shown)], "linen-cart-loop.json"))
+    Files.download(File([desk.backup_text()], "linen-cart-loop.json"))
   }
 
   action restore(file: File) {
