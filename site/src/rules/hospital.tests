@@ -102,3 +102,9 @@ test "a saved hospital isn't read if it has a cart on a removed ward" {
   saved = json.encode(hospital).replace(`"is_closed":false`, `"is_closed":true`)
   expect (json.try_decode<Hospital>(saved) is none) == is_delivered
 }
+
+test "a doubled space doesn't make a new name" {
+  var hospital = Hospital()
+  hospital.apply(:add_ward("Ward 1", Counts {}), hour(0))
+  expect hospital.apply(:add_ward("Ward  1", Counts {}), hour(0)) fails :name_taken
+}
