@@ -108,3 +108,15 @@ test "a doubled space doesn't make a new name" {
   hospital.apply(:add_ward("Ward 1", Counts {}), hour(0))
   expect hospital.apply(:add_ward("Ward  1", Counts {}), hour(0)) fails :name_taken
 }
+
+test "nothing that can't be seen makes a name, or tells two apart" {
+  space = each(" ", "  ", "\t", "\n", "\u{a0}", " \u{2009}")
+  hidden = each("", "\u{200b}", "\u{ad}", "\u{200e}", "\u{feff}")
+  var hospital = small_hospital()
+  hospital.apply(:add_ward("Ward 1", Counts {}), hour(0))
+  twin = "{hidden}{space}Wa{hidden}rd{space}{hidden} 1"
+  expect hospital.apply(:add_ward(twin, Counts {}), hour(0)) fails :name_taken
+  expect hospital.apply(:edit_ward(1, twin, Counts {}), hour(0)) fails :name_taken
+  expect hospital.apply(:add_ward("{hidden}{space}", Counts {}), hour(0)) fails :blank_name
+  expect hospital.apply(:add_ward("{twin}0", Counts {}), hour(0)) succeeds
+}
