@@ -224,12 +224,18 @@ fn Hospital.close_ward(edit self, id: WardId) {
 
 // Two open wards with one name couldn't be told apart on the board.
 fn Hospital.checked_name(self, id: WardId, typed: Str) -> Text {
-  name = unicode.trim(typed)
-  if name.is_empty() { fail Refusal.blank_name }
+  wanted = as_seen(typed)
+  if wanted.is_empty() { fail Refusal.blank_name }
   for other_id, other in @wards {
     if other_id == id or other.is_closed { continue }
-    if unicode.name_key(other.name) == unicode.name_key(name) { fail Refusal.name_taken }
+    if as_seen(other.name) == wanted { fail Refusal.name_taken }
   }
 
-  name
+  unicode.trim(typed)
+}
+
+// A page draws a run of spaces as one, and some characters not at all.
+fn as_seen(name: Str) -> Text {
+  visible = unicode.split_where(name, unicode.is_default_ignorable).join("")
+  unicode.name_key(unicode.words(visible).join(" "))
 }
