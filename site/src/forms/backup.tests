@@ -83,3 +83,10 @@ test "a backup has the work that a full store couldn't take" {
   for step in ["Send cart 4", "Deliver", "More", "Backups", "Download"] { tab.click(step) }
   expect json.decode<Hospital>(tab.downloads()[0].text()).carts_at(:ward(2)) == [2, 4]
 }
+
+test "a backup with an absurd guess is turned down" {
+  tab = open_hospital(busy_hospital())
+  pick(tab, "Backups")
+  choose_file(tab, json.encode(busy_hospital()).replace(`:120}`, `:9000000000000000000}`))
+  expect tab.has_text(css("dialog .danger"), "That isn’t a backup")
+}
