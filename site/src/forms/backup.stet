@@ -1,11 +1,10 @@
 // Keeping a hospital in a file, and reading it back.
 import browser
-import json
 import uploads
 import widgets/dialog
 import ../desk
 import ../popup
-import ../rules/hospital { Hospital }
+import ../rules/backups
 
 pub view BackupDialog() {
   var is_bad_file = false
@@ -18,7 +17,7 @@ pub view BackupDialog() {
     skip if running
 
     text = await Files.read_text(file)
-    restored = json.try_decode<Hospital>(text else "")
+    restored = backups.read(text else "")
     @is_bad_file = restored is none
     hospital = restored else return
     if await dialog.confirm(

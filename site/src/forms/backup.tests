@@ -1,4 +1,6 @@
+import json
 import test_tabs { BrowserTab, css, open_tab }
+import ../rules/hospital { Hospital }
 import ../visits { busy_hospital, open_hospital, sums }
 
 with test_tabs

@@ -1,0 +1,52 @@
+import ./dispatch
+import ./fleet
+import ./hospital { Change }
+import ./linen { Counts }
+import ./places { Place }
+import ./scenes { hour, move, small_hospital }
+
+const digits = ascii_set("0123456789")
+
+fn worked_hospital() -> Hospital {
+  var hospital = small_hospital()
+  for cart in [1, 2] { move(edit hospital, 1, cart, :ward(1)) }
+  move(edit hospital, 9, 1, :pickup, counted: Counts(38, 59), unused: Counts(5, 6))
+  hospital.apply(:count_ward(1, Counts(30, 30)), hour(10))
+  hospital
+}
+
+// Works out the page's figures, and makes the changes that add to a total. None of it may panic.
+fn expect_to_work(take hospital: Hospital) {
+  expect fleet.recommend(hospital).carts >= 4 and hospital.books.ledger.worst_place() is not none
+  for leak in hospital.books.ledger.leaks() { expect leak.tally.handled.total() > 0 }
+  for ward in dispatch.plan(hospital).ranking {
+    expect (ward.sheets.levels + ward.towels.levels).all(level => level.pieces.to_int() is not none)
+  }
+
+  for to in [Place.washing, :store] { move(edit hospital, 11, 1, to) }
+  for change in [Change.add_cart, :add_ward("Cedar", Counts {})] {
+    hospital.apply(change, hour(11))
+  }
+}
+
+test "whichever number in a backup is huge, it's turned down or does no harm" {
+  saved = json.encode(worked_hospital())
+  for at in 1..saved.size {
+    if not saved[at].is_digit() or saved[at - 1].is_digit() { continue }
+    damaged = "{saved[..at]}{Int.max_value()}{saved[saved.bytes.skip(at, digits)..]}"
+    if read(damaged) is some(hospital) { expect_to_work(hospital) }
+  }
+}
+
+test "every backup that the page can make is read back" (changes: List<Change>) {
+  var hospital = worked_hospital()
+  most = Counts(999_999, 999_999)
+  largest = [Change.put_into_service(most), :set_full_load(most), :add_ward("Cedar", most)]
+  for change in largest { hospital.apply(change, hour(11)) }
+  move(edit hospital, 11, 3, :ward(3), counted: most)
+  for change in changes {
+    hospital.apply(change, hour(12)) catch _ {}
+  }
+
+  expect read(json.encode(hospital)) == hospital
+}
