@@ -32,7 +32,7 @@ These are proved of the code in site/src/rules, for every call that returns. The
 
 It's also proved that a refused change alters nothing, that a ward stays until it's removed, and that no cart is left on one that was. Two claims in app.stet cover the whole page, and rest on Stet's experimental model of pages: only seven named functions of desk.stet save anything, and the one that erases or restores a hospital is only called after the person has said yes.
 
-**Checked at run time:** each time that a saved hospital or a backup is read, its books have to balance, and its carts can't be on a removed ward.
+**Checked at run time:** each time that a saved hospital or a backup is read, its books have to balance, and its carts can't be on a removed ward. A backup is also turned down if it has a number so large that the page's sums could overflow.
 
 **Only tested:**
 
