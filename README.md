@@ -27,7 +27,7 @@ These are proved of the code in site/src/rules, for every call that returns. The
    - Just the linen that was added, or accepted as extra, goes into service, and just what was written off is worn out.
 3. **The next delivery suggested is for the ward expected to run out first** (dispatch.stet, outlook.stet).
    - Every open ward is ranked once, by its own forecast, and none is forecast to run out before the one that's suggested.
-   - A forecast goes by the first item to run out of those that the ward uses, or by the last if it uses neither. Each handover and each count on a ward reaches the journal as it was given. *Working out each item's use, and when it runs out, from that journal is only tested.*
+   - A forecast goes by the first item to run out of those that the ward uses, or by the last if it uses neither. Each handover and each count on a ward reaches the journal once, as it was given, and stays there until 3,000 later entries push it out. *Working out each item's use, and when it runs out, from that journal is only tested.*
    - The suggested cart is the best in the clean store by the rule below, and is packed as near to a full load as the linen there allows. There's always a suggestion if there's a ward, a clean cart and some of each item on the shelf, or if a clean cart already has some of what the ward lacks.
 
 It's also proved that a refused change alters nothing, that a ward stays until it's removed, and that no cart is left on one that was. Two claims in app.stet cover the whole page, and rest on Stet's experimental model of pages: only seven named functions of desk.stet save anything, and the one that erases or restores a hospital is only called after the person has said yes.

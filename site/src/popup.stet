@@ -7,8 +7,7 @@ import ./rules/linen { Counts }
 import ./rules/places { Place, WardId }
 import ./words
 
-// A count keeps its cart or the shelf as it was when the dialog opened, since another tab may change
-// it.
+// A count keeps its cart or the shelf as it was at the start, since another tab may change it.
 pub type Popup =
   | handover(number: CartNumber, cart: Cart, to: Place)
   | ward(WardId)

@@ -72,6 +72,18 @@ spec fn is_explained(books: Books, cart: Cart, count: Count, item: Item) -> Bool
   extra <= books.ledger.missing.get(item) + count.accepted.get(item)
 }
 
+// A change adds one entry, unless it's to a ward's details or the full load, and keeps the others
+// that there's room for.
+pub spec fn keeps_history(before: [Entry], after: [Entry], change: Change) -> Bool {
+  if is_setting(change) { return after == before }
+  dropped = if before.size < 3000 { 0 } else { 1 }
+  after.last() is some(added) and after == before[dropped..] + [added]
+}
+
+spec fn is_setting(change: Change) -> Bool {
+  change is :add_ward(_, _) | :edit_ward(_, _, _) | :close_ward(_) | :set_full_load(_)
+}
+
 // This covers the changes, and the parts of them, that the forecasts read.
 pub spec fn is_recorded(latest: Entry?, books: Books, change: Change, now: Moment) -> Bool {
   match change {
@@ -83,6 +95,6 @@ pub spec fn is_recorded(latest: Entry?, books: Books, change: Change, now: Momen
         and (move.from, move.since, move.expected) == (cart.place, cart.since, cart.load)
         and (move.counted, move.unused) == (handover.count.pieces, handover.unused)
     }
-    else => true
+    else => is_setting(change) or latest?.event is not some(:moved(_) | :ward_counted(_, _))
   }
 }

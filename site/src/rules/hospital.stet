@@ -131,9 +131,10 @@ pub fn Hospital.apply(edit self, change: Change, now: Moment) {
       }
   }
 
-  // The forecasts learn from the journal, so it has each count just as it was given.
+  // The forecasts learn from the journal, so it has each count once, just as it was given.
   claim if succeeds {
     audit.is_recorded(@journal.entries.last(), books, change, now)
+      and audit.keeps_history(old @journal.entries, @journal.entries, change)
   }
 
   // Nothing else moves a cart, and only a clean one is added, emptied or taken off the books.
