@@ -1,10 +1,10 @@
 // What a change should do to the books, in plain numbers. `Hospital.apply` is proved to do just
 // this. It doesn't use the ledger's arithmetic, so it can't share a slip in that.
 import ./books { Books, Cart, Count }
-import ./hospital { Change, Handover, Hospital }
+import ./hospital { Change, Handover, Hospital, Ward }
 import ./journal { Entry }
 import ./linen { Counts, Item }
-import ./places { Place }
+import ./places { Place, WardId }
 
 // A count that's taken at a place, beside what the books say is there.
 spec data Check { place: Place, expected: Counts, count: Count }
@@ -96,5 +96,23 @@ pub spec fn is_recorded(latest: Entry?, books: Books, change: Change, now: Momen
         and (move.counted, move.unused) == (handover.count.pieces, handover.unused)
     }
     else => is_setting(change) or latest?.event is not some(:moved(_) | :ward_counted(_, _))
+  }
+}
+
+// This leaves out a ward's name, which no rule goes by.
+pub spec fn sets_ward(
+  before: Map<WardId, Ward>,
+  after: Map<WardId, Ward>,
+  change: Change,
+  now: Moment,
+) -> Bool {
+  match change {
+    :add_ward(_, guess) => after.size == before.size + 1 and every id, ward in after {
+      before.has(id) or (ward.guess, ward.opened, ward.is_closed) == (guess, now, false)
+    }
+    :edit_ward(id, _, guess) =>
+      after.get(id)?.guess == guess and after.get(id)?.opened == before.get(id)?.opened
+    :close_ward(id) => after.get(id)?.is_closed == true
+    else => after.size == before.size
   }
 }

@@ -149,9 +149,14 @@ pub fn Hospital.apply(edit self, change: Change, now: Moment) {
   // A ward only leaves the ranking when it's removed, and no new one takes over its losses.
   claim every id, ward in old @wards {
     @wards.get(id) == ward
-      or change == :close_ward(id)
+      or (change == :close_ward(id) and @wards.get(id) == Ward { ..ward, is_closed: true })
       or (change is :edit_ward(edited, _, _) and edited == id and @is_open(id))
   }
+
+  // The forecasts and the packing go by the guesses and the full load that were given.
+  claim if succeeds { audit.sets_ward(old @wards, @wards, change, now) }
+  claim @full_load
+    == if succeeds and change is :set_full_load(load) { load } else { old @full_load }
 
   // The rules aren't kept by refusing everything: a handover is accepted just when it's sound.
   claim if change is :hand_over(handover) { succeeds == audit.is_sound(old self, handover) }
