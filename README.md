@@ -30,7 +30,13 @@ These are proved of the code in site/src/rules, for every call that returns. The
    - A forecast goes by the first item to run out of those that the ward uses, or by the last if it uses neither. Each handover and each count on a ward reaches the journal once, as it was given, and stays there until 3,000 later entries push it out. *Working out each item's use, and when it runs out, from that journal is only tested.*
    - The suggested cart is the best in the clean store by the rule below, and is packed as near to a full load as the linen there allows. There's always a suggestion if there's a ward, a clean cart and some of each item on the shelf, or if a clean cart already has some of what the ward lacks.
 
-It's also proved that a refused change alters nothing, that a ward stays until it's removed, and that no cart is left on one that was. Two claims in app.stet cover the whole page, and rest on Stet's experimental model of pages: only seven named functions of desk.stet save anything, and the one that erases or restores a hospital is only called after the person has said yes.
+It's also proved that:
+
+- A change is accepted just when it's allowed, and a refused one alters nothing. When adding or editing a ward is accepted is only tested, as are wards' names.
+- Guesses and the full load are kept as they were given, and adding, unloading or retiring a cart does just that to just that cart.
+- A ward stays until it's removed. Its record is kept after that, and no cart is left on it.
+
+Two claims in app.stet cover the whole page, and rest on Stet's experimental model of pages: only seven named functions of desk.stet save anything, and the one that erases or restores a hospital is only called after the person has said yes.
 
 **Checked at run time:** each time that a saved hospital or a backup is read, its books have to balance, and its carts can't be on a removed ward. A backup is also turned down if it has a number so large that the page's sums could overflow.
 

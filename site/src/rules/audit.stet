@@ -1,6 +1,6 @@
 // What a change should do to the books, in plain numbers. `Hospital.apply` is proved to do just
 // this. It doesn't use the ledger's arithmetic, so it can't share a slip in that.
-import ./books { Books, Cart, Count }
+import ./books { Books, Cart, CartNumber, Count }
 import ./hospital { Change, Handover, Hospital, Ward }
 import ./journal { Entry }
 import ./linen { Counts, Item }
@@ -50,8 +50,42 @@ pub spec fn worn_out(change: Change, item: Item) -> Int {
   if change is :write_off(pieces) { pieces.get(item) } else { 0 }
 }
 
+// This is for any change but a handover.
+pub spec fn cart_after(books: Books, change: Change, now: Moment, number: CartNumber) -> Cart? {
+  if change is :add_cart and number == books.next_number {
+    return Cart { place: :store, load: Counts {}, since: now }
+  }
+
+  cart = books.carts.get(number) else return none
+  if change == :retire_cart(number) { return none }
+  if change == :unload_cart(number) { Cart { ..cart, load: Counts {} } } else { cart }
+}
+
+// This is none for a change that turns on a ward's name, whose rules are only tested.
+pub spec fn is_allowed(hospital: Hospital, change: Change) -> Bool? {
+  books = hospital.books
+  match change {
+    :hand_over(handover) => is_sound(hospital, handover)
+    :add_ward(_, _) | :edit_ward(_, _, _) => none
+    :close_ward(id) => hospital.wards.get(id)?.is_closed == false
+      and every _, cart in books.carts { cart.place != :ward(id) }
+    :count_ward(id, clean) => hospital.wards.get(id)?.is_closed == false and is_countable(clean)
+    :add_cart => true
+    :unload_cart(number) | :retire_cart(number) => books.carts.get(number)?.place is some(:store)
+    :set_full_load(load) => is_countable(load) and load.sheets > 0 and load.towels > 0
+    :put_into_service(pieces) => is_countable(pieces)
+    :write_off(pieces) => is_countable(pieces)
+      and every item: Item { pieces.get(item) <= books.shelf.get(item) }
+    :count_shelf(count) => is_countable(count.pieces) and every item: Item {
+      surplus(books, change, item) <= books.ledger.missing.get(item) + count.accepted.get(item)
+    }
+  }
+}
+
+spec fn is_countable(pieces: Counts) -> Bool { max(pieces.sheets, pieces.towels) < 1_000_000 }
+
 // A handover is sound if it takes a cart to its next stop, with a count that can be explained.
-pub spec fn is_sound(hospital: Hospital, handover: Handover) -> Bool {
+spec fn is_sound(hospital: Hospital, handover: Handover) -> Bool {
   cart = hospital.books.carts.get(handover.cart) else return false
   is_next_stop = match cart.place {
     :store => handover.to is :ward(id) and hospital.wards.get(id)?.is_closed == false

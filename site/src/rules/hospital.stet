@@ -146,6 +146,13 @@ pub fn Hospital.apply(edit self, change: Change, now: Moment) {
     }
   }
 
+  // That cart is the one that was named, and unloading it doesn't retire it.
+  claim if succeeds and change is not :hand_over(_) {
+    every number: CartNumber {
+      @books.carts.get(number) == audit.cart_after(books, change, now, number)
+    }
+  }
+
   // A ward only leaves the ranking when it's removed, and no new one takes over its losses.
   claim every id, ward in old @wards {
     @wards.get(id) == ward
@@ -158,8 +165,8 @@ pub fn Hospital.apply(edit self, change: Change, now: Moment) {
   claim @full_load
     == if succeeds and change is :set_full_load(load) { load } else { old @full_load }
 
-  // The rules aren't kept by refusing everything: a handover is accepted just when it's sound.
-  claim if change is :hand_over(handover) { succeeds == audit.is_sound(old self, handover) }
+  // The rules aren't kept by refusing everything: a change is accepted just when it's allowed.
+  claim if audit.is_allowed(old self, change) is some(is_allowed) { succeeds == is_allowed }
 
   if not Counts(max_count, max_count).covers(change.pieces()) { fail Refusal.count_too_large }
   match change {
