@@ -8,6 +8,17 @@ It's written in Stet, whose pages are experimental. It has no server, and has on
     stet test
     stet prove
 
+## Questions for the owner
+
+The brief doesn't settle these, and no claim rules them out. The first three can leave a ward short or put a used cart back in the store, so answer them before a hospital relies on the page.
+
+1. **Should a quiet ward still get deliveries?** If its only cart comes back untouched after its first day, or all of a week's do, it's taken to use nothing. It then shows as "Stocked" and comes last until a used cart is collected or it has no linen at all. Even a count of one sheet doesn't change that. Its use could be kept above a share of the guess, or it could be due a visit every few days.
+2. **Should a count on a ward teach its use?** Only collections do. A ward that empties 40 sheets in a day, and is counted empty, is taken to use 9 a day if the cart is collected on the fifth. Its next cart then seems to last four and a half days. The time after a count of nothing could be left out.
+3. **Should Undo ask before taking back a delivery?** Ctrl+Z silently puts the cart back in the clean store, however long it has been on the ward, and it may be the next one suggested. That's right for a slip, and wrong if the cart really went.
+4. **Do wards keep linen off their carts?** If 30 sheets are counted on a ward and its last cart then leaves without them, they're charged as missing and the ward shows as out. Each ward could have a shelf in the books.
+5. **Should found linen clear the place that was blamed?** If 40 sheets are miscounted as 4 off a ward and as 40 at the next stop, the ward keeps its loss of 36, and soiled pickup shows −36. A find could first cancel that cart's last shortfall.
+6. **Should the page warn of entries that are dated in the future?** After a clock that ran ahead is put right, a ward's forecast can be far too long until its next collection.
+
 ## Using it
 
 - **Move a cart** by dragging it to its next stop, clicking it, or pressing Enter on it, and enter its sheets and towels. The middle of the ring has the suggested delivery, and N starts it.
@@ -32,7 +43,7 @@ These are proved of the code in site/src/rules, for every call that returns. The
 
 It's also proved that:
 
-- A change is accepted just when it's allowed, and a refused one alters nothing. When adding or editing a ward is accepted is only tested, as are wards' names.
+- A refused change alters nothing, and no change to the carts or the linen, count on a ward or removal of one is refused without a reason that audit.stet lists. Wards' names, and refusing to add or edit a ward, are only tested.
 - Guesses and the full load are kept as they were given, and adding, unloading or retiring a cart does just that to just that cart.
 - A ward stays until it's removed. Its record is kept after that, and no cart is left on it.
 
@@ -42,7 +53,7 @@ Two claims in app.stet cover the whole page, and rest on Stet's experimental mod
 
 **Only tested:**
 
-- Each ward's use and what it has left, by examples and against a plain model on long random runs (outlook.tests).
+- Each ward's use and what it has left, by examples and against a plain model on long random runs (outlook.tests). The use is also compared with what a steady ward really gets through, with several carts, a spare or a wrong date (usage.tests).
 - Circuit times, cart numbers, the pieces that each place has handled, and which place loses most.
 - The rest of the page: that a form passes on what was typed, what's drawn, dragging, what those seven functions save, backups, Undo and working in two tabs.
 
@@ -62,7 +73,7 @@ The brief leaves these open.
 - **Once a cart is collected,** the ward has its estimate less what left unused, within two limits. It has at most what the carts that stay came with, so it has nothing once its last cart goes. It has at least what each of them would still hold if the ward had used no other since it came, added up.
 - **After a count on the ward,** a collection starts from that count, and the lower limit leaves out the carts that were there for it. The upper limit still holds, so to record linen that a ward keeps off its carts, count it after the collection.
 - **A ward runs out** when either item that it uses does, at a steady rate day and night. Of wards that are already out, the one that has been out longest comes first, and one that has never had linen has been out since it was added. In a tie, the ward that was added first comes first.
-- **A ward that uses none of an item** doesn't miss it, and goes by the other. One that uses neither comes last while it has any linen, and is out from when its last piece went, so that a quiet spell can't stop its deliveries for good.
+- **A ward that uses none of an item** doesn't miss it, and goes by the other. One that uses neither comes last while it has any linen, and is out from when its last piece went.
 - **The suggested cart** is the one that can be packed with the most of what the ward lacks, then the fullest, and then the one that has waited longest.
 - **A ward's carts** are its loads a day times the days in its circuit, plus 20%, rounded up, and at least 2. A circuit runs from leaving the store to coming back, and is the median of the last 15, or 36 hours until one has been timed.
 - **A handover is timed when it's entered.** A collection that's dated after the ward's latest one is left out of its use, and a count on the ward sets what it has left, whatever the dates before it.

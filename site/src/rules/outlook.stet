@@ -58,7 +58,7 @@ pub fn forecast(hospital: Hospital, ward: WardId) -> Outlook {
 }
 
 // A ward doesn't miss an item that it never uses. But one with no linen at all is out even so, or
-// a single quiet day could stop its deliveries for good.
+// it would never get another cart to show that it needs some.
 fn first_shortage(sheets: Supply, towels: Supply) -> Shortage? {
   is_idle = sheets.per_day == 0.0 and towels.per_day == 0.0
   var shortages = List<Shortage>()
