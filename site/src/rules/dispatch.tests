@@ -121,3 +121,34 @@ test "a ward isn't passed over because a spare cart came back untouched" {
   first = plan(hospital).ranking[0]
   expect first.name == "Alder" and first.shortage == Shortage { at: hour(40), item: :sheets }
 }
+
+// The only ward gets through a cart's 40 sheets, and 40 towels, every `period` hours, and its
+// oldest cart is then collected. It's sent a cart whenever it shows as out or urgent. Returns how
+// many it has at the end of each hour.
+fn carts_held(guess: Int, period: Int, days: Int) -> List<Int> {
+  var hospital = Hospital(), held = List<Int>()
+  hospital.apply(:add_ward("Alder", Counts(guess, guess)), hour(0))
+  hospital.apply(:put_into_service(Counts(9000, 9000)), hour(0))
+  for _ in 0..12 { hospital.apply(:add_cart, hour(0)) }
+  for now in 0..=days * 24 {
+    if now % period == 0 and hospital.carts_at(:ward(1)).first() is some(oldest) {
+      move(edit hospital, now, oldest, :pickup, unused: Counts(0, 20))
+      for to in [Place.washing, :store] { move(edit hospital, now, oldest, to) }
+    }
+
+    planned = plan(hospital)
+    if planned.ranking[0].urgency(hour(now)) is :out | :urgent
+        and planned.advice is :deliver(next) {
+      move(edit hospital, now, next.cart, :ward(1))
+    }
+
+    held.push(hospital.carts_at(:ward(1)).size)
+  }
+
+  held
+}
+
+test "a steady ward that's served as suggested for eight weeks always has one or two carts" {
+  held = carts_held(48, 20, 56)
+  expect held.min() == 1 and held.max() == 2
+}

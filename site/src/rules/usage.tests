@@ -187,3 +187,12 @@ test "a ward's use isn't called learned while one item's is all a guess" {
   bring_back(edit hospital, 48, 1, Counts(0, 40))
   expect not learn(hospital, 1).is_learned
 }
+
+test "no tenth is added if the next cart was there for over a quarter of the stay" {
+  (came, sheets) = each((17, 40.0), (18, 44.0))
+  var hospital = small_hospital()
+  move(edit hospital, 0, 1, :ward(1))
+  move(edit hospital, came, 2, :ward(1))
+  move(edit hospital, 24, 1, :pickup, unused: Counts(0, 20))
+  expect rates(hospital) == (sheets, 40.0)
+}
