@@ -152,3 +152,11 @@ test "a steady ward that's served as suggested for eight weeks always has one or
   held = carts_held(48, 20, 56)
   expect held.min() == 1 and held.max() == 2
 }
+
+type Period = Int where 8 <= it <= 60
+
+test "carts don't pile up on a steady ward, whatever its pace" (period: Period) {
+  // That's 24 collections at any pace.
+  held = carts_held(40 * 24 / period, period, period)
+  expect held.min() == 1 and held.all(carts => carts <= 2)
+}

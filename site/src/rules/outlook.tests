@@ -4,8 +4,16 @@ import random
 import ./linen { Counts }
 import ./scenes { hour, move, small_hospital }
 
-// `left` is none while the cart is still on the ward.
-data Visit { cart: Int, came: Int, load: Counts, left: Int? = none, unused: Counts = Counts {} }
+// `left` is none while the cart is still on the ward. `company` has the visits that outlasted it.
+data Visit {
+  cart: Int,
+  came: Int,
+  load: Counts,
+  left: Int? = none,
+  unused: Counts = Counts {},
+  company: List<Int> = [],
+}
+
 type Note = came(visit: Int) | left(visit: Int) | counted(Counts)
 data Diary { guess: Counts, visits: List<Visit> = [], notes: List<(Int, Note)> = [] }
 
@@ -29,7 +37,12 @@ fn Diary.use_by(self, visits: [Visit], item: Item, extra: Int) -> F64 {
     left = visit.left else continue
     (load, unused) = (visit.load.get(item), visit.unused.get(item))
     if latest - left >= 168 or load == 0 { continue }
-    taken += if unused == 0 { F64(load) * 1.1 } else { F64(max(0, load - unused)) }
+    had_more = visit.company.any(other => {
+      @visits[other].load.get(item) > 0
+        and F64(left - max(visit.came, @visits[other].came)) > 0.25 * F64(left - visit.came)
+    })
+
+    taken += if unused == 0 and not had_more { F64(load) * 1.1 } else { F64(max(0, load - unused)) }
     for covered in visit.came..left { hours.add(covered) }
   }
 
@@ -123,6 +136,10 @@ fn move_a_cart(
       edit diary = diaries[ward - 1]
       visit = diary.visits.find_last_where(it => it.cart == cart) else panic("it never came")
       diary.visits[visit] = Visit { ..diary.visits[visit], left: now, unused }
+      for other in 0..diary.visits.size {
+        if diary.visits[other].left is none { diary.visits[visit].company.push(other) }
+      }
+
       diary.notes.push((now, :left(visit)))
     }
     :pickup => move(edit hospital, now, cart, :washing, counted: load)
