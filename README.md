@@ -67,7 +67,8 @@ The brief leaves these open.
 - **The store has a shelf.** A cart that leaves the store is packed from it, so losses in the store only show when the shelf is counted. Recorded losses are what's missing plus what's written off as worn out.
 - **A count that's too high** is missing linen that has been found. Beyond all that's missing, it's refused unless you tick a box to put the extra into service, and a tick covers no more than it named. A count has to be under a million.
 - **A count that another tab overtakes,** by changing its cart or the shelf, is closed and not recorded.
-- **A ward's use** is what was delivered less what came back unused, over the time that it had a cart, in the week up to its latest collection. No time counts from before the last collection that's left out. Your guess fills in until a day of each item has been counted. An item that comes back used up counts a tenth more, since the ward may have gone short.
+- **A ward's use** is what was delivered less what came back unused, over the time that it had a cart, in the week up to its latest collection. No time counts from before the last collection that's left out. Your guess fills in until a day of each item has been counted.
+- **An item that comes back used up** counts a tenth more, since the ward may have gone short. No tenth is added if another cart that brought some, and is still on the ward at that collection, was there for more than a quarter of the collected cart's stay.
 - **A cart that's still on the ward** hasn't been counted, and the ward may be using it. So a cart that spent most of its stay beside it can raise the ward's use, but can only lower it as far as if the ward had emptied the one that stays.
 - **What a ward has left** of each item starts at nothing, rises with each delivery and falls with its use. A count on the ward replaces that estimate, and doesn't change the books.
 - **Once a cart is collected,** the ward has its estimate less what left unused, within two limits. It has at most what the carts that stay came with, so it has nothing once its last cart goes. It has at least what each of them would still hold if the ward had used no other since it came, added up.

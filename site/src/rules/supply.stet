@@ -1,8 +1,9 @@
 // An estimate of the clean linen on a ward. Between counts, it falls at the ward's daily rate.
 import ./books { CartNumber }
 import ./hospital { Hospital }
-import ./linen { Counts, Item }
+import ./linen { Item }
 import ./places { WardId }
+import ./steps { steps_on }
 import ./usage { day, days_between }
 
 pub data Level { at: Moment, pieces: F64 }
@@ -10,13 +11,6 @@ pub data Level { at: Moment, pieces: F64 }
 // One item's level over time, as the corners of a line. The last is where it's expected to end up.
 pub type Supply { pub readonly levels: List<Level>, pub readonly per_day: F64 }
   where levels.size > 0
-
-type Visitor { cart: CartNumber, since: Moment, load: Counts }
-
-type Step =
-  | delivered(cart: CartNumber, load: Counts)
-  | collected(unused: Counts, staying: List<Visitor>)
-  | counted(Counts)
 
 pub fn estimate(hospital: Hospital, ward: WardId, item: Item, per_day: F64) -> Supply {
   opened = hospital.wards[ward].opened
@@ -29,7 +23,7 @@ pub fn estimate(hospital: Hospital, ward: WardId, item: Item, per_day: F64) -> S
     pieces = match step {
       :delivered(_, load) => before + F64(load.get(item))
       :counted(clean) => F64(clean.get(item))
-      :collected(unused, staying) => {
+      :collected(_, unused, staying) => {
         // A cart that stays has at most what it came with, and at least what it would have if the
         // ward had used no other. A count that was taken since it came knows better than that.
         most = F64(staying.sum(cart => cart.load.get(item)))
@@ -51,37 +45,6 @@ pub fn estimate(hospital: Hospital, ward: WardId, item: Item, per_day: F64) -> S
   }
 
   supply
-}
-
-// This works back from the carts that are on the ward now, so a cart still counts if its delivery
-// has dropped out of the journal.
-fn steps_on(hospital: Hospital, ward: WardId) -> List<(Moment, Step)> {
-  var steps = List<(Moment, Step)>()
-  var present = hospital.carts_at(:ward(ward)).map(number => {
-    cart = hospital.books.carts[number]
-    Visitor { cart: number, since: cart.since, load: cart.load }
-  })
-
-  for entry in reverse hospital.journal.entries {
-    match entry.event {
-      :ward_counted(id, clean) if id == ward => steps.push((entry.at, :counted(clean)))
-      :moved(move) if move.to == :ward(ward) => {
-        steps.push((entry.at, :delivered(move.cart, move.counted)))
-        present.retain(visitor => visitor.cart != move.cart)
-      }
-      :moved(move) if move.from == :ward(ward) => {
-        steps.push((entry.at, :collected(move.unused, present)))
-        present.push(Visitor { cart: move.cart, since: move.since, load: move.expected })
-      }
-      else => {}
-    }
-  }
-
-  for visitor in reverse present.sorted_by(visitor => visitor.since) {
-    steps.push((visitor.since, :delivered(visitor.cart, visitor.load)))
-  }
-
-  steps.reversed()
 }
 
 fn Supply.latest(self) -> Level { @levels[@levels.size - 1] }

@@ -1,4 +1,5 @@
 import ./journal
+import ./linen { Counts }
 import ./places { Place }
 import ./scenes { hour, move, small_hospital }
 

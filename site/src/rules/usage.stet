@@ -3,6 +3,7 @@ import ./books { Cart }
 import ./hospital { Hospital }
 import ./linen { Counts, Item, Pieces }
 import ./places { WardId }
+import ./steps { steps_on }
 
 pub const day = 24h
 
@@ -24,8 +25,9 @@ pub fn days_between(from: Moment, to: Moment) -> F64 { in_days(max(to - from, 0s
 
 pub fn in_days(time: Duration) -> F64 { time.float_seconds() / day.float_seconds() }
 
-// One cart's time on a ward.
-type Stay { from: Moment, to: Moment, load: Counts, unused: Counts }
+// One cart's time on a ward. `spare` is what came on the carts that it left behind there, of those
+// that were there for over a quarter of that time.
+type Stay { from: Moment, to: Moment, load: Counts, unused: Counts, spare: Counts }
 
 pub fn learn(hospital: Hospital, ward: WardId) -> Usage {
   stays = stays_on(hospital, ward)
@@ -80,10 +82,15 @@ fn Evidence.needs_no_guess(self) -> Bool { @all.days >= 1.0 and @settled.days >=
 
 fn stays_on(hospital: Hospital, ward: WardId) -> List<Stay> {
   var stays = List<Stay>()
-  for entry in hospital.journal.entries {
-    if entry.event is :moved(move) and move.from == :ward(ward) {
-      stays.push(Stay { from: move.since, to: entry.at, load: move.expected, unused: move.unused })
+  for (at, step) in steps_on(hospital, ward) {
+    :collected(cart, unused, staying) = step else continue
+    var spare = Counts {}
+    for other in staying {
+      together = at - max(cart.since, other.since)
+      if together * 4 > at - cart.since { spare = spare.plus(other.load) }
     }
+
+    stays.push(Stay { from: cart.since, to: at, load: cart.load, unused, spare })
   }
 
   stays
@@ -105,10 +112,11 @@ fn Stay.was_mostly_beside(self, cart: Cart) -> Bool { @to - cart.since > cart.si
 
 // Missing linen counts too, since it has to be replaced. If none of an item is left, the ward may
 // have wanted more, so a tenth is added. Otherwise a ward that's kept short would seem to need just
-// what it gets, and would stay short.
+// what it gets, and would stay short. One that had some to spare didn't go short, and the tenth
+// would bring it ever more carts.
 fn Stay.demand(self, item: Item) -> F64 {
   taken = F64(@load.beyond(@unused).get(item))
-  if @unused.get(item) == 0 { taken + taken / 10.0 } else { taken }
+  if @unused.get(item) == 0 and @spare.get(item) == 0 { taken + taken / 10.0 } else { taken }
 }
 
 // Time when several carts were on the ward only counts once.

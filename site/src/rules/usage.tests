@@ -28,8 +28,9 @@ test "time with two carts on the ward counts once, and time with none doesn't co
   move(edit hospital, 24, 1, :pickup)
   stay(edit hospital, 3, 48, 72, Counts(20, 0))
 
-  // Each emptied item counts a tenth more, so that's 44 + 44 + 20 sheets and 3 × 66 towels.
-  expect rates(hospital) == (54.0, 99.0)
+  // An emptied item counts a tenth more, except on cart 2, which stood beside cart 1. So that's
+  // 44 + 40 + 20 sheets and 66 + 60 + 66 towels.
+  expect rates(hospital) == (52.0, 96.0)
 }
 
 test "linen that goes missing on a ward counts toward what it needs" {
