@@ -1,5 +1,5 @@
 import ./outlook { Shortage }
-import ./scenes { hour, move, small_hospital }
+import ./scenes { hour, move, quiet_hospital, small_hospital }
 
 fn go_round(edit hospital: Hospital, at: Int, cart: Int, load: Counts) {
   move(edit hospital, at, cart, :ward(1), counted: load)
@@ -159,4 +159,17 @@ test "carts don't pile up on a steady ward, whatever its pace" (period: Period) 
   // That's 24 collections at any pace.
   held = carts_held(40 * 24 / period, period, period)
   expect held.min() == 1 and held.all(carts => carts <= 2)
+}
+
+test "a ward whose cart came back untouched is still served, as far as its guess says" {
+  var hospital = quiet_hospital(48)
+  alder = forecast(hospital, 1)
+  expect (alder.use.sheets, alder.use.towels) == (6.0, 6.0)
+  expect alder.shortage == Shortage { at: hour(52), item: :sheets }
+  expect plan(hospital).advice is :deliver(Delivery { ward: 1, .. })
+
+  hospital.apply(:edit_ward(1, "Alder", Counts(4, 0)), hour(48))
+  edited = forecast(hospital, 1)
+  expect (edited.use.sheets, edited.use.towels) == (1.0, 0.0)
+  expect plan(hospital).advice is :deliver(Delivery { ward: 2, .. })
 }

@@ -29,3 +29,15 @@ pub fn move(
   handover = Handover { cart, to, count: Count { pieces: counted }, unused }
   hospital.apply(:hand_over(handover), hour(at))
 }
+
+// Alder's first cart has just come back untouched after two days. Each ward has a new cart, and
+// Alder has been counted at 1 sheet and 30 towels.
+pub fn quiet_hospital(now: Int) -> Hospital {
+  var hospital = small_hospital(opened: now - 48)
+  move(edit hospital, now - 48, 1, :ward(1))
+  move(edit hospital, now, 1, :pickup, unused: Counts(40, 60))
+  move(edit hospital, now, 2, :ward(1))
+  move(edit hospital, now, 3, :ward(2))
+  hospital.apply(:count_ward(1, Counts(1, 30)), hour(now))
+  hospital
+}
