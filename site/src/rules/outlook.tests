@@ -18,6 +18,10 @@ type Note = came(visit: Int) | left(visit: Int) | counted(Counts)
 data Diary { guess: Counts, visits: List<Visit> = [], notes: List<(Int, Note)> = [] }
 
 fn Diary.daily_use(self, item: Item) -> F64 {
+  max(@counted_use(item), 0.25 * F64(@guess.get(item)))
+}
+
+fn Diary.counted_use(self, item: Item) -> F64 {
   var settled = copy @visits, uncounted = 0
   for staying in @visits {
     if staying.left is not none or staying.load.get(item) == 0 { continue }
@@ -153,10 +157,10 @@ fn expect_agreement(outlook: Outlook, diary: Diary, now: Int) {
     expect (outlook.supply(item).left_at(hour(now)) - diary.stock(item, now).pieces).abs() < 1e-6
   }
 
-  // What's called learned owes nothing to the guess.
+  // But for the floor, what's called learned owes nothing to the guess.
   for item in Item.all {
     guessing_high = Diary { ..diary, guess: Counts(9999, 9999) }
-    expect not outlook.use.is_learned or guessing_high.daily_use(item) == diary.daily_use(item)
+    expect not outlook.use.is_learned or guessing_high.counted_use(item) == diary.counted_use(item)
   }
 
   out_at = diary.out_at(now)

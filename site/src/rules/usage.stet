@@ -30,6 +30,9 @@ pub fn in_days(time: Duration) -> F64 { time.float_seconds() / day.float_seconds
 type Stay { from: Moment, to: Moment, load: Counts, unused: Counts, spare: Counts }
 
 pub fn learn(hospital: Hospital, ward: WardId) -> Usage {
+  // No ward is taken to use less than a quarter of its guess.
+  claim every item: Item { result.get(item) >= F64(hospital.wards[ward].guess.get(item)) / 4.0 }
+
   stays = stays_on(hospital, ward)
   present = hospital.books.carts.values().filter(cart => cart.place == :ward(ward))
   guess = hospital.wards[ward].guess
