@@ -10,14 +10,13 @@ It's written in Stet, whose pages are experimental. It has no server, and has on
 
 ## Questions for the owner
 
-The brief doesn't settle these, and no claim rules them out. The first three can leave a ward short or put a used cart back in the store, so answer them before a hospital relies on the page.
+The brief doesn't settle these, and no claim rules them out.
 
-1. **Should a quiet ward still get deliveries?** If its only cart comes back untouched after its first day, or all of a week's do, it's taken to use nothing. It then shows as "Stocked" and comes last until a used cart is collected or it has no linen at all. Even a count of one sheet doesn't change that. Its use could be kept above a share of the guess, or it could be due a visit every few days.
-2. **Should a count on a ward teach its use?** Only collections do. A ward that empties 40 sheets in a day, and is counted empty, is taken to use 9 a day if the cart is collected on the fifth. Its next cart then seems to last four and a half days. The time after a count of nothing could be left out.
-3. **Should Undo ask before taking back a delivery?** Ctrl+Z silently puts the cart back in the clean store, however long it has been on the ward, and it may be the next one suggested. That's right for a slip, and wrong if the cart really went.
-4. **Do wards keep linen off their carts?** If 30 sheets are counted on a ward and its last cart then leaves without them, they're charged as missing and the ward shows as out. Each ward could have a shelf in the books.
-5. **Should found linen clear the place that was blamed?** If 40 sheets are miscounted as 4 off a ward and as 40 at the next stop, the ward keeps its loss of 36, and soiled pickup shows −36. A find could first cancel that cart's last shortfall.
-6. **Should the page warn of entries that are dated in the future?** After a clock that ran ahead is put right, a ward's forecast can be far too long until its next collection.
+1. **Should a count on a ward teach its use?** Only collections do. A ward that empties 40 sheets in a day, and is counted empty, is taken to use 9 a day if the cart is collected on the fifth. Its next cart then seems to last four and a half days. The time after a count of nothing could be left out.
+2. **Should Undo ask before taking back a delivery?** Ctrl+Z silently puts the cart back in the clean store, however long it has been on the ward, and it may be the next one suggested. That's right for a slip, and wrong if the cart really went.
+3. **Do wards keep linen off their carts?** If 30 sheets are counted on a ward and its last cart then leaves without them, they're charged as missing and the ward shows as out. Each ward could have a shelf in the books.
+4. **Should found linen clear the place that was blamed?** If 40 sheets are miscounted as 4 off a ward and as 40 at the next stop, the ward keeps its loss of 36, and soiled pickup shows −36. A find could first cancel that cart's last shortfall.
+5. **Should the page warn of entries that are dated in the future?** After a clock that ran ahead is put right, a ward's forecast can be far too long until its next collection.
 
 ## Using it
 
@@ -43,6 +42,7 @@ These are proved of the code in site/src/rules, for every call that returns. The
 
 It's also proved that:
 
+- No ward is taken to use less than a quarter of its guess (usage.stet), so its forecast never leaves out an item that it's guessed to use.
 - A refused change alters nothing, and no change to the carts or the linen, count on a ward or removal of one is refused without a reason that audit.stet lists. Wards' names, and refusing to add or edit a ward, are only tested.
 - Guesses and the full load are kept as they were given, and adding, unloading or retiring a cart does just that to just that cart.
 - A ward stays until it's removed. Its record is kept after that, and no cart is left on it.
@@ -69,6 +69,7 @@ The brief leaves these open.
 - **A count that another tab overtakes,** by changing its cart or the shelf, is closed and not recorded.
 - **A ward's use** is what was delivered less what came back unused, over the time that it had a cart, in the week up to its latest collection. No time counts from before the last collection that's left out. Your guess fills in until a day of each item has been counted.
 - **An item that comes back used up** counts a tenth more, since the ward may have gone short. No tenth is added if another cart that brought some, and is still on the ward at that collection, was there for more than a quarter of the collected cart's stay.
+- **A ward's use has a floor** of a quarter of its current guess, for each item, so a guess of 0 allows a use of 0. Where the floor sets a use, the ward's details and Carts needed say so.
 - **A cart that's still on the ward** hasn't been counted, and the ward may be using it. So a cart that spent most of its stay beside it can raise the ward's use, but can only lower it as far as if the ward had emptied the one that stays.
 - **What a ward has left** of each item starts at nothing, rises with each delivery and falls with its use. A count on the ward replaces that estimate, and doesn't change the books.
 - **Once a cart is collected,** the ward has its estimate less what left unused, within two limits. It has at most what the carts that stay came with, so it has nothing once its last cart goes. It has at least what each of them would still hold if the ward had used no other since it came, added up.

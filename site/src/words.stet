@@ -32,6 +32,15 @@ pub fn shortage(outlook: Outlook, now: Moment) -> Text {
 }
 
 pub fn basis(use: Usage) -> Text {
+  floor = "set by the floor, a quarter of its guess"
+  match use.floored {
+    [] => counted_basis(use)
+    [item] => "{counted_basis(use)}, with {item.name} {floor}"
+    else => floor
+  }
+}
+
+fn counted_basis(use: Usage) -> Text {
   if use.is_learned {
     return "learned from {use.collections.with_noun("collection", "collections")}"
   }

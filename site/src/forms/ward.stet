@@ -60,7 +60,7 @@ pub view WardForm(id: WardId?) {
     <label>"Name"<input autofocus autocomplete="off" value={edit @name}/></label>
     <CountFields
       title="Daily use"
-      hint="A guess, until a day has been counted"
+      hint="A guess, until a day has been counted. A quarter of it is the floor: the use is never taken to be less."
       draft={edit @guess}
     />
   </ChangeForm>

@@ -1,4 +1,5 @@
 import test_tabs { BrowserTab, css, open_tab, role, wait }
+import ../rules/scenes { quiet_hospital }
 import ../visits { busy_hospital, card, enter, open_hospital, open_ward, sums }
 
 with test_tabs
@@ -80,4 +81,24 @@ test "the chart rises at a delivery, and falls to nothing when each item runs ou
     == "0.0,100.0 32.0,100.0 63.0,100.0 63.0,0.0 75.0,100.0 120.0,100.0"
   expect tab.attribute(css("polyline[data-item=sheets]"), "points")
     == "0.0,100.0 32.0,100.0 63.0,100.0 63.0,33.3 103.0,100.0 120.0,100.0"
+}
+
+test "a ward's details say which uses the floor sets, and the guess's hint explains it" {
+  tab = open_hospital(quiet_hospital(0))
+  expect tab.texts(css(".ranking b, .ranking .left"))
+    == ["Alder", "3h 59m left", "Birch", "11h 59m left"]
+  open_ward(tab, "Alder")
+  expect tab.texts(css("dialog dd, .basis"))
+    == ["6", "6", "Its use is set by the floor, a quarter of its guess."]
+  tab.click("Edit")
+  expect tab.has_text(css("dialog small"), "A quarter of it is the floor")
+  enter(tab, "Daily use", 4, 0)
+  tab.click("Save")
+  expect ranked(tab) == ["Birch", "Alder"]
+  open_ward(tab, "Alder")
+  expect tab.texts(css("dialog dd, .basis")) == [
+    "1",
+    "0",
+    "Its use is learned from 1 collection, with sheets set by the floor, a quarter of its guess.",
+  ]
 }

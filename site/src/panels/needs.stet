@@ -90,7 +90,7 @@ fn row_of(need: Need) -> Row {
 
 view ByWard(needs: [Need]) {
   live columns = [
-    column("ward", "Ward", width: 240),
+    column("ward", "Ward", width: 240, cell_class: "wrap"),
     column("sheets", "Sheets a day"),
     column("towels", "Towels a day"),
     column("loads", "Loads a day"),

@@ -1,6 +1,6 @@
 import test_tabs { css }
 import ../rules/linen { Counts }
-import ../rules/scenes { move }
+import ../rules/scenes { move, quiet_hospital }
 import ../visits { busy_hospital, open_hospital, rows }
 
 expect [advice(7, 5), advice(5, 5)] == ["so you can spare 2", "which is just right"]
@@ -30,5 +30,14 @@ test "a timed circuit sets each ward's carts" with test_tabs {
   expect rows(tab) == [
     "Birch still a guess 24 120 2.00 1d 5h 3",
     "Alder learned from 1 collection 24 24 0.60 1d 5h 2",
+  ]
+}
+
+test "a ward's row says if the floor sets its use" with test_tabs {
+  tab = open_hospital(quiet_hospital(0))
+  tab.click("Carts needed")
+  expect rows(tab) == [
+    "Birch still a guess 24 120 2.00 1d 12h 4",
+    "Alder set by the floor, a quarter of its guess 6 6 0.15 1d 12h 2",
   ]
 }

@@ -35,11 +35,6 @@ pub fn forecast(hospital: Hospital, ward: WardId) -> Outlook {
     }
   }
 
-  // Whatever was counted, it goes on missing an item that it's guessed to use.
-  claim every item: Item {
-    hospital.wards[ward].guess.get(item) == 0 or result.use.get(item) > 0.0
-  }
-
   // No shortage is made up, and a ward that uses one item doesn't miss the other.
   claim if result.shortage is some(first) {
     result.supply(first.item).runs_out() == first.at

@@ -155,6 +155,10 @@ fn expect_agreement(outlook: Outlook, diary: Diary, now: Int) {
   for item in Item.all {
     expect (outlook.use.get(item) - diary.daily_use(item)).abs() < 1e-6
     expect (outlook.supply(item).left_at(hour(now)) - diary.stock(item, now).pieces).abs() < 1e-6
+
+    // A tie can round either way here, so usage.tests has an exact one.
+    over_floor = diary.counted_use(item) - 0.25 * F64(diary.guess.get(item))
+    expect over_floor.abs() < 1e-6 or outlook.use.floored.has(item) == (over_floor < 0.0)
   }
 
   // But for the floor, what's called learned owes nothing to the guess.

@@ -11,7 +11,8 @@ pub const day = 24h
 const memory = day * 7
 
 // Pieces a day. Until a whole day has been counted, the ward's guess stands in for the rest of it.
-pub data Usage { sheets: F64, towels: F64, collections: Int, is_learned: Bool }
+// `floored` has the items whose use was raised to the floor.
+pub data Usage { sheets: F64, towels: F64, collections: Int, is_learned: Bool, floored: List<Item> }
 
 pub fn Usage.get(self, item: Item) -> F64 {
   match item {
@@ -31,18 +32,38 @@ type Stay { from: Moment, to: Moment, load: Counts, unused: Counts, spare: Count
 
 pub fn learn(hospital: Hospital, ward: WardId) -> Usage {
   // No ward is taken to use less than a quarter of its guess.
-  claim every item: Item { result.get(item) >= F64(hospital.wards[ward].guess.get(item)) / 4.0 }
+  claim every item: Item {
+    result.get(item) >= F64(hospital.wards[ward].guess.get(item)) / 4.0
+  }
+
+  // Whatever was counted, a ward goes on missing an item that it's guessed to use.
+  claim every item: Item { hospital.wards[ward].guess.get(item) == 0 or result.get(item) > 0.0 }
 
   stays = stays_on(hospital, ward)
   present = hospital.books.carts.values().filter(cart => cart.place == :ward(ward))
   guess = hospital.wards[ward].guess
   (sheets, towels) = (weigh(:sheets, stays, present), weigh(:towels, stays, present))
-  Usage {
+  counted = Usage {
     sheets: sheets.daily(guess.sheets),
     towels: towels.daily(guess.towels),
     collections: last_week(stays).size,
     is_learned: sheets.needs_no_guess() and towels.needs_no_guess(),
+    floored: [],
   }
+
+  counted.with_floor(guess)
+}
+
+// A ward that was taken to use nothing would never be sent the cart that could show otherwise.
+fn Usage.with_floor(take self, guess: Counts) -> Usage {
+  for item in Item.all {
+    floor = F64(guess.get(item)) / 4.0
+    if @get(item) >= floor { continue }
+    if item is :sheets { @sheets = floor } else { @towels = floor }
+    @floored.push(item)
+  }
+
+  self
 }
 
 // How much of one item a ward wanted, and over how long.

@@ -73,7 +73,7 @@ test "a ward's use isn't called learned until a whole day has been counted" {
 }
 
 test "a ward that uses up a small load is taken to want more too" {
-  var hospital = small_hospital()
+  var hospital = well_stocked(5)
   move(edit hospital, 0, 1, :ward(1), counted: Counts(5, 15))
   move(edit hospital, 24, 1, :pickup, counted: Counts(5, 15))
   expect rates(hospital) == (5.5, 16.5)
@@ -124,7 +124,8 @@ fn work_steadily(edit hospital: Hospital, kept: Kept, period: Hours) -> Int {
 
 fn expect_real_use(hospital: Hospital) {
   for item in Item.all {
-    expect learn(hospital, 1).get(item).to_fixed(6) == "24.000000"
+    floor = F64(hospital.wards[1].guess.get(item)) / 4.0
+    expect learn(hospital, 1).get(item).to_fixed(6) == max(24.0, floor).to_fixed(6)
   }
 }
 
@@ -176,7 +177,7 @@ test "a ward's use doesn't seem to fall, however little of it came from a spare 
 }
 
 test "a cart that's never collected holds a ward's use up by no more than its load a week" {
-  var hospital = well_stocked(500)
+  var hospital = well_stocked(90)
   move(edit hospital, 0, 4, :ward(1), counted: Counts(35, 0))
   _ = work_steadily(edit hospital, 1, 24)
   expect rates(hospital) == (29.0, 24.0)
@@ -196,4 +197,10 @@ test "no tenth is added if the next cart was there for over a quarter of the sta
   move(edit hospital, came, 2, :ward(1))
   move(edit hospital, 24, 1, :pickup, unused: Counts(0, 20))
   expect rates(hospital) == (sheets, 40.0)
+}
+
+test "the floor sets only a use that would be under it" {
+  var hospital = small_hospital()
+  stay(edit hospital, 1, 0, 24, Counts(34, 55))
+  expect rates(hospital) == (6.0, 6.0) and learn(hospital, 1).floored == [:towels]
 }
