@@ -37,7 +37,9 @@ pub fn learn(hospital: Hospital, ward: WardId) -> Usage {
   }
 
   // Whatever was counted, a ward goes on missing an item that it's guessed to use.
-  claim every item: Item { hospital.wards[ward].guess.get(item) == 0 or result.get(item) > 0.0 }
+  claim every item: Item {
+    hospital.wards[ward].guess.get(item) == 0 or result.get(item) > 0.0
+  }
 
   stays = stays_on(hospital, ward)
   present = hospital.books.carts.values().filter(cart => cart.place == :ward(ward))

@@ -1,3 +1,4 @@
+import ./outlook { forecast }
 import ./places { Place }
 import ./scenes { hour, move, small_hospital }
 
@@ -203,4 +204,27 @@ test "the floor sets only a use that would be under it" {
   var hospital = small_hospital()
   stay(edit hospital, 1, 0, 24, Counts(34, 55))
   expect rates(hospital) == (6.0, 6.0) and learn(hospital, 1).floored == [:towels]
+}
+
+fn out_of_sheets_in_a_day() -> Hospital {
+  var hospital = small_hospital()
+  move(edit hospital, 0, 1, :ward(1))
+  hospital.apply(:count_ward(1, Counts(0, 36)), hour(24))
+  hospital
+}
+
+test "an empty cart that's collected late doesn't make a busy ward look quiet" {
+  var hospital = out_of_sheets_in_a_day()
+  move(edit hospital, 120, 1, :pickup, unused: Counts(0, 10))
+  move(edit hospital, 120, 2, :ward(1))
+  expect rates(hospital) == (44.0, 10.0)
+  expect forecast(hospital, 1).sheets.runs_out() == hour(120) + 21h + 49m + 5s
+}
+
+test "a ward's time counts again from the delivery that ends its wait" {
+  var hospital = out_of_sheets_in_a_day()
+  move(edit hospital, 48, 2, :ward(1))
+  move(edit hospital, 72, 1, :pickup, unused: Counts(0, 10))
+  move(edit hospital, 72, 2, :pickup, unused: Counts(20, 50))
+  expect rates(hospital) == (30.0, 20.0)
 }
