@@ -54,8 +54,20 @@ fn Diary.use_by(self, visits: [Visit], item: Item, extra: Int) -> F64 {
     if latest - left >= 168 { hours.retain(covered => covered >= left) }
   }
 
+  hours.retain(covered => not @was_counted_out(item, covered))
   guessed = @guess.get(item) * max(0, 24 - hours.size)
   (taken * 24.0 + F64(guessed)) / F64(max(24, hours.size))
+}
+
+// Whether the ward was known to have none of the item, in the hour that starts at `time`.
+fn Diary.was_counted_out(self, item: Item, time: Int) -> Bool {
+  for (at, note) in reverse @notes {
+    if at > time { continue }
+    if note is :counted(clean) { return clean.get(item) == 0 }
+    if note is :came(visit) and @visits[visit].load.get(item) > 0 { return false }
+  }
+
+  false
 }
 
 // `gone_at` is the hour at which the last piece went or will go, and is none if it never will.

@@ -228,3 +228,26 @@ test "a ward's time counts again from the delivery that ends its wait" {
   move(edit hospital, 72, 2, :pickup, unused: Counts(20, 50))
   expect rates(hospital) == (30.0, 20.0)
 }
+
+test "a steady ward's real use is learned, however long it's left with nothing" (
+  period: Hours,
+  waits: List<u8>,
+) {
+  // Each cart's last piece is out of reach, so no tenth is added.
+  var hospital = well_stocked(24), now = 0
+  for wait in waits {
+    move(edit hospital, now, 1, :ward(1), counted: Counts(period + 1, period + 1))
+    hospital.apply(:count_ward(1, Counts {}), hour(now + period))
+    now += period + wait
+    bring_back(edit hospital, now, 1, Counts(period, period))
+    expect_real_use(hospital)
+  }
+}
+
+test "a wait with any dates takes no time from the carts that come after it" (from: i16, to: i16) {
+  var hospital = well_stocked(0)
+  hospital.apply(:count_ward(1, Counts {}), hour(from))
+  hospital.apply(:count_ward(1, Counts(5, 0)), hour(to))
+  _ = work_steadily(edit hospital, 1, 24)
+  expect_real_use(hospital)
+}
