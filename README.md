@@ -12,11 +12,10 @@ It's written in Stet, whose pages are experimental. It has no server, and has on
 
 The brief doesn't settle these, and no claim rules them out.
 
-1. **Should a count on a ward teach its use?** Only collections do. A ward that empties 40 sheets in a day, and is counted empty, is taken to use 9 a day if the cart is collected on the fifth. Its next cart then seems to last four and a half days. The time after a count of nothing could be left out.
-2. **Should Undo ask before taking back a delivery?** Ctrl+Z silently puts the cart back in the clean store, however long it has been on the ward, and it may be the next one suggested. That's right for a slip, and wrong if the cart really went.
-3. **Do wards keep linen off their carts?** If 30 sheets are counted on a ward and its last cart then leaves without them, they're charged as missing and the ward shows as out. Each ward could have a shelf in the books.
-4. **Should found linen clear the place that was blamed?** If 40 sheets are miscounted as 4 off a ward and as 40 at the next stop, the ward keeps its loss of 36, and soiled pickup shows −36. A find could first cancel that cart's last shortfall.
-5. **Should the page warn of entries that are dated in the future?** After a clock that ran ahead is put right, a ward's forecast can be far too long until its next collection.
+1. **Should Undo ask before taking back a delivery?** Ctrl+Z silently puts the cart back in the clean store, however long it has been on the ward, and it may be the next one suggested. That's right for a slip, and wrong if the cart really went.
+2. **Do wards keep linen off their carts?** If 30 sheets are counted on a ward and its last cart then leaves without them, they're charged as missing and the ward shows as out. Each ward could have a shelf in the books.
+3. **Should found linen clear the place that was blamed?** If 40 sheets are miscounted as 4 off a ward and as 40 at the next stop, the ward keeps its loss of 36, and soiled pickup shows −36. A find could first cancel that cart's last shortfall.
+4. **Should the page warn of entries that are dated in the future?** After a clock that ran ahead is put right, a ward's forecast can be far too long until its next collection.
 
 ## Using it
 
@@ -68,6 +67,7 @@ The brief leaves these open.
 - **A count that's too high** is missing linen that has been found. Beyond all that's missing, it's refused unless you tick a box to put the extra into service, and a tick covers no more than it named. A count has to be under a million.
 - **A count that another tab overtakes,** by changing its cart or the shelf, is closed and not recorded.
 - **A ward's use** is what was delivered less what came back unused, over the time that it had a cart, in the week up to its latest collection. No time counts from before the last collection that's left out. Your guess fills in until a day of each item has been counted.
+- **Time with none of an item** is left out of its use, from a ward count of 0 of it until a delivery brings some or a ward count finds some. Without that count of 0 the page can't know, so an empty cart that's collected late still makes a ward look quiet.
 - **An item that comes back used up** counts a tenth more, since the ward may have gone short. No tenth is added if another cart that brought some, and is still on the ward at that collection, was there for more than a quarter of the collected cart's stay.
 - **A ward's use has a floor** of a quarter of its current guess, for each item, so a guess of 0 allows a use of 0. Where the floor sets a use, the ward's details and Carts needed say so.
 - **A cart that's still on the ward** hasn't been counted, and the ward may be using it. So a cart that spent most of its stay beside it can raise the ward's use, but can only lower it as far as if the ward had emptied the one that stays.

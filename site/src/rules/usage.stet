@@ -1,9 +1,9 @@
 // How much linen a ward uses, as learned from the carts that have been collected from it.
-import ./books { Cart }
+import ./books { Cart, CartNumber }
 import ./hospital { Hospital }
 import ./linen { Counts, Item, Pieces }
 import ./places { WardId }
-import ./steps { steps_on }
+import ./steps { Step, Visitor, steps_on }
 
 pub const day = 24h
 
@@ -26,9 +26,18 @@ pub fn days_between(from: Moment, to: Moment) -> F64 { in_days(max(to - from, 0s
 
 pub fn in_days(time: Duration) -> F64 { time.float_seconds() / day.float_seconds() }
 
-// One cart's time on a ward. `spare` is what came on the carts that it left behind there, of those
-// that were there for over a quarter of that time.
-type Stay { from: Moment, to: Moment, load: Counts, unused: Counts, spare: Counts }
+type Span { from: Moment, to: Moment }
+
+// One cart's time on a ward, as it bears on one item. In the `gaps`, the ward was known to have
+// none.
+type Stay {
+  from: Moment,
+  to: Moment,
+  load: Pieces,
+  unused: Pieces,
+  had_spare: Bool,
+  gaps: List<Span>,
+}
 
 pub fn learn(hospital: Hospital, ward: WardId) -> Usage {
   // No ward is taken to use less than a quarter of its guess.
@@ -41,14 +50,15 @@ pub fn learn(hospital: Hospital, ward: WardId) -> Usage {
     hospital.wards[ward].guess.get(item) == 0 or result.get(item) > 0.0
   }
 
-  stays = stays_on(hospital, ward)
+  history = steps_on(hospital, ward)
+  (of_sheets, of_towels) = (stays_in(history, :sheets), stays_in(history, :towels))
   present = hospital.books.carts.values().filter(cart => cart.place == :ward(ward))
   guess = hospital.wards[ward].guess
-  (sheets, towels) = (weigh(:sheets, stays, present), weigh(:towels, stays, present))
+  (sheets, towels) = (weigh(:sheets, of_sheets, present), weigh(:towels, of_towels, present))
   counted = Usage {
     sheets: sheets.daily(guess.sheets),
     towels: towels.daily(guess.towels),
-    collections: last_week(stays).size,
+    collections: last_week(of_sheets).size,
     is_learned: sheets.needs_no_guess() and towels.needs_no_guess(),
     floored: [],
   }
@@ -76,9 +86,9 @@ fn Reading.daily(self, guess: Pieces) -> F64 {
 }
 
 // A cart that had none of an item says nothing about how much of it the ward wants.
-fn reading_of(item: Item, stays: [Stay]) -> Reading {
-  stocked = last_week(stays).filter(stay => stay.load.get(item) > 0)
-  Reading { pieces: stocked.sum(stay => stay.demand(item)), days: days_covered(stocked) }
+fn reading_of(stays: [Stay]) -> Reading {
+  stocked = last_week(stays).filter(stay => stay.load > 0)
+  Reading { pieces: stocked.sum(stay => stay.demand()), days: days_covered(stocked) }
 }
 
 // A cart may come back full just because the ward was using another that's still there. `settled`
@@ -92,8 +102,8 @@ fn weigh(item: Item, stays: [Stay], present: [Cart]) -> Evidence {
   )
   settled = stays.filter(stay => not others.any(cart => stay.was_mostly_beside(cart)))
   Evidence {
-    all: reading_of(item, stays),
-    settled: reading_of(item, settled),
+    all: reading_of(stays),
+    settled: reading_of(settled),
     uncounted: others.sum(cart => cart.load.get(item)),
   }
 }
@@ -106,20 +116,41 @@ fn Evidence.daily(self, guess: Pieces) -> F64 {
 
 fn Evidence.needs_no_guess(self) -> Bool { @all.days >= 1.0 and @settled.days >= 1.0 }
 
-fn stays_on(hospital: Hospital, ward: WardId) -> List<Stay> {
-  var stays = List<Stay>()
-  for (at, step) in steps_on(hospital, ward) {
-    :collected(cart, unused, staying) = step else continue
-    var spare = Counts {}
-    for other in staying {
-      together = at - max(cart.since, other.since)
-      if together * 4 > at - cart.since { spare = spare.plus(other.load) }
+// A gap runs from a count of none until a delivery or a count has some. It only takes time from the
+// carts that were there for it, so a wrong date can't spoil later ones.
+fn stays_in(history: [(Moment, Step)], item: Item) -> List<Stay> {
+  var stays = List<Stay>(), gaps_by_cart = Map<CartNumber, List<Span>>()
+  var empty_since: Moment? = none
+  for (at, step) in history {
+    has_some = step is :delivered(_, pieces) | :counted(pieces) and pieces.get(item) > 0
+    if has_some and empty_since.take() is some(from) {
+      for cart in gaps_by_cart.keys() { gaps_by_cart[cart].push(Span { from, to: at }) }
     }
 
-    stays.push(Stay { from: cart.since, to: at, load: cart.load, unused, spare })
+    match step {
+      :delivered(cart, _) => gaps_by_cart[cart] = []
+      :counted(_) => if not has_some { empty_since = min(empty_since else at, at) }
+      :collected(leaving, unused, staying) => {
+        var gaps = gaps_by_cart.swap_remove(leaving.cart) else []
+        if empty_since is some(from) { gaps.push(Span { from, to: at }) }
+        stays.push(Stay {
+          from: leaving.since,
+          to: at,
+          load: leaving.load.get(item),
+          unused: unused.get(item),
+          had_spare: staying.any(other => is_spare(other, item, leaving.since, at)),
+          gaps,
+        })
+      }
+    }
   }
 
   stays
+}
+
+// Whether a cart brought some of the item, and was there for over a quarter of another's stay.
+fn is_spare(cart: Visitor, item: Item, from: Moment, to: Moment) -> Bool {
+  cart.load.get(item) > 0 and (to - max(from, cart.since)) * 4 > to - from
 }
 
 // The stays that ended in the week up to the latest of them. Their time counts from the last
@@ -140,17 +171,28 @@ fn Stay.was_mostly_beside(self, cart: Cart) -> Bool { @to - cart.since > cart.si
 // have wanted more, so a tenth is added. Otherwise a ward that's kept short would seem to need just
 // what it gets, and would stay short. One that had some to spare didn't go short, and the tenth
 // would bring it ever more carts.
-fn Stay.demand(self, item: Item) -> F64 {
-  taken = F64(@load.beyond(@unused).get(item))
-  if @unused.get(item) == 0 and @spare.get(item) == 0 { taken + taken / 10.0 } else { taken }
+fn Stay.demand(self) -> F64 {
+  taken = F64(max(0, @load - @unused))
+  if @unused == 0 and not @had_spare { taken + taken / 10.0 } else { taken }
+}
+
+// The parts of the stay that lie between its gaps. One that ends before it starts has no time.
+fn Stay.stocked_spans(self) -> List<Span> {
+  var spans = List<Span>(), from = @from
+  for gap in @gaps {
+    spans.push(Span { from, to: min(gap.from, @to) })
+    from = max(from, gap.to)
+  }
+
+  spans + [Span { from, to: @to }]
 }
 
 // Time when several carts were on the ward only counts once.
 fn days_covered(stays: [Stay]) -> F64 {
   var covered = 0s, reached = Moment.epoch()
-  for stay in stays.sorted_by(stay => stay.from) {
-    covered += max(stay.to - max(stay.from, reached), 0s)
-    reached = max(reached, stay.to)
+  for span in stays.flat_map(stay => stay.stocked_spans()).sorted_by(span => span.from) {
+    covered += max(span.to - max(span.from, reached), 0s)
+    reached = max(reached, span.to)
   }
 
   in_days(covered)

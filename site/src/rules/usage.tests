@@ -231,7 +231,7 @@ test "a ward's time counts again from the delivery that ends its wait" {
 
 test "a steady ward's real use is learned, however long it's left with nothing" (
   period: Hours,
-  waits: List<u8>,
+  waits: [u8; 12],
 ) {
   // Each cart's last piece is out of reach, so no tenth is added.
   var hospital = well_stocked(24), now = 0
