@@ -1,5 +1,6 @@
 import ./journal
 import ./linen { Counts }
+import ./outlook { forecast }
 import ./places { Place }
 import ./scenes { hour, move, small_hospital }
 
@@ -132,4 +133,33 @@ test "a count puts the forecast right, whatever dates came before it" (
   out = sheets(hospital).runs_out() else panic("it uses sheets")
   expect sheets(hospital).left_at(hour(0)) == F64(clean)
   if clean == 0 { expect out <= hour(0) } else { expect out == hour(clean) }
+}
+
+fn left_on_alder(hospital: Hospital, at: Int) -> List<F64> {
+  Item.all.map(item => forecast(hospital, 1).supply(item).left_at(hour(at)).round())
+}
+
+test "linen that was counted on a ward with no cart outlasts a cart's visit" {
+  var hospital = small_hospital()
+  hospital.apply(:count_ward(1, Counts(100, 100)), hour(0))
+  move(edit hospital, 1, 1, :ward(1))
+  move(edit hospital, 2, 1, :pickup, unused: Counts(40, 60))
+  expect left_on_alder(hospital, 2) == [98.0, 98.0]
+}
+
+test "what a count shows beyond a cart's load stays when the cart goes" {
+  var hospital = small_hospital()
+  move(edit hospital, 0, 1, :ward(1))
+  hospital.apply(:count_ward(1, Counts(100, 100)), hour(24))
+  move(edit hospital, 24, 1, :pickup, unused: Counts(16, 36))
+  expect left_on_alder(hospital, 24) == [60.0, 40.0]
+}
+
+test "a reserve that has been used doesn't come back with a delivery" {
+  var hospital = small_hospital()
+  hospital.apply(:count_ward(1, Counts(10, 10)), hour(0))
+  move(edit hospital, 24, 1, :ward(1))
+  move(edit hospital, 25, 1, :pickup, unused: Counts(20, 20))
+  expect left_on_alder(hospital, 25) == [0.0, 0.0]
+  expect forecast(hospital, 1).urgency(hour(25)) is :out
 }
