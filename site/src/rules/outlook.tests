@@ -75,13 +75,14 @@ data Stock { pieces: F64, gone_at: F64? }
 
 fn Diary.stock(self, item: Item, now: Int) -> Stock {
   hourly = @daily_use(item) / 24.0
-  var pieces = 0.0, gone_at = 0.0
+  var pieces = 0.0, reserve = 0.0, gone_at = 0.0
 
   // What each cart on the ward must still hold, by its visit.
   var surely_held = Map<Int, F64>()
   for time in 0..=now {
     if 0.0 < pieces <= hourly { gone_at = F64(time - 1) + pieces / hourly }
     pieces = max(0.0, pieces - hourly)
+    reserve = min(reserve, pieces)
     for visit in surely_held.keys() { surely_held[visit] = max(0.0, surely_held[visit] - hourly) }
 
     for (at, note) in @notes {
@@ -94,13 +95,14 @@ fn Diary.stock(self, item: Item, now: Int) -> Stock {
         }
         :counted(clean) => {
           pieces = F64(clean.get(item))
+          reserve = max(0.0, pieces - @brought(surely_held.keys(), item))
           for visit in surely_held.keys() { surely_held[visit] = 0.0 }
         }
         :left(visit) => {
           _ = surely_held.swap_remove(visit)
-          brought = surely_held.keys().sum(other => @visits[other].load.get(item))
           pieces -= F64(@visits[visit].unused.get(item))
-          pieces = pieces.clamp(surely_held.values().sum(), F64(brought))
+          pieces = pieces.clamp(surely_held.values().sum(), reserve + @brought(surely_held.keys(), item))
+          reserve = min(reserve, pieces)
         }
       }
 
@@ -110,6 +112,10 @@ fn Diary.stock(self, item: Item, now: Int) -> Stock {
 
   if pieces == 0.0 { return Stock { pieces, gone_at } }
   Stock { pieces, gone_at: if hourly > 0.0 { F64(now) + pieces / hourly } else { none } }
+}
+
+fn Diary.brought(self, visits: [Int], item: Item) -> F64 {
+  F64(visits.sum(visit => @visits[visit].load.get(item)))
 }
 
 fn Diary.out_at(self, now: Int) -> F64? {

@@ -163,3 +163,18 @@ test "a reserve that has been used doesn't come back with a delivery" {
   expect left_on_alder(hospital, 25) == [0.0, 0.0]
   expect forecast(hospital, 1).urgency(hour(25)) is :out
 }
+
+test "carts that come and go untouched leave a ward just the linen that it had" (
+  kept: u8,
+  visits: [(u8, u8); 3],
+) {
+  var hospital = small_hospital(), now = 0
+  hospital.apply(:count_ward(1, Counts(kept, 0)), hour(0))
+  for index, (wait, stay) in visits {
+    now += wait % 24
+    move(edit hospital, now, index + 1, :ward(1))
+    now += stay % 24
+    move(edit hospital, now, index + 1, :pickup, unused: Counts(40, 60))
+    expect (sheets(hospital).left_at(hour(now)) - F64(max(0, kept - now))).abs() < 1e-6
+  }
+}
