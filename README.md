@@ -13,9 +13,8 @@ It's written in Stet, whose pages are experimental. It has no server, and has on
 The brief doesn't settle these, and no claim rules them out.
 
 1. **Should Undo ask before taking back a delivery?** Ctrl+Z silently puts the cart back in the clean store, however long it has been on the ward, and it may be the next one suggested. That's right for a slip, and wrong if the cart really went.
-2. **Do wards keep linen off their carts?** If 30 sheets are counted on a ward and its last cart then leaves without them, they're charged as missing and the ward shows as out. Each ward could have a shelf in the books.
-3. **Should found linen clear the place that was blamed?** If 40 sheets are miscounted as 4 off a ward and as 40 at the next stop, the ward keeps its loss of 36, and soiled pickup shows −36. A find could first cancel that cart's last shortfall.
-4. **Should the page warn of entries that are dated in the future?** After a clock that ran ahead is put right, a ward's forecast can be far too long until its next collection.
+2. **Should found linen clear the place that was blamed?** If 40 sheets are miscounted as 4 off a ward and as 40 at the next stop, the ward keeps its loss of 36, and soiled pickup shows −36. A find could first cancel that cart's last shortfall.
+3. **Should the page warn of entries that are dated in the future?** After a clock that ran ahead is put right, a ward's forecast can be far too long until its next collection.
 
 ## Using it
 
@@ -72,8 +71,9 @@ The brief leaves these open.
 - **A ward's use has a floor** of a quarter of its current guess, for each item, so a guess of 0 allows a use of 0. Where the floor sets a use, the ward's details and Carts needed say so.
 - **A cart that's still on the ward** hasn't been counted, and the ward may be using it. So a cart that spent most of its stay beside it can raise the ward's use, but can only lower it as far as if the ward had emptied the one that stays.
 - **What a ward has left** of each item starts at nothing, rises with each delivery and falls with its use. A count on the ward replaces that estimate, and doesn't change the books.
-- **Once a cart is collected,** the ward has its estimate less what left unused, within two limits. It has at most what the carts that stay came with, so it has nothing once its last cart goes. It has at least what each of them would still hold if the ward had used no other since it came, added up.
-- **After a count on the ward,** a collection starts from that count, and the lower limit leaves out the carts that were there for it. The upper limit still holds, so to record linen that a ward keeps off its carts, count it after the collection.
+- **A ward's reserve** is what a count shows beyond what the carts then on the ward came with. It shrinks only to match the estimate when that falls below it, and the next count replaces it. It doesn't touch the books, so linen that's taken off a cart is still charged as missing when that cart is counted.
+- **Once a cart is collected,** the ward has its estimate less what left unused, within two limits. It has at most its reserve plus what the carts that stay came with, so with no reserve it has nothing once its last cart goes. It has at least what each of them would still hold if the ward had used no other since it came, added up.
+- **After a count on the ward,** a collection starts from that count, and the lower limit leaves out the carts that were there for it. The upper limit still holds, so for linen that no count shows to be off the carts, count it after the collection.
 - **A ward runs out** when either item that it uses does, at a steady rate day and night. Of wards that are already out, the one that has been out longest comes first, and one that has never had linen has been out since it was added. In a tie, the ward that was added first comes first.
 - **A ward that uses none of an item** doesn't miss it, and goes by the other. One that uses neither comes last while it has any linen, and is out from when its last piece went.
 - **The suggested cart** is the one that can be packed with the most of what the ward lacks, then the fullest, and then the one that has waited longest.

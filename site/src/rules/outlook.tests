@@ -101,7 +101,8 @@ fn Diary.stock(self, item: Item, now: Int) -> Stock {
         :left(visit) => {
           _ = surely_held.swap_remove(visit)
           pieces -= F64(@visits[visit].unused.get(item))
-          pieces = pieces.clamp(surely_held.values().sum(), reserve + @brought(surely_held.keys(), item))
+          pieces =
+            pieces.clamp(surely_held.values().sum(), reserve + @brought(surely_held.keys(), item))
           reserve = min(reserve, pieces)
         }
       }

@@ -9,7 +9,7 @@ pub data Visitor { cart: CartNumber, since: Moment, load: Counts }
 pub type Step =
   | delivered(cart: CartNumber, load: Counts)
   | collected(leaving: Visitor, unused: Counts, staying: List<Visitor>)
-  | counted(Counts)
+  | counted(clean: Counts, present: List<Visitor>)
 
 // This works back from the carts that are on the ward now, so a cart still counts if its delivery
 // has dropped out of the journal.
@@ -22,7 +22,7 @@ pub fn steps_on(hospital: Hospital, ward: WardId) -> List<(Moment, Step)> {
 
   for entry in reverse hospital.journal.entries {
     match entry.event {
-      :ward_counted(id, clean) if id == ward => steps.push((entry.at, :counted(clean)))
+      :ward_counted(id, clean) if id == ward => steps.push((entry.at, :counted(clean, present)))
       :moved(move) if move.to == :ward(ward) => {
         steps.push((entry.at, :delivered(move.cart, move.counted)))
         present.retain(visitor => visitor.cart != move.cart)

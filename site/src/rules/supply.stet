@@ -16,17 +16,21 @@ pub fn estimate(hospital: Hospital, ward: WardId, item: Item, per_day: F64) -> S
   opened = hospital.wards[ward].opened
   var supply = Supply { levels: [Level { at: opened, pieces: 0.0 }], per_day }
 
+  // This is the linen that a count has shown to be off the carts.
+  var reserve = 0.0
+
   // This goes by the order of the steps, since several can have the same time.
   var came_since_count = Set<CartNumber>()
   for (at, step) in steps_on(hospital, ward) {
     before = supply.use_until(at)
+    reserve = min(reserve, before)
     pieces = match step {
       :delivered(_, load) => before + F64(load.get(item))
-      :counted(clean) => F64(clean.get(item))
+      :counted(clean, _) => F64(clean.get(item))
       :collected(_, unused, staying) => {
         // A cart that stays has at most what it came with, and at least what it would have if the
         // ward had used no other. A count that was taken since it came knows better than that.
-        most = F64(staying.sum(cart => cart.load.get(item)))
+        most = reserve + F64(staying.sum(cart => cart.load.get(item)))
         least = staying.filter(cart => came_since_count.has(cart.cart)).sum(cart => {
           supply.left_of(Level { at: cart.since, pieces: F64(cart.load.get(item)) }, at)
         })
@@ -36,7 +40,11 @@ pub fn estimate(hospital: Hospital, ward: WardId, item: Item, per_day: F64) -> S
     }
 
     if step is :delivered(cart, _) { came_since_count.add(cart) }
-    if step is :counted(_) { came_since_count.clear() }
+    if step is :counted(_, present) {
+      came_since_count.clear()
+      reserve = max(0.0, pieces - F64(present.sum(cart => cart.load.get(item))))
+    }
+
     supply.levels.push(Level { at, pieces })
   }
 

@@ -80,15 +80,18 @@ test "a cart still counts after its delivery has dropped out of the journal" {
   expect sheets(hospital).runs_out() == hour(42)
 }
 
-test "a collection leaves no more than the other carts came with, even after a higher count" {
+test "a collection leaves no more than the reserve and what the other carts came with" {
   var hospital = with_delivery()
   move(edit hospital, 3, 2, :ward(1), counted: Counts(30, 0))
   hospital.apply(:count_ward(1, Counts(100, 0)), hour(4))
   move(edit hospital, 5, 1, :pickup)
-  expect sheets(hospital).left_at(hour(5)) == 30.0
-  hospital.apply(:count_ward(1, Counts(100, 0)), hour(6))
+  expect sheets(hospital).left_at(hour(5)) == 60.0
+
+  // The next count replaces that reserve of 30.
+  (clean, reserve) = each((100, 70), (35, 5), (30, 0))
+  hospital.apply(:count_ward(1, Counts(clean, 0)), hour(6))
   move(edit hospital, 7, 2, :pickup, counted: Counts(30, 0))
-  expect sheets(hospital).runs_out() == hour(7)
+  expect sheets(hospital).runs_out() == hour(7 + reserve)
 
   // A count after the collection stands, though there's no cart.
   hospital.apply(:count_ward(1, Counts(6, 0)), hour(8))

@@ -122,14 +122,14 @@ fn stays_in(history: [(Moment, Step)], item: Item) -> List<Stay> {
   var stays = List<Stay>(), gaps_by_cart = Map<CartNumber, List<Span>>()
   var empty_since: Moment? = none
   for (at, step) in history {
-    has_some = step is :delivered(_, pieces) | :counted(pieces) and pieces.get(item) > 0
+    has_some = step is :delivered(_, pieces) | :counted(pieces, _) and pieces.get(item) > 0
     if has_some and empty_since.take() is some(from) {
       for cart in gaps_by_cart.keys() { gaps_by_cart[cart].push(Span { from, to: at }) }
     }
 
     match step {
       :delivered(cart, _) => gaps_by_cart[cart] = []
-      :counted(_) => if not has_some { empty_since = min(empty_since else at, at) }
+      :counted(_, _) => if not has_some { empty_since = min(empty_since else at, at) }
       :collected(leaving, unused, staying) => {
         var gaps = gaps_by_cart.swap_remove(leaving.cart) else []
         if empty_since is some(from) { gaps.push(Span { from, to: at }) }
