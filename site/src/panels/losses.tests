@@ -1,7 +1,7 @@
 import test_tabs { css, in_row }
 import ../rules/linen { Counts }
 import ../rules/scenes { move, small_hospital }
-import ../visits { busy_hospital, open_hospital, rows }
+import ../visits { busy_hospital, card, enter, open_hospital, rows }
 
 with test_tabs
 
@@ -28,4 +28,20 @@ test "a hospital that has lost nothing is told so" {
   tab = open_hospital(hospital)
   tab.click("Losses")
   expect tab.is_visible("Nothing is missing")
+}
+
+test "a miscount is put right at the next stop, though the page is reloaded in between" {
+  var hospital = small_hospital()
+  move(edit hospital, 0, 1, :ward(1))
+  tab = open_hospital(hospital)
+  tab.press_in(card(1), "enter")
+  enter(tab, "On the cart", 4, 60)
+  enter(tab, "Still unused", 0, 0)
+  tab.click("Collect")
+  tab.reload()
+  tab.press_in(card(1), "enter")
+  enter(tab, "On the cart", 38, 60)
+  for step in ["Wash", "Losses"] { tab.click(step) }
+  expect rows(tab)
+    == ["Alder 2 2 0 100 20.0", "Clean store 0 0 0 100 0.0", "Soiled pickup 0 0 0 64 0.0"]
 }

@@ -120,3 +120,34 @@ test "nothing that can't be seen makes a name, or tells two apart" {
   expect hospital.apply(:add_ward("{hidden}{space}", Counts {}), hour(0)) fails :blank_name
   expect hospital.apply(:add_ward("{twin}0", Counts {}), hour(0)) succeeds
 }
+
+// On Alder, on Birch, at soiled pickup and in washing.
+fn sheets_missing(hospital: Hospital) -> List<Int> {
+  [Place.ward(1), :ward(2), :pickup, :washing]
+    .map(place => hospital.books.ledger.tally(place).missing(:sheets))
+}
+
+fn miscounted_off_alder() -> Hospital {
+  var hospital = small_hospital()
+  move(edit hospital, 0, 1, :ward(1))
+  move(edit hospital, 1, 1, :pickup, counted: Counts(4, 60))
+  hospital
+}
+
+test "linen that's found at the next stop clears the ward that was blamed" {
+  var hospital = miscounted_off_alder()
+  move(edit hospital, 2, 1, :washing, counted: Counts(38, 60))
+  expect sheets_missing(hospital) == [2, 0, 0, 0]
+}
+
+test "a find cancels its own cart's shortfalls, latest first, and then is the finder's" {
+  (washed, missing) = each((36, [4, 10, 0, 0]), (43, [0, 10, 0, -3]))
+  var hospital = small_hospital()
+  move(edit hospital, 0, 2, :ward(2))
+  move(edit hospital, 1, 2, :pickup, counted: Counts(30, 60))
+  move(edit hospital, 2, 1, :ward(1))
+  move(edit hospital, 3, 1, :pickup, counted: Counts(35, 60))
+  move(edit hospital, 4, 1, :washing, counted: Counts(32, 60))
+  move(edit hospital, 5, 1, :store, counted: Counts(washed, 60))
+  expect sheets_missing(hospital) == missing
+}
