@@ -1,3 +1,4 @@
+import random
 import ./scenes { hour, move, small_hospital }
 
 test "a handover is written in the journal" {
@@ -123,8 +124,9 @@ test "nothing that can't be seen makes a name, or tells two apart" {
 
 // On Alder, on Birch, at soiled pickup and in washing.
 fn sheets_missing(hospital: Hospital) -> List<Int> {
-  [Place.ward(1), :ward(2), :pickup, :washing]
-    .map(place => hospital.books.ledger.tally(place).missing(:sheets))
+  [Place.ward(1), :ward(2), :pickup, :washing].map(
+    place => hospital.books.ledger.tally(place).missing(:sheets)
+  )
 }
 
 fn miscounted_off_alder() -> Hospital {
@@ -150,4 +152,68 @@ test "a find cancels its own cart's shortfalls, latest first, and then is the fi
   move(edit hospital, 4, 1, :washing, counted: Counts(32, 60))
   move(edit hospital, 5, 1, :store, counted: Counts(washed, 60))
   expect sheets_missing(hospital) == missing
+}
+
+// A plain model of one item's losses, which goes a piece at a time. `blamed` has a place for each
+// piece that a cart is still short of. It shares no code with the ledger, so keep the two apart.
+data Blame { missing: Map<Place, Int> = Map(), blamed: Map<CartNumber, List<Place>> = Map() }
+
+// `cart` is none for the shelf.
+fn Blame.count(edit self, cart: CartNumber?, place: Place, expected: Int, counted: Int) {
+  for _ in counted..expected {
+    @missing.get_or_insert(place, 0) += 1
+    if cart is some(number) { @blamed[number].push(place) }
+  }
+
+  for _ in expected..counted {
+    if @missing.values().sum() == 0 { return }
+    own = if cart is some(number) { @blamed[number].pop() } else { none }
+    @missing.get_or_insert(own else place, 0) -= 1
+  }
+}
+
+test "each place's losses agree with a plain model, however carts and the shelf are miscounted" (
+  seed: u64,
+) {
+  var dice = random.new(seed), hospital = small_hospital(), models = [Blame {}, Blame {}]
+  hospital.apply(:put_into_service(Counts(5000, 5000)), hour(0))
+  for now in 0..60 {
+    number = 1 + dice.below(3)
+    cart = copy hospital.books.carts[number]
+    is_shelf = dice.below(8) == 0
+    expected = if is_shelf { copy hospital.books.shelf } else { cart.load }
+    slip = Counts(dice.below(12), dice.below(12))
+    count = Count { pieces: expected.plus(slip).beyond(Counts(6, 6)), accepted: slip }
+    if is_shelf {
+      hospital.apply(:count_shelf(count), hour(now))
+    } else if cart.place is :store {
+      move(edit hospital, now, number, :ward(1 + dice.below(2)))
+      for edit model in models { model.blamed[number] = [] }
+      continue
+    } else {
+      to = [Place.pickup, :washing, :store][Int(cart.place.stage()) - 1]
+      hospital.apply(:hand_over(Handover { cart: number, to, count }), hour(now))
+    }
+
+    for index, item in Item.all {
+      edit model = models[index]
+      (before, after) = (expected.get(item), count.pieces.get(item))
+      if is_shelf {
+        model.count(none, :store, before, after)
+      } else {
+        model.count(number, cart.place, before, after)
+      }
+
+      for place in [Place.store, :ward(1), :ward(2), :pickup, :washing] {
+        expect hospital.books.ledger.tally(place).missing(item) == (model.missing.get(place) else 0)
+      }
+    }
+  }
+}
+
+test "a shortfall is still cancelled once it has dropped out of the journal" {
+  var hospital = miscounted_off_alder()
+  for _ in 0..journal.max_entries { hospital.apply(:count_ward(2, Counts {}), hour(1)) }
+  move(edit hospital, 2, 1, :washing, counted: Counts(38, 60))
+  expect sheets_missing(hospital) == [2, 0, 0, 0]
 }
