@@ -13,8 +13,7 @@ It's written in Stet, whose pages are experimental. It has no server, and has on
 The brief doesn't settle these, and no claim rules them out.
 
 1. **Should Undo ask before taking back a delivery?** Ctrl+Z silently puts the cart back in the clean store, however long it has been on the ward, and it may be the next one suggested. That's right for a slip, and wrong if the cart really went.
-2. **Should found linen clear the place that was blamed?** If 40 sheets are miscounted as 4 off a ward and as 40 at the next stop, the ward keeps its loss of 36, and soiled pickup shows −36. A find could first cancel that cart's last shortfall.
-3. **Should the page warn of entries that are dated in the future?** After a clock that ran ahead is put right, a ward's forecast can be far too long until its next collection.
+2. **Should the page warn of entries that are dated in the future?** After a clock that ran ahead is put right, a ward's forecast can be far too long until its next collection.
 
 ## Using it
 
@@ -31,7 +30,8 @@ These are proved of the code in site/src/rules, for every call that returns. The
    - A cart counts as soiled once it has been on a ward. After any run of changes, until it has been in washing, it has either not moved or is at soiled pickup.
    - A handover is accepted just when it's to the cart's next stop, with a count that's allowed. It touches no other cart, and only a clean cart can be unloaded or retired.
 2. **For each item, the pieces in the loop plus the recorded losses equal the pieces put into service** (books.stet, audit.stet, hospital.stet).
-   - A cart arrives with just what was counted. Outside the store, all that it's short by is charged to the place that it left, and a short count of the shelf is charged to the store. Linen that's found is credited in the same way, and no other place's losses change.
+   - A cart arrives with just what was counted. Outside the store, all that it's short by is charged to the place that it left, and a short count of the shelf is charged to the store.
+   - Linen that's found is credited by the rule below, no shortfall is cancelled by more than its size, and no other place's losses change.
    - Just the linen that was added, or accepted as extra, goes into service, and just what was written off is worn out.
 3. **The next delivery suggested is for the ward expected to run out first** (dispatch.stet, outlook.stet).
    - Every open ward is ranked once, by its own forecast, and none is forecast to run out before the one that's suggested.
@@ -64,6 +64,7 @@ The brief leaves these open.
 - **Carts move one stage at a time,** so even an untouched cart is washed before it goes to another ward.
 - **The store has a shelf.** A cart that leaves the store is packed from it, so losses in the store only show when the shelf is counted. Recorded losses are what's missing plus what's written off as worn out.
 - **A count that's too high** is missing linen that has been found. Beyond all that's missing, it's refused unless you tick a box to put the extra into service, and a tick covers no more than it named. A count has to be under a million.
+- **Linen that's found on a cart** first cancels that cart's own shortfalls since it last left the store, latest first, each piece once. The rest is credited to the place that it's leaving, and what's found on the shelf to the store.
 - **A count that another tab overtakes,** by changing its cart or the shelf, is closed and not recorded.
 - **A ward's use** is what was delivered less what came back unused, over the time that it had a cart, in the week up to its latest collection. No time counts from before the last collection that's left out. Your guess fills in until a day of each item has been counted.
 - **Time with none of an item** is left out of its use, from a ward count of 0 of it until a delivery brings some or a ward count finds some. Without that count of 0 the page can't know, so an empty cart that's collected late still makes a ward look quiet.

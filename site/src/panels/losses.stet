@@ -32,7 +32,8 @@ pub view Losses() {
       </h2>
       <ByPlace leaks={@leaks}/>
       <p class="muted">
-        "A short count is charged to the place that the cart left, and linen that turns up is taken "
+        "A short count is charged to the place that the cart left. Linen that turns up on a cart "
+        "first cancels that cart’s own shortfalls since it left the store, and the rest is taken "
         "off the place that found it. So a place can show less than zero."
       </p>
     </section>

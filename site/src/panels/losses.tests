@@ -8,18 +8,18 @@ with test_tabs
 test "each place's losses are shown against what it handled" {
   var hospital = busy_hospital()
   move(edit hospital, -2, 2, :pickup, counted: Counts(38, 54))
-  move(edit hospital, -2, 3, :washing, counted: Counts(39, 60))
+  move(edit hospital, -2, 3, :washing, counted: Counts(39, 61))
   tab = open_hospital(hospital)
   tab.click("Losses")
-  expect tab.texts(css("dd, .headline")) == ["3", "6", "0", "5", "Birch loses the most"]
+  expect tab.texts(css("dd, .headline")) == ["3", "5", "0", "5", "Birch loses the most"]
   expect rows(tab) == [
     "Birch 8 2 6 100 80.0",
-    "Alder 2 2 0 100 20.0",
+    "Alder 1 1 0 100 10.0",
     "Clean store 0 0 0 300 0.0",
-    "Soiled pickup -1 -1 0 98 -10.2",
+    "Soiled pickup -1 0 -1 98 -10.2",
   ]
   expect tab.attribute(css(".bar [data-item=towels]"), "style") == "width: 75%;"
-  expect tab.attribute(in_row("Alder", css(".bar span")), "style") == "width: 25%;"
+  expect tab.attribute(in_row("Alder", css(".bar span")), "style") == "width: 12%;"
 }
 
 test "a hospital that has lost nothing is told so" {

@@ -3,6 +3,7 @@
 import ./books { Books, Cart, CartNumber, Count }
 import ./hospital { Change, Handover, Hospital, Ward }
 import ./journal { Entry }
+import ./ledger { Shortfalls }
 import ./linen { Counts, Item }
 import ./places { Place, WardId }
 
@@ -33,9 +34,34 @@ pub spec fn lost_at(place: Place, books: Books, change: Change, item: Item) -> I
   max(0, -surplus(books, change, item))
 }
 
-pub spec fn found_at(place: Place, books: Books, change: Change, item: Item) -> Int {
-  if check_in(books, change)?.place != place { return 0 }
-  min(max(0, surplus(books, change, item)), books.ledger.missing.get(item))
+// What a cart has been short by since it left the store, less what has been found on it.
+spec fn shortfalls_of(hospital: Hospital, number: CartNumber) -> Shortfalls {
+  cart = hospital.books.carts.get(number) else return Shortfalls {}
+  if cart.place is :store | :ward(_) { return Shortfalls {} }
+  cart.shortfalls else Shortfalls {}
+}
+
+// How much of that is charged to one place.
+pub spec fn blamed(place: Place, hospital: Hospital, cart: CartNumber, item: Item) -> Int {
+  shortfalls = shortfalls_of(hospital, cart)
+  match place {
+    :pickup => shortfalls.at_pickup.get(item)
+    :ward(id) if shortfalls.ward == id => shortfalls.on_ward.get(item)
+    else => 0
+  }
+}
+
+// A find on a cart clears soiled pickup before the ward, and the rest goes to the place it leaves.
+pub spec fn found_at(place: Place, hospital: Hospital, change: Change, item: Item) -> Int {
+  books = hospital.books
+  found = min(max(0, surplus(books, change, item)), books.ledger.missing.get(item))
+  is_finder = check_in(books, change)?.place == place
+  :hand_over(handover) = change else return if is_finder { found } else { 0 }
+  own = shortfalls_of(hospital, handover.cart)
+  past_pickup = max(0, found - own.at_pickup.get(item))
+  past_ward = if own.ward is none { past_pickup } else { max(0, past_pickup - own.on_ward.get(item)) }
+  offered = if place is :pickup { found } else { past_pickup }
+  min(offered, blamed(place, hospital, handover.cart, item)) + if is_finder { past_ward } else { 0 }
 }
 
 // A surplus that missing linen can't explain only goes into service as far as it was accepted.

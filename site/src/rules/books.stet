@@ -1,14 +1,17 @@
 // Where every cart and every piece of linen is. No other file can move either.
 import json { Json }
-import ./ledger { Difference, Ledger }
+import ./ledger { Difference, Ledger, Shortfalls, Tally }
 import ./linen { Counts, Item }
 import ./places { Place }
 import ./refusal { Refusal }
 
 pub type CartNumber = Int
 
-// `load` is what the cart held at its last count, and `since` is when it reached its place.
-pub data Cart is Json { place: Place, load: Counts, since: Moment, circuits: Int = 0 }
+// `load` is what the cart held at its last count, and `since` is when it reached its place. It
+// only has `shortfalls` on its way back from a ward.
+pub data Cart is Json { place: Place, load: Counts, since: Moment, circuits: Int = 0, shortfalls: Shortfalls? = none }
+
+pub fn Cart.is_on_way_back(self) -> Bool { @place is :pickup | :washing }
 
 // `shelf` is the clean linen in the store that isn't on a cart.
 pub type Books {
@@ -122,7 +125,8 @@ pub fn Books.hand_over(
 
   // No place is blamed for linen that went missing at another.
   claim every place: Place {
-    old @place_of(number) == place or @ledger.tally(place) == old @ledger.tally(place)
+    old @place_of(number) == place
+      or @ledger.tally(place) == Tally { ..old @ledger.tally(place), found: @ledger.tally(place).found }
   }
 
   // Outside the store, every piece that a count is short by is charged to the place that's left.
@@ -141,6 +145,7 @@ pub fn Books.hand_over(
   cart = @carts.get(number) else fail Refusal.no_such_cart
   if not cart.place.leads_to(to) { fail Refusal.out_of_turn(cart.place, to) }
 
+  shortfalls = if cart.is_on_way_back() { cart.shortfalls else Shortfalls {} } else { Shortfalls {} }
   var difference = Difference {}
   if cart.place is :store {
     available = @shelf.plus(cart.load)
@@ -152,11 +157,11 @@ pub fn Books.hand_over(
     @ledger.add_handled(:store, count.pieces)
   } else {
     @check(cart.load, count)
-    difference = @ledger.reconcile(cart.place, cart.load, count.pieces)
+    difference = @ledger.reconcile(cart.place, cart.load, count.pieces, shortfalls: shortfalls)
     @ledger.add_handled(cart.place, cart.load)
   }
 
   circuits = if to is :store { cart.circuits + 1 } else { cart.circuits }
-  @carts[number] = Cart { place: to, load: count.pieces, since: now, circuits }
+  @carts[number] = Cart { place: to, load: count.pieces, since: now, circuits, shortfalls: shortfalls.after(cart.place, difference) }
   difference
 }

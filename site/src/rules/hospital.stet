@@ -99,7 +99,7 @@ pub fn Hospital.carts_at(self, place: Place) -> List<CartNumber> {
 pub fn Hospital.apply(edit self, change: Change, now: Moment) {
   claim if fails { identical(self, old self) }
 
-  // A place is charged with what its own count is short by, and credited with what it turns up.
+  // A place is charged with what its own count is short by, and credited with its share of a find.
   spec books = old @books
   claim if succeeds {
     every place: Place {
@@ -107,7 +107,27 @@ pub fn Hospital.apply(edit self, change: Change, now: Moment) {
         @books.ledger.tally(place).lost.get(item) - books.ledger.tally(place).lost.get(item)
             == audit.lost_at(place, books, change, item)
           and @books.ledger.tally(place).found.get(item) - books.ledger.tally(place).found.get(item)
-            == audit.found_at(place, books, change, item)
+            == audit.found_at(place, old self, change, item)
+      }
+    }
+  }
+
+  // No shortfall is cancelled by more than its size, or twice. A place's blame starts as what the
+  // cart was short by there, and falls by each piece that's credited until the cart is put away.
+  claim if succeeds and change is :hand_over(handover) {
+    every place: Place {
+      every item: Item {
+        (before, after) = (books.ledger.tally(place), @books.ledger.tally(place))
+        left = if books.place_of(handover.cart) == place {
+          after.lost.get(item) - before.lost.get(item)
+        } else {
+          audit.blamed(place, old self, handover.cart, item)
+            - (after.found.get(item) - before.found.get(item))
+        }
+
+        left >= 0
+          and audit.blamed(place, self, handover.cart, item)
+            == if handover.to is :pickup | :washing { left } else { 0 }
       }
     }
   }

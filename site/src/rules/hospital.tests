@@ -22,7 +22,8 @@ test "a handover is charged by its count, and adds unknown linen only if that's 
   count = Count { pieces: Counts(41, 58), accepted: Counts(1, 0) }
   hospital.apply(:hand_over(Handover { cart: 1, to: :washing, count }), hour(3))
   tally = hospital.books.ledger.tally(:pickup)
-  expect (tally.lost, tally.found) == (Counts(0, 2), Counts(3, 0))
+  expect (tally.lost, tally.found) == (Counts(0, 2), Counts {})
+  expect hospital.books.ledger.tally(:ward(1)).found == Counts(3, 0)
   expect hospital.books.ledger.put_into_service == Counts(201, 300)
 }
 

@@ -1,7 +1,7 @@
 // What has been put into service, and what has been lost and where.
 import json { Json }
 import ./linen { Counts, Item }
-import ./places { Place }
+import ./places { Place, WardId }
 
 // One place's running totals. `handled` is all that has passed through it.
 pub data Tally is Json {
@@ -19,6 +19,23 @@ pub data Difference is Json {
   lost: Counts = Counts {},
   found: Counts = Counts {},
   unknown: Counts = Counts {},
+}
+
+// What one cart has been short by since it left the store, and hasn't turned up on it. A shortfall
+// in washing isn't kept, since the cart isn't checked again before it next leaves the store.
+pub data Shortfalls is Json {
+  ward: WardId? = none,
+  on_ward: Counts = Counts {},
+  at_pickup: Counts = Counts {},
+}
+
+// What the cart takes to its next stop, once it has been counted out of `place`.
+pub fn Shortfalls.after(self, place: Place, difference: Difference) -> Shortfalls? {
+  match place {
+    :ward(ward) => Shortfalls { ward, on_ward: difference.lost }
+    :pickup => Shortfalls { ward: @ward, on_ward: @on_ward.beyond(difference.found), at_pickup: difference.lost }
+    :washing | :store => none
+  }
 }
 
 // `missing` is all that has been lost anywhere, and not found since.
@@ -65,19 +82,44 @@ pub fn Ledger.compare(self, expected: Counts, counted: Counts) -> Difference {
   }
 }
 
-// Records a count that was taken at `place`. Any unknown pieces are put into service.
-pub fn Ledger.reconcile(edit self, place: Place, expected: Counts, counted: Counts) -> Difference {
+// Records a count that was taken at `place`. Any unknown pieces are put into service. What's found
+// on a cart cancels its own `shortfalls`, latest first, and the rest is credited to `place`.
+pub fn Ledger.reconcile(
+  edit self,
+  place: Place,
+  expected: Counts,
+  counted: Counts,
+  shortfalls: Shortfalls = Shortfalls {},
+) -> Difference {
   difference = @compare(expected, counted)
-  tally = @tally(place)
-  @tallies[place] = Tally {
-    ..tally,
-    lost: tally.lost.plus(difference.lost),
-    found: tally.found.plus(difference.found),
+  var rest = difference.found
+  @credit(:pickup, rest.at_most(shortfalls.at_pickup))
+  rest = rest.beyond(shortfalls.at_pickup)
+  if shortfalls.ward is some(ward) {
+    @credit(:ward(ward), rest.at_most(shortfalls.on_ward))
+    rest = rest.beyond(shortfalls.on_ward)
   }
 
-  @missing = @missing.beyond(difference.found).plus(difference.lost)
+  @credit(place, rest)
+  @charge(place, difference.lost)
   @put_into_service = @put_into_service.plus(difference.unknown)
   difference
+}
+
+fn Ledger.charge(edit self, place: Place, lost: Counts) {
+  tally = @tally(place)
+  @tallies[place] = Tally { ..tally, lost: tally.lost.plus(lost) }
+  @missing = @missing.plus(lost)
+}
+
+fn Ledger.credit(edit self, place: Place, found: Counts) {
+  proved require @missing.covers(found)
+
+  // A place that nothing has passed through has no tally to show.
+  if found.is_empty() { return }
+  tally = @tally(place)
+  @tallies[place] = Tally { ..tally, found: tally.found.plus(found) }
+  @missing = @missing.beyond(found)
 }
 
 pub fn Ledger.add_handled(edit self, place: Place, pieces: Counts) {
