@@ -64,7 +64,7 @@ The brief leaves these open.
 - **Carts move one stage at a time,** so even an untouched cart is washed before it goes to another ward.
 - **The store has a shelf.** A cart that leaves the store is packed from it, so losses in the store only show when the shelf is counted. Recorded losses are what's missing plus what's written off as worn out.
 - **A count that's too high** is missing linen that has been found. Beyond all that's missing, it's refused unless you tick a box to put the extra into service, and a tick covers no more than it named. A count has to be under a million.
-- **Linen that's found on a cart** first cancels that cart's own shortfalls since it last left the store, latest first, each piece once. The rest is credited to the place that it's leaving, and what's found on the shelf to the store.
+- **Linen that's found on a cart** first cancels that cart's own shortfalls since it last left the store, latest first, each piece once. The rest is credited to the place that it's leaving, and what's found on the shelf to the store. A cart that an earlier version saved has the shortfalls that the journal still shows, less what has already been found on it.
 - **A count that another tab overtakes,** by changing its cart or the shelf, is closed and not recorded.
 - **A ward's use** is what was delivered less what came back unused, over the time that it had a cart, in the week up to its latest collection. No time counts from before the last collection that's left out. Your guess fills in until a day of each item has been counted.
 - **Time with none of an item** is left out of its use, from a ward count of 0 of it until a delivery brings some or a ward count finds some. Without that count of 0 the page can't know, so an empty cart that's collected late still makes a ward look quiet.

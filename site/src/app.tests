@@ -86,3 +86,12 @@ test "nothing that's done at random stops the page, or unbalances its sums" {
   figures = sums(tab).filter_map(text => text.replace(",", "").to_int())
   expect figures[0] + figures[1] == figures[2] and figures[3] + figures[4] == figures[5]
 }
+
+const older_hospital: Str = embed "rules/older_backup.json"
+
+test "a hospital that was saved before carts kept their shortfalls still opens" {
+  tab = open_hospital(Hospital())
+  tab.store(:unsent, "hospital", older_hospital)
+  tab.reload()
+  expect sums(tab) == ["160", "40", "200", "300", "0", "300"]
+}

@@ -38,7 +38,7 @@ pub spec fn lost_at(place: Place, books: Books, change: Change, item: Item) -> I
 spec fn shortfalls_of(hospital: Hospital, number: CartNumber) -> Shortfalls {
   cart = hospital.books.carts.get(number) else return Shortfalls {}
   if cart.place is :store | :ward(_) { return Shortfalls {} }
-  cart.shortfalls else Shortfalls {}
+  cart.shortfalls else hospital.journal.shortfalls_of(number)
 }
 
 // How much of that is charged to one place.

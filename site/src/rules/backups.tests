@@ -3,7 +3,7 @@ import ./fleet
 import ./hospital { Change }
 import ./linen { Counts }
 import ./places { Place }
-import ./scenes { hour, move, small_hospital }
+import ./scenes { hour, move, sheets_missing, small_hospital }
 
 const digits = ascii_set("0123456789")
 
@@ -49,4 +49,17 @@ test "every backup that the page can make is read back" (changes: List<Change>) 
   }
 
   expect read(json.encode(hospital)) == hospital
+}
+
+// The page wrote this before carts kept their shortfalls. Cart 1 left Alder 36 sheets short and is
+// at soiled pickup. Cart 2 left Birch 10 short, and is in washing after 6 were found at pickup.
+const older_backup: Str = embed "older_backup.json"
+
+test "an older backup keeps its losses, and a later find cancels what's left of a shortfall" {
+  var hospital = read(older_backup) else panic("it can't be read")
+  expect sheets_missing(hospital) == [36, 10, -6, 0]
+  move(edit hospital, 3, 1, :washing, counted: Counts(38, 60))
+  expect sheets_missing(hospital) == [2, 10, -6, 0]
+  move(edit hospital, 3, 2, :store, counted: Counts(41, 60))
+  expect sheets_missing(hospital) == [2, 6, -6, -1]
 }

@@ -105,12 +105,14 @@ pub fn Books.count_shelf(edit self, count: Count) -> Difference {
 
 // Moves a cart on by one stage. One that leaves the store is packed to its count from the shelf.
 // Anywhere else, what the count is short by is recorded as lost at the place that it leaves.
+// `recalled` stands in for the shortfalls of a cart that was saved without them.
 pub fn Books.hand_over(
   edit self,
   number: CartNumber,
   to: Place,
   count: Count,
   now: Moment,
+  recalled: Shortfalls = Shortfalls {},
 ) -> Difference {
   claim if fails { identical(self, old self) }
   claim if succeeds {
@@ -145,7 +147,7 @@ pub fn Books.hand_over(
   cart = @carts.get(number) else fail Refusal.no_such_cart
   if not cart.place.leads_to(to) { fail Refusal.out_of_turn(cart.place, to) }
 
-  shortfalls = if cart.is_on_way_back() { cart.shortfalls else Shortfalls {} } else { Shortfalls {} }
+  shortfalls = if cart.is_on_way_back() { cart.shortfalls else recalled } else { Shortfalls {} }
   var difference = Difference {}
   if cart.place is :store {
     available = @shelf.plus(cart.load)

@@ -5,6 +5,7 @@ import ./audit
 import ./books { Books, CartNumber, Count }
 import ./hygiene
 import ./journal { Journal, Move }
+import ./ledger { Shortfalls }
 import ./linen { Counts, Item }
 import ./places { Place, WardId }
 import ./refusal { Refusal }
@@ -224,7 +225,9 @@ fn Hospital.hand_over(edit self, handover: Handover, now: Moment) {
   if to is :ward(id) and not @is_open(id) { fail Refusal.no_such_ward }
   if not count.pieces.covers(unused) { fail Refusal.more_unused_than_counted }
 
-  difference = @books.hand_over(cart, to, count, now)
+  lacks_shortfalls = before.is_on_way_back() and before.shortfalls is none
+  recalled = if lacks_shortfalls { @journal.shortfalls_of(cart) } else { Shortfalls {} }
+  difference = @books.hand_over(cart, to, count, now, recalled: recalled)
   move = Move {
     cart,
     from: before.place,

@@ -1,5 +1,5 @@
 import random
-import ./scenes { hour, move, small_hospital }
+import ./scenes { hour, move, sheets_missing, small_hospital }
 
 test "a handover is written in the journal" {
   var hospital = small_hospital()
@@ -121,13 +121,6 @@ test "nothing that can't be seen makes a name, or tells two apart" {
   expect hospital.apply(:edit_ward(1, twin, Counts {}), hour(0)) fails :name_taken
   expect hospital.apply(:add_ward("{hidden}{space}", Counts {}), hour(0)) fails :blank_name
   expect hospital.apply(:add_ward("{twin}0", Counts {}), hour(0)) succeeds
-}
-
-// On Alder, on Birch, at soiled pickup and in washing.
-fn sheets_missing(hospital: Hospital) -> List<Int> {
-  [Place.ward(1), :ward(2), :pickup, :washing].map(
-    place => hospital.books.ledger.tally(place).missing(:sheets)
-  )
 }
 
 fn miscounted_off_alder() -> Hospital {

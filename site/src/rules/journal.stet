@@ -1,7 +1,7 @@
 // A record of what has happened to the carts and the linen, which the forecasts learn from.
 import json { Json }
 import ./books { CartNumber }
-import ./ledger { Difference }
+import ./ledger { Difference, Shortfalls }
 import ./linen { Counts }
 import ./places { Place, WardId }
 
@@ -46,6 +46,18 @@ pub fn Journal.add(edit self, at: Moment, event: Event) {
 
   if @entries.size >= max_entries { _ = @entries.remove(0) }
   @entries.push(Entry { at, event })
+}
+
+// An earlier version of the page saved a cart's shortfalls nowhere but here.
+pub fn Journal.shortfalls_of(self, cart: CartNumber) -> Shortfalls {
+  var shortfalls = Shortfalls {}
+  for entry in @entries {
+    if entry.event is :moved(move) and move.cart == cart {
+      shortfalls = shortfalls.after(move.from, move.difference) else Shortfalls {}
+    }
+  }
+
+  shortfalls
 }
 
 test "a full journal drops its oldest entry" {

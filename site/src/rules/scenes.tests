@@ -41,3 +41,10 @@ pub fn quiet_hospital(now: Int) -> Hospital {
   hospital.apply(:count_ward(1, Counts(1, 30)), hour(now))
   hospital
 }
+
+// On Alder, on Birch, at soiled pickup and in washing.
+pub fn sheets_missing(hospital: Hospital) -> List<Int> {
+  [Place.ward(1), :ward(2), :pickup, :washing].map(
+    place => hospital.books.ledger.tally(place).missing(:sheets)
+  )
+}
