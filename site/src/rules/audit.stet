@@ -42,26 +42,54 @@ spec fn shortfalls_of(hospital: Hospital, number: CartNumber) -> Shortfalls {
 }
 
 // How much of that is charged to one place.
-pub spec fn blamed(place: Place, hospital: Hospital, cart: CartNumber, item: Item) -> Int {
-  shortfalls = shortfalls_of(hospital, cart)
+spec fn blamed(place: Place, own: Shortfalls, item: Item) -> Int {
   match place {
-    :pickup => shortfalls.at_pickup.get(item)
-    :ward(id) if shortfalls.ward == id => shortfalls.on_ward.get(item)
+    :pickup => own.at_pickup.get(item)
+    :ward(id) if own.ward == id => own.on_ward.get(item)
     else => 0
   }
 }
 
 // A find on a cart clears soiled pickup before the ward, and the rest goes to the place it leaves.
+pub spec fn share(place: Place, finder: Place, found: Int, own: Shortfalls, item: Item) -> Int {
+  on_ward = if own.ward is none { 0 } else { own.on_ward.get(item) }
+  past_pickup = max(0, found - own.at_pickup.get(item))
+  cancelled = min(if place is :pickup { found } else { past_pickup }, blamed(place, own, item))
+  if place == finder { cancelled + max(0, past_pickup - on_ward) } else { cancelled }
+}
+
 pub spec fn found_at(place: Place, hospital: Hospital, change: Change, item: Item) -> Int {
   books = hospital.books
+  check = check_in(books, change) else return 0
   found = min(max(0, surplus(books, change, item)), books.ledger.missing.get(item))
-  is_finder = check_in(books, change)?.place == place
-  :hand_over(handover) = change else return if is_finder { found } else { 0 }
-  own = shortfalls_of(hospital, handover.cart)
-  past_pickup = max(0, found - own.at_pickup.get(item))
-  past_ward = if own.ward is none { past_pickup } else { max(0, past_pickup - own.on_ward.get(item)) }
-  offered = if place is :pickup { found } else { past_pickup }
-  min(offered, blamed(place, hospital, handover.cart, item)) + if is_finder { past_ward } else { 0 }
+  own = if change is :hand_over(handover) {
+    shortfalls_of(hospital, handover.cart)
+  } else {
+    Shortfalls {}
+  }
+
+  share(place, check.place, found, own, item)
+}
+
+// A place's blame starts as what the cart was short by there. It falls by each piece that's
+// credited to it, never below nothing, and ends when the cart is put away.
+pub spec fn cancels_once(before: Hospital, after: Hospital, handover: Handover) -> Bool {
+  opaque
+
+  every place: Place {
+    every item: Item {
+      (earlier, later) = (before.books.ledger.tally(place), after.books.ledger.tally(place))
+      left = if before.books.place_of(handover.cart) == place {
+        later.lost.get(item) - earlier.lost.get(item)
+      } else {
+        credited = later.found.get(item) - earlier.found.get(item)
+        blamed(place, shortfalls_of(before, handover.cart), item) - credited
+      }
+
+      kept = blamed(place, shortfalls_of(after, handover.cart), item)
+      left >= 0 and kept == if handover.to is :store { 0 } else { left }
+    }
+  }
 }
 
 // A surplus that missing linen can't explain only goes into service as far as it was accepted.

@@ -9,7 +9,13 @@ pub type CartNumber = Int
 
 // `load` is what the cart held at its last count, and `since` is when it reached its place. It
 // only has `shortfalls` on its way back from a ward.
-pub data Cart is Json { place: Place, load: Counts, since: Moment, circuits: Int = 0, shortfalls: Shortfalls? = none }
+pub data Cart is Json {
+  place: Place,
+  load: Counts,
+  since: Moment,
+  circuits: Int = 0,
+  shortfalls: Shortfalls? = none,
+}
 
 pub fn Cart.is_on_way_back(self) -> Bool { @place is :pickup | :washing }
 
@@ -128,7 +134,8 @@ pub fn Books.hand_over(
   // No place is blamed for linen that went missing at another.
   claim every place: Place {
     old @place_of(number) == place
-      or @ledger.tally(place) == Tally { ..old @ledger.tally(place), found: @ledger.tally(place).found }
+      or @ledger.tally(place)
+        == Tally { ..old @ledger.tally(place), found: @ledger.tally(place).found }
   }
 
   // Outside the store, every piece that a count is short by is charged to the place that's left.
@@ -164,6 +171,13 @@ pub fn Books.hand_over(
   }
 
   circuits = if to is :store { cart.circuits + 1 } else { cart.circuits }
-  @carts[number] = Cart { place: to, load: count.pieces, since: now, circuits, shortfalls: shortfalls.after(cart.place, difference) }
+  @carts[number] = Cart {
+    place: to,
+    load: count.pieces,
+    since: now,
+    circuits,
+    shortfalls: shortfalls.after(cart.place, difference),
+  }
+
   difference
 }

@@ -113,24 +113,9 @@ pub fn Hospital.apply(edit self, change: Change, now: Moment) {
     }
   }
 
-  // No shortfall is cancelled by more than its size, or twice. A place's blame starts as what the
-  // cart was short by there, and falls by each piece that's credited until the cart is put away.
+  // No shortfall is cancelled by more than its size, however many finds there are.
   claim if succeeds and change is :hand_over(handover) {
-    every place: Place {
-      every item: Item {
-        (before, after) = (books.ledger.tally(place), @books.ledger.tally(place))
-        left = if books.place_of(handover.cart) == place {
-          after.lost.get(item) - before.lost.get(item)
-        } else {
-          audit.blamed(place, old self, handover.cart, item)
-            - (after.found.get(item) - before.found.get(item))
-        }
-
-        left >= 0
-          and audit.blamed(place, self, handover.cart, item)
-            == if handover.to is :pickup | :washing { left } else { 0 }
-      }
-    }
+    audit.cancels_once(old self, self, handover)
   }
 
   // The books can't be made to balance by linen that nobody put into service or wrote off.
@@ -220,6 +205,8 @@ pub fn Hospital.apply(edit self, change: Change, now: Moment) {
 }
 
 fn Hospital.hand_over(edit self, handover: Handover, now: Moment) {
+  claim if succeeds { audit.cancels_once(old self, self, handover) }
+
   Handover { cart, to, count, unused } = handover
   before = @books.carts.get(cart) else fail Refusal.no_such_cart
   if to is :ward(id) and not @is_open(id) { fail Refusal.no_such_ward }

@@ -1,5 +1,6 @@
 // What has been put into service, and what has been lost and where.
 import json { Json }
+import ./audit
 import ./linen { Counts, Item }
 import ./places { Place, WardId }
 
@@ -33,7 +34,11 @@ pub data Shortfalls is Json {
 pub fn Shortfalls.after(self, place: Place, difference: Difference) -> Shortfalls? {
   match place {
     :ward(ward) => Shortfalls { ward, on_ward: difference.lost }
-    :pickup => Shortfalls { ward: @ward, on_ward: @on_ward.beyond(difference.found), at_pickup: difference.lost }
+    :pickup => Shortfalls {
+      ward: @ward,
+      on_ward: @on_ward.beyond(difference.found.beyond(@at_pickup)),
+      at_pickup: difference.lost,
+    }
     :washing | :store => none
   }
 }
@@ -91,6 +96,24 @@ pub fn Ledger.reconcile(
   counted: Counts,
   shortfalls: Shortfalls = Shortfalls {},
 ) -> Difference {
+  claim result == old @compare(expected, counted)
+  claim every item: Item {
+    @missing.get(item) == old @missing.get(item) + result.lost.get(item) - result.found.get(item)
+      and @put_into_service.get(item) == old @put_into_service.get(item) + result.unknown.get(item)
+      and @worn_out == old @worn_out
+  }
+
+  claim every other: Place {
+    every item: Item {
+      (before, after) = (old @tally(other), @tally(other))
+      charged = if other == place { result.lost.get(item) } else { 0 }
+      credited = audit.share(other, place, result.found.get(item), shortfalls, item)
+      after.handled == before.handled
+        and after.lost.get(item) == before.lost.get(item) + charged
+        and after.found.get(item) == before.found.get(item) + credited
+    }
+  }
+
   difference = @compare(expected, counted)
   var rest = difference.found
   @credit(:pickup, rest.at_most(shortfalls.at_pickup))

@@ -63,8 +63,12 @@ pub fn learn(hospital: Hospital, ward: WardId) -> Usage {
     floored: [],
   }
 
+  proof quarter_is_positive(guess.sheets)
+  proof quarter_is_positive(guess.towels)
   counted.with_floor(guess)
 }
+
+proof fn quarter_is_positive(guess: Pieces) { claim guess == 0 or F64(guess) / 4.0 > 0.0 }
 
 // A ward that was taken to use nothing would never be sent the cart that could show otherwise.
 fn Usage.with_floor(take self, guess: Counts) -> Usage {
