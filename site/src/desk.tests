@@ -1,6 +1,6 @@
-import test_tabs { BrowserTab, open_tab, role }
+import test_tabs { BrowserTab, css, open_tab, role, wait }
 import ./rules/places { Place }
-import ./rules/scenes { hour, move }
+import ./rules/scenes { hour, move, small_hospital }
 import ./visits { busy_hospital, card, enter, open_hospital, sums }
 import ./rules/linen { Counts }
 
@@ -180,4 +180,29 @@ test "handovers that couldn't be saved are kept, and are saved once there's room
 
   tab.reload()
   expect tab.name_of(card(4)).contains("Birch") and tab.name_of(card(3)).contains("Clean store")
+}
+
+fn is_asking(tab: BrowserTab) -> Bool { tab.is_visible("Take it back") }
+
+test "Undo asks before it takes back a delivery, and Redo doesn't" {
+  set_time_limit(120s)
+  tab = open_hospital(small_hospital())
+  before = tab.stored(:unsent, "hospital")
+  for step in ["Send cart 1", "Deliver"] { tab.click(step) }
+  delivered = tab.stored(:unsent, "hospital")
+  wait(6h)
+  for key in ["enter", "escape"] {
+    tab.press("ctrl+z")
+    expect tab.is_visible("Take back the delivery of cart 1 to Alder?")
+    expect tab.has_text(css("dialog"), "only for a cart that never really went")
+    expect tab.is_focused("Cancel")
+    tab.press(key)
+    expect not is_asking(tab) and tab.is_enabled("Undo") and tab.is_disabled("Redo")
+    expect tab.stored(:unsent, "hospital") == delivered
+  }
+
+  for step in ["Undo", "Take it back"] { tab.click(step) }
+  expect tab.stored(:unsent, "hospital") == before
+  tab.click("Redo")
+  expect not is_asking(tab) and tab.name_of(card(1)) == "Cart 1, Alder, 40 sheets and 60 towels"
 }
