@@ -18,6 +18,9 @@ import ./toolbar { Toolbar }
 // Erasing a hospital or restoring a backup goes round the rules, so the person has to say yes.
 claim before desk.restore(_) { dialog.confirm returned true }
 
+// So does taking back a delivery that a person entered, since the cart then counts as clean.
+claim before desk.take_back(undone) { undone.delivery is none or dialog.confirm returned true }
+
 // Nothing else on the page may save. A new kind of change belongs in `Hospital.apply`, and not
 // here.
 claim never uses Storage.set except [

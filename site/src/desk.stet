@@ -2,7 +2,7 @@
 import json { Json }
 import storage
 import extra/undo
-import ./rules/dispatch
+import ./rules/dispatch { Delivery }
 import ./rules/hospital { Change, Hospital }
 import ./rules/outlook { Outlook }
 import ./rules/places { Place }
@@ -11,11 +11,15 @@ import ./rules/sample
 // The sample has a clock of its own, so its wards don't all run out between two visits.
 data Snapshot is Json { hospital: Hospital, now: Moment }
 
+// `delivery` is the one that a person entered to reach this state, if that's how it was reached.
+pub data Version { state: Snapshot, delivery: Delivery? }
+
 const own_key = "hospital"
 
 var fresh_sample = sample_at(Clock.now().round_down(1h))
 var clock = Clock.now()
-var history = undo.History<Snapshot>.new(max_steps: 50)
+var history = undo.History<Version>.new(max_steps: 50)
+var last_delivery: Delivery? = none
 
 live sample_slot =
   storage.slot("sample", @fresh_sample, on.outside_change: take_outside_change(of_sample: true))
@@ -77,7 +81,18 @@ pub fn apply(change: Change) {
     @own_slot.change(it => apply_to(edit it, change, moment))
   }
 
-  @history.record(before)
+  record(before, delivery_in(change))
+}
+
+fn delivery_in(change: Change) -> Delivery? {
+  :hand_over(handover) = change else return none
+  :ward(ward) = handover.to else return none
+  Delivery { ward, cart: handover.cart, load: handover.count.pieces }
+}
+
+fn record(before: Snapshot, delivery: Delivery?) {
+  @history.record(Version { state: before, delivery: @last_delivery })
+  @last_delivery = delivery
 }
 
 // Returns the hospital as it was.
@@ -120,7 +135,7 @@ pub fn restore(hospital: Hospital) { replace_with(Snapshot { hospital, now: @now
 
 fn replace_with(next: Snapshot) {
   catch_up()
-  @history.record(snapshot())
+  record(snapshot(), none)
   save(next)
 }
 
@@ -131,12 +146,22 @@ pub fn catch_up() {
 
 pub fn step_back() {
   catch_up()
-  var state = snapshot()
-  if @history.undo(edit state) { save(state) }
+  take_back(current_version())
+}
+
+fn take_back(take version: Version) {
+  if @history.undo(edit version) { go_to(version) }
 }
 
 pub fn step_forward() {
   catch_up()
-  var state = snapshot()
-  if @history.redo(edit state) { save(state) }
+  var version = current_version()
+  if @history.redo(edit version) { go_to(version) }
+}
+
+fn current_version() -> Version { Version { state: snapshot(), delivery: @last_delivery } }
+
+fn go_to(version: Version) {
+  @last_delivery = version.delivery
+  save(version.state)
 }

@@ -206,3 +206,67 @@ test "Undo asks before it takes back a delivery, and Redo doesn't" {
   tab.click("Redo")
   expect not is_asking(tab) and tab.name_of(card(1)) == "Cart 1, Alder, 40 sheets and 60 towels"
 }
+
+test "in a run of steps, Undo asks about just the deliveries, and again once they're redone" {
+  set_time_limit(120s)
+  tab = open_hospital(busy_hospital())
+  steps = [(3, "Wash"), (3, "Put away"), (4, "Deliver"), (3, "Deliver"), (4, "Collect")]
+  for (cart, verb) in steps {
+    tab.press_in(card(cart), "enter")
+    if verb == "Collect" { enter(tab, "Still unused", 0, 0) }
+    tab.click(verb)
+  }
+
+  done = tab.stored(:unsent, "hospital")
+  for by_key in [true, false] {
+    for (cart, verb) in reverse steps {
+      before = tab.stored(:unsent, "hospital")
+      if by_key { tab.press("ctrl+z") } else { tab.click("Undo") }
+      if verb == "Deliver" {
+        expect tab.has_text(css("dialog"), "of cart {cart} to")
+        expect tab.stored(:unsent, "hospital") == before
+        tab.click("Take it back")
+      }
+
+      expect not is_asking(tab) and tab.stored(:unsent, "hospital") != before
+    }
+
+    tab.press("ctrl+z")
+    expect not is_asking(tab)
+    for _ in steps { tab.click("Redo") }
+    expect tab.stored(:unsent, "hospital") == done
+  }
+}
+
+test "in the sample, Undo asks about a person's delivery but not the crew's, and the crew waits" {
+  set_time_limit(120s)
+  tab = open_tab("/")
+  before = tab.texts(css(".ranking"))
+  tab.press("n")
+  tab.click("Deliver")
+  delivered = tab.stored(:local, "sample")
+  tab.click("Watch it run")
+  wait(4s)
+  latest = json.decode<Snapshot>(tab.stored(:local, "sample") else "")
+  expect latest.now == hour(5)
+  expect latest.hospital.books.carts.any(
+    (_, cart) => cart.place is :ward(_) and cart.since > hour(0)
+  )
+  for _ in 0..6 { tab.click("Undo") }
+  wait(10s)
+  expect is_asking(tab) and tab.stored(:local, "sample") == delivered
+  for step in ["Cancel", "Pause", "Undo", "Undo", "Take it back"] { tab.click(step) }
+  expect tab.texts(css(".ranking")) == before
+}
+
+test "a yes undoes nothing if another tab has changed the hospital meanwhile" {
+  tab = open_hospital(busy_hospital())
+  for step in ["Send cart 4", "Deliver", "Undo"] { tab.click(step) }
+  var hospital = json.decode<Hospital>(tab.stored(:unsent, "hospital") else "")
+  hospital.apply(:add_cart, hour(0))
+  tab.store(:unsent, "hospital", json.encode(hospital), is_heard: each(false, true))
+  tab.click("Take it back")
+  expect tab.is_visible("The hospital has changed meanwhile, so nothing was undone.")
+  tab.press("ctrl+z")
+  expect not is_asking(tab) and tab.stored(:unsent, "hospital") == json.encode(hospital)
+}
