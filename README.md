@@ -12,8 +12,7 @@ It's written in Stet, whose pages are experimental. It has no server, and has on
 
 The brief doesn't settle these, and no claim rules them out.
 
-1. **Should Undo ask before taking back a delivery?** Ctrl+Z silently puts the cart back in the clean store, however long it has been on the ward, and it may be the next one suggested. That's right for a slip, and wrong if the cart really went.
-2. **Should the page warn of entries that are dated in the future?** After a clock that ran ahead is put right, a ward's forecast can be far too long until its next collection.
+1. **Should the page warn of entries that are dated in the future?** After a clock that ran ahead is put right, a ward's forecast can be far too long until its next collection.
 
 ## Using it
 
@@ -21,6 +20,7 @@ The brief doesn't settle these, and no claim rules them out.
 - **The sample** is a made-up hospital with a clock of its own. "Watch it run" sets its crew to work.
 - **My hospital** is yours, and runs on the real clock. Add wards on the board, and carts and linen under Stock. It's kept in this browser, and the ⋯ menu has backups.
 - **Click a ward** for its chart, or to correct its forecast with a count. Undo takes back the last 50 changes, until the page is reloaded, you switch hospitals or another tab makes a change.
+- **Undo asks before it takes back a delivery** that you entered, since that's only for a cart that never really went. If the hospital changes before you say yes, nothing is undone. No other step asks, and nor do the hours of the sample's crew.
 
 ## The rules, and what's proved
 
@@ -45,7 +45,7 @@ It's also proved that:
 - Guesses and the full load are kept as they were given, and adding, unloading or retiring a cart does just that to just that cart.
 - A ward stays until it's removed. Its record is kept after that, and no cart is left on it.
 
-Two claims in app.stet cover the whole page, and rest on Stet's experimental model of pages: only seven named functions of desk.stet save anything, and the one that erases or restores a hospital is only called after the person has said yes.
+Three claims in app.stet cover the whole page, and rest on Stet's experimental model of pages: only seven named functions of desk.stet save anything, the one that erases or restores a hospital is only called after the person has said yes, and so is the one that undoes a step, if that step is marked as their delivery. *Marking the right steps is only tested.*
 
 **Checked at run time:** each time that a saved hospital or a backup is read, its books have to balance, and its carts can't be on a removed ward. A backup is also turned down if it has a number so large that the page's sums could overflow.
 

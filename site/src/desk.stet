@@ -2,6 +2,8 @@
 import json { Json }
 import storage
 import extra/undo
+import widgets/dialog
+import widgets/toasts
 import ./rules/dispatch { Delivery }
 import ./rules/hospital { Change, Hospital }
 import ./rules/outlook { Outlook }
@@ -144,9 +146,33 @@ pub fn catch_up() {
   if @is_sample { @sample_slot.read_again() } else { @own_slot.read_again() }
 }
 
-pub fn step_back() {
+pub action step_back() {
+  skip if running
+
   catch_up()
-  take_back(current_version())
+  if not @can_undo { return }
+  version = current_version()
+  if version.delivery is some(delivery) {
+    if not await confirm_taking_back(delivery) { return }
+    catch_up()
+    if not @can_undo or current_version() != version {
+      return toasts.show(
+        "The hospital has changed meanwhile, so nothing was undone.",
+        kind: :warning,
+      )
+    }
+  }
+
+  take_back(version)
+}
+
+fn confirm_taking_back(delivery: Delivery) -> Bool {
+  await dialog.confirm(
+    "Take back the delivery of cart {delivery.cart} to {@shown.name_of(:ward(delivery.ward))}?",
+    detail: "This is only for a cart that never really went. It goes back in the clean store without being washed.",
+    accept: "Take it back",
+    is_destructive: true,
+  )
 }
 
 fn take_back(take version: Version) {

@@ -246,13 +246,13 @@ test "in the sample, Undo asks about a person's delivery but not the crew's, and
   tab.click("Deliver")
   delivered = tab.stored(:local, "sample")
   tab.click("Watch it run")
-  wait(4s)
+  wait(8.5s)
   latest = json.decode<Snapshot>(tab.stored(:local, "sample") else "")
-  expect latest.now == hour(5)
+  expect latest.now == hour(10)
   expect latest.hospital.books.carts.any(
     (_, cart) => cart.place is :ward(_) and cart.since > hour(0)
   )
-  for _ in 0..6 { tab.click("Undo") }
+  for _ in 0..11 { tab.click("Undo") }
   wait(10s)
   expect is_asking(tab) and tab.stored(:local, "sample") == delivered
   for step in ["Cancel", "Pause", "Undo", "Undo", "Take it back"] { tab.click(step) }

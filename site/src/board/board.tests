@@ -124,3 +124,13 @@ test "every drop opens the same dialog, whether or not another was open" {
 
   expect screens[0] == screens[1]
 }
+
+test "a yes to Undo takes back nothing if a dropped cart was counted meanwhile" {
+  tab = open_hospital(busy_hospital())
+  for step in ["Send cart 4", "Deliver"] { tab.click(step) }
+  carry(tab, 3, washing)
+  tab.press("ctrl+z")
+  tab.pointer_up()
+  for step in ["Wash", "Take it back"] { tab.click(step) }
+  expect tab.name_of(card(3)).contains("Washing") and tab.name_of(card(4)).contains("Birch")
+}

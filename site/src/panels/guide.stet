@@ -23,9 +23,9 @@ pub view Guide() {
 view SampleClock() {
   var is_playing = false
 
-  // The crew waits while a dialog is open, so it can't take a cart that's being counted.
+  // The crew waits while a dialog is open, so it can't overtake a count or Undo's question.
   task play {
-    run while @is_playing and popup.current is none
+    run while @is_playing and popup.current is none and not desk.step_back.running
 
     loop {
       desk.work_sample_hour()
