@@ -8,12 +8,6 @@ It's written in Stet, whose pages are experimental. It has no server, and has on
     stet test
     stet prove
 
-## Questions for the owner
-
-The brief doesn't settle these, and no claim rules them out.
-
-1. **Should the page warn of entries that are dated in the future?** After a clock that ran ahead is put right, a ward's forecast can be far too long until its next collection.
-
 ## Using it
 
 - **Move a cart** by dragging it to its next stop, clicking it, or pressing Enter on it, and enter its sheets and towels. The middle of the ring has the suggested delivery, and N starts it.
@@ -51,7 +45,9 @@ Three claims in app.stet cover the whole page, and rest on Stet's experimental m
 
 **Only tested:**
 
-- Each ward's use and what it has left, by examples and against a plain model on long random runs (outlook.tests). The use is also compared with what a steady ward really gets through, with several carts, a spare or a wrong date (usage.tests).
+- Each ward's use and what it has left, by examples and against a plain model on long random runs (outlook.tests). The use is also compared with what a steady ward really gets through, with several carts, a spare, time with nothing or a wrong date (usage.tests).
+- That a steady ward that's served as suggested has one or two carts (dispatch.tests), and where the page says that the floor sets a use.
+- Working out the shortfalls of a cart that an earlier version saved (backups.tests).
 - Circuit times, cart numbers, the pieces that each place has handled, and which place loses most.
 - The rest of the page: that a form passes on what was typed, what's drawn, dragging, what those seven functions save, backups, Undo and working in two tabs.
 
@@ -59,7 +55,7 @@ Undo and backups put back an earlier record, so they're outside rule 1, which is
 
 ## What was decided
 
-The brief leaves these open.
+The brief leaves these open. The owner has since set the rules for a used-up item, time with none, the floor, the reserve and linen that's found on a cart.
 
 - **Carts move one stage at a time,** so even an untouched cart is washed before it goes to another ward.
 - **The store has a shelf.** A cart that leaves the store is packed from it, so losses in the store only show when the shelf is counted. Recorded losses are what's missing plus what's written off as worn out.
@@ -79,7 +75,7 @@ The brief leaves these open.
 - **A ward that uses none of an item** doesn't miss it, and goes by the other. One that uses neither comes last while it has any linen, and is out from when its last piece went.
 - **The suggested cart** is the one that can be packed with the most of what the ward lacks, then the fullest, and then the one that has waited longest.
 - **A ward's carts** are its loads a day times the days in its circuit, plus 20%, rounded up, and at least 2. A circuit runs from leaving the store to coming back, and is the median of the last 15, or 36 hours until one has been timed.
-- **A handover is timed when it's entered.** A collection that's dated after the ward's latest one is left out of its use, and a count on the ward sets what it has left, whatever the dates before it.
+- **A handover is timed when it's entered.** A collection that's dated after the ward's latest one is left out of its use, and a count on the ward sets what it has left, whatever the dates before it. The page doesn't warn of dates in the future, so after a clock that ran ahead is put right, a ward's forecast can be far too long until its next collection.
 - **The journal** keeps 3,000 entries so that it fits in a browser's storage, and the totals of losses are kept for good. A forecast forgets a count that has dropped out of it, but not a cart that's still on the ward.
 
 ## The code
