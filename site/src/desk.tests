@@ -270,3 +270,13 @@ test "a yes undoes nothing if another tab has changed the hospital meanwhile" {
   tab.press("ctrl+z")
   expect not is_asking(tab) and tab.stored(:unsent, "hospital") == json.encode(hospital)
 }
+
+test "a yes counts however long it takes, and whatever another tab does to the sample" {
+  tab = open_hospital(busy_hospital())
+  before = tab.stored(:unsent, "hospital")
+  for step in ["Send cart 4", "Deliver", "Undo"] { tab.click(step) }
+  wait(each(1s, 15s, 1h))
+  tab.store(:local, "sample", json.encode(Snapshot { hospital: small_hospital(), now: hour(0) }))
+  tab.click("Take it back")
+  expect tab.stored(:unsent, "hospital") == before
+}
