@@ -155,7 +155,7 @@ pub action step_back() {
   if version.delivery is some(delivery) {
     if not await confirm_taking_back(delivery) { return }
     catch_up()
-    if not @can_undo or current_version() != version {
+    if not @can_undo or @shown != version.state.hospital {
       return toasts.show(
         "The hospital has changed meanwhile, so nothing was undone.",
         kind: :warning,
