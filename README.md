@@ -46,7 +46,8 @@ Three claims in app.stet cover the whole page, and rest on Stet's experimental m
 **Only tested:**
 
 - Each ward's use and what it has left, by examples and against a plain model on long random runs (outlook.tests). The use is also compared with what a steady ward really gets through, with several carts, a spare, time with nothing or a wrong date (usage.tests).
-- That a steady ward that's served as suggested has one or two carts (dispatch.tests), and where the page says that the floor sets a use.
+- That a steady ward with a true guess, served as suggested, has one or two carts, if it empties one every 8 to 60 hours (dispatch.tests).
+- Where the page says that the floor sets a use.
 - Working out the shortfalls of a cart that an earlier version saved (backups.tests).
 - Circuit times, cart numbers, the pieces that each place has handled, and which place loses most.
 - The rest of the page: that a form passes on what was typed, what's drawn, dragging, what those seven functions save, backups, Undo and working in two tabs.
