@@ -66,7 +66,7 @@ The brief leaves these open. The owner has since set the rules for a used-up ite
 - **A ward's use** is what was delivered less what came back unused, over the time that it had a cart, in the week up to its latest collection. No time counts from before the last collection that's left out. Your guess fills in until a day of each item has been counted.
 - **Time with none of an item** is left out of its use, from a ward count of 0 of it until a delivery brings some or a ward count finds some. Without that count of 0 the page can't know, so an empty cart that's collected late still makes a ward look quiet.
 - **An item that comes back used up** counts a tenth more, since the ward may have gone short. No tenth is added if another cart that brought some, and is still on the ward at that collection, was there for more than a quarter of the collected cart's stay.
-- **A ward's use has a floor** of a quarter of its current guess, for each item, so a guess of 0 allows a use of 0. Where the floor sets a use, the ward's details and Carts needed say so.
+- **A ward's use has a floor** of a quarter of its current guess, for each item, so a guess of 0 allows a use of 0. Where the floor sets a use, the ward's details and Carts needed say so. A guess of over four times the real use brings a ward more carts than it needs, until the guess is lowered.
 - **A cart that's still on the ward** hasn't been counted, and the ward may be using it. So a cart that spent most of its stay beside it can raise the ward's use, but can only lower it as far as if the ward had emptied the one that stays.
 - **What a ward has left** of each item starts at nothing, rises with each delivery and falls with its use. A count on the ward replaces that estimate, and doesn't change the books.
 - **A ward's reserve** is what a count shows beyond what the carts then on the ward came with. It shrinks only to match the estimate when that falls below it, and the next count replaces it. It doesn't touch the books, so linen that's taken off a cart is still charged as missing when that cart is counted.
