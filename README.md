@@ -16,6 +16,21 @@ It's written in Stet, whose pages are experimental. It has no server, and has on
 - **Click a ward** for its chart, or to correct its forecast with a count. Undo takes back the last 50 changes, until the page is reloaded, you switch hospitals or another tab makes a change.
 - **Undo asks before it takes back a delivery** that you entered, since that's only for a cart that never really went. If the hospital changes before you say yes, nothing is undone. No other step asks, and nor do the hours of the sample's crew.
 
+## Planning a round
+
+The Round screen lists the whole job, so that every ward lasts until the next round. Tap a line to open its form. Planning records nothing, and the lists follow each change and the clock. The board shows how many lines each list has, and warns of short wards.
+
+A hospital has up to 12 daily **round times,** to the minute on the page's local clock, and a **margin** of 0 to 24 whole hours, at first 8. They're saved, backed up and undone like any change. Nothing is planned until there's a time, and a fresh sample has 7:00 and 15:00. The **cover time** is the first round time that's more than an hour away, plus the margin. A ward *lasts* unless it runs out before then.
+
+1. **Deliver.** Of the wards that don't last, the one that runs out first gets the cart and load that the board would choose. Planning goes on as if that had been delivered now, until all last or no clean cart is left. A ward is passed over if no clean cart can be packed with any of what it lacks, which is the item that it runs out of first.
+2. **Collect,** once those deliveries are made. A cart's *share* of an item is what the ward's estimate has beyond its reserve plus what its newer carts came with, planned ones included. A cart is listed if its share is under one piece, for an item that it brought and the ward uses, and taking its shares away takes nothing that the ward would use before the cover time. A ward's carts are tried oldest first, each as if those before it had gone, up to the first that stays.
+3. **Count.** A ward is listed from when a cart comes back with none unused of an item that it brought, until the ward is next counted.
+4. **Short.** These are the wards that still won't last, soonest first. Each has the item, when it runs out after the listed deliveries, and why: the store has none of it if the ward was passed over, or else there's no clean cart.
+
+Collect and Count follow the board's ranking.
+
+**Why the counts matter.** A used-up cart can't show how much more its ward needed. The page adds a tenth at most, so a ward that got much busier still seems to have linen that it has used. It then seems to last, is sent too little, and goes on looking quieter than it is. A count replaces that estimate with what's really there, and a count of 0 also keeps the time with none out of the ward's use.
+
 ## The rules, and what's proved
 
 These are proved of the code in site/src/rules, for every call that returns. The page makes each change by `Hospital.apply`, and gets its ranking from `dispatch.plan`.
