@@ -1,6 +1,7 @@
 // How the page puts things.
 import ./rules/outlook { Outlook }
 import ./rules/refusal { Refusal }
+import ./rules/timetable { max_margin, max_times }
 import ./rules/usage { Usage }
 
 // As in "45m", "3h 6m" or "2d 4h". It rounds down, so a ward never seems to have longer than it
@@ -66,6 +67,10 @@ pub fn explain(refusal: Refusal) -> Text {
     :blank_name => "Give the ward a name."
     :name_taken => "Another ward has that name."
     :empty_full_load => "A full cart has at least one sheet and one towel."
+    :round_time_taken => "There’s already a round at that time."
+    :too_many_round_times => "There can’t be more than {max_times} rounds a day."
+    :no_such_round_time => "That round time has already been removed."
+    :margin_out_of_range => "The margin is a whole number of hours, from 0 to {max_margin}."
   }
 }
 

@@ -6,6 +6,7 @@ import ./journal { Entry }
 import ./ledger { Shortfalls }
 import ./linen { Counts, Item }
 import ./places { Place, WardId }
+import ./timetable { RoundTime, Timetable }
 
 // A count that's taken at a place, beside what the books say is there.
 spec data Check { place: Place, expected: Counts, count: Count }
@@ -133,6 +134,10 @@ pub spec fn is_allowed(hospital: Hospital, change: Change) -> Bool? {
     :count_shelf(count) => is_countable(count.pieces) and every item: Item {
       surplus(books, change, item) <= books.ledger.missing.get(item) + count.accepted.get(item)
     }
+    :add_round_time(time) =>
+      hospital.timetable.times.size < 12 and not hospital.timetable.times.has(time)
+    :remove_round_time(time) => hospital.timetable.times.has(time)
+    :set_margin(hours) => 0 <= hours <= 24
   }
 }
 
@@ -160,7 +165,7 @@ spec fn is_explained(books: Books, cart: Cart, count: Count, item: Item) -> Bool
   extra <= books.ledger.missing.get(item) + count.accepted.get(item)
 }
 
-// A change adds one entry, unless it's to a ward's details or the full load, and keeps the others
+// A change adds one entry, unless it's to a ward's details, the full load or the timetable, and keeps the others
 // that there's room for.
 pub spec fn keeps_history(before: [Entry], after: [Entry], change: Change) -> Bool {
   if is_setting(change) { return after == before }
@@ -170,6 +175,7 @@ pub spec fn keeps_history(before: [Entry], after: [Entry], change: Change) -> Bo
 
 spec fn is_setting(change: Change) -> Bool {
   change is :add_ward(_, _) | :edit_ward(_, _, _) | :close_ward(_) | :set_full_load(_)
+    or change is :add_round_time(_) | :remove_round_time(_) | :set_margin(_)
 }
 
 // This covers the changes, and the parts of them, that the forecasts read.
@@ -202,5 +208,14 @@ pub spec fn sets_ward(
       after.get(id)?.guess == guess and after.get(id)?.opened == before.get(id)?.opened
     :close_ward(id) => after.get(id)?.is_closed == true
     else => after.size == before.size
+  }
+}
+
+pub spec fn sets_timetable(before: Timetable, after: Timetable, change: Change) -> Bool {
+  margin = if change is :set_margin(hours) { hours } else { before.margin_hours }
+  after.margin_hours == margin and every time: RoundTime {
+    after.times.has(time)
+      == (change == :add_round_time(time)
+        or (before.times.has(time) and change != :remove_round_time(time)))
   }
 }

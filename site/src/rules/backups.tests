@@ -2,6 +2,7 @@ import ./dispatch
 import ./fleet
 import ./hospital { Change }
 import ./linen { Counts }
+import ./outlook { Shortage }
 import ./places { Place }
 import ./scenes { hour, move, sheets_missing, small_hospital }
 
@@ -12,6 +13,7 @@ fn worked_hospital() -> Hospital {
   for cart in [1, 2] { move(edit hospital, 1, cart, :ward(1)) }
   move(edit hospital, 9, 1, :pickup, counted: Counts(38, 59), unused: Counts(5, 6))
   hospital.apply(:count_ward(1, Counts(30, 30)), hour(10))
+  hospital.apply(:add_round_time(420), hour(10))
   hospital
 }
 
@@ -62,4 +64,28 @@ test "an older backup keeps its losses, and a later find cancels what's left of 
   expect sheets_missing(hospital) == [2, 10, -6, 0]
   move(edit hospital, 3, 2, :store, counted: Counts(41, 60))
   expect sheets_missing(hospital) == [2, 6, -6, -1]
+}
+
+// The page wrote this before it planned rounds, and gave the forecasts below. Cart 3 has come back
+// from Alder with no sheets unused, and Birch has been counted.
+const backup_before_rounds: Str = embed "backup_before_rounds.json"
+
+test "a backup from before rounds has the same books and forecasts, and no round times" {
+  hospital = read(backup_before_rounds) else panic("it can't be read")
+  expect hospital.books.in_loop() == Counts(198, 300) and sheets_missing(hospital) == [2, 0, 0, 0]
+  expect dispatch.plan(hospital).ranking.map(ranked => (ranked.ward, ranked.shortage)) == [
+    (2, some(Shortage { at: hour(8), item: :towels })),
+    (1, some(Shortage { at: hour(11) + 49m + 5s, item: :sheets })),
+  ]
+  expect hospital.timetable.times.is_empty() and hospital.timetable.margin_hours == 8
+}
+
+test "a backup is turned down if its round times or its margin break their rules" {
+  saved = json.encode(worked_hospital())
+  expect read(saved.replace("[420]", "[0,420,1439]")) is not none
+  for times in ["[420,420]", "[420,0]", "[1440]", "[1,2,3,4,5,6,7,8,9,10,11,12,13]"] {
+    expect read(saved.replace("[420]", times)) is none
+  }
+
+  expect read(saved.replace(`"margin_hours":8`, `"margin_hours":25`)) is none
 }

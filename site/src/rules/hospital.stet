@@ -9,6 +9,7 @@ import ./ledger { Shortfalls }
 import ./linen { Counts, Item }
 import ./places { Place, WardId }
 import ./refusal { Refusal }
+import ./timetable { RoundTime, Timetable }
 
 // `guess` is what the ward is thought to use in a day, until its counts say otherwise. A closed
 // ward is kept so that its losses still have a name.
@@ -30,6 +31,9 @@ pub type Change =
   | put_into_service(Counts)
   | write_off(Counts)
   | count_shelf(Count)
+  | add_round_time(RoundTime)
+  | remove_round_time(RoundTime)
+  | set_margin(hours: Int)
 
 // A larger count is surely a slip of the finger, and a huge one would overflow the totals.
 pub const max_count = 999_999
@@ -41,15 +45,18 @@ fn Change.pieces(self) -> Counts {
     :add_ward(_, pieces) | :edit_ward(_, _, pieces) | :count_ward(_, pieces) => pieces
     :set_full_load(pieces) | :put_into_service(pieces) | :write_off(pieces) => pieces
     :close_ward(_) | :add_cart | :unload_cart(_) | :retire_cart(_) => Counts {}
+    :add_round_time(_) | :remove_round_time(_) | :set_margin(_) => Counts {}
   }
 }
 
-// The fields have no defaults, or any JSON file would be read as an empty hospital.
+// Only the timetable has a default, which older saves need. If they all had one, any JSON file
+// would be read as an empty hospital.
 pub type Hospital {
   pub readonly wards: Map<WardId, Ward>,
   pub readonly books: Books,
   pub readonly journal: Journal,
   pub readonly full_load: Counts,
+  pub readonly timetable: Timetable = Timetable(),
 }
   claim @full_load.sheets > 0 and @full_load.towels > 0
   // No cart is stranded on a ward that the board doesn't show.
@@ -171,6 +178,9 @@ pub fn Hospital.apply(edit self, change: Change, now: Moment) {
   claim @full_load
     == if succeeds and change is :set_full_load(load) { load } else { old @full_load }
 
+  // The round times and the margin are as they were given, and no other change touches them.
+  claim if succeeds { audit.sets_timetable(old @timetable, @timetable, change) }
+
   // The rules aren't kept by refusing everything: a change is accepted just when it's allowed.
   claim if audit.is_allowed(old self, change) is some(is_allowed) { succeeds == is_allowed }
 
@@ -201,6 +211,9 @@ pub fn Hospital.apply(edit self, change: Change, now: Moment) {
     }
     :count_shelf(count) =>
       @journal.add(now, :shelf_counted(count.pieces, @books.count_shelf(count)))
+    :add_round_time(time) => @timetable.add(time)
+    :remove_round_time(time) => @timetable.remove(time)
+    :set_margin(hours) => @timetable.set_margin(hours)
   }
 }
 

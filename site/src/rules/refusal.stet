@@ -15,3 +15,7 @@ pub type Refusal =
   | name_taken
   | empty_full_load
   | count_too_large
+  | round_time_taken
+  | too_many_round_times
+  | no_such_round_time
+  | margin_out_of_range

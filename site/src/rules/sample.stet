@@ -32,6 +32,7 @@ pub fn hospital_at(now: Moment) -> Hospital {
     make(edit hospital, :add_ward(habit.label, habit.guess), opened)
   }
 
+  for hour in [7, 15] { make(edit hospital, :add_round_time(hour * 60), opened) }
   for _ in 0..14 { make(edit hospital, :add_cart, opened) }
   make(edit hospital, :put_into_service(Counts(680, 1000)), opened)
   for hours in 0..=hours_of_history { work(edit hospital, opened + 1h * hours) }

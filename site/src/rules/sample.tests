@@ -27,3 +27,7 @@ test "the crew copes with whatever a person has done to the sample" (changes: Li
     work(edit hospital, hour(hours * 5))
   }
 }
+
+test "a fresh sample has rounds at 7:00 and 15:00" {
+  expect hospital_at(hour(0)).timetable.times == [420, 900]
+}
