@@ -8,6 +8,7 @@ import ./commands
 import ./desk
 import ./forms/forms { OpenPopup }
 import ./panels/history { History }
+import ./panels/job { Job }
 import ./panels/losses { Losses }
 import ./panels/needs { Needs }
 import ./panels/overview { Overview }
@@ -64,6 +65,7 @@ view Page() {
       <tabs.Panel id="screens" class="screen">
         match screens.current {
           :board => <Overview/>
+          :round => <Job/>
           :needs => <Needs/>
           :losses => <Losses/>
           :stock => <Stock/>

@@ -41,6 +41,7 @@ pub var is_sample = @opens_sample.value
 pub live shown = if @is_sample { @sample_slot.value.hospital } else { @own_slot.value }
 pub live now = if @is_sample { @sample_slot.value.now } else { @clock }
 pub live plan = dispatch.plan(@shown)
+pub live cover = @shown.timetable.cover(@now)
 pub live can_undo = @history.can_undo()
 pub live can_redo = @history.can_redo()
 pub live is_unreadable = not @is_sample and @own_slot.is_unreadable

@@ -18,6 +18,8 @@ pub type Popup =
   | write_off
   | count_shelf(Counts)
   | full_load
+  | add_round_time
+  | margin
   | backups
   | shortcuts
 

@@ -2,6 +2,7 @@
 
 pub table Screen | label: Str {
   board          | "Board"
+  round          | "Round"
   needs          | "Carts needed"
   losses         | "Losses"
   stock          | "Stock"

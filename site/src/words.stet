@@ -1,4 +1,5 @@
 // How the page puts things.
+import locale
 import ./rules/outlook { Outlook }
 import ./rules/refusal { Refusal }
 import ./rules/timetable { max_margin, max_times }
@@ -17,6 +18,11 @@ pub fn span(time: Duration) -> Text {
   }
 
   "{max(minutes, 0)}m"
+}
+
+// As in "Tue 7:00 AM".
+pub fn day_and_time(at: Moment) -> Text {
+  "{locale.moment_date(at, :short_weekday)} {locale.moment_time(at)}"
 }
 
 pub fn whole(number: F64) -> Int { number.round().to_int() else panic("estimates are finite") }

@@ -7,6 +7,7 @@ import ../popup { Popup }
 import ./backup { BackupDialog }
 import ./handover { HandoverForm }
 import ./shelf { FullLoadForm, NewLinenForm, ShelfCountForm, WriteOffForm }
+import ./times { MarginForm, RoundTimeForm }
 import ./ward { WardCountForm, WardDetails, WardForm }
 
 pub view OpenPopup() {
@@ -25,6 +26,8 @@ view DialogFor(current: Popup) {
     :write_off => <WriteOffForm/>
     :count_shelf(expected) => <ShelfCountForm expected={expected}/>
     :full_load => <FullLoadForm/>
+    :add_round_time => <RoundTimeForm/>
+    :margin => <MarginForm/>
     :backups => <BackupDialog/>
     :shortcuts => <ShortcutsDialog/>
   }

@@ -1,8 +1,8 @@
 // What to do on the board, and the sample's clock.
 import icons { Icon }
-import locale
 import ../desk
 import ../popup
+import ../words
 
 // This is a little longer than a card takes to glide.
 const time_per_hour = 900ms
@@ -36,7 +36,7 @@ view SampleClock() {
   <div class="row">
     <p class="clock">
       <small class="muted">"Sample time "</small>
-      <b>"{locale.moment_date(desk.now, :short_weekday)} {locale.moment_time(desk.now)}"</b>
+      <b>{words.day_and_time(desk.now)}</b>
     </p>
     <button class="end small" on.click={@is_playing = not @is_playing}>
       if @is_playing {
