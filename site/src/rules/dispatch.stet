@@ -103,17 +103,21 @@ pub fn plan(hospital: Hospital) -> Plan {
   }
 
   var ranking = hospital.open_wards().map(ward => forecast(hospital, ward))
-  ranking.sort_by(ranked => ranked.shortage?.at.micros() else Int.max_value())
+  ranking.sort_by(ranked => (ranked.shortage?.at.micros() else Int.max_value(), ranked.ward))
   Plan { advice: advise(hospital, ranking), ranking }
 }
 
 fn advise(hospital: Hospital, ranking: [Outlook]) -> Advice {
   neediest = ranking.first() else return :no_wards
-  item = neediest.shortage?.item else :sheets
+  delivery_to(hospital, neediest.ward, neediest.shortage?.item else :sheets)
+}
+
+// Chooses and packs a cart for a ward that lacks `item`.
+pub fn delivery_to(hospital: Hospital, ward: WardId, item: Item) -> Advice {
   cart = best_cart(hospital, item) else return :no_clean_cart
   load = packed_load(hospital, cart)
   if load.get(item) == 0 { return :no_linen(item) }
-  :deliver(Delivery { ward: neediest.ward, cart, load })
+  :deliver(Delivery { ward, cart, load })
 }
 
 // The best cart can be packed with the most of what the ward is short of. Among equals it's the

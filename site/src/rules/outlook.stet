@@ -1,6 +1,6 @@
 // What lies ahead for one ward.
 import ./hospital { Hospital }
-import ./linen { Item }
+import ./linen { Counts, Item }
 import ./places { WardId }
 import ./supply { Supply }
 import ./usage { Usage }
@@ -78,6 +78,16 @@ pub fn Outlook.supply(self, item: Item) -> read Supply {
     :sheets => @sheets
     :towels => @towels
   }
+}
+
+// What would lie ahead if `load` were delivered now, and the ward's use stayed as it is.
+pub fn Outlook.after_delivery(self, now: Moment, load: Counts) -> Outlook {
+  @with_supplies(@sheets.after_delivery(now, load.sheets), @towels.after_delivery(now, load.towels))
+}
+
+fn Outlook.with_supplies(self, take sheets: Supply, take towels: Supply) -> Outlook {
+  shortage = first_shortage(sheets, towels)
+  Outlook { ward: @ward, name: @name, use: @use, sheets, towels, shortage }
 }
 
 pub type Urgency = out | urgent | soon | stocked

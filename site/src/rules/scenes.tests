@@ -48,3 +48,31 @@ pub fn sheets_missing(hospital: Hospital) -> List<Int> {
     place => hospital.books.ledger.tally(place).missing(:sheets)
   )
 }
+
+// The carts are empty in the store, rounds are at 7:00 and 15:00, and there are no wards.
+pub fn stocked_hospital(opened: Int, shelf: Counts = Counts(500, 500), carts: Int = 6) -> Hospital {
+  var hospital = Hospital()
+  hospital.apply(:put_into_service(shelf), hour(opened))
+  for _ in 0..carts { hospital.apply(:add_cart, hour(opened)) }
+  for time in [7 * 60, 15 * 60] { hospital.apply(:add_round_time(time), hour(opened)) }
+  hospital
+}
+
+// This is the hour of the ticket's cases, whose cover time is 24 hours later.
+pub const monday_at_15 = 6
+
+// Alder, Birch and Cedar have just been counted, and have 24, 2 and 6 hours left.
+pub fn three_wards(shelf: Counts = Counts(500, 500), carts: Int = 6) -> Hospital {
+  var hospital = stocked_hospital(0, shelf: shelf, carts: carts)
+  wards = [
+    ("Alder", Counts(24, 24), Counts(24, 24)),
+    ("Birch", Counts(24, 120), Counts(20, 10)),
+    ("Cedar", Counts(96, 48), Counts(24, 48)),
+  ]
+  for index, (name, guess, clean) in wards {
+    hospital.apply(:add_ward(name, guess), hour(0))
+    hospital.apply(:count_ward(index + 1, clean), hour(monday_at_15))
+  }
+
+  hospital
+}

@@ -1,7 +1,7 @@
 // An estimate of the clean linen on a ward. Between counts, it falls at the ward's daily rate.
 import ./books { CartNumber }
 import ./hospital { Hospital }
-import ./linen { Item }
+import ./linen { Item, Pieces }
 import ./places { WardId }
 import ./steps { steps_on }
 import ./usage { day, days_between }
@@ -9,12 +9,13 @@ import ./usage { day, days_between }
 pub data Level { at: Moment, pieces: F64 }
 
 // One item's level over time, as the corners of a line. The last is where it's expected to end up.
-pub type Supply { pub readonly levels: List<Level>, pub readonly per_day: F64 }
+// `last_step` is the level after the ward's latest handover or count.
+pub type Supply { pub readonly levels: List<Level>, pub readonly per_day: F64, last_step: Level }
   where levels.size > 0
 
 pub fn estimate(hospital: Hospital, ward: WardId, item: Item, per_day: F64) -> Supply {
-  opened = hospital.wards[ward].opened
-  var supply = Supply { levels: [Level { at: opened, pieces: 0.0 }], per_day }
+  start = Level { at: hospital.wards[ward].opened, pieces: 0.0 }
+  var supply = Supply { levels: [start], per_day, last_step: start }
 
   // This is the linen that a count has shown to be off the carts.
   var reserve = 0.0
@@ -48,6 +49,7 @@ pub fn estimate(hospital: Hospital, ward: WardId, item: Item, per_day: F64) -> S
     supply.levels.push(Level { at, pieces })
   }
 
+  supply.last_step = supply.latest()
   if supply.runs_out() is some(at) and supply.latest().pieces > 0.0 {
     supply.levels.push(Level { at, pieces: 0.0 })
   }
@@ -93,4 +95,19 @@ pub fn Supply.runs_out(self) -> Moment? {
 
   seconds = @latest().pieces / @per_day * day.float_seconds()
   @latest().at + try Duration.from_float_seconds(seconds.round())
+}
+
+// What a handover at `at` would start from.
+fn Supply.held_at(self, at: Moment) -> F64 { @left_of(@last_step, at) }
+
+// The line from `at` on, if a cart came then with `load`.
+pub fn Supply.after_delivery(self, at: Moment, load: Pieces) -> Supply {
+  @restarted(at, @held_at(at) + F64(load))
+}
+
+fn Supply.restarted(self, at: Moment, pieces: F64) -> Supply {
+  // A ward that had none, and still has none, has been out since it ran out.
+  since = if pieces == 0.0 and @runs_out() is some(end) { min(end, at) } else { at }
+  level = Level { at: since, pieces }
+  Supply { levels: [level], per_day: @per_day, last_step: level }
 }
