@@ -80,9 +80,17 @@ pub fn Outlook.supply(self, item: Item) -> read Supply {
   }
 }
 
+pub fn Outlook.lasts(self, until: Moment) -> Bool { not (@shortage is some(first) and first.at < until) }
+
 // What would lie ahead if `load` were delivered now, and the ward's use stayed as it is.
 pub fn Outlook.after_delivery(self, now: Moment, load: Counts) -> Outlook {
   @with_supplies(@sheets.after_delivery(now, load.sheets), @towels.after_delivery(now, load.towels))
+}
+
+// The same, if carts were collected with their shares. Those that stay came with `staying`.
+pub fn Outlook.after_collection(self, now: Moment, staying: Counts) -> Outlook {
+  sheets = @sheets.after_collection(now, staying.sheets)
+  @with_supplies(sheets, @towels.after_collection(now, staying.towels))
 }
 
 fn Outlook.with_supplies(self, take sheets: Supply, take towels: Supply) -> Outlook {

@@ -1,8 +1,8 @@
 // The whole job of one round, so that every ward lasts until the cover time.
-import ./books { Count }
+import ./books { CartNumber, Count }
 import ./dispatch { Delivery }
 import ./hospital { Handover, Hospital }
-import ./linen { Counts }
+import ./linen { Counts, Item }
 import ./outlook { Outlook, Shortage }
 import ./places { WardId }
 
@@ -11,7 +11,9 @@ pub type Cause = no_linen | no_clean_cart
 // A ward that won't last, even once the deliveries are made.
 pub data Short { key ward: WardId, shortage: Shortage, cause: Cause }
 
-pub data Round { deliveries: List<Delivery>, short: List<Short> }
+pub data Collection { ward: WardId, key cart: CartNumber }
+
+pub data Round { deliveries: List<Delivery>, collections: List<Collection>, short: List<Short> }
 
 // `ranking` is the board's, and `until` is the cover time. The rates of use stay as they are in the
 // ranking, so no ward's history is read again.
@@ -35,7 +37,12 @@ pub fn plan_round(hospital: Hospital, ranking: [Outlook], now: Moment, until: Mo
     Short { ward: lack.ward, shortage: lack.shortage, cause }
   })
 
-  Round { deliveries, short }
+  collections = ranking.flat_map(ranked => {
+    planned = load_for(ranked.ward, deliveries)
+    collectable(hospital, supplied(ranked, deliveries, now), planned, now, until)
+  })
+
+  Round { deliveries, collections, short }
 }
 
 fn send(edit hospital: Hospital, delivery: Delivery, now: Moment) {
@@ -71,4 +78,45 @@ fn supplied(outlook: Outlook, deliveries: [Delivery], now: Moment) -> Outlook {
 fn load_for(ward: WardId, deliveries: [Delivery]) -> Counts {
   own = deliveries.filter(delivery => delivery.ward == ward)
   Counts(own.sum(delivery => delivery.load.sheets), own.sum(delivery => delivery.load.towels))
+}
+
+// The carts that one ward can spare. Its `outlook` has the `planned` load in it already.
+fn collectable(
+  hospital: Hospital,
+  outlook: Outlook,
+  planned: Counts,
+  now: Moment,
+  until: Moment,
+) -> List<Collection> {
+  carts = hospital.carts_at(:ward(outlook.ward))
+  var left = outlook, spare = List<Collection>()
+  for index, cart in carts {
+    newer = load_of(hospital, carts[index + 1..]).plus(planned)
+    if not can_spare(left, hospital.books.carts[cart].load, newer, now, until) { break }
+    left = outlook.after_collection(now, newer)
+    spare.push(Collection { ward: outlook.ward, cart })
+  }
+
+  spare
+}
+
+fn load_of(hospital: Hospital, carts: [CartNumber]) -> Counts {
+  loads = carts.map(number => hospital.books.carts[number].load)
+  Counts(loads.sum(load => load.sheets), loads.sum(load => load.towels))
+}
+
+// This is for a ward's oldest cart, which came with `load`.
+fn can_spare(outlook: Outlook, load: Counts, newer: Counts, now: Moment, until: Moment) -> Bool {
+  after = outlook.after_collection(now, newer)
+  var is_used_up = false
+  for item in Item.all {
+    if outlook.use.get(item) == 0.0 { continue }
+    share = outlook.supply(item).share_at(now, newer.get(item))
+    if share > 0.0 and after.supply(item).runs_out() is some(at) and at < until { return false }
+    if share < 1.0 and load.get(item) > 0 { is_used_up = true }
+  }
+
+  // A collection restarts the forecast from now. After a count that's dated in the future, that
+  // shortens it even if no linen leaves.
+  is_used_up and (after.lasts(until) or not outlook.lasts(until))
 }

@@ -1,9 +1,10 @@
 import ./linen { Counts }
-import ./scenes { hour, monday_at_15, move, stocked_hospital, three_wards }
+import ./scenes { hour, monday_at_15, move, only_alder, stocked_hospital, three_wards }
 
 const alder = 1
 const birch = 2
 const cedar = 3
+const tuesday_at_7 = monday_at_15 + 16
 const full = Counts(40, 60)
 
 fn round_of(hospital: Hospital, now: Int = monday_at_15, hours: Int = 24) -> Round {
@@ -13,6 +14,8 @@ fn round_of(hospital: Hospital, now: Int = monday_at_15, hours: Int = 24) -> Rou
 fn stops(round: Round) -> List<(Int, WardId)> { round.deliveries.map(it => (it.cart, it.ward)) }
 
 fn loads(round: Round) -> List<Counts> { round.deliveries.map(it => it.load) }
+
+fn collected(round: Round) -> List<Int> { round.collections.map(it => it.cart) }
 
 fn short(ward: WardId, hours: Int, item: linen.Item, cause: Cause) -> Short {
   Short { ward, shortage: Shortage { at: hour(monday_at_15 + hours), item }, cause }
@@ -73,4 +76,86 @@ test "a ward that uses nothing gets one cart if it has no linen, and a removed w
   for name in ["Alder", "Birch"] { hospital.apply(:add_ward(name, Counts {}), hour(0)) }
   hospital.apply(:close_ward(alder), hour(0))
   expect stops(round_of(hospital)) == [(1, birch)]
+}
+
+test "a cart is collected once its share of an item is under one piece" {
+  var hospital = only_alder(monday_at_15 - 32)
+  expect stops(round_of(hospital)) == [(2, alder)] and collected(round_of(hospital)) == []
+  move(edit hospital, monday_at_15, 2, :ward(alder))
+
+  // Its last sheet is begun seven hours on.
+  expect collected(round_of(hospital, now: monday_at_15 + 7)) == []
+  later = hour(monday_at_15 + 7) + 1s
+  ranking = dispatch.plan(hospital).ranking
+  expect collected(plan_round(hospital, ranking, later, later + 24h)) == [1]
+
+  morning = round_of(hospital, now: tuesday_at_7, hours: 16)
+  expect stops(morning) == [] and morning.collections == [Collection { ward: alder, cart: 1 }]
+}
+
+fn counted_at(clean: Counts, carts: Int) -> Round {
+  var hospital = only_alder(monday_at_15 - 8, carts: carts)
+  hospital.apply(:count_ward(alder, clean), hour(monday_at_15))
+  round_of(hospital)
+}
+
+test "a used-up cart stays while its ward needs what else is on it" {
+  out_now = [short(alder, 0, :sheets, :no_clean_cart)]
+  (needed, empty) = (counted_at(Counts(0, 30), 1), counted_at(Counts(0, 0), 1))
+  expect collected(needed) == [] and needed.short == out_now
+  expect collected(empty) == [1] and empty.short == out_now
+
+  replaced = counted_at(Counts(0, 30), 2)
+  expect stops(replaced) == [(2, alder)] and collected(replaced) == [1] and replaced.short == []
+}
+
+test "a cart's share can go if what stays lasts to the cover time, and not if it's an hour less" {
+  var hospital = only_alder(monday_at_15)
+  move(edit hospital, monday_at_15, 2, :ward(alder), counted: Counts(40, 24))
+  hospital.apply(:count_ward(alder, Counts(40, 50)), hour(monday_at_15))
+  expect collected(round_of(hospital)) == [1] and collected(round_of(hospital, hours: 25)) == []
+}
+
+test "a ward's reserve isn't part of a cart's share" {
+  var hospital = only_alder(monday_at_15 - 24)
+  hospital.apply(:count_ward(alder, Counts(100, 100)), hour(monday_at_15 - 24))
+  expect stops(round_of(hospital)) == [] and collected(round_of(hospital)) == []
+  morning = round_of(hospital, now: tuesday_at_7, hours: 16)
+  expect stops(morning) == [] and collected(morning) == [1]
+}
+
+test "a ward's carts are tried oldest first, up to the first that stays" {
+  var hospital = only_alder(0)
+  for cart in [3, 2] { move(edit hospital, 4 - cart, cart, :ward(alder)) }
+  hospital.apply(:count_ward(alder, Counts(40, 180)), hour(monday_at_15))
+  expect collected(round_of(hospital)) == [1, 3]
+
+  // Cart 2 has no sheets left, but cart 1 brought none and is still full of towels.
+  hospital = only_alder(0, load: Counts(0, 60))
+  for cart in [2, 3] { move(edit hospital, cart, cart, :ward(alder)) }
+  hospital.apply(:count_ward(alder, Counts(40, 180)), hour(monday_at_15))
+  expect collected(round_of(hospital)) == []
+}
+
+test "an item that a ward doesn't use neither sends a cart back nor keeps it there" {
+  (clean, carts) = each((Counts(0, 30), 0), (Counts(30, 0), 1))
+  var hospital = only_alder(0, carts: 1)
+  hospital.apply(:edit_ward(alder, "Alder", Counts(0, 24)), hour(0))
+  hospital.apply(:count_ward(alder, clean), hour(monday_at_15))
+  expect round_of(hospital).collections.size == carts
+}
+
+test "collections follow the board's ranking, and not what the deliveries leave" {
+  var hospital = three_wards()
+  for ward in [cedar, birch] { move(edit hospital, monday_at_15, ward, :ward(ward)) }
+  hospital.apply(:count_ward(cedar, Counts {}), hour(monday_at_15))
+  hospital.apply(:count_ward(birch, Counts {}), hour(monday_at_15 + 1))
+  expect collected(round_of(hospital, now: monday_at_15 + 1, hours: 12)) == [cedar, birch]
+}
+
+test "no collection leaves a ward short unlisted, even after a count that's dated in the future" {
+  var hospital = only_alder(0)
+  move(edit hospital, 1, 2, :ward(alder))
+  hospital.apply(:count_ward(alder, Counts(10, 10)), hour(100))
+  expect round_of(hospital) == Round { deliveries: [], collections: [], short: [] }
 }

@@ -9,13 +9,18 @@ import ./usage { day, days_between }
 pub data Level { at: Moment, pieces: F64 }
 
 // One item's level over time, as the corners of a line. The last is where it's expected to end up.
-// `last_step` is the level after the ward's latest handover or count.
-pub type Supply { pub readonly levels: List<Level>, pub readonly per_day: F64, last_step: Level }
-  where levels.size > 0
+// `last_step` is the level after the ward's latest handover or count, and `reserve` is from then
+// too.
+pub type Supply {
+  pub readonly levels: List<Level>,
+  pub readonly per_day: F64,
+  last_step: Level,
+  reserve: F64,
+} where levels.size > 0
 
 pub fn estimate(hospital: Hospital, ward: WardId, item: Item, per_day: F64) -> Supply {
   start = Level { at: hospital.wards[ward].opened, pieces: 0.0 }
-  var supply = Supply { levels: [start], per_day, last_step: start }
+  var supply = Supply { levels: [start], per_day, last_step: start, reserve: 0.0 }
 
   // This is the linen that a count has shown to be off the carts.
   var reserve = 0.0
@@ -50,6 +55,7 @@ pub fn estimate(hospital: Hospital, ward: WardId, item: Item, per_day: F64) -> S
   }
 
   supply.last_step = supply.latest()
+  supply.reserve = reserve
   if supply.runs_out() is some(at) and supply.latest().pieces > 0.0 {
     supply.levels.push(Level { at, pieces: 0.0 })
   }
@@ -100,6 +106,19 @@ pub fn Supply.runs_out(self) -> Moment? {
 // What a handover at `at` would start from.
 fn Supply.held_at(self, at: Moment) -> F64 { @left_of(@last_step, at) }
 
+fn Supply.reserve_at(self, at: Moment) -> F64 { min(@reserve, @held_at(at)) }
+
+// What the ward has beyond its reserve and what its `newer` carts came with. It's rounded, so that
+// a float's last digit can't turn nothing into something, or one piece into less.
+pub fn Supply.share_at(self, at: Moment, newer: Pieces) -> F64 {
+  (max(0.0, @held_at(at) - @reserve_at(at) - F64(newer)) * 1e6).round() / 1e6
+}
+
+// The line from `at` on, if older carts left then with their shares.
+pub fn Supply.after_collection(self, at: Moment, newer: Pieces) -> Supply {
+  @restarted(at, min(@held_at(at), @reserve_at(at) + F64(newer)))
+}
+
 // The line from `at` on, if a cart came then with `load`.
 pub fn Supply.after_delivery(self, at: Moment, load: Pieces) -> Supply {
   @restarted(at, @held_at(at) + F64(load))
@@ -109,5 +128,5 @@ fn Supply.restarted(self, at: Moment, pieces: F64) -> Supply {
   // A ward that had none, and still has none, has been out since it ran out.
   since = if pieces == 0.0 and @runs_out() is some(end) { min(end, at) } else { at }
   level = Level { at: since, pieces }
-  Supply { levels: [level], per_day: @per_day, last_step: level }
+  Supply { levels: [level], per_day: @per_day, last_step: level, reserve: @reserve_at(at) }
 }
