@@ -78,6 +78,7 @@ test "a backup from before rounds has the same books and forecasts, and no round
     (1, some(Shortage { at: hour(11) + 49m + 5s, item: :sheets })),
   ]
   expect hospital.timetable.times.is_empty() and hospital.timetable.margin_hours == 8
+  expect hospital.journal.needs_count(1) and not hospital.journal.needs_count(2)
 }
 
 test "a backup is turned down if its round times or its margin break their rules" {

@@ -2,7 +2,7 @@
 import json { Json }
 import ./books { CartNumber }
 import ./ledger { Difference, Shortfalls }
-import ./linen { Counts }
+import ./linen { Counts, Item }
 import ./places { Place, WardId }
 
 // A browser gives a page about 5 MB, so older entries are dropped. The ledger keeps their totals.
@@ -33,8 +33,9 @@ pub type Event =
 
 pub data Entry { at: Moment, event: Event }
 
-// The oldest entry comes first.
-pub type Journal { pub readonly entries: List<Entry> = [] }
+// The oldest entry comes first. `uncounted` has the wards that the dropped entries left in need of a
+// count.
+pub type Journal { pub readonly entries: List<Entry> = [], uncounted: Set<WardId> = Set() }
 pub Journal is Json
 
 pub fn Journal.new() -> Journal { Journal {} }
@@ -44,8 +45,30 @@ pub fn Journal.add(edit self, at: Moment, event: Event) {
   spec dropped = if old @entries.size < 3000 { 0 } else { 1 }
   claim @entries == (old @entries)[dropped..] + [Entry { at, event }]
 
-  if @entries.size >= max_entries { _ = @entries.remove(0) }
+  if @entries.size >= max_entries {
+    oldest = @entries.remove(0).event
+    if oldest.ward_used_up() is some(ward) { @uncounted.add(ward) }
+    if oldest is :ward_counted(ward, _) { _ = @uncounted.swap_remove(ward) }
+  }
+
   @entries.push(Entry { at, event })
+}
+
+// The ward that a cart came back from with none unused of an item that it brought.
+fn Event.ward_used_up(self) -> WardId? {
+  :moved(move) = self else return none
+  :ward(ward) = move.from else return none
+  is_used_up = Item.all.any(item => move.expected.get(item) > 0 and move.unused.get(item) == 0)
+  if is_used_up { ward } else { none }
+}
+
+// A used-up cart can't show how much more its ward needed, so the ward should be counted.
+pub fn Journal.needs_count(self, ward: WardId) -> Bool {
+  latest = @entries.last_where(entry => {
+    entry.event.ward_used_up() == ward or (entry.event is :ward_counted(id, _) and id == ward)
+  })
+
+  if latest is some(entry) { entry.event is :moved(_) } else { @uncounted.has(ward) }
 }
 
 // An earlier version of the page saved a cart's shortfalls nowhere but here.

@@ -13,7 +13,12 @@ pub data Short { key ward: WardId, shortage: Shortage, cause: Cause }
 
 pub data Collection { ward: WardId, key cart: CartNumber }
 
-pub data Round { deliveries: List<Delivery>, collections: List<Collection>, short: List<Short> }
+pub data Round {
+  deliveries: List<Delivery>,
+  collections: List<Collection>,
+  counts: List<WardId>,
+  short: List<Short>,
+}
 
 // `ranking` is the board's, and `until` is the cover time. The rates of use stay as they are in the
 // ranking, so no ward's history is read again.
@@ -42,7 +47,8 @@ pub fn plan_round(hospital: Hospital, ranking: [Outlook], now: Moment, until: Mo
     collectable(hospital, supplied(ranked, deliveries, now), planned, now, until)
   })
 
-  Round { deliveries, collections, short }
+  counts = ranking.map(ranked => ranked.ward).filter(ward => hospital.journal.needs_count(ward))
+  Round { deliveries, collections, counts, short }
 }
 
 fn send(edit hospital: Hospital, delivery: Delivery, now: Moment) {

@@ -1,3 +1,5 @@
+import json
+import ./journal
 import ./linen { Counts }
 import ./scenes { hour, monday_at_15, move, only_alder, stocked_hospital, three_wards }
 
@@ -157,5 +159,61 @@ test "no collection leaves a ward short unlisted, even after a count that's date
   var hospital = only_alder(0)
   move(edit hospital, 1, 2, :ward(alder))
   hospital.apply(:count_ward(alder, Counts(10, 10)), hour(100))
-  expect round_of(hospital) == Round { deliveries: [], collections: [], short: [] }
+  expect round_of(hospital) == Round { deliveries: [], collections: [], counts: [], short: [] }
+}
+
+fn collected_on_tuesday(unused: Counts) -> Hospital {
+  var hospital = only_alder(monday_at_15 - 32)
+  move(edit hospital, monday_at_15, 2, :ward(alder))
+  move(edit hospital, tuesday_at_7, 1, :pickup, unused: unused)
+  hospital
+}
+
+test "a ward is listed for a count from when a cart comes back used up until it's counted" {
+  expect round_of(collected_on_tuesday(Counts(1, 12)), now: tuesday_at_7).counts == []
+  var hospital = collected_on_tuesday(each(Counts(0, 12), Counts(12, 0)))
+  expect round_of(hospital, now: tuesday_at_7).counts == [alder]
+
+  hospital.apply(:count_ward(alder, Counts(5, 60)), hour(tuesday_at_7))
+  round = round_of(hospital, now: tuesday_at_7, hours: 16)
+  expect round.counts == [] and stops(round) == [(3, alder)]
+}
+
+test "no count is listed for an item that a cart didn't bring" {
+  var hospital = only_alder(0, load: Counts(0, 60))
+  move(edit hospital, 1, 1, :pickup, counted: Counts(0, 60), unused: Counts(0, 1))
+  expect round_of(hospital).counts == []
+}
+
+test "counts follow the board's ranking, and only the ward's own count or its removal ends one" {
+  var hospital = three_wards()
+  for ward in [cedar, alder, birch] {
+    move(edit hospital, monday_at_15, ward, :ward(ward))
+    move(edit hospital, monday_at_15 + 1, ward, :pickup)
+  }
+
+  now = monday_at_15 + 1
+  move(edit hospital, now, 4, :ward(birch))
+  move(edit hospital, now, 4, :pickup, unused: full)
+  expect round_of(hospital, now: now).counts == [birch, cedar, alder]
+
+  hospital.apply(:count_ward(cedar, Counts {}), hour(now))
+  hospital.apply(:close_ward(alder), hour(now))
+  expect round_of(hospital, now: now).counts == [birch]
+}
+
+fn fill_journal(edit hospital: Hospital) {
+  for _ in 0..journal.max_entries { hospital.apply(:put_into_service(Counts {}), hour(30)) }
+}
+
+test "a full journal forgets neither a used-up cart nor the count that followed it" {
+  var hospital = collected_on_tuesday(Counts(0, 12))
+  fill_journal(edit hospital)
+  hospital = json.decode<Hospital>(json.encode(hospital))
+  expect round_of(hospital, now: 30).counts == [alder]
+
+  hospital.apply(:count_ward(alder, full), hour(30))
+  expect round_of(hospital, now: 30).counts == []
+  fill_journal(edit hospital)
+  expect round_of(hospital, now: 30).counts == []
 }
