@@ -8,6 +8,7 @@ import ./rules/dispatch { Delivery }
 import ./rules/hospital { Change, Hospital }
 import ./rules/outlook { Outlook }
 import ./rules/places { Place }
+import ./rules/round { plan_round }
 import ./rules/sample
 
 // The sample has a clock of its own, so its wards don't all run out between two visits.
@@ -42,6 +43,7 @@ pub live shown = if @is_sample { @sample_slot.value.hospital } else { @own_slot.
 pub live now = if @is_sample { @sample_slot.value.now } else { @clock }
 pub live plan = dispatch.plan(@shown)
 pub live cover = @shown.timetable.cover(@now)
+pub live round = @cover.map(cover => plan_round(@shown, @plan.ranking, @now, cover.until))
 pub live can_undo = @history.can_undo()
 pub live can_redo = @history.can_redo()
 pub live is_unreadable = not @is_sample and @own_slot.is_unreadable

@@ -9,7 +9,7 @@ import ./words
 
 // A count keeps its cart or the shelf as it was at the start, since another tab may change it.
 pub type Popup =
-  | handover(number: CartNumber, cart: Cart, to: Place)
+  | handover(number: CartNumber, cart: Cart, to: Place, load: Counts?)
   | ward(WardId)
   | add_ward
   | edit_ward(WardId)
@@ -26,7 +26,7 @@ pub type Popup =
 pub var current: Popup? = none
 
 pub live why_outdated: Text? = match @current {
-  some(:handover(number, cart, _)) if desk.shown.books.carts.get(number) != cart =>
+  some(:handover(number, cart, _, _)) if desk.shown.books.carts.get(number) != cart =>
     "That cart has already been moved."
   some(:count_shelf(shelf)) if desk.shown.books.shelf != shelf =>
     "The shelf has changed meanwhile, so count it again."
@@ -60,11 +60,11 @@ pub fn add_cart() {
   make(:add_cart, "Cart {desk.shown.books.next_number} is in the clean store.")
 }
 
-// Asks for a cart's count, or says why it can't go there.
-pub fn hand_over(number: CartNumber, to: Place) {
+// Asks for a cart's count, or says why it can't go there. A planned `load` is filled in.
+pub fn hand_over(number: CartNumber, to: Place, load: Counts? = none) {
   cart = desk.shown.books.carts.get(number) else return
   if cart.place.leads_to(to) {
-    open(:handover(number, cart, to))
+    open(:handover(number, cart, to, load))
   } else if cart.place != to {
     toasts.show(words.explain(:out_of_turn(cart.place, to)), kind: :warning)
   }

@@ -42,3 +42,13 @@ pub fn enter(tab: BrowserTab, title: Str, sheets: Int, towels: Int) {
 pub fn open_ward(tab: BrowserTab, name: Str) { tab.click(css(".ranking button", showing: name)) }
 
 pub fn rows(tab: BrowserTab) -> List<Text> { tab.texts(css("tbody tr:has(td + td)")) }
+
+// The clock is then just at `hours`, so that a ward which just lasts isn't a moment off.
+pub fn open_hospital_at(hospital: Hospital, hours: Int) -> BrowserTab {
+  tab = open_blank_tab()
+  tab.store(:local, "opens-sample", "false")
+  wait(1h * hours)
+  tab.visit("/")
+  tab.store(:unsent, "hospital", json.encode(hospital))
+  tab
+}

@@ -25,10 +25,15 @@ table wording_from(place: Place) -> Wording {
   :washing => :put_away
 }
 
-pub view HandoverForm(number: CartNumber, cart: Cart, destination: Place) {
+pub view HandoverForm(number: CartNumber, cart: Cart, destination: Place, planned: Counts?) {
   var to = destination
-  var counted =
-    Draft(if cart.place is :store { dispatch.packed_load(desk.shown, number) } else { cart.load })
+  var counted = Draft(
+    if cart.place is :store {
+      planned else dispatch.packed_load(desk.shown, number)
+    } else {
+      cart.load
+    }
+  )
 
   // The ward's use is learned from this, so it has to be counted and isn't filled in.
   var unused = if cart.place is :ward(_) { Draft {} } else { Draft(Counts {}) }

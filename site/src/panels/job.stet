@@ -1,12 +1,113 @@
 // The Round screen, which lists the whole job.
+import icons { Icon }
 import ../desk
+import ../popup
+import ../rules/places { WardId }
+import ../rules/round { Round, Short }
+import ../words
 import ./times { CoverTimes, Times }
 
 pub view Job() {
   <div class="job">
-    if desk.cover is some(cover) {
-      <div class="stack"><CoverTimes cover={cover}/></div>
+    if desk.cover is some(cover) and desk.round is some(round) {
+      <div class="stack">
+        <CoverTimes cover={cover}/>
+        if round.is_empty() {
+          <p class="alert success">
+            "There’s nothing to do. Every ward lasts until the cover time."
+          </p>
+        } else {
+          <Lists round={round}/>
+        }
+      </div>
     }
     <Times/>
   </div>
+}
+
+fn name_of(ward: WardId) -> Text { desk.shown.name_of(:ward(ward)) }
+
+view Lists(round: Round) {
+  <Lines
+    title="Deliver"
+    size={round.deliveries.size}
+    hint="In this order."
+    empty="Nothing to deliver."
+  >
+    for next in round.deliveries key next.cart {
+      <Line on.click={popup.hand_over(next.cart, :ward(next.ward), load: next.load)}>
+        <b>"Cart {next.cart} to {name_of(next.ward)}"</b>
+        <small>" {next.load.in_words()}"</small>
+      </Line>
+    }
+  </Lines>
+  <Lines
+    title="Collect"
+    size={round.collections.size}
+    hint="Once the deliveries are made."
+    empty="Nothing to collect."
+  >
+    for spare in round.collections {
+      <Line on.click={popup.hand_over(spare.cart, :pickup)}>
+        <b>"Cart {spare.cart} from {name_of(spare.ward)}"</b>
+      </Line>
+    }
+  </Lines>
+  <Lines
+    title="Count"
+    size={round.counts.size}
+    hint="A cart came back used up, so the ward may have needed more."
+    empty="Nothing to count."
+  >
+    for ward in round.counts {
+      <Line on.click={popup.open(:count_ward(ward))}><b>{name_of(ward)}</b></Line>
+    }
+  </Lines>
+  <Lines
+    title="Short"
+    size={round.short.size}
+    hint="These won’t last, even after the deliveries."
+    empty="No ward is short."
+  >
+    for short in round.short {
+      <li class="short" data-urgency="urgent">
+        <b>{name_of(short.ward)}</b><span>" {explain(short)}"</span>
+      </li>
+    }
+  </Lines>
+}
+
+view Lines(title: Str, size: Int, hint: Str, empty: Str, children: view()) {
+  <section class="panel" aria-label="{title} list">
+    <header>
+      <h2>{title}</h2>
+      <p class="muted">
+        {if size == 0 { empty } else { hint }}
+      </p>
+    </header>
+    if size > 0 { <ol class="lines">children()</ol> }
+  </section>
+}
+
+view Line(on.click, children: view()) {
+  <li>
+    <button class="line plain" on.click={on.click()}>
+      <span>children()</span>
+      <Icon name={icons.chevron_right}/>
+    </button>
+  </li>
+}
+
+fn explain(short: Short) -> Text {
+  (at, item) = (short.shortage.at, short.shortage.item)
+  when = if at <= desk.now {
+    "Out of {item.name} now"
+  } else {
+    "{item.label} run out {words.day_and_time(at)}"
+  }
+
+  match short.cause {
+    :no_linen => "{when}, and the store has no {item.name} left."
+    :no_clean_cart => "{when}, and there’s no clean cart left."
+  }
 }

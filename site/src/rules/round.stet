@@ -20,6 +20,10 @@ pub data Round {
   short: List<Short>,
 }
 
+pub fn Round.is_empty(self) -> Bool {
+  @deliveries.is_empty() and @collections.is_empty() and @counts.is_empty() and @short.is_empty()
+}
+
 // `ranking` is the board's, and `until` is the cover time. The rates of use stay as they are in the
 // ranking, so no ward's history is read again.
 pub fn plan_round(hospital: Hospital, ranking: [Outlook], now: Moment, until: Moment) -> Round {
