@@ -3,6 +3,7 @@ import ../board/board { Board }
 import ./balance { Balance }
 import ./findings { Findings }
 import ./guide { Guide }
+import ./job_summary { JobSummary }
 import ./ranking { Ranking }
 
 pub view Overview() {
@@ -10,6 +11,7 @@ pub view Overview() {
     <Board/>
     <div class="panels">
       <Guide/>
+      <JobSummary/>
       <Ranking/>
       <Findings/>
       <Balance/>

@@ -1,0 +1,31 @@
+// The round in brief, for the board.
+import icons { Icon }
+import ../desk
+import ../screens
+import ../words
+
+pub view JobSummary() {
+  <section class="panel summary">
+    <header>
+      <h2>"The round"</h2>
+      <button on.click={screens.show(:round)}>
+        if desk.round is none { "Set a round time" } else { "Open the round" }
+        <Icon name={icons.chevron_right}/>
+      </button>
+    </header>
+    if desk.cover is some(cover) and desk.round is some(round) {
+      <dl>
+        <div><dt>"Deliver"</dt><dd>"{round.deliveries.size}"</dd></div>
+        <div><dt>"Collect"</dt><dd>"{round.collections.size}"</dd></div>
+        <div><dt>"Count"</dt><dd>"{round.counts.size}"</dd></div>
+        <div><dt>"Short"</dt><dd>"{round.short.size}"</dd></div>
+      </dl>
+      if not round.short.is_empty() {
+        <p class="alert warning">
+          "{round.short.size.with_noun("ward", "wards")} won’t last until "
+          "{words.day_and_time(cover.until)}, even after the round."
+        </p>
+      }
+    }
+  </section>
+}
