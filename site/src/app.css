@@ -14,6 +14,7 @@ h1 img { width: 1.75rem }
 @media (max-width: 40rem) {
   .app { padding-inline: 0.5rem }
   .top { column-gap: 0 }
+  .screens { justify-content: space-between; column-gap: 0.5rem }
   .top :global(.toolbar) { gap: 0 }
   h1 { width: 6.4rem; gap: 0.35rem; font-size: 0.9rem; line-height: 1; white-space: normal }
 }

@@ -20,17 +20,17 @@ h2 { font: 600 0.8em var(--font-sans); letter-spacing: 0.1em; text-transform: up
 button { margin-top: 0.3em }
 
 strong {
-  display: -webkit-box;
-  -webkit-box-orient: vertical;
-  -webkit-line-clamp: 2;
   flex: none;
-  overflow: hidden;
   overflow-wrap: anywhere;
-  font: 700 4cqw / 1.15 var(--font-heading);
+  text-wrap: balance;
+  font: 700 max(4cqw * var(--scale, 1), 9px) / 1.15 var(--font-heading);
 }
 
 @container (max-width: 30rem) {
   .hub { gap: 0.2em; padding: 0.3em }
-  strong { -webkit-line-clamp: 1; max-width: 90% }
+  strong { max-width: 90%; line-height: 1.05 }
   button { min-height: 0; height: 2.6em }
+
+  /* A warning needs the heading's room. */
+  .hub:has(.warning) h2 { display: none }
 }

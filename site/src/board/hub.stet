@@ -2,16 +2,27 @@
 import ../desk
 import ../popup
 import ../words
+import ./track { shorten }
+
+// A longer name couldn't be read at the size that it would need.
+const most_letters = 64
 
 pub view Hub() {
   <section class="hub" aria-label="Next delivery">
     if desk.plan.ranking.first() is some(first) {
       <h2>"Next delivery"</h2>
-      <strong>{first.name}</strong>
+      <Name name={shorten(first.name, most_letters)}/>
       <p class="reason">{words.shortage(first, desk.now)}</p>
     }
     <NextStep/>
   </section>
+}
+
+// A long name wraps, and is drawn smaller so that it takes up about the same area.
+view Name(name: Str) {
+  scale = (13.0 / F64(max(13, name.char_count()))).sqrt()
+
+  <strong style.--scale="{scale}">{name}</strong>
 }
 
 view NextStep() {

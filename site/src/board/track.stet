@@ -97,7 +97,7 @@ view Label(id: Int, arc: Arc, rise: F64, size: F64, text: Str) {
 }
 
 // The end is kept, since wards' names often differ only there.
-fn shorten(text: Str, letters: Int) -> Text {
+pub fn shorten(text: Str, letters: Int) -> Text {
   if text.char_count() <= letters { return text }
   kept = letters / 3
   ending = text[text.first_chars(text.char_count() - kept).size..]

@@ -8,7 +8,7 @@ pub view JobSummary() {
   <section class="panel summary">
     <header>
       <h2>"The round"</h2>
-      <button on.click={screens.show(:round)}>
+      <button on.click={open_round()}>
         if desk.round is none { "Set a round time" } else { "Open the round" }
         <Icon name={icons.chevron_right}/>
       </button>
@@ -28,4 +28,10 @@ pub view JobSummary() {
       }
     }
   </section>
+}
+
+// On a phone this panel is below the ring, so the round would open past its first lines.
+fn open_round() {
+  screens.show(:round)
+  Window.scroll("html", 0, 0)
 }

@@ -1,4 +1,4 @@
-import test_tabs { css, wait }
+import test_tabs { css, open_tab, wait }
 import ../rules/linen { Counts }
 import ../rules/scenes { hour, monday_at_15, move, only_alder, three_wards }
 import ../visits { busy_hospital, open_hospital, open_hospital_at }
@@ -41,4 +41,12 @@ test "with no round time, the board leads to where one is set" {
   expect tab.count(css(".summary dd")) == 0
   tab.click("Set a round time")
   expect tab.is_visible("Add a time")
+}
+
+test "on a phone, the round opens at its top, and every screen's tab is in sight" {
+  tab = open_tab("/")
+  tab.resize(390, 500)
+  tab.click("Open the round")
+  expect tab.bounding_box(css(".cover")).y > 0.0
+  expect not tab.overflows_horizontally(css(".screens"))
 }
