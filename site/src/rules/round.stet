@@ -5,6 +5,7 @@ import ./hospital { Handover, Hospital }
 import ./linen { Counts, Item }
 import ./outlook { Outlook, Shortage }
 import ./places { WardId }
+import ./steps { carts_on }
 
 pub type Cause = no_linen | no_clean_cart
 
@@ -98,7 +99,7 @@ fn collectable(
   now: Moment,
   until: Moment,
 ) -> List<Collection> {
-  carts = hospital.carts_at(:ward(outlook.ward))
+  carts = carts_on(hospital, outlook.ward)
   var left = outlook, spare = List<Collection>()
   for index, cart in carts {
     newer = load_of(hospital, carts[index + 1..]).plus(planned)

@@ -139,6 +139,17 @@ test "a ward's carts are tried oldest first, up to the first that stays" {
   expect collected(round_of(hospital)) == []
 }
 
+test "of two carts that came at the same time, the one that was entered first is older" {
+  var hospital = stocked_hospital(0)
+  hospital.apply(:add_ward("Alder", Counts(24, 24)), hour(0))
+  move(edit hospital, 0, 6, :ward(alder), counted: Counts(10, 0))
+  hospital.apply(:count_ward(alder, Counts {}), hour(0))
+  expect stops(round_of(hospital, now: 0)) == [(1, alder)]
+  expect collected(round_of(hospital, now: 0)) == [6]
+  move(edit hospital, 0, 1, :ward(alder))
+  expect collected(round_of(hospital, now: 0)) == [6]
+}
+
 test "an item that a ward doesn't use neither sends a cart back nor keeps it there" {
   (clean, carts) = each((Counts(0, 30), 0), (Counts(30, 0), 1))
   var hospital = only_alder(0, carts: 1)

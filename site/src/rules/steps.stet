@@ -42,3 +42,16 @@ pub fn steps_on(hospital: Hospital, ward: WardId) -> List<(Moment, Step)> {
 
   steps.reversed()
 }
+
+// The carts on a ward, oldest first. This goes by the journal's order, since several can have the
+// same time.
+pub fn carts_on(hospital: Hospital, ward: WardId) -> List<CartNumber> {
+  hospital.carts_at(:ward(ward))
+    .map(cart => (latest_move(hospital, cart) else -1, cart))
+    .sorted_by(((position, _)) => position)
+    .map(((_, cart)) => cart)
+}
+
+fn latest_move(hospital: Hospital, cart: CartNumber) -> Int? {
+  hospital.journal.entries.find_last_where(entry => entry.event is :moved(move) and move.cart == cart)
+}
