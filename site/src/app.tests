@@ -3,7 +3,7 @@ import test_tabs { css, open_tab, role }
 import ./rules/hospital { Hospital }
 import ./rules/linen { Counts }
 import ./rules/places { Place }
-import ./rules/scenes { hour, move }
+import ./rules/scenes { hour, move, three_wards }
 import ./visits { busy_hospital, card, open_hospital, sums }
 
 with test_tabs
@@ -78,6 +78,22 @@ test "a large hospital with a full journal is saved, and still takes a delivery"
   expect tab.name_of(card(1)) == "Cart 1, Ward 1, 40 sheets and 60 towels"
 }
 
+test "a round sends all of 100 clean carts round a large hospital with a full journal" {
+  set_time_limit(120s)
+  var hospital = large_hospital()
+  for _ in 0..80 { hospital.apply(:add_cart, hour(0)) }
+  for ward in 1..=20 {
+    hospital.apply(:edit_ward(ward, "Ward {ward}", Counts(4000, 0)), hour(0))
+  }
+
+  hospital.apply(:put_into_service(Counts(4000, 6000)), hour(0))
+  hospital.apply(:add_round_time(7 * 60), hour(0))
+  tab = open_hospital(hospital)
+  expect tab.texts(css(".summary dd")) == ["100", "0", "20", "20"]
+  tab.click("Round")
+  expect tab.count(css(".lines li")) == 140
+}
+
 test "nothing that's done at random stops the page, or unbalances its sums" {
   set_time_limit(120s)
   tab = open_hospital(busy_hospital())
@@ -94,4 +110,13 @@ test "a hospital that was saved before carts kept their shortfalls still opens" 
   tab.store(:unsent, "hospital", older_hospital)
   tab.reload()
   expect sums(tab) == ["160", "40", "200", "300", "0", "300"]
+}
+
+test "nothing that's done at random from the Round screen stops the page" {
+  set_time_limit(120s)
+  tab = open_hospital(three_wards(carts: 3))
+  tab.click("Round")
+  tab.run_random_steps(40)
+  tab.reload()
+  expect tab.is_visible("Round")
 }
