@@ -17,7 +17,12 @@ pub view OpenPopup() {
 
 view DialogFor(current: Popup) {
   match current {
-    :handover(number, cart, to, load) => <HandoverForm number={number} cart={cart} destination={to} planned={load}/>
+    :handover(number, cart, to, load) => <HandoverForm
+      number={number}
+      cart={cart}
+      destination={to}
+      planned={load}
+    />
     :ward(id) => if desk.outlook_at(:ward(id)) is some(outlook) { <WardDetails outlook={outlook}/> }
     :add_ward => <WardForm id={none}/>
     :edit_ward(id) => <WardForm id={id}/>

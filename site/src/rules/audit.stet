@@ -165,8 +165,8 @@ spec fn is_explained(books: Books, cart: Cart, count: Count, item: Item) -> Bool
   extra <= books.ledger.missing.get(item) + count.accepted.get(item)
 }
 
-// A change adds one entry, unless it's to a ward's details, the full load or the timetable, and keeps the others
-// that there's room for.
+// A change adds one entry, unless it's to a ward's details, the full load or the timetable, and
+// keeps the others that there's room for.
 pub spec fn keeps_history(before: [Entry], after: [Entry], change: Change) -> Bool {
   if is_setting(change) { return after == before }
   dropped = if before.size < 3000 { 0 } else { 1 }

@@ -54,6 +54,16 @@ pub fn plan(hospital: Hospital) -> Plan {
     }
   }
 
+  // In a tie for first place, the ward that was added first has it.
+  claim every other in result.ranking {
+    result.ranking[0].shortage?.at != other.shortage?.at or result.ranking[0].ward <= other.ward
+  }
+
+  // A round chooses its carts by `delivery_to` as well.
+  claim if result.ranking.first() is some(first) {
+    result.advice == delivery_to(hospital, first.ward, lacked(first))
+  }
+
   // The next delivery is for the ward that's expected to run out first.
   claim if result.advice is :deliver(next) {
     result.ranking.first() is some(first)

@@ -33,8 +33,8 @@ pub type Event =
 
 pub data Entry { at: Moment, event: Event }
 
-// The oldest entry comes first. `uncounted` has the wards that the dropped entries left in need of a
-// count.
+// The oldest entry comes first. `uncounted` has the wards that the dropped entries left in need of
+// a count.
 pub type Journal { pub readonly entries: List<Entry> = [], uncounted: Set<WardId> = Set() }
 pub Journal is Json
 
@@ -44,6 +44,13 @@ pub fn Journal.add(edit self, at: Moment, event: Event) {
   // Only the oldest entry is ever dropped, and only from a journal that has 3,000.
   spec dropped = if old @entries.size < 3000 { 0 } else { 1 }
   claim @entries == (old @entries)[dropped..] + [Entry { at, event }]
+
+  // Only a used-up cart and a count change whether a ward needs one, however full the journal is.
+  claim every ward: WardId {
+    @needs_count(ward)
+      == (event.ward_used_up() == ward
+        or (old @needs_count(ward) and not (event is :ward_counted(id, _) and id == ward)))
+  }
 
   if @entries.size >= max_entries {
     oldest = @entries.remove(0).event

@@ -80,7 +80,9 @@ pub fn Outlook.supply(self, item: Item) -> read Supply {
   }
 }
 
-pub fn Outlook.lasts(self, until: Moment) -> Bool { not (@shortage is some(first) and first.at < until) }
+pub fn Outlook.lasts(self, until: Moment) -> Bool {
+  not (@shortage is some(first) and first.at < until)
+}
 
 // What would lie ahead if `load` were delivered now, and the ward's use stayed as it is.
 pub fn Outlook.after_delivery(self, now: Moment, load: Counts) -> Outlook {

@@ -53,5 +53,7 @@ pub fn carts_on(hospital: Hospital, ward: WardId) -> List<CartNumber> {
 }
 
 fn latest_move(hospital: Hospital, cart: CartNumber) -> Int? {
-  hospital.journal.entries.find_last_where(entry => entry.event is :moved(move) and move.cart == cart)
+  hospital.journal.entries.find_last_where(
+    entry => entry.event is :moved(move) and move.cart == cart
+  )
 }
