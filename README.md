@@ -1,6 +1,6 @@
 # Linen Cart Loop
 
-A circular board of hospital linen carts. Carts go from the clean store to a ward, then to soiled pickup, washing and back. From the counts at each handover, the page works out which ward runs out first, which cart should go there, how many carts each ward needs, and where linen goes missing.
+A circular board of hospital linen carts. Carts go from the clean store to a ward, then to soiled pickup, washing and back. From the counts at each handover, the page works out which ward runs out first, which cart should go there, what each round has to do, how many carts each ward needs, and where linen goes missing.
 
 It's written in Stet, whose pages are experimental. It has no server, and has only been tried in Chromium.
 
@@ -33,7 +33,7 @@ Collect and Count follow the board's ranking.
 
 ## The rules, and what's proved
 
-These are proved of the code in site/src/rules, for every call that returns. The page makes each change by `Hospital.apply`, and gets its ranking from `dispatch.plan`.
+These are proved of the code in site/src/rules, for every call that returns. The page makes each change by `Hospital.apply`, gets its ranking from `dispatch.plan`, and its round from `plan_round`.
 
 1. **A soiled cart never reaches a ward without passing through washing** (hygiene.stet, hospital.stet).
    - A cart counts as soiled once it has been on a ward. After any run of changes, until it has been in washing, it has either not moved or is at soiled pickup.
@@ -46,22 +46,32 @@ These are proved of the code in site/src/rules, for every call that returns. The
    - Every open ward is ranked once, by its own forecast, and none is forecast to run out before the one that's suggested.
    - A forecast goes by the first item to run out of those that the ward uses, or by the last if it uses neither. Each handover and each count on a ward reaches the journal once, as it was given, and stays there until 3,000 later entries push it out. *Working out each item's use, and when it runs out, from that journal is only tested.*
    - The suggested cart is the best in the clean store by the rule below, and is packed as near to a full load as the linen there allows. There's always a suggestion if there's a ward, a clean cart and some of each item on the shelf, or if a clean cart already has some of what the ward lacks.
+4. **At today's rates of use, a round leaves every open ward lasting until the cover time, or lists it as short** (round.stet).
+   - Every ranked ward lasts with the listed deliveries or is short, and none is short that would last. No ward is said to lack a clean cart while one is left.
+   - A ward that lasts still does once a listed cart has gone, with all its older ones. That's checked for each cart as it's planned, and one that fails isn't listed.
+   - *These go by the round's own estimate of what a delivery or a collection leaves. That it matches really making them is only tested.*
+5. **A round sends only clean carts, each once, and never more linen than the store has** (round.stet).
+6. **A round's first delivery is the board's suggestion,** whenever the board suggests one and its ward doesn't last (round.stet).
 
 It's also proved that:
 
 - No ward is taken to use less than a quarter of its guess (usage.stet), so its forecast never leaves out an item that it's guessed to use.
 - A refused change alters nothing, and no change to the carts or the linen, count on a ward or removal of one is refused without a reason that audit.stet lists. Wards' names, and refusing to add or edit a ward, are only tested.
 - Guesses and the full load are kept as they were given, and adding, unloading or retiring a cart does just that to just that cart.
+- There are at most 12 round times, in order and with no repeat, and the margin is 0 to 24 hours. A change to them is accepted just when it's allowed, does just what was asked, and adds nothing to the journal. No other change touches them.
+- Only a used-up cart or a count changes whether a ward needs a count, however full the journal is (journal.stet). *Telling that a cart was used up is only tested.*
 - A ward stays until it's removed. Its record is kept after that, and no cart is left on it.
 
 Three claims in app.stet cover the whole page, and rest on Stet's experimental model of pages: only seven named functions of desk.stet save anything, the one that erases or restores a hospital is only called after the person has said yes, and so is the one that undoes a step, if that step is marked as their delivery. *Marking the right steps is only tested.*
 
-**Checked at run time:** each time that a saved hospital or a backup is read, its books have to balance, and its carts can't be on a removed ward. A backup is also turned down if it has a number so large that the page's sums could overflow.
+**Checked at run time:** each time that a saved hospital or a backup is read, its books have to balance, its carts can't be on a removed ward, and its round times and margin have to keep their rules. A backup is also turned down if it has a number so large that the page's sums could overflow.
 
 **Only tested:**
 
 - Each ward's use and what it has left, by examples and against a plain model on long random runs (outlook.tests). The use is also compared with what a steady ward really gets through, with several carts, a spare, time with nothing or a wrong date (usage.tests).
 - That a steady ward with a true guess, served as suggested, has one or two carts, if it empties one every 8 to 60 hours (dispatch.tests).
+- The rest of a round: the order of its lists, its later carts and loads, that it sends no more than it needs to, which wards are passed over, and which carts are collected. These are tested by examples, and against a model that really makes each handover (round_model.tests).
+- The cover time, also in other time zones and when the clocks go forward.
 - Where the page says that the floor sets a use.
 - Working out the shortfalls of a cart that an earlier version saved (backups.tests).
 - Circuit times, cart numbers, the pieces that each place has handled, and which place loses most.
@@ -71,7 +81,7 @@ Undo and backups put back an earlier record, so they're outside rule 1, which is
 
 ## What was decided
 
-The brief leaves these open. The owner has since set the rules for a used-up item, time with none, the floor, the reserve and linen that's found on a cart.
+The brief leaves these open. The owner has since set the rules for a used-up item, time with none, the floor, the reserve, linen that's found on a cart, and rounds.
 
 - **Carts move one stage at a time,** so even an untouched cart is washed before it goes to another ward.
 - **The store has a shelf.** A cart that leaves the store is packed from it, so losses in the store only show when the shelf is counted. Recorded losses are what's missing plus what's written off as worn out.
@@ -90,6 +100,11 @@ The brief leaves these open. The owner has since set the rules for a used-up ite
 - **A ward runs out** when either item that it uses does, at a steady rate day and night. Of wards that are already out, the one that has been out longest comes first, and one that has never had linen has been out since it was added. In a tie, the ward that was added first comes first.
 - **A ward that uses none of an item** doesn't miss it, and goes by the other. One that uses neither comes last while it has any linen, and is out from when its last piece went.
 - **The suggested cart** is the one that can be packed with the most of what the ward lacks, then the fullest, and then the one that has waited longest.
+- **A round goes by one item at a time,** as the board does. So a ward that's passed over for want of sheets is sent no towels either, and is short of sheets.
+- **A ward's oldest cart** is the one whose delivery was entered first. A cart that brought nothing that its ward uses is never listed, and so keeps the newer ones off Collect until it's collected from the board.
+- **A round is planned from today's forecasts.** A real collection can change a ward's use, and any handover can push an old count out of a full journal, so the lists can change as they're worked through. A ward that needs a count stays listed, though its cart has dropped out of the journal.
+- **When the clocks change,** a round time that's skipped moves forward, one that's repeated is taken the first time, and the margin keeps its length. The sample's rounds go by its own clock.
+- **The ring's middle** draws a long name smaller, and shows it whole up to 64 characters. A longer one loses its middle there, and is whole on the Round screen.
 - **A ward's carts** are its loads a day times the days in its circuit, plus 20%, rounded up, and at least 2. A circuit runs from leaving the store to coming back, and is the median of the last 15, or 36 hours until one has been timed.
 - **A handover is timed when it's entered.** A collection that's dated after the ward's latest one is left out of its use, and a count on the ward sets what it has left, whatever the dates before it. The page doesn't warn of dates in the future, so after a clock that ran ahead is put right, a ward's forecast can be far too long until its next collection.
 - **The journal** keeps 3,000 entries so that it fits in a browser's storage, and the totals of losses are kept for good. A forecast forgets a count that has dropped out of it, but not a cart that's still on the ward.
@@ -98,7 +113,8 @@ The brief leaves these open. The owner has since set the rules for a used-up ite
 
 In site/src, rules/ has no vars or views. desk.stet holds the state, board/ draws the ring, forms/ has the dialogs, and panels/ has the screens. Run `stet accept` after changing a type that's saved.
 
-It uses Stet's look, data tables, dialogs, toasts, tabs, menus, tooltips, shortcuts, uploads, icons and undo. Two parts were left:
+It uses Stet's look, data tables, dialogs, toasts, tabs, menus, tooltips, shortcuts, uploads, icons and undo. Three parts were left:
 
 - extra/sortable's board, which puts rows in order in lists, while these cards lie round a ring and only move once they're counted. The ring uses its `dragging` helper.
+- extra/data_table, on the Round screen, whose lines are buttons in the round's own order, with no columns to sort or compare.
 - widgets/relative_time, which follows the real clock, while the sample has its own.
