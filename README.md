@@ -31,6 +31,21 @@ Collect and Count follow the board's ranking.
 
 **Why the counts matter.** A used-up cart can't show how much more its ward needed. The page adds a tenth at most, so a ward that got much busier still seems to have linen that it has used. It then seems to last, is sent too little, and goes on looking quieter than it is. A count replaces that estimate with what's really there, and a count of 0 also keeps the time with none out of the ward's use.
 
+## Repairs
+
+Under Stock, every cart has a **Repair** button. The cart leaves the ring with its load, which is still in the loop, and Stock shows how long it has been away. Until you press **Repaired,** it's never suggested, listed on a round, handed over, unloaded or retired, and the sample's crew leaves it alone. Both steps are in the journal, and are saved, backed up and undone like any change.
+
+| A cart that's taken from | Is counted first | Comes back to |
+|-|-|-|
+| The clean store | No | The clean store |
+| A ward | Yes, as for a collection, with the same effect on that ward | Soiled pickup |
+| Soiled pickup | No | Soiled pickup |
+| Washing | No | Washing |
+
+So a cart loses no ground by a repair, but **only one that left clean can go straight out again.** The workshop washes and counts nothing, so any other still has its washing and its counts to go through.
+
+A repaired cart keeps its number, its load and its shortfalls, and its wait starts again from its return. Carts needed and the board leave carts in repair out of those that you have, and say how many there are. A circuit with a repair in it isn't timed, and nor is any of its stages.
+
 ## The rules, and what's proved
 
 These are proved of the code in site/src/rules, for every call that returns. The page makes each change by `Hospital.apply`, gets its ranking from `dispatch.plan`, and its round from `plan_round`.
