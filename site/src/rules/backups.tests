@@ -4,6 +4,7 @@ import ./hospital { Change }
 import ./linen { Counts }
 import ./outlook { Shortage }
 import ./places { Place }
+import ./round { plan_round }
 import ./scenes { hour, move, sheets_missing, small_hospital }
 
 const digits = ascii_set("0123456789")
@@ -89,4 +90,28 @@ test "a backup is turned down if its round times or its margin break their rules
   }
 
   expect read(saved.replace(`"margin_hours":8`, `"margin_hours":25`)) is none
+}
+
+// The page wrote this before carts could be repaired, and gave the figures below. It has a cart at
+// every stage.
+const backup_before_repairs: Str = embed "backup_before_repairs.json"
+
+test "a backup from before repairs has the same books, forecasts and round" {
+  hospital = read(backup_before_repairs) else panic("it can't be read")
+  expect hospital.books.carts.values().map(cart => cart.place)
+    == [Place.washing, :ward(2), :pickup, :ward(1), :store, :store, :store]
+  expect hospital.books.in_loop() == Counts(496, 498) and sheets_missing(hospital) == [3, 0, 0, 0]
+
+  ranking = dispatch.plan(hospital).ranking
+  expect ranking.map(ranked => (ranked.ward, ranked.shortage)) == [
+    (2, some(Shortage { at: hour(20), item: :towels })),
+    (3, some(Shortage { at: hour(22) + 41m + 44s, item: :sheets })),
+    (1, some(Shortage { at: hour(53) + 32m + 44s, item: :sheets })),
+  ]
+
+  planned = plan_round(hospital, ranking, hour(22), hour(46))
+  expect planned.deliveries.map(it => (it.cart, it.ward)) == [(5, 2), (6, 3), (7, 3)]
+  expect planned.collections.map(it => it.cart) == [2] and planned.counts == [3]
+  expect planned.short.map(it => (it.ward, it.shortage.at))
+    == [(2, hour(34)), (3, hour(43) + 33m + 55s)]
 }
