@@ -80,5 +80,6 @@ pub fn move_on(number: CartNumber) {
     :ward(_) => hand_over(number, :pickup)
     :pickup => hand_over(number, :washing)
     :washing => hand_over(number, :store)
+    :repair(_) => toasts.show(words.explain(:in_repair), kind: :warning)
   }
 }

@@ -61,6 +61,9 @@ pub fn explain(refusal: Refusal) -> Text {
     :out_of_turn(:ward(_), _) => "A cart from a ward counts as soiled, so it goes to soiled pickup."
     :out_of_turn(:pickup, _) => "A soiled cart has to go through washing first."
     :out_of_turn(:washing, _) => "A washed cart is counted back into the clean store first."
+    :out_of_turn(:repair(_), _) | :in_repair => "That cart is in repair."
+    :not_in_repair => "That cart is already back in use."
+    :count_needed => "That cart is on a ward, so it has to be counted first."
     :no_such_cart => "That cart has been retired."
     :not_in_store => "That cart isn’t in the clean store."
     :not_enough_linen(short_by) => "The shelf is short by {short_by.in_words()}."

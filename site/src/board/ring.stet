@@ -53,6 +53,7 @@ fn queues_of(hospital: Hospital) -> List<Queue> {
       :store | :washing => 3
       :pickup => 2
       :ward(_) => (6 / wards.size).clamp(1, 3)
+      :repair(_) => panic("the workshop isn't on the ring")
     }
 
     Queue { place, carts: hospital.carts_at(place), fewest_columns }

@@ -16,13 +16,15 @@ table Wording | verb: Str  | done: Str {
   collect     | "Collect"  | "collected"
   wash        | "Wash"     | "is in the wash"
   put_away    | "Put away" | "is clean and in the store"
+  repair      | "Repair"   | "is in repair"
 }
 
-table wording_from(place: Place) -> Wording {
-  :store   => :deliver
-  :ward(_) => :collect
-  :pickup  => :wash
-  :washing => :put_away
+table wording_for(destination: Place) -> Wording {
+  :ward(_)   => :deliver
+  :pickup    => :collect
+  :washing   => :wash
+  :store     => :put_away
+  :repair(_) => :repair
 }
 
 pub view HandoverForm(number: CartNumber, cart: Cart, destination: Place, planned: Counts?) {
@@ -44,7 +46,7 @@ pub view HandoverForm(number: CartNumber, cart: Cart, destination: Place, planne
     :hand_over(Handover { cart: number, to: @to, count, unused: try @unused.counts() })
   }
 
-  wording = wording_from(cart.place)
+  wording = wording_for(destination)
 
   <ChangeForm
     title="{wording.verb} cart {number}"
@@ -60,12 +62,7 @@ pub view HandoverForm(number: CartNumber, cart: Cart, destination: Place, planne
       <Icon name={icons.arrow_right}/>
       <Destination to={edit @to}/>
     </div>
-    <CountFields
-      title="On the cart"
-      hint={hint(cart.place)}
-      draft={edit @counted}
-      has_focus={true}
-    />
+    <CountFields title="On the cart" hint={hint(wording)} draft={edit @counted} has_focus={true}/>
     if cart.place is :ward(_) {
       <CountFields title="Still unused" hint="What the ward didn’t need" draft={edit @unused}/>
     }
@@ -84,11 +81,11 @@ pub view HandoverForm(number: CartNumber, cart: Cart, destination: Place, planne
   </ChangeForm>
 }
 
-table hint(from: Place) -> Str {
-  :store   => "As it leaves the store"
-  :ward(_) => "Soiled and unused together"
-  :pickup  => "As the laundry takes it in"
-  :washing => "As it comes back clean"
+table hint(wording: Wording) -> Str {
+  :deliver            => "As it leaves the store"
+  :collect or :repair => "Soiled and unused together"
+  :wash               => "As the laundry takes it in"
+  :put_away           => "As it comes back clean"
 }
 
 view Destination(edit to: Place) {

@@ -38,6 +38,9 @@ fn describe(hospital: Hospital, event: Event) -> (Text, Counts?) {
     :cart_added(cart) => ("Cart {cart} added", none)
     :cart_unloaded(cart, load) => ("Cart {cart} unloaded", load)
     :cart_retired(cart, load) => ("Cart {cart} unloaded and retired", load)
+    :sent_for_repair(cart, from) =>
+      ("Cart {cart} sent for repair from {hospital.name_of(from)}", none)
+    :repaired(cart, to) => ("Cart {cart} repaired and returned to {hospital.name_of(to)}", none)
   }
 }
 

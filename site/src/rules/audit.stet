@@ -38,7 +38,7 @@ pub spec fn lost_at(place: Place, books: Books, change: Change, item: Item) -> I
 // What a cart has been short by since it left the store, less what has been found on it.
 spec fn shortfalls_of(hospital: Hospital, number: CartNumber) -> Shortfalls {
   cart = hospital.books.carts.get(number) else return Shortfalls {}
-  if cart.place is :store | :ward(_) { return Shortfalls {} }
+  if cart.place is :store | :ward(_) | :repair(:store) { return Shortfalls {} }
   cart.shortfalls else hospital.journal.shortfalls_of(number)
 }
 
@@ -113,7 +113,24 @@ pub spec fn cart_after(books: Books, change: Change, now: Moment, number: CartNu
 
   cart = books.carts.get(number) else return none
   if change == :retire_cart(number) { return none }
+  if change is :send_for_repair(named) | :return_from_repair(named) and named == number {
+    return Cart { ..cart, place: try across_repair(cart.place), since: now }
+  }
+
   if change == :unload_cart(number) { Cart { ..cart, load: Counts {} } } else { cart }
+}
+
+// Where a cart is once it has gone for repair without a count, or has come back.
+spec fn across_repair(place: Place) -> Place? {
+  match place {
+    :store => :repair(:store)
+    :repair(:store) => :store
+    :pickup => :repair(:pickup)
+    :repair(:pickup) => :pickup
+    :washing => :repair(:washing)
+    :repair(:washing) => :washing
+    :ward(_) => none
+  }
 }
 
 // This is none for a change that turns on a ward's name, whose rules are only tested.
@@ -127,6 +144,8 @@ pub spec fn is_allowed(hospital: Hospital, change: Change) -> Bool? {
     :count_ward(id, clean) => hospital.wards.get(id)?.is_closed == false and is_countable(clean)
     :add_cart => true
     :unload_cart(number) | :retire_cart(number) => books.carts.get(number)?.place is some(:store)
+    :send_for_repair(number) => books.carts.get(number)?.place is some(:store | :pickup | :washing)
+    :return_from_repair(number) => books.carts.get(number)?.place is some(:repair(_))
     :set_full_load(load) => is_countable(load) and load.sheets > 0 and load.towels > 0
     :put_into_service(pieces) => is_countable(pieces)
     :write_off(pieces) => is_countable(pieces)
@@ -151,6 +170,7 @@ spec fn is_sound(hospital: Hospital, handover: Handover) -> Bool {
     :ward(_) => handover.to is :pickup
     :pickup => handover.to is :washing
     :washing => handover.to is :store
+    :repair(_) => false
   }
 
   is_next_stop and every item: Item {
@@ -178,7 +198,7 @@ spec fn is_setting(change: Change) -> Bool {
     or change is :add_round_time(_) | :remove_round_time(_) | :set_margin(_)
 }
 
-// This covers the changes, and the parts of them, that the forecasts read.
+// This covers the changes, and the parts of them, that the forecasts and the timing read.
 pub spec fn is_recorded(latest: Entry?, books: Books, change: Change, now: Moment) -> Bool {
   match change {
     :count_ward(ward, clean) => latest == Entry { at: now, event: :ward_counted(ward, clean) }
@@ -189,6 +209,11 @@ pub spec fn is_recorded(latest: Entry?, books: Books, change: Change, now: Momen
         and (move.from, move.since, move.expected) == (cart.place, cart.since, cart.load)
         and (move.counted, move.unused) == (handover.count.pieces, handover.unused)
     }
+    :send_for_repair(number) => books.place_of(number) is some(from)
+      and latest == Entry { at: now, event: :sent_for_repair(number, from) }
+    :return_from_repair(number) => books.place_of(number) is some(from)
+      and across_repair(from) is some(to)
+      and latest == Entry { at: now, event: :repaired(number, to) }
     else => is_setting(change) or latest?.event is not some(:moved(_) | :ward_counted(_, _))
   }
 }

@@ -67,6 +67,16 @@ test "an older backup keeps its losses, and a later find cancels what's left of 
   expect sheets_missing(hospital) == [2, 6, -6, -1]
 }
 
+test "a repair doesn't make an older backup's cart forget its shortfalls" {
+  var hospital = read(older_backup) else panic("it can't be read")
+  for change in [Change.send_for_repair(1), :return_from_repair(1)] {
+    hospital.apply(change, hour(3))
+  }
+
+  move(edit hospital, 3, 1, :washing, counted: Counts(38, 60))
+  expect sheets_missing(hospital) == [2, 10, -6, 0]
+}
+
 // The page wrote this before it planned rounds, and gave the forecasts below. Cart 3 has come back
 // from Alder with no sheets unused, and Birch has been counted.
 const backup_before_rounds: Str = embed "backup_before_rounds.json"

@@ -2,7 +2,7 @@
 import json { Json }
 import ./ledger { Difference, Ledger, Shortfalls, Tally }
 import ./linen { Counts, Item }
-import ./places { Place }
+import ./places { Place, Reentry }
 import ./refusal { Refusal }
 
 pub type CartNumber = Int
@@ -17,7 +17,9 @@ pub data Cart is Json {
   shortfalls: Shortfalls? = none,
 }
 
-pub fn Cart.is_on_way_back(self) -> Bool { @place is :pickup | :washing }
+pub fn Cart.is_on_way_back(self) -> Bool {
+  @place is :pickup | :washing | :repair(:pickup | :washing)
+}
 
 // `shelf` is the clean linen in the store that isn't on a cart.
 pub type Books {
@@ -81,6 +83,29 @@ pub fn Books.retire(edit self, number: CartNumber) -> Counts {
   unloaded = @unload(number)
   _ = @carts.swap_remove(number)
   unloaded
+}
+
+// Returns the place that the cart left. It will come back there, and so skips no stage or count.
+pub fn Books.send_for_repair(edit self, number: CartNumber, now: Moment) -> Place {
+  cart = @carts.get(number) else fail Refusal.no_such_cart
+  back_to: Reentry = match cart.place {
+    :store => :store
+    :pickup => :pickup
+    :washing => :washing
+    :ward(_) => fail Refusal.count_needed
+    :repair(_) => fail Refusal.in_repair
+  }
+
+  @carts[number] = Cart { ..cart, place: :repair(back_to), since: now }
+  cart.place
+}
+
+// Returns the place where the cart rejoins the loop.
+pub fn Books.return_from_repair(edit self, number: CartNumber, now: Moment) -> Place {
+  cart = @carts.get(number) else fail Refusal.no_such_cart
+  :repair(back_to) = cart.place else fail Refusal.not_in_repair
+  @carts[number] = Cart { ..cart, place: back_to.place(), since: now }
+  back_to.place()
 }
 
 pub fn Books.put_into_service(edit self, pieces: Counts) {

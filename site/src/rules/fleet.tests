@@ -19,7 +19,7 @@ test "a ward goes by its own circuits once it has any, and by the hospital's unt
   move(edit hospital, 40, 1, :washing)
   move(edit hospital, 82, 1, :store)
   expect Stage.all.map(stage => timing.time_in(hospital.journal, stage) else 0s)
-    == [10h, 24h, 6h, 42h]
+    == [10h, 24h, 6h, 42h, 0s]
   expect recommend(hospital).needs.map(need => (need.circuit, need.carts)) == [(72h, 4), (72h, 8)]
 
   move(edit hospital, 82, 1, :ward(2))

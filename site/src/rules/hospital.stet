@@ -27,6 +27,8 @@ pub type Change =
   | add_cart
   | unload_cart(CartNumber)
   | retire_cart(CartNumber)
+  | send_for_repair(CartNumber)
+  | return_from_repair(CartNumber)
   | set_full_load(Counts)
   | put_into_service(Counts)
   | write_off(Counts)
@@ -45,6 +47,7 @@ fn Change.pieces(self) -> Counts {
     :add_ward(_, pieces) | :edit_ward(_, _, pieces) | :count_ward(_, pieces) => pieces
     :set_full_load(pieces) | :put_into_service(pieces) | :write_off(pieces) => pieces
     :close_ward(_) | :add_cart | :unload_cart(_) | :retire_cart(_) => Counts {}
+    :send_for_repair(_) | :return_from_repair(_) => Counts {}
     :add_round_time(_) | :remove_round_time(_) | :set_margin(_) => Counts {}
   }
 }
@@ -150,16 +153,19 @@ pub fn Hospital.apply(edit self, change: Change, now: Moment) {
       and audit.keeps_history(old @journal.entries, @journal.entries, change)
   }
 
-  // Nothing else moves a cart, and only a clean one is added, emptied or taken off the books.
+  // Nothing else but its own repair moves a cart, and only a clean one is added, emptied or taken
+  // off the books.
   claim if change is not :hand_over(_) {
     every number: CartNumber {
       @books.carts.get(number) == books.carts.get(number)
+        or (change is :send_for_repair(named) | :return_from_repair(named) and named == number)
         or (books.place_of(number) is none | some(:store)
           and @books.place_of(number) is none | some(:store))
     }
   }
 
-  // That cart is the one that was named, and unloading it doesn't retire it.
+  // That cart is the one that was named, unloading it doesn't retire it, and a repair changes
+  // only its place and its wait.
   claim if succeeds and change is not :hand_over(_) {
     every number: CartNumber {
       @books.carts.get(number) == audit.cart_after(books, change, now, number)
@@ -197,6 +203,10 @@ pub fn Hospital.apply(edit self, change: Change, now: Moment) {
     :add_cart => @journal.add(now, :cart_added(@books.add_cart(now)))
     :unload_cart(number) => @journal.add(now, :cart_unloaded(number, @books.unload(number)))
     :retire_cart(number) => @journal.add(now, :cart_retired(number, @books.retire(number)))
+    :send_for_repair(number) =>
+      @journal.add(now, :sent_for_repair(number, @books.send_for_repair(number, now)))
+    :return_from_repair(number) =>
+      @journal.add(now, :repaired(number, @books.return_from_repair(number, now)))
     :set_full_load(load) => {
       if not load.covers(Counts(1, 1)) { fail Refusal.empty_full_load }
       @full_load = load

@@ -30,6 +30,8 @@ pub type Event =
   | cart_added(CartNumber)
   | cart_unloaded(cart: CartNumber, load: Counts)
   | cart_retired(cart: CartNumber, load: Counts)
+  | sent_for_repair(cart: CartNumber, from: Place)
+  | repaired(cart: CartNumber, to: Place)
 
 pub data Entry { at: Moment, event: Event }
 

@@ -39,7 +39,7 @@ pub fn Shortfalls.after(self, place: Place, difference: Difference) -> Shortfall
       on_ward: @on_ward.beyond(difference.found.beyond(@at_pickup)),
       at_pickup: difference.lost,
     }
-    :washing | :store => none
+    :washing | :store | :repair(_) => none
   }
 }
 

@@ -167,6 +167,7 @@ fn move_a_cart(
     }
     :pickup => move(edit hospital, now, cart, :washing, counted: load)
     :washing => move(edit hospital, now, cart, :store, counted: load)
+    :repair(_) => hospital.apply(:return_from_repair(cart), hour(now))
   }
 }
 

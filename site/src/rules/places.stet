@@ -2,8 +2,19 @@
 import json { Json }
 
 pub type WardId = Int
-pub type Place = store | ward(WardId) | pickup | washing
+pub type Place = store | ward(WardId) | pickup | washing | repair(back_to: Reentry)
 pub Place is Json
+
+// Where a cart in repair will rejoin the loop. That's never on a ward.
+pub type Reentry = store | pickup | washing
+
+pub fn Reentry.place(self) -> Place {
+  match self {
+    :store => :store
+    :pickup => :pickup
+    :washing => :washing
+  }
+}
 
 // A kind of place. All the wards are one stage.
 pub table Stage | label: Str {
@@ -11,6 +22,7 @@ pub table Stage | label: Str {
   ward          | "On a ward"
   pickup        | "Soiled pickup"
   washing       | "Washing"
+  repair        | "In repair"
 }
 
 pub fn Place.stage(self) -> Stage {
@@ -19,15 +31,17 @@ pub fn Place.stage(self) -> Stage {
     :ward(_) => :ward
     :pickup => :pickup
     :washing => :washing
+    :repair(_) => :repair
   }
 }
 
-pub fn Stage.next(self) -> Stage {
+pub fn Stage.next(self) -> Stage? {
   match self {
     :store => :ward
     :ward => :pickup
     :pickup => :washing
     :washing => :store
+    :repair => none
   }
 }
 

@@ -6,6 +6,9 @@ pub type Refusal =
   | no_such_cart
   | out_of_turn(from: Place, to: Place)
   | not_in_store
+  | in_repair
+  | not_in_repair
+  | count_needed
   | not_enough_linen(short_by: Counts)
   | unknown_linen(Counts)
   | more_unused_than_counted
