@@ -1,10 +1,12 @@
 // The journal's entries in words, for a table or a spreadsheet.
 import csv
 import fields
+import ../rules/books { CartNumber }
 import ../rules/hospital { Hospital }
 import ../rules/journal { Event, Move }
 import ../rules/ledger { Difference }
 import ../rules/linen { Counts }
+import ../rules/places { Place }
 
 pub data Line { number: Int, at: Moment, what: Text, sheets: Int?, towels: Int?, note: Text }
 pub Line is fields.Fields
@@ -38,14 +40,18 @@ fn describe(hospital: Hospital, event: Event) -> (Text, Counts?) {
     :cart_added(cart) => ("Cart {cart} added", none)
     :cart_unloaded(cart, load) => ("Cart {cart} unloaded", load)
     :cart_retired(cart, load) => ("Cart {cart} unloaded and retired", load)
-    :sent_for_repair(cart, from) =>
-      ("Cart {cart} sent for repair from {hospital.name_of(from)}", none)
+    :sent_for_repair(cart, from) => (to_repair(hospital, cart, from), none)
     :repaired(cart, to) => ("Cart {cart} repaired and returned to {hospital.name_of(to)}", none)
   }
 }
 
 fn route(hospital: Hospital, move: Move) -> Text {
+  if move.to is :repair(_) { return to_repair(hospital, move.cart, move.from) }
   "Cart {move.cart}: {hospital.name_of(move.from)} → {hospital.name_of(move.to)}"
+}
+
+fn to_repair(hospital: Hospital, cart: CartNumber, from: Place) -> Text {
+  "Cart {cart} sent for repair from {hospital.name_of(from)}"
 }
 
 fn note_on(event: Event) -> Text {

@@ -167,7 +167,7 @@ spec fn is_sound(hospital: Hospital, handover: Handover) -> Bool {
   cart = hospital.books.carts.get(handover.cart) else return false
   is_next_stop = match cart.place {
     :store => handover.to is :ward(id) and hospital.wards.get(id)?.is_closed == false
-    :ward(_) => handover.to is :pickup
+    :ward(_) => handover.to is :pickup | :repair(:pickup)
     :pickup => handover.to is :washing
     :washing => handover.to is :store
     :repair(_) => false

@@ -86,6 +86,7 @@ pub fn Books.retire(edit self, number: CartNumber) -> Counts {
 }
 
 // Returns the place that the cart left. It will come back there, and so skips no stage or count.
+// One on a ward has to be counted, so it goes by `hand_over`.
 pub fn Books.send_for_repair(edit self, number: CartNumber, now: Moment) -> Place {
   cart = @carts.get(number) else fail Refusal.no_such_cart
   back_to: Reentry = match cart.place {

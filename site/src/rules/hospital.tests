@@ -171,10 +171,10 @@ test "each place's losses agree with a plain model, however carts and the shelf 
 ) {
   var dice = random.new(seed), hospital = small_hospital(), models = [Blame {}, Blame {}]
   hospital.apply(:put_into_service(Counts(5000, 5000)), hour(0))
-  for now in 0..60 {
+  for now in 0..80 {
     number = 1 + dice.below(3)
     cart = copy hospital.books.carts[number]
-    is_shelf = dice.below(8) == 0
+    (is_shelf, is_broken) = (dice.below(8) == 0, dice.below(6) == 0)
     expected = if is_shelf { copy hospital.books.shelf } else { cart.load }
     slip = Counts(dice.below(12), dice.below(12))
     count = Count { pieces: expected.plus(slip).beyond(Counts(6, 6)), accepted: slip }
@@ -184,8 +184,15 @@ test "each place's losses agree with a plain model, however carts and the shelf 
       move(edit hospital, now, number, :ward(1 + dice.below(2)))
       for edit model in models { model.blamed[number] = [] }
       continue
+    } else if cart.place is :repair(_) {
+      hospital.apply(:return_from_repair(number), hour(now))
+      continue
+    } else if is_broken and cart.place is not :ward(_) {
+      hospital.apply(:send_for_repair(number), hour(now))
+      continue
     } else {
-      to = [Place.pickup, :washing, :store][Int(cart.place.stage()) - 1]
+      next = [Place.pickup, :washing, :store][Int(cart.place.stage()) - 1]
+      to = if is_broken { Place.repair(:pickup) } else { next }
       hospital.apply(:hand_over(Handover { cart: number, to, count }), hour(now))
     }
 

@@ -2,6 +2,7 @@
 // through it an hour at a time. It shares no code with the forecasts, so keep the two apart.
 import random
 import ./linen { Counts }
+import ./places { Place }
 import ./scenes { hour, move, small_hospital }
 
 // `left` is none while the cart is still on the ward. `company` has the visits that outlasted it.
@@ -155,7 +156,10 @@ fn move_a_cart(
     :ward(ward) => {
       unused = some_of(load, edit dice)
       counted = unused.plus(some_of(load.beyond(unused), edit dice))
-      move(edit hospital, now, cart, :pickup, counted: counted, unused: unused)
+
+      // The diary doesn't tell a repair from a collection, since the ward can't.
+      to = if dice.below(4) == 0 { Place.repair(:pickup) } else { :pickup }
+      move(edit hospital, now, cart, to, counted: counted, unused: unused)
       edit diary = diaries[ward - 1]
       visit = diary.visits.find_last_where(it => it.cart == cart) else panic("it never came")
       diary.visits[visit] = Visit { ..diary.visits[visit], left: now, unused }

@@ -45,8 +45,11 @@ pub fn Stage.next(self) -> Stage? {
   }
 }
 
-// A cart only ever moves on by one stage.
-pub fn Place.leads_to(self, other: Place) -> Bool { @stage().next() == other.stage() }
+// A handover only ever moves a cart on by one stage. One that's collected from a ward can go to
+// soiled pickup by way of repair.
+pub fn Place.leads_to(self, other: Place) -> Bool {
+  @stage().next() == other.stage() or (self is :ward(_) and other is :repair(:pickup))
+}
 
 expect Place.store.leads_to(:ward(3)) and Place.washing.leads_to(:store)
 expect not Place.ward(1).leads_to(:ward(2)) and not Place.pickup.leads_to(:store)

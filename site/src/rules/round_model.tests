@@ -153,12 +153,21 @@ fn move_a_cart(
 ) {
   cart = 1 + dice.below(8)
   load = copy hospital.books.carts[cart].load
-  if copy hospital.books.carts[cart].place is :ward(ward) {
+  (place, is_broken) = (copy hospital.books.carts[cart].place, dice.below(6) == 0)
+  if place is :ward(ward) {
     unused = some_of(load, edit dice)
     if Item.all.any(item => unused.get(item) == 0 and load.get(item) > 0) { used_up.add(ward) }
-    for to in [Place.pickup, :washing, :store] {
+    stops: List<Place> = if is_broken { [:repair(:pickup)] } else { [:pickup, :washing, :store] }
+    for to in stops {
       move(edit hospital, now, cart, to, counted: load, unused: unused)
     }
+  } else if place is :repair(back_to) {
+    hospital.apply(:return_from_repair(cart), hour(now))
+    if back_to is :pickup {
+      for to in [Place.washing, :store] { move(edit hospital, now, cart, to, counted: load) }
+    }
+  } else if is_broken {
+    hospital.apply(:send_for_repair(cart), hour(now))
   } else {
     packed = some_of(load.plus(hospital.books.shelf).at_most(Counts(45, 65)), edit dice)
     move(edit hospital, now, cart, :ward(1 + dice.below(3)), counted: packed)
