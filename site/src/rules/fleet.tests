@@ -1,3 +1,4 @@
+import ./journal
 import ./places { Place, Stage }
 import ./scenes { hour, move, small_hospital }
 
@@ -64,4 +65,62 @@ test "a ward's loads go by whichever item fills more carts, and a removed ward n
 
   // 100 loads × 1.5 days × 1.2
   expect recommend(hospital).carts == 180
+}
+
+fn times_of(hospital: Hospital) -> List<Duration> {
+  timing.circuits(hospital.journal).map(circuit => circuit.time)
+}
+
+fn stages_of(hospital: Hospital) -> List<Duration?> {
+  [Stage.ward, :pickup, :washing].map(stage => timing.time_in(hospital.journal, stage))
+}
+
+test "a circuit with a repair in it isn't timed, nor are its stages, but those around it are" {
+  broken_at = each(Place.ward(1), :pickup, :washing)
+  var hospital = small_hospital()
+  go_round(edit hospital, 1, 0, 10)
+  before = stages_of(hospital)
+  move(edit hospital, 20, 1, :ward(1))
+  for step, to in [Place.pickup, :washing, :store] {
+    now = 100 + step * 100
+    if hospital.books.place_of(1) != broken_at {
+      move(edit hospital, now, 1, to)
+      continue
+    }
+
+    if broken_at is :ward(_) {
+      move(edit hospital, now, 1, :repair(:pickup))
+    } else {
+      hospital.apply(:send_for_repair(1), hour(now))
+    }
+
+    expect stages_of(hospital) == before
+    hospital.apply(:return_from_repair(1), hour(now + 50))
+    if broken_at is not :ward(_) { move(edit hospital, now + 60, 1, to) }
+  }
+
+  expect times_of(hospital) == [10h] and stages_of(hospital) == before
+  go_round(edit hospital, 1, 400, 30)
+  expect times_of(hospital) == [10h, 30h] and stages_of(hospital) == [0s, 0s, 20h]
+}
+
+test "a repair between two circuits spoils neither, and nor does another cart's" {
+  var hospital = small_hospital()
+  move(edit hospital, 0, 2, :ward(2))
+  go_round(edit hospital, 1, 0, 10)
+  hospital.apply(:send_for_repair(1), hour(10))
+  hospital.apply(:return_from_repair(1), hour(90))
+  for to in [Place.ward(1), :pickup, :washing] { move(edit hospital, 100, 1, to) }
+  move(edit hospital, 110, 2, :repair(:pickup))
+  move(edit hospital, 120, 1, :store)
+  expect times_of(hospital) == [10h, 20h]
+}
+
+test "a circuit is still untimed once the start of its repair has dropped out of the journal" {
+  var hospital = small_hospital()
+  for to in [Place.ward(1), :repair(:pickup)] { move(edit hospital, 0, 1, to) }
+  for _ in 0..journal.max_entries { hospital.apply(:count_ward(2, Counts {}), hour(1)) }
+  hospital.apply(:return_from_repair(1), hour(50))
+  for to in [Place.washing, :store] { move(edit hospital, 60, 1, to) }
+  expect times_of(hospital) == [] and stages_of(hospital) == [none, none, none]
 }

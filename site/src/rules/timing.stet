@@ -1,6 +1,6 @@
 // How long carts take to go round, as learned from the journal.
 import ./books { CartNumber }
-import ./journal { Journal }
+import ./journal { Journal, Move }
 import ./places { Stage, WardId }
 
 const sample_size = 15
@@ -8,14 +8,39 @@ const sample_size = 15
 // A circuit lasts from leaving the clean store to coming back to it.
 pub data Circuit { ward: WardId, time: Duration }
 
+// `circuit` tells a cart's circuits apart, by how many it had finished before.
+data Leg { at: Moment, move: Move, circuit: Int }
+
+// The journal's handovers, without those of a circuit that has a repair in it. A repair of a clean
+// cart falls between two circuits.
+fn timed_legs(journal: Journal) -> List<Leg> {
+  var legs = List<Leg>(), finished = Map<CartNumber, Int>(), broken = Set<(CartNumber, Int)>()
+  for entry in journal.entries {
+    match entry.event {
+      :moved(move) => {
+        circuit = finished.get(move.cart) else 0
+        legs.push(Leg { at: entry.at, move, circuit })
+        if move.to is :repair(_) { broken.add((move.cart, circuit)) }
+        if move.to is :store { finished[move.cart] = circuit + 1 }
+      }
+      :sent_for_repair(cart, place) | :repaired(cart, place) if place is not :store =>
+        broken.add((cart, finished.get(cart) else 0))
+      else => {}
+    }
+  }
+
+  if not broken.is_empty() { legs.retain(leg => not broken.has((leg.move.cart, leg.circuit))) }
+  legs
+}
+
 // The finished circuits, in the order that they ended.
 pub fn circuits(journal: Journal) -> List<Circuit> {
   var departures = Map<CartNumber, (WardId, Moment)>(), finished = List<Circuit>()
-  for entry in journal.entries {
-    :moved(move) = entry.event else continue
-    if move.to is :ward(ward) { departures[move.cart] = (ward, entry.at) }
+  for leg in timed_legs(journal) {
+    move = leg.move
+    if move.to is :ward(ward) { departures[move.cart] = (ward, leg.at) }
     if move.to is :store and departures.get(move.cart) is some((ward, left)) {
-      finished.push(Circuit { ward, time: entry.at - left })
+      finished.push(Circuit { ward, time: leg.at - left })
     }
   }
 
@@ -24,10 +49,8 @@ pub fn circuits(journal: Journal) -> List<Circuit> {
 
 pub fn time_in(journal: Journal, stage: Stage) -> Duration? {
   var times = List<Duration>()
-  for entry in journal.entries {
-    if entry.event is :moved(move) and move.from.stage() == stage {
-      times.push(entry.at - move.since)
-    }
+  for leg in timed_legs(journal) {
+    if leg.move.from.stage() == stage { times.push(leg.at - leg.move.since) }
   }
 
   typical(times)
