@@ -17,6 +17,7 @@ html, body { background: var(--paper) }
 [data-stage="ward"] { --fill: #6f6a8e; --wash: light-dark(#fffefb, #242220); --on-fill: white }
 [data-stage="pickup"] { --fill: #87603a; --wash: light-dark(#ebdfcd, #33281c); --on-fill: white }
 [data-stage="washing"] { --fill: #3a6db3; --wash: light-dark(#dbe7f6, #1b283b); --on-fill: white }
+[data-stage="repair"] { --fill: #6b6660; --wash: light-dark(#e8e5e0, #2a2826); --on-fill: white }
 
 [data-urgency="stocked"] { --fill: light-dark(#dce6d2, #2b3827); --on-fill: light-dark(#2c4a22, #c5e0b8); --mark: #6b9e58 }
 [data-urgency="soon"] { --fill: light-dark(#f6df9f, #4d3d12); --on-fill: light-dark(#5c4200, #f6df9f); --mark: #dba32a }

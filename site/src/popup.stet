@@ -60,6 +60,24 @@ pub fn add_cart() {
   make(:add_cart, "Cart {desk.shown.books.next_number} is in the clean store.")
 }
 
+// A cart on a ward is counted first.
+pub fn send_for_repair(number: CartNumber) {
+  desk.catch_up()
+  if desk.shown.books.place_of(number) is some(:ward(_)) {
+    hand_over(number, :repair(:pickup))
+  } else {
+    make(:send_for_repair(number), "Cart {number} is in repair.")
+  }
+}
+
+// The person is told where to take the cart, so that mustn't go by what a frozen tab last saw.
+pub fn return_from_repair(number: CartNumber) {
+  desk.catch_up()
+  some(:repair(back_to)) = desk.shown.books.place_of(number)
+    else return toasts.show(words.explain(:not_in_repair), kind: :warning)
+  make(:return_from_repair(number), "Cart {number} {words.on_return(back_to)}.")
+}
+
 // Asks for a cart's count, or says why it can't go there. A planned `load` is filled in.
 pub fn hand_over(number: CartNumber, to: Place, load: Counts? = none) {
   cart = desk.shown.books.carts.get(number) else return

@@ -1,6 +1,7 @@
 // How the page puts things.
 import locale
 import ./rules/outlook { Outlook }
+import ./rules/places { Reentry }
 import ./rules/refusal { Refusal }
 import ./rules/timetable { max_margin, max_times }
 import ./rules/usage { Usage }
@@ -55,6 +56,12 @@ fn counted_basis(use: Usage) -> Text {
   if use.collections == 0 { "still a guess" } else { "partly a guess" }
 }
 
+pub table on_return(back_to: Reentry) -> Str {
+  :store   => "is back in the clean store"
+  :pickup  => "goes to soiled pickup, since it hasn’t been washed"
+  :washing => "goes back to washing"
+}
+
 pub fn explain(refusal: Refusal) -> Text {
   match refusal {
     :out_of_turn(:store, _) => "A clean cart goes to a ward next."
@@ -62,7 +69,7 @@ pub fn explain(refusal: Refusal) -> Text {
     :out_of_turn(:pickup, _) => "A soiled cart has to go through washing first."
     :out_of_turn(:washing, _) => "A washed cart is counted back into the clean store first."
     :out_of_turn(:repair(_), _) | :in_repair => "That cart is in repair."
-    :not_in_repair => "That cart is already back in use."
+    :not_in_repair => "That cart is no longer in repair."
     :count_needed => "That cart is on a ward, so it has to be counted first."
     :no_such_cart => "That cart has been retired."
     :not_in_store => "That cart isn’t in the clean store."

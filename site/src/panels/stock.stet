@@ -6,6 +6,7 @@ import ../desk
 import ../popup
 import ../rules/books { Cart, CartNumber }
 import ../rules/linen { Counts, Item }
+import ../rules/places { Stage }
 import ../words
 
 pub view Stock() {
@@ -39,7 +40,7 @@ view Figures(counts: Counts) {
   </dl>
 }
 
-data Row { number: CartNumber, place: Text, waited: Duration, load: Counts, is_clean: Bool }
+data Row { number: CartNumber, place: Text, waited: Duration, load: Counts, stage: Stage }
 Row is fields.Fields
 
 fn row_of(number: CartNumber, cart: Cart) -> Row {
@@ -48,7 +49,7 @@ fn row_of(number: CartNumber, cart: Cart) -> Row {
     place: desk.shown.name_of(cart.place),
     waited: desk.now - cart.since,
     load: cart.load,
-    is_clean: cart.place is :store,
+    stage: cart.place.stage(),
   }
 }
 
@@ -56,10 +57,10 @@ view Carts() {
   live columns = [
     column("number", "Cart", width: 80),
     column("place", "Place", width: 200),
-    column("waited", "There for"),
-    column("load.sheets", "Sheets"),
-    column("load.towels", "Towels"),
-    data_table.actions_column("Actions", width: 170),
+    column("waited", "There for", width: 100),
+    column("load.sheets", "Sheets", width: 90),
+    column("load.towels", "Towels", width: 90),
+    data_table.actions_column("Actions", width: 230),
   ]
   live rows = desk.shown.books.carts.map((number, cart) => row_of(number, cart))
   live table = data_table.table(
@@ -80,9 +81,10 @@ view Carts() {
         match field {
           "number" => "Cart {row.number}"
           "waited" => "{words.span(row.waited)}"
-          "actions" => if row.is_clean {
-            <div class="cart-actions"><CartActions number={row.number} load={row.load}/></div>
-          }
+          "actions" => <div class="cart-actions">
+            if row.stage is :store { <CleanCartActions number={row.number} load={row.load}/> }
+            <RepairButton number={row.number} is_in_repair={row.stage is :repair}/>
+          </div>
           else => "{@table.cell_text(row, field)}"
         }
       }
@@ -90,7 +92,7 @@ view Carts() {
   </section>
 }
 
-view CartActions(number: CartNumber, load: Counts) {
+view CleanCartActions(number: CartNumber, load: Counts) {
   <button
     class="ghost small"
     aria-label="Unload cart {number}"
@@ -105,5 +107,21 @@ view CartActions(number: CartNumber, load: Counts) {
     on.click={popup.make(:retire_cart(number), "Cart {number} retired.")}
   >
     "Retire"
+  </button>
+}
+
+// One button does both steps, so it keeps the focus.
+view RepairButton(number: CartNumber, is_in_repair: Bool) {
+  label = if is_in_repair { "Repaired" } else { "Repair" }
+
+  <button
+    class="small repair"
+    class.ghost={not is_in_repair}
+    aria-label="{label} cart {number}"
+    on.click={
+      if is_in_repair { popup.return_from_repair(number) } else { popup.send_for_repair(number) }
+    }
+  >
+    {label}
   </button>
 }

@@ -54,10 +54,10 @@ test "only a clean cart can be unloaded or retired" {
   tab.click("Add a cart")
   expect shelf(tab) == ["118", "175"]
   expect rows(tab) == [
-    "Cart 1 Alder 10h 40 60",
-    "Cart 2 Birch 9h 40 60",
-    "Cart 3 Clean store 1h 0 0 Unload Retire",
-    "Cart 5 Clean store 0m 0 0 Unload Retire",
+    "Cart 1 Alder 10h 40 60 Repair",
+    "Cart 2 Birch 9h 40 60 Repair",
+    "Cart 3 Clean store 1h 0 0 Unload Retire Repair",
+    "Cart 5 Clean store 0m 0 0 Unload Retire Repair",
   ]
 }
 
