@@ -5,12 +5,14 @@ import ../rules/fleet
 import ../screens { Screen }
 
 pub view Findings() {
-  live owned = desk.shown.books.carts.size.with_noun("cart", "carts")
+  live owned = desk.shown.books.carts_in_use().with_noun("cart", "carts")
+  live in_repair = desk.shown.books.carts_in_repair()
+  live aside = if @in_repair > 0 { ", plus {@in_repair} in repair" } else { "" }
   live needed = fleet.recommend(desk.shown).carts
   live worst = desk.shown.books.ledger.worst_place().map(place => desk.shown.name_of(place))
 
   <div class="findings">
-    <Finding screen={:needs} topic="You have {@owned}" finding="Wards need {@needed}"/>
+    <Finding screen={:needs} topic="You have {@owned}{@aside}" finding="Wards need {@needed}"/>
     <Finding screen={:losses} topic="Biggest losses" finding={@worst else "None so far"}/>
   </div>
 }

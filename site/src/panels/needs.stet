@@ -22,13 +22,14 @@ pub view Needs() {
 }
 
 view Recommendation(advised: Fleet) {
-  owned = desk.shown.books.carts.size
+  (owned, in_repair) = (desk.shown.books.carts_in_use(), desk.shown.books.carts_in_repair())
   lacking = advised.linen.beyond(desk.shown.books.in_loop())
 
   <section class="panel recommendation">
     <h2 class="headline">"The wards need {advised.carts} carts"</h2>
     <p>
       "You have {owned}, {advice(owned, advised.carts)}. "
+      if in_repair > 0 { "Another {in_repair.with_noun("is", "are")} in repair. " }
       if lacking.is_empty() {
         "There’s enough linen in the loop to fill {advised.carts}."
       } else {

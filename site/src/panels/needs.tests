@@ -1,7 +1,7 @@
 import test_tabs { css }
 import ../rules/linen { Counts }
-import ../rules/scenes { move, quiet_hospital }
-import ../visits { busy_hospital, open_hospital, rows }
+import ../rules/scenes { hour, monday_at_15, move, quiet_hospital, three_wards }
+import ../visits { busy_hospital, open_hospital, open_hospital_at, rows }
 
 expect [advice(7, 5), advice(5, 5)] == ["so you can spare 2", "which is just right"]
 
@@ -40,4 +40,18 @@ test "a ward's row says if the floor sets its use" with test_tabs {
     "Birch still a guess 24 120 2.00 1d 12h 4",
     "Alder set by the floor, a quarter of its guess 6 6 0.15 1d 12h 2",
   ]
+}
+
+test "carts in repair are left out of those that you have, and are counted apart" with test_tabs {
+  (away, on_board, advised) = each(
+    (1, "You have 5 carts, plus 1 in repair", "You have 5, so add 6. Another 1 is in repair."),
+    (6, "You have 0 carts, plus 6 in repair", "You have 0, so add 11. Another 6 are in repair."),
+  )
+  var hospital = three_wards()
+  for cart in 1..=away { hospital.apply(:send_for_repair(cart), hour(monday_at_15)) }
+  tab = open_hospital_at(hospital, monday_at_15)
+  expect tab.texts(css(".finding"))[0] == "{on_board} Wards need 11"
+  tab.click("Carts needed")
+  expect tab.texts(css(".recommendation > *"))
+    == ["The wards need 11 carts", "{advised} Filling 11 would take another 160 towels."]
 }

@@ -48,6 +48,10 @@ pub fn Books.new() -> Books { Books {} }
 
 pub fn Books.place_of(self, number: CartNumber) -> Place? { @carts.get(number)?.place }
 
+pub fn Books.carts_in_repair(self) -> Int { @carts.count((_, cart) => cart.place is :repair(_)) }
+
+pub fn Books.carts_in_use(self) -> Int { @carts.size - @carts_in_repair() }
+
 // This adds up the carts and the shelf, and doesn't look at the ledger.
 pub fn Books.in_loop(self) -> Counts {
   claim every item: Item {
