@@ -126,7 +126,8 @@ view ByWard(needs: [Need]) {
     <p class="muted">
       "A ward needs its loads a day times the days in its circuit, plus {fleet.margin_percent}%, "
       "rounded up, and never fewer than {fleet.fewest_carts} carts. A circuit runs from leaving the "
-      "clean store to coming back, and each time shown is the median of recent ones."
+      "clean store to coming back, and each time shown is the median of recent ones. A circuit "
+      "with a repair in it isn’t timed."
     </p>
   </section>
 }
