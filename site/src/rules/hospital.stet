@@ -172,6 +172,21 @@ pub fn Hospital.apply(edit self, change: Change, now: Moment) {
     }
   }
 
+  // A cart in repair isn't handed over, unloaded or retired. It stays as it is until it returns.
+  claim every number, cart in books.carts {
+    if cart.place is :repair(_) and change != :return_from_repair(number) {
+      @books.carts.get(number) == cart
+    }
+  }
+
+  // A repair is no way into the clean store. A cart only becomes clean when it's counted out of
+  // washing.
+  claim every number, cart in books.carts {
+    if hygiene.is_clean(@books.place_of(number)) and not hygiene.is_clean(cart.place) {
+      cart.place is :washing and change is :hand_over(_)
+    }
+  }
+
   // A ward only leaves the ranking when it's removed, and no new one takes over its losses.
   claim every id, ward in old @wards {
     @wards.get(id) == ward

@@ -8,6 +8,9 @@ pub spec fn is_soiled(place: Place?) -> Bool { place is some(:ward(_)) or awaits
 // The workshop washes nothing, so a soiled cart is still soiled there.
 spec fn awaits_washing(place: Place?) -> Bool { place is some(:pickup | :repair(:pickup)) }
 
+// A cart in washing is neither soiled nor clean.
+pub spec fn is_clean(place: Place?) -> Bool { place is some(:store | :repair(:store)) }
+
 // Each public method of a Hospital is proved to do this to every cart, whatever the change.
 pub spec fn is_hygienic_step(from: Place?, to: Place?) -> Bool {
   not is_soiled(from) or to == from or awaits_washing(to) or to is some(:washing)

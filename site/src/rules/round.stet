@@ -50,6 +50,11 @@ pub fn plan_round(hospital: Hospital, ranking: [Outlook], now: Moment, until: Mo
     }
   }
 
+  // Only a cart that's on its ward is collected, and so never one in repair.
+  claim every spare in result.collections {
+    hospital.books.place_of(spare.cart) == :ward(spare.ward)
+  }
+
   claim is_in_store(hospital, result.deliveries)
   claim starts_at_top(hospital, ranking, result.deliveries, until)
 
@@ -192,6 +197,8 @@ fn collectable(
   claim every spare in result {
     spare.ward == ranked.ward and is_harmless(hospital, ranked, deliveries, spare.cart, now, until)
   }
+
+  claim every spare in result { hospital.books.place_of(spare.cart) == :ward(spare.ward) }
 
   outlook = supplied(ranked, deliveries, now)
   (carts, planned) = (carts_on(hospital, ranked.ward), load_for(ranked.ward, deliveries))

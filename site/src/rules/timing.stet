@@ -29,7 +29,10 @@ fn timed_legs(journal: Journal) -> List<Leg> {
     }
   }
 
-  if not broken.is_empty() { legs.retain(leg => not broken.has((leg.move.cart, leg.circuit))) }
+  if not broken.is_empty() {
+    legs.retain(leg => not broken.has((leg.move.cart, leg.circuit)))
+  }
+
   legs
 }
 
