@@ -120,3 +120,26 @@ test "nothing that's done at random from the Round screen stops the page" {
   tab.reload()
   expect tab.is_visible("Round")
 }
+
+test "nothing that's done at random from Stock stops the page, with carts in repair" {
+  set_time_limit(120s)
+  var hospital = busy_hospital()
+  move(edit hospital, 0, 1, :repair(:pickup))
+  hospital.apply(:send_for_repair(4), hour(0))
+  tab = open_hospital(hospital)
+  tab.click("Stock")
+  tab.run_random_steps(40)
+  tab.reload()
+  expect tab.is_visible("Stock")
+}
+
+test "a large hospital with a full journal has a cart repaired, and still times its circuits" {
+  set_time_limit(120s)
+  var hospital = large_hospital()
+  for cart in 1..=20 { move(edit hospital, 0, cart, :ward(cart)) }
+  for cart in 1..=20 { move(edit hospital, 0, cart, :repair(:pickup)) }
+  tab = open_hospital(hospital)
+  for step in ["Stock", "Repaired cart 1", "Carts needed"] { tab.click(step) }
+  expect tab.has_text(css(".recommendation"), "You have 1, so add 39. Another 19 are in repair.")
+  expect tab.is_visible("A circuit takes about 23h")
+}
