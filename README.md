@@ -51,8 +51,9 @@ A repaired cart keeps its number, its load and its shortfalls, and its wait star
 These are proved of the code in site/src/rules, for every call that returns. The page makes each change by `Hospital.apply`, gets its ranking from `dispatch.plan`, and its round from `plan_round`.
 
 1. **A soiled cart never reaches a ward without passing through washing** (hygiene.stet, hospital.stet).
-   - A cart counts as soiled once it has been on a ward. After any run of changes, until it has been in washing, it has either not moved or is at soiled pickup.
-   - A handover is accepted just when it's to the cart's next stop, with a count that's allowed. It touches no other cart, and only a clean cart can be unloaded or retired.
+   - A cart counts as soiled once it has been on a ward. After any run of changes, until it has been in washing, it has either not moved, or is at soiled pickup, or is in repair on its way there.
+   - A cart only becomes clean by a handover out of washing, and so never by a repair.
+   - A handover is accepted just when it's to the cart's next stop, or from a ward to repair, with a count that's allowed. It touches no other cart, and only a clean cart can be unloaded or retired.
 2. **For each item, the pieces in the loop plus the recorded losses equal the pieces put into service** (books.stet, audit.stet, hospital.stet).
    - A cart arrives with just what was counted. Outside the store, all that it's short by is charged to the place that it left, and a short count of the shelf is charged to the store.
    - Linen that's found is credited by the rule below, no shortfall is cancelled by more than its size, and no other place's losses change.
@@ -67,6 +68,10 @@ These are proved of the code in site/src/rules, for every call that returns. The
    - *These go by the round's own estimate of what a delivery or a collection leaves. That it matches really making them is only tested.*
 5. **A round sends only clean carts, each once, and never more linen than the store has** (round.stet).
 6. **A round's first delivery is the board's suggestion,** whenever the board suggests one and its ward doesn't last (round.stet).
+7. **A cart in repair is never suggested, listed on a round, handed over, unloaded or retired** (hospital.stet, dispatch.stet, round.stet). No change but its return alters it at all.
+8. **Any cart can be sent for repair, and any cart in repair can be put back into use** (audit.stet, hospital.stet).
+   - One on a ward needs just the count that a collection does, and that count is held to rules 2 and 3 like any other. *That the ward's forecast then comes out as after a collection is only tested.*
+   - No other step of a repair changes a load, a loss or another cart. The cart returns to the place in the table above, its wait starts again, and both steps reach the journal.
 
 It's also proved that:
 
@@ -89,16 +94,17 @@ Three claims in app.stet cover the whole page, and rest on Stet's experimental m
 - The cover time, also in other time zones and when the clocks go forward.
 - Where the page says that the floor sets a use.
 - Working out the shortfalls of a cart that an earlier version saved (backups.tests).
-- Circuit times, cart numbers, the pieces that each place has handled, and which place loses most.
+- Circuit times and which of them a repair leaves out, cart numbers and how many are in repair, the pieces that each place has handled, and which place loses most.
 - The rest of the page: that a form passes on what was typed, what's drawn, dragging, what those seven functions save, backups, Undo and working in two tabs.
 
 Undo and backups put back an earlier record, so they're outside rule 1, which is about changes.
 
 ## What was decided
 
-The brief leaves these open. The owner has since set the rules for a used-up item, time with none, the floor, the reserve, linen that's found on a cart, and rounds.
+The brief leaves these open. The owner has since set the rules for a used-up item, time with none, the floor, the reserve, linen that's found on a cart, rounds and repairs.
 
 - **Carts move one stage at a time,** so even an untouched cart is washed before it goes to another ward.
+- **A repaired cart isn't moved on a stage,** though carts are short. Going from soiled pickup to washing, or from washing to the store, takes a count, and Repaired asks for none. A cart that was taken from washing may not have been washed, either.
 - **The store has a shelf.** A cart that leaves the store is packed from it, so losses in the store only show when the shelf is counted. Recorded losses are what's missing plus what's written off as worn out.
 - **A count that's too high** is missing linen that has been found. Beyond all that's missing, it's refused unless you tick a box to put the extra into service, and a tick covers no more than it named. A count has to be under a million.
 - **Linen that's found on a cart** first cancels that cart's own shortfalls since it last left the store, latest first, each piece once. The rest is credited to the place that it's leaving, and what's found on the shelf to the store. A cart that an earlier version saved has the shortfalls that the journal still shows, less what has already been found on it.
@@ -120,7 +126,7 @@ The brief leaves these open. The owner has since set the rules for a used-up ite
 - **A round is planned from today's forecasts.** A real collection can change a ward's use, and any handover can push an old count out of a full journal, so the lists can change as they're worked through. A ward that needs a count stays listed, though its cart has dropped out of the journal.
 - **When the clocks change,** a round time that's skipped moves forward, one that's repeated is taken the first time, and the margin keeps its length. The sample's rounds go by its own clock.
 - **The ring's middle** draws a long name smaller, and shows it whole up to 64 characters. A longer one loses its middle there, and is whole on the Round screen.
-- **A ward's carts** are its loads a day times the days in its circuit, plus 20%, rounded up, and at least 2. A circuit runs from leaving the store to coming back, and is the median of the last 15, or 36 hours until one has been timed.
+- **A ward's carts** are its loads a day times the days in its circuit, plus 20%, rounded up, and at least 2. A circuit runs from leaving the store to coming back, and is the median of the last 15 that had no repair, or 36 hours until one has been timed.
 - **A handover is timed when it's entered.** A collection that's dated after the ward's latest one is left out of its use, and a count on the ward sets what it has left, whatever the dates before it. The page doesn't warn of dates in the future, so after a clock that ran ahead is put right, a ward's forecast can be far too long until its next collection.
 - **The journal** keeps 3,000 entries so that it fits in a browser's storage, and the totals of losses are kept for good. A forecast forgets a count that has dropped out of it, but not a cart that's still on the ward.
 
