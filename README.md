@@ -48,56 +48,66 @@ A repaired cart keeps its number, its load and its shortfalls, and its wait star
 
 ## The rules, and what's proved
 
-These are proved of the code in site/src/rules, for every call that returns. The page makes each change by `Hospital.apply`, gets its ranking from `dispatch.plan`, and its round from `plan_round`.
+These rules are proved of the code in site/src/rules. The page makes each change by `Hospital.apply`, gets its ranking from `dispatch.plan`, and its round from `plan_round`. The proofs have three limits:
+
+- **They take the forecasts as given.** Working out a ward's use, what it has left and when it runs out is only tested, before and after a planned delivery or collection. So a ward that's said to last can really run out, and REVIEWS.md has examples.
+- **They don't cover Undo, Redo or restoring a backup,** which put back a whole saved record. Those can return a soiled cart to the clean store, or take a cart out of repair.
+- **They don't rule out an error** that stops the page from answering.
 
 1. **A soiled cart never reaches a ward without passing through washing** (hygiene.stet, hospital.stet).
-   - A cart counts as soiled once it has been on a ward. After any run of changes, until it has been in washing, it has either not moved, or is at soiled pickup, or is in repair on its way there.
-   - A cart only becomes clean by a handover out of washing, and so never by a repair.
-   - A handover is accepted just when it's to the cart's next stop, or from a ward to repair, with a count that's allowed. It touches no other cart, and only a clean cart can be unloaded or retired.
+   - A cart counts as soiled once it has been on a ward. Until it goes to washing, it can only be on that ward, at soiled pickup or in repair.
+   - A new cart starts clean. Any other only becomes clean by a handover out of washing, and so never by a repair.
+   - A handover is accepted just when it's to the cart's next stop, or from a ward to repair, with a count that's allowed. It touches no other cart.
+   - Only a cart in the clean store can be unloaded or retired.
 2. **For each item, the pieces in the loop plus the recorded losses equal the pieces put into service** (books.stet, audit.stet, hospital.stet).
    - A cart arrives with just what was counted. Outside the store, all that it's short by is charged to the place that it left, and a short count of the shelf is charged to the store.
-   - Linen that's found is credited by the rule below, no shortfall is cancelled by more than its size, and no other place's losses change.
+   - Linen that's found is credited as "What was decided" says, no shortfall is cancelled by more than its size, and no other place's losses change.
    - Just the linen that was added, or accepted as extra, goes into service, and just what was written off is worn out.
 3. **The next delivery suggested is for the ward expected to run out first** (dispatch.stet, outlook.stet).
    - Every open ward is ranked once, by its own forecast, and none is forecast to run out before the one that's suggested.
-   - A forecast goes by the first item to run out of those that the ward uses, or by the last if it uses neither. Each handover and each count on a ward reaches the journal once, as it was given, and stays there until 3,000 later entries push it out. *Working out each item's use, and when it runs out, from that journal is only tested.*
-   - The suggested cart is the best in the clean store by the rule below, and is packed as near to a full load as the linen there allows. There's always a suggestion if there's a ward, a clean cart and some of each item on the shelf, or if a clean cart already has some of what the ward lacks.
-4. **At today's rates of use, a round leaves every open ward lasting until the cover time, or lists it as short** (round.stet).
-   - Every ranked ward lasts with the listed deliveries or is short, and none is short that would last. No ward is said to lack a clean cart while one is left.
-   - A ward that lasts still does once a listed cart has gone, with all its older ones. That's checked for each cart as it's planned, and one that fails isn't listed.
-   - *These go by the round's own estimate of what a delivery or a collection leaves. That it matches really making them is only tested.*
+   - A ward runs out when any item that it uses does. One that uses neither runs out when both have gone.
+   - The forecasts learn from the journal. Each handover and each count on a ward reaches it once, as it was given, and stays until 3,000 later entries push it out.
+   - The suggested cart is the best in the clean store, as "What was decided" ranks them, and is packed as near to a full load as the linen there allows.
+   - With a ward and a cart in the clean store, there's always a suggestion if the shelf has some of each item, or if that cart already has some of what the first ward lacks.
+4. **After a round, every open ward is forecast to last until the cover time, or is listed as short** (round.stet).
+   - No ward is listed as short if the listed deliveries would make it last, and none is said to lack a clean cart while one is left in the store.
+   - *When a ward is short because "the store has none", it's only tested that this is so.* So it isn't proved that a round serves every ward that it could.
+   - A ward that lasts still does once a listed cart, and all its older ones, have been collected. That's checked for each cart as it's planned, and one that fails isn't listed.
 5. **A round sends only clean carts, each once, and never more linen than the store has** (round.stet).
 6. **A round's first delivery is the board's suggestion,** whenever the board suggests one and its ward doesn't last (round.stet).
 7. **A cart in repair is never suggested, listed on a round, handed over, unloaded or retired** (hospital.stet, dispatch.stet, round.stet). No change but its return alters it at all.
 8. **Any cart can be sent for repair, and any cart in repair can be put back into use** (audit.stet, hospital.stet).
-   - One on a ward needs just the count that a collection does, and that count is held to rules 2 and 3 like any other. *That the ward's forecast then comes out as after a collection is only tested.*
+   - One on a ward needs just the count that a collection does, and that count reaches the books and the journal in the same way.
    - No other step of a repair changes a load, a loss or another cart. The cart returns to the place in the table above, its wait starts again, and both steps reach the journal.
 
 It's also proved that:
 
 - No ward is taken to use less than a quarter of its guess (usage.stet), so its forecast never leaves out an item that it's guessed to use.
-- A refused change alters nothing, and no change to the carts or the linen, count on a ward or removal of one is refused without a reason that audit.stet lists. Wards' names, and refusing to add or edit a ward, are only tested.
+- A refused change alters nothing, and a change is only refused for a reason that audit.stet lists. *For adding or editing a ward, those reasons are only tested, and so are wards' names.*
 - Guesses and the full load are kept as they were given, and adding, unloading or retiring a cart does just that to just that cart.
 - There are at most 12 round times, in order and with no repeat, and the margin is 0 to 24 hours. A change to them is accepted just when it's allowed, does just what was asked, and adds nothing to the journal. No other change touches them.
-- Only a used-up cart or a count changes whether a ward needs a count, however full the journal is (journal.stet). *Telling that a cart was used up is only tested.*
+- Only a used-up cart or a count changes whether a ward needs a count, however full the journal is (journal.stet). *Telling that a cart was used up, and putting its ward on the round's Count list, are only tested.*
 - A ward stays until it's removed. Its record is kept after that, and no cart is left on it.
 
-Three claims in app.stet cover the whole page, and rest on Stet's experimental model of pages: only seven named functions of desk.stet save anything, the one that erases or restores a hospital is only called after the person has said yes, and so is the one that undoes a step, if that step is marked as their delivery. *Marking the right steps is only tested.*
+Three more are proved of the whole page (app.stet), and rest on Stet's experimental model of pages:
+
+- Only seven named functions of desk.stet save anything.
+- Erase and Restore wait for the person to say yes. Undoing or redoing either doesn't ask.
+- Undo waits for a yes before it takes back a step that's marked as the person's delivery. *Marking the right steps is only tested.*
 
 **Checked at run time:** each time that a saved hospital or a backup is read, its books have to balance, its carts can't be on a removed ward, and its round times and margin have to keep their rules. A backup is also turned down if it has a number so large that the page's sums could overflow.
 
 **Only tested:**
 
 - Each ward's use and what it has left, by examples and against a plain model on long random runs (outlook.tests). The use is also compared with what a steady ward really gets through, with several carts, a spare, time with nothing or a wrong date (usage.tests).
+- That a repair from a ward leaves the same forecast as a collection (repair.tests).
 - That a steady ward with a true guess, served as suggested, has one or two carts, if it empties one every 8 to 60 hours (dispatch.tests).
-- The rest of a round: the order of its lists, its later carts and loads, that it sends no more than it needs to, which wards are passed over, and which carts are collected. These are tested by examples, and against a model that really makes each handover (round_model.tests).
+- The rest of a round: the order of its lists, its later carts and loads, that it sends no more than it needs to, which wards are passed over, which carts are collected, and that really making its handovers leaves what it planned. These are tested by examples, and against a model that really makes each handover (round_model.tests).
 - The cover time, also in other time zones and when the clocks go forward.
 - Where the page says that the floor sets a use.
 - Working out the shortfalls of a cart that an earlier version saved (backups.tests).
 - Circuit times and which of them a repair leaves out, cart numbers and how many are in repair, the pieces that each place has handled, and which place loses most.
-- The rest of the page: that a form passes on what was typed, what's drawn, dragging, what those seven functions save, backups, Undo and working in two tabs.
-
-Undo and backups put back an earlier record, so they're outside rule 1, which is about changes.
+- The rest of the page: that a button makes the right change, that a form passes on what was typed, what's drawn, dragging, what those seven functions save, backups, Undo and working in two tabs.
 
 ## What was decided
 
