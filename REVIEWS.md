@@ -38,3 +38,49 @@ README.md allows each of these, or doesn't say, but each could hurt a user. The 
 8. **Should a forecast forget a count that leaves the journal?** Deliver 40/60 to Alder (24/24), and count 0/0 two hours later. If 3,000 entries follow while that cart is still there, the count is forgotten, and Alder is taken to have the cart's linen again. I forced this within an hour, and it went from out to 37 hours left. It would be rare in real use.
 
 Two limits that the owner has already accepted still do harm. After a delivery that's dated a week ahead, a ward shows "8d 15h left" beside "About 0 sheets", and is left off the round. An empty cart that's collected after three days, with no count of 0, makes a ward that uses 96/96 seem to use 24/24.
+
+## 2027-01-08, of bab5c29
+
+A second review of the same code, which looked where the first didn't. Two new bugs, and eight new questions. The double click on Repair is still there. The cases are written as above, and start on Monday at 15:00.
+
+**What I tried,** in Chromium unless it says otherwise:
+
+- Storage that's blocked or full, a browser that's killed just after a delivery, Back to a page that another tab has changed, and a reload after the clock is put back.
+- Choosing the same backup twice, the three older backups, and a delivery form whose ward another tab reranks or removes.
+- Dragging by mouse and by touch, on a scrolled page and with a key pressed on the way. A held Enter, shortcuts in the search box, and leaving the sample while it runs.
+- Numbers typed in German, French and Arabic browsers, sorting Stock, Losses and Carts needed, the journal's search and its CSV, dark mode, and a round of 917 deliveries.
+- Ten days of following every round through the forms, beside a tally of what the ward really had. Through the rules alone, the same for two to eight weeks on about 70 hospitals of 3 to 100 wards, to see whether Carts needed gives enough.
+
+### Bugs
+
+**1. Once the warning of a failed save is dismissed, later work is lost with no warning.**
+
+- **Input.** In My hospital, with the site's storage full, deliver cart 1. Press Dismiss on "Your changes couldn't be saved on this device." Deliver carts 2, 3 and 4 over the next minute or two, and reload.
+- **Right answer.** Each delivery that isn't saved says so, or a warning stays for as long as there's unsaved work. The message that was dismissed was about earlier changes, and the browser has the only copy.
+- **What it did.** It said only "Cart 2 delivered.", and the same for 3 and 4. The reload didn't ask. All four carts were then back in the clean store, unwashed.
+- **With site data blocked** in Chromium's settings, open My hospital and add Alder, dismissing the warning each time. Then add Birch, and the page says just "Birch saved." After a reload the hospital is empty.
+
+**2. In a very large hospital no circuit is ever timed, and Carts needed says to give up carts that are in use.**
+
+- **Input.** 80 wards each use 96/96 a day, with 1,000 carts and plenty of linen. A cart spends 2 hours at soiled pickup and 70 in washing. Follow every round for two weeks. I did that through `Hospital.apply`, and restored the result in the page.
+- **Right answer.** README.md takes the median of the last 15 circuits, and 36 hours only "until one has been timed". Here 2,020 circuits have been finished, of nearly four days each, and 760 carts are out of the store. Three such wards are told that they need 36 carts, which would be 960 for 80.
+- **What it did.** "The wards need 320 carts. You have 1000, so you can spare 680." Beside that is "No circuit is timed yet. Until a cart has been all the way round, one is taken to last 1d 12h."
+- **How large it has to be.** Through the rules alone, 60 such wards are told 600 carts, and 70 are told 280. With 46 hours in washing, 80 wards are timed and 100 aren't.
+
+### For the owner to decide
+
+README.md allows each of these, or doesn't say, but each could hurt a user. The worst comes first.
+
+1. **Should Carts needed call two carts "just right" for a ward that's out of sheets 14 hours a day?** Alder uses a steady 96/96, its guess is right, and it uses its oldest cart first. There are two carts, which spend 2 hours at soiled pickup and 10 in washing. Every line of every round is followed, with the counts.
+   - At first the page says that the wards need 5. From the eighth day it says "You have 2, which is just right", and that Alder uses 44 sheets a day. Alder had no sheets for **132 of 240 hours.**
+   - The counts don't help. They come after the delivery, so none is 0. The 15:00 round does list Alder as short, but the 7:00 round says "No ward is short."
+   - Through the rules alone, three such wards are told that 6 carts are right if they have 6, 9 if they have 9, and 12 if they have 12. They go short with each of those, and not with 15.
+2. **Should a ward that uses its own linen first be left with none, unwarned?** This could happen on any ward's first days. Count Alder (24/24, a true guess) at 20/20, and deliver cart 1 as the round says. The ward uses its 20/20 before it starts on the cart.
+   - On Wednesday at 7:00 the round collects cart 1, with 20/40 unused. That's **all the linen that Alder has.**
+   - The page shows 20/20 and "1d 16h left", and asks for no count. The next three plans say "Every ward lasts until the cover time", and the next delivery is 32 hours later. This is like the first review's question 1, but needs only one cart.
+3. **Should a ward's last cart stay for its towels while the ward has no sheets?** Alder uses 40/5. Deliver cart 1, and send the only other cart for repair. From Tuesday the round lists Alder as short for want of a clean cart, and says "Nothing to collect". It still says so ten days later, though washing cart 1 would end the shortage.
+4. **Should a round send scarce sheets to a ward that only lacks towels?** The shelf has 80/500. Birch (10/120) is counted at 10/0, and Alder (24/24) at 13/24. The round sends Birch two full carts, with eight days of sheets that it doesn't yet need. Alder is short from 4:00 because "the store has no sheets left", and 11 sheets would have covered it.
+5. **Should a ward's count say that it includes the carts?** The form says only "Clean on the ward", while the shelf's says "Leave out what's on carts". Deliver cart 1 to Alder, and count its empty cupboard as 0/0. Alder is "Out now", and the round delivers cart 2 and collects the full cart 1.
+6. **Should there be a way to correct linen that was added by mistake?** Add 5,000 sheets for 500, and reload, which clears Undo. A true count of the shelf then records 4,500 as missing, and "Clean store loses the most" for good. The only other way is to call them worn out.
+7. **Should a tab stay on My hospital when it's reloaded?** Look at the sample in a second tab, and reload the first. It opens on the sample, where the next counts would go.
+8. **Should the journal's search find one cart?** In the sample, "Cart 2" matches 350 of the 351 entries, of which 26 are that cart's. "Cart 2:" also matches cart 12, and a time that's shown, such as "9:00 AM", matches nothing.
