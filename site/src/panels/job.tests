@@ -1,7 +1,7 @@
 import test_tabs { BrowserTab, css, role, wait }
 import ../rules/hospital { Hospital }
 import ../rules/linen { Counts }
-import ../rules/scenes { hour, monday_at_15, only_alder, three_wards }
+import ../rules/scenes { hour, monday_at_15, move, only_alder, stocked_hospital, three_wards }
 import ../visits { enter, open_hospital_at }
 
 with test_tabs
@@ -105,6 +105,61 @@ test "a cart that's collected used up lists its ward for a count, until it's cou
 test "a cart that's collected with a sheet to spare lists no count" {
   set_time_limit(120s)
   expect collect_on_tuesday(Counts(1, 12)).is_visible(nothing_to_do)
+}
+
+const wednesday_at_7 = monday_at_15 + 40
+
+fn count_alder(tab: BrowserTab, sheets: Int, towels: Int) {
+  tab.click(css("[aria-label='Count list'] .line", showing: "Alder"))
+  enter(tab, "Clean on the ward", sheets, towels)
+  tab.click("Record")
+}
+
+test "a ward that used its newest cart first is listed for a count, which shows what it has" {
+  set_time_limit(120s)
+  var hospital = only_alder(monday_at_15)
+  move(edit hospital, monday_at_15 + 24, 2, :ward(1))
+  tab = open_hospital_at(hospital, wednesday_at_7)
+  tab.click("Round")
+  open_line(tab, "Cart 1")
+  enter(tab, "Still unused", 16, 36)
+  tab.click(role(:button, "Collect"))
+  expect lines(tab) == ["Count: Alder"]
+
+  tab.reload()
+  expect tab.texts(css(".summary dd")) == ["0", "0", "1", "0"]
+  tab.click("Round")
+  expect lines(tab) == ["Count: Alder"]
+  count_alder(tab, 24, 44)
+  expect tab.is_visible(nothing_to_do)
+  tab.click("Board")
+  expect tab.texts(css(".ranking .left, .ranking small"))
+    == ["1d 16h left", "About 24 sheets 44 towels"]
+}
+
+test "a ward that used its own linen first is listed for a count, after a collection or a repair" {
+  set_time_limit(120s)
+  (screen, button, verb) = each(
+    ("Round", css(".line", showing: "Cart 1"), "Collect"),
+    ("Stock", "Repair cart 1", "Repair"),
+  )
+  var hospital = stocked_hospital(monday_at_15)
+  hospital.apply(:add_ward("Alder", Counts(24, 24)), hour(monday_at_15))
+  hospital.apply(:count_ward(1, Counts(20, 20)), hour(monday_at_15))
+  move(edit hospital, monday_at_15, 1, :ward(1))
+  tab = open_hospital_at(hospital, wednesday_at_7)
+  for step in [screen, button] { tab.click(step) }
+  enter(tab, "Still unused", 20, 40)
+  for step in [role(:button, verb), "Round"] { tab.click(step) }
+  expect lines(tab) == ["Count: Alder"]
+  tab.click("Undo")
+  expect lines(tab) == ["Collect: Cart 1 from Alder"]
+
+  tab.click("Redo")
+  count_alder(tab, 0, 0)
+  expect lines(tab) == [full(2, "Alder")]
+  tab.click("Board")
+  expect tab.texts(css(".ranking .left")) == ["Out now"]
 }
 
 test "a ward that's out with no clean cart is short now, and an empty cart is still collected" {
