@@ -218,6 +218,15 @@ pub spec fn is_recorded(latest: Entry?, books: Books, change: Change, now: Momen
   }
 }
 
+// Whether a ward needs a count once the change is made.
+pub spec fn needs_count(before: Hospital, change: Change, ward: WardId) -> Bool {
+  match change {
+    :hand_over(handover) if before.books.place_of(handover.cart) == :ward(ward) => true
+    :count_ward(counted, _) if counted == ward => false
+    else => before.journal.needs_count(ward)
+  }
+}
+
 // This leaves out a ward's name, which no rule goes by.
 pub spec fn sets_ward(
   before: Map<WardId, Ward>,

@@ -153,6 +153,18 @@ pub fn Hospital.apply(edit self, change: Change, now: Moment) {
       and audit.keeps_history(old @journal.entries, @journal.entries, change)
   }
 
+  // However a cart leaves a ward, and whatever is on it, that ward then needs a count.
+  claim every number, cart in books.carts {
+    if cart.place is :ward(ward) and @books.place_of(number) != cart.place {
+      @journal.needs_count(ward)
+    }
+  }
+
+  // Only its own count ends that, and nothing but a collection starts it.
+  claim if succeeds {
+    every ward: WardId { @journal.needs_count(ward) == audit.needs_count(old self, change, ward) }
+  }
+
   // Nothing else but its own repair moves a cart, and only a clean one is added, emptied or taken
   // off the books.
   claim if change is not :hand_over(_) {

@@ -55,6 +55,12 @@ pub fn plan_round(hospital: Hospital, ranking: [Outlook], now: Moment, until: Mo
     hospital.books.place_of(spare.cart) == :ward(spare.ward)
   }
 
+  // Count lists just the wards that need one.
+  claim every ward: WardId {
+    result.counts.has(ward)
+      == (hospital.journal.needs_count(ward) and ranking.any(ranked => ranked.ward == ward))
+  }
+
   claim is_in_store(hospital, result.deliveries)
   claim starts_at_top(hospital, ranking, result.deliveries, until)
 

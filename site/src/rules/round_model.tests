@@ -113,7 +113,7 @@ fn collect_all(
   made
 }
 
-fn expect_agreement(hospital: Hospital, used_up: Set<WardId>, now: Int, until: Int) {
+fn expect_agreement(hospital: Hospital, uncounted: Set<WardId>, now: Int, until: Int) {
   board = dispatch.plan(hospital)
   round = plan_round(hospital, board.ranking, hour(now), hour(until))
 
@@ -121,7 +121,7 @@ fn expect_agreement(hospital: Hospital, used_up: Set<WardId>, now: Int, until: I
   var after = copy hospital
   (deliveries, short) = deliver_all(edit after, now, until)
   collections = collect_all(edit after, board.ranking, now, until)
-  counts = board.ranking.map(it => it.ward).filter(ward => used_up.has(ward))
+  counts = board.ranking.map(it => it.ward).filter(ward => uncounted.has(ward))
   expect round == Round { deliveries, collections, counts, short }
 
   if board.advice is :deliver(next) and fails_by(board.ranking[0], until) {
@@ -147,7 +147,7 @@ fn some_of(all: Counts, edit dice: random.Rng) -> Counts {
 
 fn move_a_cart(
   edit hospital: Hospital,
-  edit used_up: Set<WardId>,
+  edit uncounted: Set<WardId>,
   now: Int,
   edit dice: random.Rng,
 ) {
@@ -156,7 +156,7 @@ fn move_a_cart(
   (place, is_broken) = (copy hospital.books.carts[cart].place, dice.below(6) == 0)
   if place is :ward(ward) {
     unused = some_of(load, edit dice)
-    if Item.all.any(item => unused.get(item) == 0 and load.get(item) > 0) { used_up.add(ward) }
+    uncounted.add(ward)
     stops: List<Place> = if is_broken { [:repair(:pickup)] } else { [:pickup, :washing, :store] }
     for to in stops {
       move(edit hospital, now, cart, to, counted: load, unused: unused)
@@ -175,7 +175,7 @@ fn move_a_cart(
 }
 
 test "the round agrees with really making its handovers, after every step of a run" (seed: u64) {
-  var dice = random.new(seed), used_up = Set<WardId>(), now = 0
+  var dice = random.new(seed), uncounted = Set<WardId>(), now = 0
   var hospital = stocked_hospital(0, shelf: some_of(Counts(330, 500), edit dice), carts: 8)
   for ward in 1..=3 {
     hospital.apply(:add_ward("Ward {ward}", some_of(Counts(48, 96), edit dice)), hour(0))
@@ -186,12 +186,12 @@ test "the round agrees with really making its handovers, after every step of a r
     if dice.below(5) == 0 {
       ward = 1 + dice.below(3)
       hospital.apply(:count_ward(ward, some_of(Counts(70, 90), edit dice)), hour(now))
-      _ = used_up.swap_remove(ward)
+      _ = uncounted.swap_remove(ward)
     } else {
-      move_a_cart(edit hospital, edit used_up, now, edit dice)
+      move_a_cart(edit hospital, edit uncounted, now, edit dice)
     }
 
     later = now + dice.below(12)
-    expect_agreement(hospital, used_up, later, later + 1 + dice.below(48))
+    expect_agreement(hospital, uncounted, later, later + 1 + dice.below(48))
   }
 }
