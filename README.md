@@ -24,12 +24,14 @@ A hospital has up to 12 daily **round times,** to the minute on the page's local
 
 1. **Deliver.** Of the wards that don't last, the one that runs out first gets the cart and load that the board would choose. Planning goes on as if that had been delivered now, until all last or no clean cart is left. A ward is passed over if no clean cart can be packed with any of what it lacks, which is the item that it runs out of first.
 2. **Collect,** once those deliveries are made. A cart's *share* of an item is what the ward's estimate has beyond its reserve plus what its newer carts came with, planned ones included. A cart is listed if its share is under one piece, for an item that it brought and the ward uses, and taking its shares away takes nothing that the ward would use before the cover time. A ward's carts are tried oldest first, each as if those before it had gone, up to the first that stays.
-3. **Count.** A ward is listed from when a cart comes back with none unused of an item that it brought, until the ward is next counted.
+3. **Count.** A ward is listed from any collection until it's next counted, whether or not the cart was used up. A repair from a ward is a collection too. An older save goes by the collections that it still records.
 4. **Short.** These are the wards that still won't last, soonest first. Each has the item, when it runs out after the listed deliveries, and why: the store has none of it if the ward was passed over, or else there's no clean cart.
 
 Collect and Count follow the board's ranking.
 
-**Why the counts matter.** A used-up cart can't show how much more its ward needed. The page adds a tenth at most, so a ward that got much busier still seems to have linen that it has used. It then seems to last, is sent too little, and goes on looking quieter than it is. A count replaces that estimate with what's really there, and a count of 0 also keeps the time with none out of the ward's use.
+**Why the counts matter.** The page can't know which linen a ward took. If the ward used a newer cart or its own linen first, the collected cart comes back fuller than expected, and **the forecast can be far too long until that count.** The count puts right what the ward has, but not what was learned from the cart, so **the learned use can stay too low after it.**
+
+A used-up cart, which has none unused of an item that it brought, can't show how much more its ward needed. The page adds a tenth at most, so a ward that got much busier still seems to have linen that it has used. It then seems to last, is sent too little, and goes on looking quieter than it is. A count replaces that estimate with what's really there, and a count of 0 also keeps the time with none out of the ward's use.
 
 ## Repairs
 
@@ -79,6 +81,7 @@ These rules are proved of the code in site/src/rules. The page makes each change
 8. **Any cart can be sent for repair, and any cart in repair can be put back into use** (audit.stet, hospital.stet).
    - One on a ward needs just the count that a collection does, and that count reaches the books and the journal in the same way.
    - No other step of a repair changes a load, a loss or another cart. The cart returns to the place in the table above, its wait starts again, and both steps reach the journal.
+9. **A ward is listed under Count from any collection until it's next counted** (hospital.stet, journal.stet, round.stet). That holds however the cart left the ward, and however full the journal is. No other ward is listed, and nor is one that has been removed.
 
 It's also proved that:
 
@@ -86,7 +89,6 @@ It's also proved that:
 - A refused change alters nothing, and a change is only refused for a reason that audit.stet lists. *For adding or editing a ward, those reasons are only tested, and so are wards' names.*
 - Guesses and the full load are kept as they were given, and adding, unloading or retiring a cart does just that to just that cart.
 - There are at most 12 round times, in order and with no repeat, and the margin is 0 to 24 hours. A change to them is accepted just when it's allowed, does just what was asked, and adds nothing to the journal. No other change touches them.
-- Only a used-up cart or a count changes whether a ward needs a count, however full the journal is (journal.stet). *Telling that a cart was used up, and putting its ward on the round's Count list, are only tested.*
 - A ward stays until it's removed. Its record is kept after that, and no cart is left on it.
 
 Three more are proved of the whole page (app.stet), and rest on Stet's experimental model of pages:
@@ -133,7 +135,7 @@ The brief leaves these open. The owner has since set the rules for a used-up ite
 - **The suggested cart** is the one that can be packed with the most of what the ward lacks, then the fullest, and then the one that has waited longest.
 - **A round goes by one item at a time,** as the board does. So a ward that's passed over for want of sheets is sent no towels either, and is short of sheets.
 - **A ward's oldest cart** is the one whose delivery was entered first. A cart that brought nothing that its ward uses is never listed, and so keeps the newer ones off Collect until it's collected from the board.
-- **A round is planned from today's forecasts.** A real collection can change a ward's use, and any handover can push an old count out of a full journal, so the lists can change as they're worked through. A ward that needs a count stays listed, though its cart has dropped out of the journal.
+- **A round is planned from today's forecasts.** A real collection can change a ward's use, and any handover can push an old count out of a full journal, so the lists can change as they're worked through. A ward that needs a count stays listed, though its collection has dropped out of the journal.
 - **When the clocks change,** a round time that's skipped moves forward, one that's repeated is taken the first time, and the margin keeps its length. The sample's rounds go by its own clock.
 - **The ring's middle** draws a long name smaller, and shows it whole up to 64 characters. A longer one loses its middle there, and is whole on the Round screen.
 - **A ward's carts** are its loads a day times the days in its circuit, plus 20%, rounded up, and at least 2. A circuit runs from leaving the store to coming back, and is the median of the last 15 that had no repair, or 36 hours until one has been timed.

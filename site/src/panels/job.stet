@@ -56,7 +56,7 @@ view Lists(round: Round) {
   <Lines
     title="Count"
     size={round.counts.size}
-    hint="A cart came back used up, so the ward may have needed more."
+    hint="After a collection, only a count shows what the ward has left."
     empty="Nothing to count."
   >
     for ward in round.counts {

@@ -102,9 +102,9 @@ test "a cart that's collected used up lists its ward for a count, until it's cou
   expect lines(tab) == [full(3, "Alder")]
 }
 
-test "a cart that's collected with a sheet to spare lists no count" {
+test "a cart that's collected with a sheet to spare lists a count too" {
   set_time_limit(120s)
-  expect collect_on_tuesday(Counts(1, 12)).is_visible(nothing_to_do)
+  expect lines(collect_on_tuesday(Counts(1, 12))) == ["Count: Alder"]
 }
 
 const wednesday_at_7 = monday_at_15 + 40

@@ -121,7 +121,10 @@ test "a backup from before repairs has the same books, forecasts and round" {
 
   planned = plan_round(hospital, ranking, hour(22), hour(46))
   expect planned.deliveries.map(it => (it.cart, it.ward)) == [(5, 2), (6, 3), (7, 3)]
-  expect planned.collections.map(it => it.cart) == [2] and planned.counts == [3]
+  expect planned.collections.map(it => it.cart) == [2]
   expect planned.short.map(it => (it.ward, it.shortage.at))
     == [(2, hour(34)), (3, hour(43) + 33m + 55s)]
+
+  // That page didn't list Alder, whose cart came back part full, but the collection is recorded.
+  expect planned.counts == [3, 1]
 }

@@ -162,7 +162,9 @@ pub fn Hospital.apply(edit self, change: Change, now: Moment) {
 
   // Only its own count ends that, and nothing but a collection starts it.
   claim if succeeds {
-    every ward: WardId { @journal.needs_count(ward) == audit.needs_count(old self, change, ward) }
+    every ward: WardId {
+      @journal.needs_count(ward) == audit.needs_count(old self, change, ward)
+    }
   }
 
   // Nothing else but its own repair moves a cart, and only a clean one is added, emptied or taken

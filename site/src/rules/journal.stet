@@ -2,7 +2,7 @@
 import json { Json }
 import ./books { CartNumber }
 import ./ledger { Difference, Shortfalls }
-import ./linen { Counts, Item }
+import ./linen { Counts }
 import ./places { Place, WardId }
 
 // A browser gives a page about 5 MB, so older entries are dropped. The ledger keeps their totals.
@@ -47,34 +47,34 @@ pub fn Journal.add(edit self, at: Moment, event: Event) {
   spec dropped = if old @entries.size < 3000 { 0 } else { 1 }
   claim @entries == (old @entries)[dropped..] + [Entry { at, event }]
 
-  // Only a used-up cart and a count change whether a ward needs one, however full the journal is.
+  // Only a collection and a count change whether a ward needs one, however full the journal is.
   claim every ward: WardId {
     @needs_count(ward)
-      == (event.ward_used_up() == ward
+      == (event.collected_from() == ward
         or (old @needs_count(ward) and not (event is :ward_counted(id, _) and id == ward)))
   }
 
   if @entries.size >= max_entries {
     oldest = @entries.remove(0).event
-    if oldest.ward_used_up() is some(ward) { @uncounted.add(ward) }
+    if oldest.collected_from() is some(ward) { @uncounted.add(ward) }
     if oldest is :ward_counted(ward, _) { _ = @uncounted.swap_remove(ward) }
   }
 
   @entries.push(Entry { at, event })
 }
 
-// The ward that a cart came back from with none unused of an item that it brought.
-fn Event.ward_used_up(self) -> WardId? {
+// A cart that goes from a ward to repair is collected too.
+fn Event.collected_from(self) -> WardId? {
   :moved(move) = self else return none
   :ward(ward) = move.from else return none
-  is_used_up = Item.all.any(item => move.expected.get(item) > 0 and move.unused.get(item) == 0)
-  if is_used_up { ward } else { none }
+  ward
 }
 
-// A used-up cart can't show how much more its ward needed, so the ward should be counted.
+// A collected cart can't show which other linen its ward took, or how much more it needed, so the
+// ward should be counted.
 pub fn Journal.needs_count(self, ward: WardId) -> Bool {
   latest = @entries.last_where(entry => {
-    entry.event.ward_used_up() == ward or (entry.event is :ward_counted(id, _) and id == ward)
+    entry.event.collected_from() == ward or (entry.event is :ward_counted(id, _) and id == ward)
   })
 
   if latest is some(entry) { entry.event is :moved(_) } else { @uncounted.has(ward) }

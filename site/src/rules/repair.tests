@@ -78,7 +78,7 @@ test "a cart that's taken from a ward has the effect of a collection, and comes 
   move(edit broken, 30, 1, :repair(:pickup), counted: counted, unused: unused)
   expect broken.books.ledger == collected.books.ledger
   expect dispatch.plan(broken) == dispatch.plan(collected)
-  expect broken.journal.needs_count(1) == (unused.sheets == 0)
+  expect broken.journal.needs_count(1)
 
   broken.apply(:return_from_repair(1), hour(80))
   expect broken.books.carts[1] == Cart { ..collected.books.carts[1], since: hour(80) }

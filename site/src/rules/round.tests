@@ -180,9 +180,8 @@ fn collected_on_tuesday(unused: Counts) -> Hospital {
   hospital
 }
 
-test "a ward is listed for a count from when a cart comes back used up until it's counted" {
-  expect round_of(collected_on_tuesday(Counts(1, 12)), now: tuesday_at_7).counts == []
-  var hospital = collected_on_tuesday(each(Counts(0, 12), Counts(12, 0)))
+test "a ward is listed for a count from any collection until it's counted" {
+  var hospital = collected_on_tuesday(each(Counts(0, 12), Counts(12, 0), Counts(1, 12)))
   expect round_of(hospital, now: tuesday_at_7).counts == [alder]
 
   hospital.apply(:count_ward(alder, Counts(5, 60)), hour(tuesday_at_7))
@@ -190,10 +189,12 @@ test "a ward is listed for a count from when a cart comes back used up until it'
   expect round.counts == [] and stops(round) == [(3, alder)]
 }
 
-test "no count is listed for an item that a cart didn't bring" {
-  var hospital = only_alder(0, load: Counts(0, 60))
-  move(edit hospital, 1, 1, :pickup, counted: Counts(0, 60), unused: Counts(0, 1))
+test "a count is listed whatever the cart brought or has left, but not for its delivery" {
+  load = each(Counts(0, 60), Counts {})
+  var hospital = only_alder(0, load: load)
   expect round_of(hospital).counts == []
+  move(edit hospital, 1, 1, :pickup, counted: load, unused: load.at_most(each(Counts(0, 1), full)))
+  expect round_of(hospital).counts == [alder]
 }
 
 test "counts follow the board's ranking, and only the ward's own count or its removal ends one" {
@@ -217,8 +218,8 @@ fn fill_journal(edit hospital: Hospital) {
   for _ in 0..journal.max_entries { hospital.apply(:put_into_service(Counts {}), hour(30)) }
 }
 
-test "a full journal forgets neither a used-up cart nor the count that followed it" {
-  var hospital = collected_on_tuesday(Counts(0, 12))
+test "a full journal forgets neither a collection nor the count that followed it" {
+  var hospital = collected_on_tuesday(each(Counts(0, 12), Counts(1, 12)))
   fill_journal(edit hospital)
   hospital = json.decode<Hospital>(json.encode(hospital))
   expect round_of(hospital, now: 30).counts == [alder]
