@@ -1,6 +1,7 @@
 import test_tabs { css }
+import ../rules/hospital { Hospital }
 import ../rules/linen { Counts }
-import ../rules/scenes { hour, monday_at_15, move, quiet_hospital, three_wards }
+import ../rules/scenes { hour, monday_at_15, move, only_alder, quiet_hospital, three_wards }
 import ../visits { busy_hospital, open_hospital, open_hospital_at, rows }
 
 expect [advice(7, 5), advice(5, 5)] == ["so you can spare 2", "which is just right"]
@@ -54,4 +55,44 @@ test "carts in repair are left out of those that you have, and are counted apart
   tab.click("Carts needed")
   expect tab.texts(css(".recommendation > *"))
     == ["The wards need 11 carts", "{advised} Filling 11 would take another 160 towels."]
+}
+
+const tuesday_at_15 = monday_at_15 + 24
+
+// Alder is guessed to use 96 of each item a day, and cart 1 has come back after a day there.
+fn busy_alder(carts: Int, unused: Counts) -> Hospital {
+  var hospital = only_alder(monday_at_15, carts: carts)
+  hospital.apply(:edit_ward(1, "Alder", Counts(96, 96)), hour(monday_at_15))
+  move(edit hospital, tuesday_at_15, 1, :pickup, unused: unused)
+  hospital
+}
+
+test "after a used-up cart, no fewer carts are called enough than the guess gives" with test_tabs {
+  (carts, advised) = each(
+    (2, "but you may need 5"),
+    (1, "so add 1"),
+    (4, "but you may need 5"),
+    (5, "which is just right"),
+    (6, "so you can spare 1"),
+  )
+  tab = open_hospital_at(busy_alder(carts, Counts(0, 20)), tuesday_at_15)
+  tab.click("Carts needed")
+  expect tab.texts(css(".recommendation > *"))[..2] == [
+    "The wards need 2 carts",
+    "You have {carts}, {advised}. There’s enough linen in the loop to fill 2.",
+  ]
+  expect tab.texts(css(".recommendation li")) == ["Alder may need 5"]
+  expect rows(tab) == ["Alder learned from 1 collection 44 40 1.10 1d 12h 2"]
+}
+
+test "no ward is named if its cart had a sheet left, or its guess gives no more" with test_tabs {
+  (unused, guess) = each((Counts(1, 20), Counts(96, 96)), (Counts(0, 20), Counts(40, 40)))
+  var hospital = busy_alder(2, unused)
+  hospital.apply(:edit_ward(1, "Alder", guess), hour(tuesday_at_15))
+  tab = open_hospital_at(hospital, tuesday_at_15)
+  tab.click("Carts needed")
+  expect tab.texts(css(".recommendation > *")) == [
+    "The wards need 2 carts",
+    "You have 2, which is just right. There’s enough linen in the loop to fill 2.",
+  ]
 }
