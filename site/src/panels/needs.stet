@@ -28,7 +28,7 @@ view Recommendation(advised: Fleet) {
   <section class="panel recommendation">
     <h2 class="headline">"The wards need {advised.carts} carts"</h2>
     <p>
-      "You have {owned}, {advice(owned, advised.carts)}. "
+      "You have {owned}, {advice(owned, advised)}. "
       if in_repair > 0 { "Another {in_repair.with_noun("is", "are")} in repair. " }
       if lacking.is_empty() {
         "There’s enough linen in the loop to fill {advised.carts}."
@@ -39,7 +39,8 @@ view Recommendation(advised: Fleet) {
   </section>
 }
 
-fn advice(owned: Int, needed: Int) -> Text {
+fn advice(owned: Int, advised: Fleet) -> Text {
+  needed = advised.carts
   if owned < needed { return "so add {needed - owned}" }
   if owned > needed { "so you can spare {owned - needed}" } else { "which is just right" }
 }

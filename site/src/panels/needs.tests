@@ -1,10 +1,15 @@
+import random
 import test_tabs { css }
 import ../rules/hospital { Hospital }
 import ../rules/linen { Counts }
-import ../rules/scenes { hour, monday_at_15, move, only_alder, quiet_hospital, three_wards }
+import ../rules/places { Place, WardId }
+import ../rules/scenes {
+  hour, monday_at_15, move, only_alder, quiet_hospital, stocked_hospital, three_wards,
+}
 import ../visits { busy_hospital, open_hospital, open_hospital_at, rows }
 
-expect [advice(7, 5), advice(5, 5)] == ["so you can spare 2", "which is just right"]
+expect [8, 6].map(owned => advice(owned, fleet.recommend(busy_hospital())))
+  == ["so you can spare 2", "which is just right"]
 
 test "before any circuit is timed, the page says what it assumes" with test_tabs {
   tab = open_hospital(busy_hospital())
@@ -95,4 +100,73 @@ test "no ward is named if its cart had a sheet left, or its guess gives no more"
     "The wards need 2 carts",
     "You have 2, which is just right. There’s enough linen in the loop to fill 2.",
   ]
+}
+
+// Guesses are multiples of 24 and circuits are whole hours, so the test's sums need no rounding.
+fn some_guess(edit dice: random.Rng) -> Counts { Counts(24 * dice.below(7), 24 * dice.below(7)) }
+
+// `used_up` has the wards whose latest collected cart came back used up.
+fn move_a_cart(
+  edit hospital: Hospital,
+  edit used_up: Set<WardId>,
+  now: Int,
+  edit dice: random.Rng,
+) {
+  number = 1 + dice.below(5)
+  cart = copy hospital.books.carts[number]
+  match cart.place {
+    :store => {
+      load = [Counts(40, 60), Counts(40, 60), Counts(0, 60), Counts(9, 0)][dice.below(4)]
+      move(edit hospital, now, number, :ward(1 + dice.below(3)), counted: load)
+    }
+    :ward(ward) => {
+      unused = Counts([0, 1, 30][dice.below(3)], [0, 1, 30][dice.below(3)]).at_most(cart.load)
+      to = [Place.pickup, :repair(:pickup)][dice.below(2)]
+      move(edit hospital, now, number, to, counted: cart.load, unused: unused)
+      _ = used_up.swap_remove(ward)
+      if unused.sheets == 0 < cart.load.sheets or unused.towels == 0 < cart.load.towels {
+        used_up.add(ward)
+      }
+    }
+    :repair(_) => hospital.apply(:return_from_repair(number), hour(now))
+    else => for to in [Place.washing, :store] {
+      move(edit hospital, now, number, to, counted: cart.load)
+    }
+  }
+}
+
+test "however a hospital is run, no used-up cart is taken to show that a guess is too high" (
+  seed: u64,
+) {
+  var dice = random.new(seed), hospital = stocked_hospital(0), used_up = Set<WardId>(), now = 0
+  for ward in 1..=3 {
+    hospital.apply(:add_ward("Ward {ward}", some_guess(edit dice)), hour(0))
+  }
+
+  for _ in 0..40 {
+    now += 2 * dice.below(6)
+    ward = 1 + dice.below(3)
+    match dice.below(8) {
+      0 => hospital.apply(:edit_ward(ward, "Ward {ward}", some_guess(edit dice)), hour(now))
+      1 => hospital.apply(:count_ward(ward, Counts(dice.below(3), 20)), hour(now))
+      else => move_a_cart(edit hospital, edit used_up, now, edit dice)
+    }
+
+    advised = fleet.recommend(hospital)
+    larger = advised.needs.map(need => {
+      guess = hospital.wards[need.ward].guess
+
+      // Loads of 40/60 a day, times the days in a circuit, plus 20%.
+      by_guess = (max(guess.sheets * 3, guess.towels * 2) * (need.circuit / 1h)).ceil_div(2400)
+      if used_up.has(need.ward) { max(need.carts, by_guess) } else { need.carts }
+    })
+
+    enough = larger.sum()
+    expect advice(enough, advised) == "which is just right"
+    expect advice(enough + 2, advised) == "so you can spare 2"
+    expect advice(advised.carts - 1, advised) == "so add 1"
+    for owned in advised.carts..enough {
+      expect advice(owned, advised) == "but you may need {enough}"
+    }
+  }
 }
