@@ -1,5 +1,8 @@
 .columns { --gap: 1rem; --column-width: 22rem; align-items: stretch }
-.recommendation p { font-size: 1.05rem }
+.recommendation p:not(.muted) { font-size: 1.05rem }
+
+.doubts { display: flex; flex-wrap: wrap; gap: 0.4rem; margin: 0; padding: 0; list-style: none }
+.doubts li { margin: 0; padding: 0.25rem 0.7rem; border-radius: var(--radius); background: var(--fill); color: var(--on-fill); font-weight: 600; overflow-wrap: anywhere }
 
 .legs { display: flex; gap: 3px; overflow: hidden; border-radius: var(--radius) }
 .leg { flex-basis: 0; padding: 0.4rem 0.7rem; background: var(--fill); color: var(--on-fill); white-space: nowrap }

@@ -36,13 +36,27 @@ view Recommendation(advised: Fleet) {
         "Filling {advised.carts} would take another {lacking.in_words()}."
       }
     </p>
+    if advised.may_need > advised.carts { <Doubts advised={advised}/> }
   </section>
 }
 
 fn advice(owned: Int, advised: Fleet) -> Text {
-  needed = advised.carts
+  (needed, enough) = (advised.carts, advised.may_need)
   if owned < needed { return "so add {needed - owned}" }
-  if owned > needed { "so you can spare {owned - needed}" } else { "which is just right" }
+  if owned < enough { return "but you may need {enough}" }
+  if owned > enough { "so you can spare {owned - enough}" } else { "which is just right" }
+}
+
+view Doubts(advised: Fleet) {
+  <ul class="doubts" data-urgency="soon">
+    for need in advised.needs.filter(need => need.may_need > need.carts) key need.ward {
+      <li>"{desk.shown.name_of(:ward(need.ward))} may need {need.may_need}"</li>
+    }
+  </ul>
+  <p class="muted">
+    "That goes by the ward’s guess, since its latest cart came back used up and can’t show that "
+    "the guess is too high. It makes {advised.may_need} carts in all."
+  </p>
 }
 
 view Circuit(time: Duration?) {

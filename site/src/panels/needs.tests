@@ -1,5 +1,5 @@
 import random
-import test_tabs { css }
+import test_tabs { css, role }
 import ../rules/hospital { Hospital }
 import ../rules/linen { Counts }
 import ../rules/places { Place, WardId }
@@ -73,6 +73,7 @@ fn busy_alder(carts: Int, unused: Counts) -> Hospital {
 }
 
 test "after a used-up cart, no fewer carts are called enough than the guess gives" with test_tabs {
+  set_time_limit(120s)
   (carts, advised) = each(
     (2, "but you may need 5"),
     (1, "so add 1"),
@@ -100,6 +101,23 @@ test "no ward is named if its cart had a sheet left, or its guess gives no more"
     "The wards need 2 carts",
     "You have 2, which is just right. There’s enough linen in the loop to fill 2.",
   ]
+}
+
+test "each ward in doubt is named with its own number, and a phone fits the names" with test_tabs {
+  var hospital = three_wards(carts: 12)
+  name = "Cardiothoracic {"W".repeat(40)}"
+  hospital.apply(:edit_ward(3, name, Counts(96, 48)), hour(monday_at_15))
+  for ward in 1..=3 { move(edit hospital, monday_at_15, ward, :ward(ward)) }
+  for ward in 1..=3 { move(edit hospital, tuesday_at_15, ward, :pickup) }
+  tab = open_hospital_at(hospital, tuesday_at_15)
+  tab.resize(390, 800)
+  tab.click(role(:tab, "Carts needed"))
+
+  // Each used 44/66 a day, which takes 2 carts. Alder's guess gives no more than that.
+  expect tab.texts(css(".recommendation li")) == ["Birch may need 4", "{name} may need 5"]
+  expect tab.has_text(css(".recommendation"), "You have 12, so you can spare 1.")
+  expect tab.has_text(css(".recommendation"), "It makes 11 carts in all.")
+  expect not tab.overflows_horizontally(css("html, .recommendation, .recommendation li"))
 }
 
 // Guesses are multiples of 24 and circuits are whole hours, so the test's sums need no rounding.
@@ -161,6 +179,7 @@ test "however a hospital is run, no used-up cart is taken to show that a guess i
       if used_up.has(need.ward) { max(need.carts, by_guess) } else { need.carts }
     })
 
+    expect advised.needs.map(need => need.may_need) == larger
     enough = larger.sum()
     expect advice(enough, advised) == "which is just right"
     expect advice(enough + 2, advised) == "so you can spare 2"

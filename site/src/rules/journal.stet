@@ -2,7 +2,7 @@
 import json { Json }
 import ./books { CartNumber }
 import ./ledger { Difference, Shortfalls }
-import ./linen { Counts }
+import ./linen { Counts, Item }
 import ./places { Place, WardId }
 
 // A browser gives a page about 5 MB, so older entries are dropped. The ledger keeps their totals.
@@ -19,6 +19,11 @@ pub data Move {
   counted: Counts,
   unused: Counts,
   difference: Difference,
+}
+
+// This is for a collection. It's true if none is unused of an item that the cart brought.
+pub fn Move.is_used_up(self) -> Bool {
+  Item.all.any(item => @expected.get(item) > 0 and @unused.get(item) == 0)
 }
 
 pub type Event =
@@ -78,6 +83,11 @@ pub fn Journal.needs_count(self, ward: WardId) -> Bool {
   })
 
   if latest is some(entry) { entry.event is :moved(_) } else { @uncounted.has(ward) }
+}
+
+pub fn Journal.latest_collection(self, ward: WardId) -> Move? {
+  latest = try @entries.last_where(entry => entry.event.collected_from() == ward)
+  if latest.event is :moved(move) { move } else { none }
 }
 
 // An earlier version of the page saved a cart's shortfalls nowhere but here.
