@@ -1,5 +1,6 @@
 // What the page says when the browser won't save My hospital.
 import json
+import random
 import test_tabs { BrowserTab, css, role, wait }
 import ./rules/hospital { Hospital }
 import ./rules/linen { Counts }
@@ -27,6 +28,12 @@ fn dismiss_all(tab: BrowserTab) {
   if tab.count(role(:button, "Dismiss")) > 0 { tab.click("Dismiss") }
 }
 
+// This is My hospital as the tab has it, whether or not that's saved.
+fn backup(tab: BrowserTab) -> Text {
+  for step in ["More", role(:menuitem, "Backups"), "Download", "Done"] { tab.click(step) }
+  tab.downloads().last()?.text() else panic("nothing was downloaded")
+}
+
 fn is_warning(tab: BrowserTab) -> Bool {
   tab.texts(role(:alert))
     .any(text => text.contains("couldn’t be saved") and text.contains("Backups"))
@@ -50,8 +57,7 @@ test "the warning of unsaved work stays on every screen, until that work is save
   deliver(tab, 2)
   expect_warning_everywhere(tab)
 
-  for step in ["More", role(:menuitem, "Backups"), "Download", "Done"] { tab.click(step) }
-  expect json.decode<Hospital>(tab.downloads()[0].text()).carts_at(:ward(1)) == [1, 2]
+  expect json.decode<Hospital>(backup(tab)).carts_at(:ward(1)) == [1, 2]
   tab.set_storage_full(false)
   expect is_warning(tab)
 
@@ -60,5 +66,62 @@ test "the warning of unsaved work stays on every screen, until that work is save
   tab.reload()
   for cart in 1..=3 {
     expect tab.name_of(card(cart)) == "Cart {cart}, Alder, 40 sheets and 60 towels"
+  }
+}
+
+type Act =
+  | change
+  | undo
+  | redo
+  | erase
+  | restore
+  | refused_change
+  | work_on_sample
+  | other_tab_saves
+
+// `number` makes each change differ from those before it.
+fn perform(tab: BrowserTab, act: Act, number: Int) {
+  other = stocked_hospital(0, carts: number)
+  match act {
+    :change | :refused_change => {
+      for step in [role(:tab, "Round"), "Change the margin"] { tab.click(step) }
+      tab.type(css("dialog input"), if act is :change { "{number}" } else { "99" })
+      tab.click("Save")
+      if act is :refused_change { tab.click("Cancel") }
+    }
+    :undo => tab.press("ctrl+z")
+    :redo => tab.press("ctrl+shift+z")
+    :erase => for step in ["More", "Erase my hospital", "Erase"] { tab.click(step) }
+    :restore => {
+      for step in ["More", role(:menuitem, "Backups")] { tab.click(step) }
+      tab.add_file("{number}.json", "application/json", json.encode(other).bytes)
+      tab.type(css("input[type=file]"), "{number}.json")
+      tab.click("Replace")
+    }
+    :work_on_sample => {
+      was_warning = is_warning(tab)
+      for step in ["Sample", role(:tab, "Board"), "Next hour"] { tab.click(step) }
+      expect is_warning(tab) == was_warning
+      tab.click("My hospital")
+    }
+    :other_tab_saves => tab.store(:unsent, "hospital", json.encode(other))
+  }
+}
+
+test "whatever is done, and whenever storage is full, the page warns just while work is unsaved" {
+  set_time_limit(240s)
+  var dice = random.new(each(1, 2, 3)), acts = Act.all[..] + Act.all
+  dice.shuffle(edit acts)
+  tab = open_alder()
+  for index, act in acts {
+    is_full = dice.below(3) > 0
+    tab.set_storage_full(is_full)
+    perform(tab, act, index + 1)
+    dismiss_all(tab)
+    if backup(tab) != tab.stored(:unsent, "hospital") {
+      expect is_warning(tab)
+    } else if not is_full {
+      expect not is_warning(tab)
+    }
   }
 }
