@@ -13,6 +13,7 @@ It's written in Stet, whose pages are experimental. It has no server, and has on
 - **Move a cart** by dragging it to its next stop, clicking it, or pressing Enter on it, and enter its sheets and towels. The middle of the ring has the suggested delivery, and N starts it.
 - **The sample** is a made-up hospital with a clock of its own. "Watch it run" sets its crew to work.
 - **My hospital** is yours, and runs on the real clock. Add wards on the board, and carts and linen under Stock. It's kept in this browser, and the ⋯ menu has backups.
+- **If the browser won't save My hospital,** as when its storage is full or blocked, every screen has a warning that can't be dismissed and that leads to Backups. The sample's screens have it too. Changes are still accepted, and a backup has them all, but a reload loses them. Each change tries again to save them all, and the warning goes once one does. If another tab has saved meanwhile, this tab's changes stay unsaved, so as not to erase its work.
 - **Click a ward** for its chart, or to correct its forecast with a count. Undo takes back the last 50 changes, until the page is reloaded, you switch hospitals or another tab makes a change.
 - **Undo asks before it takes back a delivery** that you entered, since that's only for a cart that never really went. If the hospital changes before you say yes, nothing is undone. No other step asks, and nor do the hours of the sample's crew.
 
@@ -110,6 +111,7 @@ Three more are proved of the whole page (app.stet), and rest on Stet's experimen
 - Working out the shortfalls of a cart that an earlier version saved (backups.tests).
 - Which wards may need more carts, and the advice that follows, by examples and on random runs (needs.tests).
 - Circuit times and which of them a repair leaves out, cart numbers and how many are in repair, the pieces that each place has handled, and which place loses most.
+- That the page warns while any of My hospital's work is unsaved, against what's really stored after each kind of save (unsaved.tests).
 - The rest of the page: that a button makes the right change, that a form passes on what was typed, what's drawn, dragging, what those seven functions save, backups, Undo and working in two tabs.
 
 ## What was decided

@@ -7,6 +7,10 @@ h1 img { width: 1.75rem }
 
 .screen { margin: 0; padding: 0 }
 
+/* It stays in sight, since a change may be made far down a long screen. */
+.unsaved { position: sticky; top: 0; z-index: 20; display: flex; flex-wrap: wrap; align-items: center; gap: 0.5rem 1rem; margin-bottom: 1rem }
+.unsaved p { flex: 1 1 12rem }
+
 @media (max-width: 60rem) {
   .screens { order: 1; flex-basis: 100% }
 }

@@ -13,6 +13,7 @@ import ./panels/losses { Losses }
 import ./panels/needs { Needs }
 import ./panels/overview { Overview }
 import ./panels/stock { Stock }
+import ./popup
 import ./screens { Screen }
 import ./toolbar { Toolbar }
 
@@ -56,6 +57,7 @@ view Page() {
       <Toolbar/>
     </header>
     <main>
+      if desk.has_unsaved_work { <UnsavedWarning/> }
       if desk.is_unreadable {
         <p class="alert danger" role="alert">
           "The hospital that’s saved in this browser couldn’t be read. A change will replace it, "
@@ -77,5 +79,20 @@ view Page() {
     <dialog.ConfirmDialog/>
     <toasts.ToastList/>
     <tooltips.Tooltips/>
+  </div>
+}
+
+view UnsavedWarning() {
+  fn open_backups() {
+    desk.show_sample(false)
+    popup.open(:backups)
+  }
+
+  <div class="alert danger unsaved" role="alert">
+    <p>
+      <b>"Your changes to My hospital couldn’t be saved on this device. "</b>
+      "Download them from Backups before you reload or close this page."
+    </p>
+    <button class="small" on.click={open_backups()}>"Open Backups"</button>
   </div>
 }

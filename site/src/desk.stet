@@ -31,6 +31,7 @@ live own_slot = storage.slot(
   own_key,
   Hospital(),
   area: :unsent,
+  shows_notice: false,
   on.outside_change: take_outside_change(of_sample: false),
 )
 
@@ -46,7 +47,12 @@ pub live cover = @shown.timetable.cover(@now)
 pub live round = @cover.map(cover => plan_round(@shown, @plan.ranking, @now, cover.until))
 pub live can_undo = @history.can_undo()
 pub live can_redo = @history.can_redo()
-pub live is_unreadable = not @is_sample and @own_slot.is_unreadable
+
+// This is about My hospital, even while the sample is on show.
+pub live has_unsaved_work = @own_slot.has_failed
+
+// A change replaces a hospital that can't be read, in this tab even if it can't be saved.
+pub live is_unreadable = not @is_sample and @own_slot.is_unreadable and not @has_unsaved_work
 
 task keep_time {
   loop {

@@ -69,6 +69,40 @@ test "the warning of unsaved work stays on every screen, until that work is save
   }
 }
 
+test "the sample has My hospital's warning too, which leads to My hospital's backup" {
+  tab = open_alder()
+  tab.set_storage_full(true)
+  deliver(tab, 1)
+  tab.click("Sample")
+  dismiss_all(tab)
+  expect is_warning(tab)
+  for step in ["Open Backups", "Download"] { tab.click(step) }
+  saved = json.decode<Hospital>(tab.downloads()[0].text())
+  expect saved.open_wards() == [1] and saved.carts_at(:ward(1)) == [1]
+}
+
+test "a backup has the unsaved work, though what was saved before it can't be read" {
+  tab = open_alder()
+  tab.store(:unsent, "hospital", "damaged")
+  tab.reload()
+  tab.set_storage_full(true)
+  perform(tab, :change, 5)
+  expect is_warning(tab)
+  expect json.decode<Hospital>(backup(tab)).timetable.margin_hours == 5
+}
+
+test "on a phone, the warning is in sight from far down a screen" {
+  set_time_limit(120s)
+  tab = open_alder()
+  tab.resize(390, 600)
+  tab.set_storage_full(true)
+  for step in ["Stock", "Retire cart 6"] { tab.click(step) }
+  expect tab.bounding_box(css("h1")).y < 0.0
+  box = tab.bounding_box(role(:alert))
+  expect box.y >= 0.0 and box.y + box.height < 150.0
+  expect not tab.overflows_horizontally(css("html, [role=alert]"))
+}
+
 type Act =
   | change
   | undo
