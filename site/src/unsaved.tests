@@ -103,6 +103,18 @@ test "on a phone, the warning is in sight from far down a screen" {
   expect not tab.overflows_horizontally(css("html, [role=alert]"))
 }
 
+test "Undo in a tab with unsaved work doesn't erase what another tab has saved meanwhile" {
+  tab = open_alder()
+  tab.set_storage_full(true)
+  for hours in [5, 6] { perform(tab, :change, hours) }
+  tab.set_storage_full(false)
+  perform(tab, :other_tab_saves, 2)
+  theirs = tab.stored(:unsent, "hospital")
+  tab.click("Undo")
+  expect tab.is_visible("5 hours") and is_warning(tab)
+  expect tab.stored(:unsent, "hospital") == theirs
+}
+
 type Act =
   | change
   | undo
