@@ -154,6 +154,21 @@ fn perform(tab: BrowserTab, act: Act, number: Int) {
   }
 }
 
+test "only Erase and Restore, which ask first, replace what another tab saved over unsaved work" {
+  set_time_limit(120s)
+  act = each(Act.all.filter(act => act is not :other_tab_saves))
+  tab = open_alder()
+  tab.set_storage_full(true)
+  for hours in [4, 5, 6] { perform(tab, :change, hours) }
+  perform(tab, :undo, 0)
+  tab.set_storage_full(false)
+  perform(tab, :other_tab_saves, 2)
+  theirs = tab.stored(:unsent, "hospital")
+  perform(tab, act, 7)
+  is_kept = act is not :erase | :restore
+  expect (tab.stored(:unsent, "hospital") == theirs, is_warning(tab)) == (is_kept, is_kept)
+}
+
 test "whatever is done, and whenever storage is full, the page warns just while work is unsaved" {
   set_time_limit(240s)
   var dice = random.new(each(1, 2, 3)), acts = Act.all[..] + Act.all
