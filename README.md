@@ -13,7 +13,7 @@ It's written in Stet, whose pages are experimental. It has no server, and has on
 - **Move a cart** by dragging it to its next stop, clicking it, or pressing Enter on it, and enter its sheets and towels. The middle of the ring has the suggested delivery, and N starts it.
 - **The sample** is a made-up hospital with a clock of its own. "Watch it run" sets its crew to work.
 - **My hospital** is yours, and runs on the real clock. Add wards on the board, and carts and linen under Stock. It's kept in this browser, and the ⋯ menu has backups.
-- **If the browser won't save My hospital,** as when its storage is full or blocked, every screen has a warning that can't be dismissed and that leads to Backups. The sample's screens have it too. Changes are still accepted, and a backup has them all, but a reload loses them. Each change tries again to save them all, and the warning goes once one does. If another tab has saved meanwhile, this tab's changes stay unsaved, so as not to erase its work.
+- **If the browser won't save My hospital,** as when its storage is full or blocked, every screen has a warning that can't be dismissed and that leads to Backups. The sample's screens have it too. Changes are still accepted, and a backup has them all, but a reload loses them. Each change tries again to save them all, and the warning goes once one does. If another tab has saved meanwhile, this tab's changes stay unsaved, and only Erase or Restore replaces that tab's work.
 - **Click a ward** for its chart, or to correct its forecast with a count. Undo takes back the last 50 changes, until the page is reloaded, you switch hospitals or another tab makes a change.
 - **Undo asks before it takes back a delivery** that you entered, since that's only for a cart that never really went. If the hospital changes before you say yes, nothing is undone. No other step asks, and nor do the hours of the sample's crew.
 

@@ -115,10 +115,6 @@ fn apply_to(edit hospital: Hospital, change: Change, moment: Moment) -> Snapshot
 
 fn snapshot() -> Snapshot { Snapshot { hospital: @shown, now: @now } }
 
-fn save(state: Snapshot) {
-  if @is_sample { @sample_slot.set(state) } else { @own_slot.set(state.hospital) }
-}
-
 pub fn work_sample_hour() {
   if not @is_sample { panic("the crew only works in the sample") }
 
@@ -147,7 +143,7 @@ pub fn restore(hospital: Hospital) { replace_with(Snapshot { hospital, now: @now
 fn replace_with(next: Snapshot) {
   catch_up()
   record(snapshot(), none)
-  save(next)
+  if @is_sample { @sample_slot.set(next) } else { @own_slot.set(next.hospital) }
 }
 
 // A tab that was frozen may not have heard of another tab's work.
@@ -198,5 +194,8 @@ fn current_version() -> Version { Version { state: snapshot(), delivery: @last_d
 
 fn go_to(version: Version) {
   @last_delivery = version.delivery
-  save(version.state)
+  if @is_sample { return @sample_slot.set(version.state) }
+
+  // A tab with unsaved work doesn't hear of another's save, which `set` would erase.
+  @own_slot.change(it => it = copy version.state.hospital)
 }
