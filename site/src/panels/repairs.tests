@@ -211,3 +211,39 @@ test "every cart's buttons fit a phone, a tablet and a laptop" {
 
   expect tab.bounding_box("Repaired cart 3").x == tab.bounding_box("Repair cart 4").x
 }
+
+fn saved_in(tab: BrowserTab) -> Hospital {
+  json.decode<Hospital>(tab.stored(:unsent, "hospital") else "")
+}
+
+test "a double click or tap on Repair or Repaired acts once, and later presses act as usual" {
+  set_time_limit(120s)
+  is_phone = each(false, true)
+  tab = open_hospital_at(three_wards(), monday_at_15)
+  if is_phone { tab.resize(390, 800) }
+  entries = three_wards().journal.entries.size
+  tab.click("Stock")
+  for index, (button, place) in [("Repair", "In repair"), ("Repaired", "Clean store")] {
+    if is_phone {
+      tab.tap("{button} cart 1")
+      tab.tap(css(".repair[aria-label$='cart 1']"))
+    } else {
+      tab.double_click("{button} cart 1")
+    }
+
+    expect rows(tab)[0].contains(place)
+    expect saved_in(tab).journal.entries.size == entries + index + 1
+    if button == "Repaired" { break }
+    tab.click("Board")
+    expect suggestion(tab) == ["Birch", "Send cart 2"]
+    wait(72h)
+    tab.click("Stock")
+  }
+
+  wait(1s)
+  for button in ["Repair cart 1", "Repair cart 2"] {
+    if is_phone { tab.tap(button) } else { tab.click(button) }
+  }
+
+  expect saved_in(tab).carts_at(:repair(:store)) == [1, 2]
+}
