@@ -1,6 +1,9 @@
-import test_tabs { BrowserTab, css, open_tab }
+import json
+import test_tabs { BrowserTab, css, open_tab, role, wait }
+import ../rules/hospital { Hospital }
+import ../rules/journal { Event }
 import ../rules/places { Place }
-import ../rules/scenes { move }
+import ../rules/scenes { hour, move }
 import ../visits { busy_hospital, card, enter, open_hospital, rows, sums }
 
 with test_tabs
@@ -73,4 +76,63 @@ test "the next cart is packed to a new full load" {
   expect tab.texts(css(".full-load dd")) == ["25", "30"]
   tab.press("n")
   expect tab.value("On the cart: sheets") == "25"
+}
+
+type Input = mouse | finger | keyboard
+
+// Each press is on the spot where the button was at first, whatever is there by then.
+fn press(tab: BrowserTab, button: Str, input: Input, pauses: [Duration]) {
+  tab.focus(button)
+  box = tab.bounding_box(button)
+  for pause in pauses {
+    wait(pause)
+    top = css(if tab.count(css("dialog")) > 0 { "dialog" } else { "html" })
+    frame = tab.bounding_box(top)
+    (x, y) = (box.x + box.width / 2.0 - frame.x, box.y + box.height / 2.0 - frame.y)
+    match input {
+      :mouse => {
+        tab.point_at(top, x, y)
+        tab.pointer_down()
+        tab.pointer_up()
+      }
+      :finger => {
+        tab.finger_down(top, x, y)
+        tab.finger_up()
+      }
+      :keyboard => tab.press("enter")
+    }
+  }
+}
+
+// Gives the journal and the open form's title, and then takes the step back.
+fn outcome(tab: BrowserTab) -> (List<Event>, List<Text>) {
+  wait(5s)
+  saved = json.decode<Hospital>(tab.stored(:unsent, "hospital") else "")
+  titles = tab.texts(css("dialog h2"))
+  tab.press(if titles.is_empty() { "ctrl+z" } else { "escape" })
+  (saved.journal.entries.map(entry => entry.event), titles)
+}
+
+test "on any of a cart's buttons, quick presses do what one does, even if the rows then move" {
+  set_time_limit(240s)
+  (input, order) = (each(Input.all), each("Cart", "There for"))
+  var hospital = busy_hospital()
+  for to in [Place.washing, :store] { move(edit hospital, -3, 3, to, counted: Counts(38, 60)) }
+  move(edit hospital, -2, 2, :repair(:pickup))
+  hospital.apply(:send_for_repair(4), hour(-1))
+  tab = open_hospital(hospital)
+  for step in ["Stock", role(:button, order)] { tab.click(step) }
+  if input is :finger { tab.resize(390, 800) }
+  for button in [
+    "Repair cart 1", "Repaired cart 2", "Unload cart 3", "Retire cart 3", "Repair cart 3",
+    "Repaired cart 4",
+  ] {
+    press(tab, button, input, [0s])
+    once = outcome(tab)
+    expect once.0.size + once.1.size == hospital.journal.entries.size + 1
+    for pause in [60ms, 300ms] {
+      press(tab, button, input, [0s, pause])
+      expect (button, pause, outcome(tab)) == (button, pause, once)
+    }
+  }
 }
