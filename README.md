@@ -38,6 +38,8 @@ A used-up cart, which has none unused of an item that it brought, can't show how
 
 Under Stock, every cart has a **Repair** button. The cart leaves the ring with its load, which is still in the loop, and Stock shows how long it has been away. Until you press **Repaired,** it's never suggested, listed on a round, handed over, unloaded or retired, and the sample's crew leaves it alone. Both steps are in the journal, and are saved, backed up and undone like any change.
 
+A double click or tap on either button acts once. A press is dropped if it comes within half a second of the last, and is on the same cart or on the one that has just taken its place in a sorted table.
+
 | A cart that's taken from | Is counted first | Comes back to |
 |-|-|-|
 | The clean store | No | The clean store |
@@ -112,7 +114,7 @@ Three more are proved of the whole page (app.stet), and rest on Stet's experimen
 - Which wards may need more carts, and the advice that follows, by examples and on random runs (needs.tests).
 - Circuit times and which of them a repair leaves out, cart numbers and how many are in repair, the pieces that each place has handled, and which place loses most.
 - That the page warns while any of My hospital's work is unsaved, against what's really stored after each kind of save (unsaved.tests).
-- The rest of the page: that a button makes the right change, that a form passes on what was typed, what's drawn, dragging, what those seven functions save, backups, Undo and working in two tabs.
+- The rest of the page: that a button makes the right change, that a double click on Repair makes just one, that a form passes on what was typed, what's drawn, dragging, what those seven functions save, backups, Undo and working in two tabs.
 
 ## What was decided
 

@@ -137,6 +137,7 @@ test "a cart on a ward is counted first, is undone in one step, and comes back s
   for step in ["Stock", "Repair cart 2", "Repair", "Cancel"] { tab.click(step) }
   expect tab.stored(:unsent, "hospital") == before
 
+  wait(1s)
   tab.click("Repair cart 2")
   enter(tab, "On the cart", 39, 56)
   enter(tab, "Still unused", 30, 10)
@@ -146,6 +147,7 @@ test "a cart on a ward is counted first, is undone in one step, and comes back s
   tab.click("Redo")
   expect rows(tab)[1] == "Cart 2 In repair 0m 39 56 Repaired"
 
+  wait(1s)
   tab.click("Repaired cart 2")
   expect tab.is_visible("Cart 2 goes to soiled pickup, since it hasn’t been washed.")
   tab.click("Journal")
@@ -192,6 +194,7 @@ test "a frozen tab goes by where a cart really is, both to send it and to return
 
   for to in [Place.washing, :store, :ward(1)] { move(edit hospital, 0, 3, to, counted: Counts {}) }
   tab.store(:unsent, "hospital", json.encode(hospital), is_heard: false)
+  wait(1s)
   tab.click("Repair cart 3")
   expect tab.is_visible(role(:dialog, "Repair cart 3"))
 }
@@ -216,29 +219,31 @@ fn saved_in(tab: BrowserTab) -> Hospital {
   json.decode<Hospital>(tab.stored(:unsent, "hospital") else "")
 }
 
+fn press_twice_on_cart_1(tab: BrowserTab, is_phone: Bool) {
+  if is_phone { tab.resize(390, 800) }
+  tab.click("Stock")
+  button = css(".repair[aria-label$='cart 1']")
+  if not is_phone { return tab.double_click(button) }
+  tab.tap(button)
+  tab.tap(button)
+}
+
 test "a double click or tap on Repair or Repaired acts once, and later presses act as usual" {
   set_time_limit(120s)
   is_phone = each(false, true)
-  tab = open_hospital_at(three_wards(), monday_at_15)
-  if is_phone { tab.resize(390, 800) }
   entries = three_wards().journal.entries.size
-  tab.click("Stock")
-  for index, (button, place) in [("Repair", "In repair"), ("Repaired", "Clean store")] {
-    if is_phone {
-      tab.tap("{button} cart 1")
-      tab.tap(css(".repair[aria-label$='cart 1']"))
-    } else {
-      tab.double_click("{button} cart 1")
-    }
+  first = open_hospital_at(three_wards(), monday_at_15)
+  press_twice_on_cart_1(first, is_phone)
+  expect saved_in(first).carts_at(:repair(:store)) == [1]
+  expect saved_in(first).journal.entries.size == entries + 1
+  first.click("Board")
+  expect suggestion(first) == ["Birch", "Send cart 2"]
+  first.close()
 
-    expect rows(tab)[0].contains(place)
-    expect saved_in(tab).journal.entries.size == entries + index + 1
-    if button == "Repaired" { break }
-    tab.click("Board")
-    expect suggestion(tab) == ["Birch", "Send cart 2"]
-    wait(72h)
-    tab.click("Stock")
-  }
+  wait(72h)
+  tab = open_tab("/")
+  press_twice_on_cart_1(tab, is_phone)
+  expect rows(tab)[0].contains("Clean store") and saved_in(tab).journal.entries.size == entries + 2
 
   wait(1s)
   for button in ["Repair cart 1", "Repair cart 2"] {

@@ -53,7 +53,19 @@ fn row_of(number: CartNumber, cart: Cart) -> Row {
   }
 }
 
+// A press of Repair or Repaired. `position` is where its row was in the table.
+data Press { cart: CartNumber, position: Int?, time_stamp: F64 }
+
+const double_press_ms = 500.0
+
+// In a sorted table, the first press can move another cart under the pointer.
+fn Press.repeats(self, last: Press) -> Bool {
+  @time_stamp - last.time_stamp < double_press_ms
+    and (@cart == last.cart or @position == last.position)
+}
+
 view Carts() {
+  var last_press: Press? = none
   live columns = [
     column("number", "Cart", width: 80),
     column("place", "Place", width: 200),
@@ -71,6 +83,20 @@ view Carts() {
     is_paged: false,
   )
 
+  // This goes by the event's time, since a busy page can run the handler much later.
+  fn press_repair(row: Row, time_stamp: F64) {
+    position = @table.page.find_where(shown => shown.record.number == row.number)
+    press = Press { cart: row.number, position, time_stamp }
+    is_repeat = @last_press is some(last) and press.repeats(last)
+    @last_press = press
+    if is_repeat { return }
+    if row.stage is :repair {
+      popup.return_from_repair(row.number)
+    } else {
+      popup.send_for_repair(row.number)
+    }
+  }
+
   <section class="panel">
     <header>
       <h2>{@rows.size.with_noun("cart", "carts")}</h2>
@@ -83,7 +109,11 @@ view Carts() {
           "waited" => "{words.span(row.waited)}"
           "actions" => <div class="cart-actions">
             if row.stage is :store { <CleanCartActions number={row.number} load={row.load}/> }
-            <RepairButton number={row.number} is_in_repair={row.stage is :repair}/>
+            <RepairButton
+              number={row.number}
+              is_in_repair={row.stage is :repair}
+              on.click={press_repair(row, event.time_stamp)}
+            />
           </div>
           else => "{@table.cell_text(row, field)}"
         }
@@ -111,16 +141,14 @@ view CleanCartActions(number: CartNumber, load: Counts) {
 }
 
 // One button does both steps, so it keeps the focus.
-view RepairButton(number: CartNumber, is_in_repair: Bool) {
+view RepairButton(number: CartNumber, is_in_repair: Bool, ...button) {
   label = if is_in_repair { "Repaired" } else { "Repair" }
 
   <button
     class="small repair"
     class.ghost={not is_in_repair}
     aria-label="{label} cart {number}"
-    on.click={
-      if is_in_repair { popup.return_from_repair(number) } else { popup.send_for_repair(number) }
-    }
+    ...
   >
     {label}
   </button>
