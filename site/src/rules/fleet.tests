@@ -1,6 +1,9 @@
+import json
+import ./backups
+import ./hospital { Change }
 import ./journal
 import ./places { Place, Stage }
-import ./scenes { hour, move, small_hospital }
+import ./scenes { hour, monday_at_15, move, only_alder, small_hospital, stocked_hospital }
 
 expect carts_for(0.0, 36h) == 2
 expect carts_for(2.5, 48h) == 6 and carts_for(2.6, 48h) == 7
@@ -123,4 +126,69 @@ test "a circuit is still untimed once the start of its repair has dropped out of
   hospital.apply(:return_from_repair(1), hour(50))
   for to in [Place.washing, :store] { move(edit hospital, 60, 1, to) }
   expect times_of(hospital) == [] and stages_of(hospital) == [none, none, none]
+}
+
+fn fill_journal(edit hospital: Hospital, at: Int) {
+  for _ in 0..journal.max_entries { hospital.apply(:put_into_service(Counts(1, 1)), hour(at)) }
+}
+
+fn restored(hospital: Hospital) -> Hospital {
+  backups.read(json.encode(hospital)) else panic("it can't be read")
+}
+
+const tuesday_at_15 = monday_at_15 + 24
+const friday_at_15 = monday_at_15 + 96
+
+test "a circuit is timed however many entries came since its start, and across a backup" {
+  var hospital = only_alder(monday_at_15)
+  fill_journal(edit hospital, monday_at_15)
+  if each(false, true) { hospital = restored(hospital) }
+  move(edit hospital, tuesday_at_15, 1, :pickup, unused: Counts(16, 36))
+  move(edit hospital, tuesday_at_15 + 2, 1, :washing)
+  move(edit hospital, friday_at_15, 1, :store)
+  expect recommend(hospital).circuit == 96h and recommend(hospital).carts == 3
+  expect stages_of(hospital) == [24h, 2h, 70h]
+}
+
+test "a circuit isn't timed, and nor are its stages, however many entries came since its repair" {
+  var hospital = only_alder(monday_at_15)
+  move(edit hospital, tuesday_at_15, 1, :pickup, unused: Counts(16, 36))
+  for change in [Change.send_for_repair(1), :return_from_repair(1)] {
+    hospital.apply(change, hour(tuesday_at_15))
+  }
+
+  fill_journal(edit hospital, tuesday_at_15)
+  if each(false, true) { hospital = restored(hospital) }
+  move(edit hospital, tuesday_at_15 + 2, 1, :washing)
+  move(edit hospital, friday_at_15, 1, :store)
+  expect recommend(hospital).circuit is none and stages_of(hospital) == [none, none, none]
+}
+
+test "80 busy wards with circuits of four days need 960 carts" {
+  set_time_limit(120s)
+  var hospital = stocked_hospital(0, shelf: Counts(40_000, 60_000), carts: 1000)
+  for ward in 1..=80 {
+    hospital.apply(:add_ward("Ward {ward}", Counts(96, 96)), hour(0))
+  }
+
+  // Every 10 hours a ward gets the next of its 10 carts, and nearly empties it.
+  stops: List<(Int, Place)> = [(10, Place.pickup), (12, Place.washing), (96, Place.store)]
+  for now in 0..=240 by 2 {
+    for ward in 1..=80 {
+      for (age, to) in stops + [(0, Place.ward(ward))] {
+        if now < age or (now - age) % 10 != 0 { continue }
+        cart = ward + 80 * ((now - age) / 10 % 10)
+        move(
+          edit hospital,
+          now,
+          cart,
+          to,
+          unused: if to is :pickup { Counts(1, 20) } else { Counts {} },
+        )
+      }
+    }
+  }
+
+  expect recommend(hospital).circuit == 96h and recommend(hospital).carts == 960
+  expect json.encode(hospital).size < 1_400_000
 }
