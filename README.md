@@ -112,7 +112,8 @@ Three more are proved of the whole page (app.stet), and rest on Stet's experimen
 - Where the page says that the floor sets a use.
 - Working out the shortfalls of a cart that an earlier version saved (backups.tests).
 - Which wards may need more carts, and the advice that follows, by examples and on random runs (needs.tests).
-- Circuit times and which of them a repair leaves out, cart numbers and how many are in repair, the pieces that each place has handled, and which place loses most.
+- Circuit times and which of them a repair leaves out, by examples and against a model that forgets nothing (timing.tests).
+- Cart numbers and how many are in repair, the pieces that each place has handled, and which place loses most.
 - That the page warns while any of My hospital's work is unsaved, against what's really stored after each kind of save (unsaved.tests).
 - The rest of the page: that a button makes the right change, that a double click on Repair makes just one, that a form passes on what was typed, what's drawn, dragging, what those seven functions save, backups, Undo and working in two tabs.
 
@@ -146,7 +147,7 @@ The brief leaves these open. The owner has since set the rules for a used-up ite
 - **A ward's carts** are its loads a day times the days in its circuit, plus 20%, rounded up, and at least 2. A circuit runs from leaving the store to coming back, and is the median of the last 15 that had no repair, or 36 hours until one has been timed.
 - **A ward may need more carts** while its latest collected cart came back used up, since that can't show that a guess is too high. If its guess in place of its use gives more carts, Carts needed names the ward with that number. What the wards *need*, and the advice to add carts, still go by their use. "Just right" and "you can spare" go by the larger total, and between the two totals the page says that you may need the larger. **The page can't tell if the guess is too low as well,** so even that number can be too few.
 - **A handover is timed when it's entered.** A collection that's dated after the ward's latest one is left out of its use, and a count on the ward sets what it has left, whatever the dates before it. The page doesn't warn of dates in the future, so after a clock that ran ahead is put right, a ward's forecast can be far too long until its next collection.
-- **The journal** keeps 3,000 entries so that it fits in a browser's storage, and the totals of losses are kept for good. A forecast forgets a count that has dropped out of it, but not a cart that's still on the ward.
+- **The journal** keeps 3,000 entries so that it fits in a browser's storage, and the totals of losses are kept for good. A forecast forgets a count that has dropped out of it, but not a cart that's still on the ward. A circuit is timed while its return is in the journal, however long ago it began, unless an earlier version had already dropped its start.
 
 ## The code
 

@@ -6,7 +6,7 @@ import ../rules/places { Place, WardId }
 import ../rules/scenes {
   hour, monday_at_15, move, only_alder, quiet_hospital, stocked_hospital, three_wards,
 }
-import ../visits { busy_hospital, open_hospital, open_hospital_at, rows }
+import ../visits { busy_hospital, card, open_hospital, open_hospital_at, rows }
 
 expect [8, 6].map(owned => advice(owned, fleet.recommend(busy_hospital())))
   == ["so you can spare 2", "which is just right"]
@@ -63,6 +63,24 @@ test "carts in repair are left out of those that you have, and are counted apart
 }
 
 const tuesday_at_15 = monday_at_15 + 24
+
+test "a circuit whose start has left the journal is timed, across a reload" with test_tabs {
+  set_time_limit(120s)
+  var hospital = only_alder(monday_at_15)
+  for _ in 0..3000 {
+    hospital.apply(:put_into_service(Counts(1, 1)), hour(monday_at_15))
+  }
+
+  move(edit hospital, tuesday_at_15, 1, :pickup, unused: Counts(16, 36))
+  move(edit hospital, tuesday_at_15 + 2, 1, :washing)
+  tab = open_hospital_at(hospital, monday_at_15 + 96)
+  tab.press_in(card(1), "enter")
+  tab.click("Put away")
+  tab.reload()
+  tab.click("Carts needed")
+  expect tab.is_visible("A circuit takes about 4d")
+  expect rows(tab) == ["Alder learned from 1 collection 24 24 0.60 4d 3"]
+}
 
 // Alder is guessed to use 96 of each item a day, and cart 1 has come back after a day there.
 fn busy_alder(carts: Int, unused: Counts) -> Hospital {

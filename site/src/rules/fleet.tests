@@ -192,3 +192,13 @@ test "80 busy wards with circuits of four days need 960 carts" {
   expect recommend(hospital).circuit == 96h and recommend(hospital).carts == 960
   expect json.encode(hospital).size < 1_400_000
 }
+
+test "an older save's circuit is timed if its start was still in the journal" {
+  var hospital = only_alder(monday_at_15)
+  saved = json.encode(hospital)
+  expect saved.contains(`,"unfinished":[]`)
+  hospital = json.decode<Hospital>(saved.replace(`,"unfinished":[]`, ""))
+  fill_journal(edit hospital, monday_at_15)
+  for to in [Place.pickup, :washing, :store] { move(edit hospital, friday_at_15, 1, to) }
+  expect times_of(hospital) == [96h]
+}

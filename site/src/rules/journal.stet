@@ -40,9 +40,17 @@ pub type Event =
 
 pub data Entry { at: Moment, event: Event }
 
+// What's kept of a circuit that hasn't ended. One that has had a repair won't be timed.
+pub type Unfinished = began(ward: WardId, at: Moment) | had_repair
+
 // The oldest entry comes first. `uncounted` has the wards that the dropped entries left in need of
-// a count.
-pub type Journal { pub readonly entries: List<Entry> = [], uncounted: Set<WardId> = Set() }
+// a count, and `unfinished` has the circuits that they left under way.
+pub type Journal {
+  pub readonly entries: List<Entry> = [],
+  uncounted: Set<WardId> = Set(),
+  pub readonly unfinished: Map<CartNumber, Unfinished> = Map(),
+}
+
 pub Journal is Json
 
 pub fn Journal.new() -> Journal { Journal {} }
@@ -60,12 +68,30 @@ pub fn Journal.add(edit self, at: Moment, event: Event) {
   }
 
   if @entries.size >= max_entries {
-    oldest = @entries.remove(0).event
-    if oldest.collected_from() is some(ward) { @uncounted.add(ward) }
-    if oldest is :ward_counted(ward, _) { _ = @uncounted.swap_remove(ward) }
+    oldest = @entries.remove(0)
+    if oldest.event.collected_from() is some(ward) { @uncounted.add(ward) }
+    if oldest.event is :ward_counted(ward, _) { _ = @uncounted.swap_remove(ward) }
+    follow_circuit(edit @unfinished, oldest)
   }
 
   @entries.push(Entry { at, event })
+}
+
+fn follow_circuit(edit unfinished: Map<CartNumber, Unfinished>, entry: Entry) {
+  if entry.event.interrupted_cart() is some(cart) { unfinished[cart] = :had_repair }
+  :moved(move) = entry.event else return
+  if move.to is :ward(ward) { unfinished[move.cart] = :began(ward, entry.at) }
+  if move.to is :store { _ = unfinished.swap_remove(move.cart) }
+}
+
+// The cart whose circuit has this step of a repair in it. A repair of a clean cart falls between
+// two circuits.
+pub fn Event.interrupted_cart(self) -> CartNumber? {
+  match self {
+    :moved(move) if move.to is :repair(_) => move.cart
+    :sent_for_repair(cart, place) | :repaired(cart, place) if place is not :store => cart
+    else => none
+  }
 }
 
 // A cart that goes from a ward to repair is collected too.

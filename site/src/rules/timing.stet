@@ -11,22 +11,22 @@ pub data Circuit { ward: WardId, time: Duration }
 // `circuit` tells a cart's circuits apart, by how many it had finished before.
 data Leg { at: Moment, move: Move, circuit: Int }
 
-// The journal's handovers, without those of a circuit that has a repair in it. A repair of a clean
-// cart falls between two circuits.
+// The journal's handovers, without those of a circuit that has a repair in it.
 fn timed_legs(journal: Journal) -> List<Leg> {
   var legs = List<Leg>(), finished = Map<CartNumber, Int>(), broken = Set<(CartNumber, Int)>()
+  for cart, circuit in journal.unfinished {
+    if circuit is :had_repair { broken.add((cart, 0)) }
+  }
+
   for entry in journal.entries {
-    match entry.event {
-      :moved(move) => {
-        circuit = finished.get(move.cart) else 0
-        legs.push(Leg { at: entry.at, move, circuit })
-        if move.to is :repair(_) { broken.add((move.cart, circuit)) }
-        if move.to is :store { finished[move.cart] = circuit + 1 }
-      }
-      :sent_for_repair(cart, place) | :repaired(cart, place) if place is not :store =>
-        broken.add((cart, finished.get(cart) else 0))
-      else => {}
+    if entry.event.interrupted_cart() is some(cart) {
+      broken.add((cart, finished.get(cart) else 0))
     }
+
+    :moved(move) = entry.event else continue
+    circuit = finished.get(move.cart) else 0
+    legs.push(Leg { at: entry.at, move, circuit })
+    if move.to is :store { finished[move.cart] = circuit + 1 }
   }
 
   if not broken.is_empty() {
@@ -36,9 +36,13 @@ fn timed_legs(journal: Journal) -> List<Leg> {
   legs
 }
 
-// The finished circuits, in the order that they ended.
+// The circuits whose return is in the journal, in the order that they ended.
 pub fn circuits(journal: Journal) -> List<Circuit> {
   var departures = Map<CartNumber, (WardId, Moment)>(), finished = List<Circuit>()
+  for cart, circuit in journal.unfinished {
+    if circuit is :began(ward, at) { departures[cart] = (ward, at) }
+  }
+
   for leg in timed_legs(journal) {
     move = leg.move
     if move.to is :ward(ward) { departures[move.cart] = (ward, leg.at) }
