@@ -48,15 +48,15 @@ fn advice(owned: Int, advised: Fleet) -> Text {
 }
 
 view Doubts(advised: Fleet) {
+  <p class="muted">
+    "A ward’s latest cart can’t show that its guess is too high, if it came back used up. "
+    "Going by the guess for those below makes {advised.may_need} carts in all."
+  </p>
   <ul class="doubts" data-urgency="soon">
     for need in advised.needs.filter(need => need.may_need > need.carts) key need.ward {
       <li>"{desk.shown.name_of(:ward(need.ward))} may need {need.may_need}"</li>
     }
   </ul>
-  <p class="muted">
-    "That goes by the ward’s guess, since its latest cart came back used up and can’t show that "
-    "the guess is too high. It makes {advised.may_need} carts in all."
-  </p>
 }
 
 view Circuit(time: Duration?) {

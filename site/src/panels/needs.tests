@@ -134,7 +134,7 @@ test "each ward in doubt is named with its own number, and a phone fits the name
   // Each used 44/66 a day, which takes 2 carts. Alder's guess gives no more than that.
   expect tab.texts(css(".recommendation li")) == ["Birch may need 4", "{name} may need 5"]
   expect tab.has_text(css(".recommendation"), "You have 12, so you can spare 1.")
-  expect tab.has_text(css(".recommendation"), "It makes 11 carts in all.")
+  expect tab.has_text(css(".recommendation"), "makes 11 carts in all.")
   expect not tab.overflows_horizontally(css("html, .recommendation, .recommendation li"))
 }
 
