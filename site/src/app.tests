@@ -4,7 +4,7 @@ import ./rules/hospital { Hospital }
 import ./rules/linen { Counts }
 import ./rules/places { Place }
 import ./rules/scenes { hour, move, three_wards }
-import ./visits { busy_hospital, card, open_hospital, sums }
+import ./visits { busy_hospital, card, open_hospital, store_text, sums }
 
 with test_tabs
 
@@ -25,7 +25,7 @@ test "a person's own hospital starts empty, and is shown again after a reload" {
 
 test "saved books that don't balance aren't shown, and the page says so" {
   tab = open_hospital(busy_hospital())
-  tab.store(:unsent, "hospital", json.encode(busy_hospital()).replace(`"sheets":80`, `"sheets":81`))
+  store_text(tab, json.encode(busy_hospital()).replace(`"sheets":80`, `"sheets":81`))
   tab.reload()
   expect tab.has_text(role(:alert), "couldn’t be read")
   expect sums(tab) == ["0", "0", "0", "0", "0", "0"]
@@ -107,7 +107,7 @@ const older_hospital: Str = embed "rules/older_backup.json"
 
 test "a hospital that was saved before carts kept their shortfalls still opens" {
   tab = open_hospital(Hospital())
-  tab.store(:unsent, "hospital", older_hospital)
+  store_text(tab, older_hospital)
   tab.reload()
   expect sums(tab) == ["160", "40", "200", "300", "0", "300"]
 }

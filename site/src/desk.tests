@@ -1,7 +1,10 @@
 import test_tabs { BrowserTab, css, open_tab, role, wait }
 import ./rules/places { Place }
 import ./rules/scenes { hour, move, small_hospital }
-import ./visits { busy_hospital, card, enter, open_hospital, sums }
+import ./visits {
+  busy_hospital, card, enter, erase_hospital, open_hospital, saved_hospital, saved_text,
+  store_hospital, sums,
+}
 import ./rules/linen { Counts }
 
 with test_tabs
@@ -66,13 +69,13 @@ test "Undo can't erase another tab's work" {
 
 test "work on the sample never reaches a person's own hospital" {
   tab = open_hospital(busy_hospital())
-  saved = tab.stored(:unsent, "hospital")
+  saved = saved_text(tab)
   tab.click("Sample")
   tab.press("n")
   tab.click("Deliver")
   tab.click("My hospital")
   tab.press("ctrl+z")
-  expect tab.stored(:unsent, "hospital") == saved
+  expect saved_text(tab) == saved
 }
 
 test "nor can it erase work that the tab didn't hear of" {
@@ -81,9 +84,9 @@ test "nor can it erase work that the tab didn't hear of" {
   tab.press("n")
   tab.click("Deliver")
   hospital.apply(:add_cart, hour(0))
-  tab.store(:unsent, "hospital", json.encode(hospital), is_heard: false)
+  store_hospital(tab, hospital, is_heard: false)
   tab.click("Undo")
-  expect tab.stored(:unsent, "hospital") == json.encode(hospital)
+  expect saved_text(tab) == json.encode(hospital)
 }
 
 // The tab has made a change, and then missed another tab's collection of cart 1.
@@ -91,29 +94,30 @@ fn frozen_tab() -> BrowserTab {
   tab = open_hospital(busy_hospital())
   tab.press("n")
   tab.click("Deliver")
-  var hospital = json.decode<Hospital>(tab.stored(:unsent, "hospital") else "")
+  var hospital = saved_hospital(tab)
   move(edit hospital, 0, 1, :pickup)
-  tab.store(:unsent, "hospital", json.encode(hospital), is_heard: false)
+  store_hospital(tab, hospital, is_heard: false)
   tab
 }
 
 test "a handover in a frozen tab keeps the work that it missed, and so does undoing it" {
   tab = frozen_tab()
-  latest = tab.stored(:unsent, "hospital")
+  latest = saved_text(tab)
   tab.press_in(card(3), "enter")
   tab.click("Wash")
   expect tab.name_of(card(1)).contains("Soiled pickup") and tab.name_of(card(3)).contains("Washing")
   tab.click("Undo")
   tab.press("ctrl+z")
-  expect tab.stored(:unsent, "hospital") == latest
+  expect saved_text(tab) == latest
 }
 
 test "undoing an erase in a frozen tab brings back the work that it missed too" {
   tab = frozen_tab()
-  latest = tab.stored(:unsent, "hospital")
-  for step in ["More", "Erase my hospital", "Erase", "Undo"] { tab.click(step) }
+  latest = saved_text(tab)
+  erase_hospital(tab)
+  tab.click("Undo")
   expect tab.name_of(card(1)).contains("Soiled pickup")
-  expect tab.stored(:unsent, "hospital") == latest and tab.is_disabled("Undo")
+  expect saved_text(tab) == latest and tab.is_disabled("Undo")
 }
 
 test "the person is told when a handover can't be saved" {
@@ -129,7 +133,7 @@ test "a count of the shelf in a frozen tab doesn't turn linen that was added sin
   tab = open_hospital(hospital)
   for step in ["Stock", "Count"] { tab.click(step) }
   hospital.apply(:put_into_service(Counts(100, 100)), hour(0))
-  tab.store(:unsent, "hospital", json.encode(hospital), is_heard: false)
+  store_hospital(tab, hospital, is_heard: false)
   expect tab.is_visible("That matches the last count.")
   for step in ["Record", "Board"] { tab.click(step) }
   expect sums(tab) == ["298", "2", "300", "395", "5", "400"]
@@ -162,9 +166,9 @@ test "a count is recorded just if what it counted hasn't changed, even in a froz
   }
 
   if is_changed { send_round(edit hospital, cart) } else { move(edit hospital, 0, 2, :pickup) }
-  tab.store(:unsent, "hospital", json.encode(hospital), is_heard: is_heard)
+  store_hospital(tab, hospital, is_heard: is_heard)
   if not (is_changed and is_heard) { tab.click(verb) }
-  saved = json.decode<Hospital>(tab.stored(:unsent, "hospital") else "")
+  saved = saved_hospital(tab)
   expect saved.journal.entries.size - hospital.journal.entries.size
     == if is_changed { 0 } else { 1 }
   expect tab.count(role(:dialog)) == 0
@@ -187,9 +191,9 @@ fn is_asking(tab: BrowserTab) -> Bool { tab.is_visible("Take it back") }
 test "Undo asks before it takes back a delivery, and Redo doesn't" {
   set_time_limit(120s)
   tab = open_hospital(small_hospital())
-  before = tab.stored(:unsent, "hospital")
+  before = saved_text(tab)
   for step in ["Send cart 1", "Deliver"] { tab.click(step) }
-  delivered = tab.stored(:unsent, "hospital")
+  delivered = saved_text(tab)
   wait(6h)
   for key in ["enter", "escape"] {
     tab.press("ctrl+z")
@@ -198,11 +202,11 @@ test "Undo asks before it takes back a delivery, and Redo doesn't" {
     expect tab.is_focused("Cancel")
     tab.press(key)
     expect not is_asking(tab) and tab.is_enabled("Undo") and tab.is_disabled("Redo")
-    expect tab.stored(:unsent, "hospital") == delivered
+    expect saved_text(tab) == delivered
   }
 
   for step in ["Undo", "Take it back"] { tab.click(step) }
-  expect tab.stored(:unsent, "hospital") == before
+  expect saved_text(tab) == before
   tab.click("Redo")
   expect not is_asking(tab) and tab.name_of(card(1)) == "Cart 1, Alder, 40 sheets and 60 towels"
 }
@@ -217,24 +221,24 @@ test "in a run of steps, Undo asks about just the deliveries, and again once the
     tab.click(verb)
   }
 
-  done = tab.stored(:unsent, "hospital")
+  done = saved_text(tab)
   for by_key in [true, false] {
     for (cart, verb) in reverse steps {
-      before = tab.stored(:unsent, "hospital")
+      before = saved_text(tab)
       if by_key { tab.press("ctrl+z") } else { tab.click("Undo") }
       if verb == "Deliver" {
         expect tab.has_text(css("dialog"), "of cart {cart} to")
-        expect tab.stored(:unsent, "hospital") == before
+        expect saved_text(tab) == before
         tab.click("Take it back")
       }
 
-      expect not is_asking(tab) and tab.stored(:unsent, "hospital") != before
+      expect not is_asking(tab) and saved_text(tab) != before
     }
 
     tab.press("ctrl+z")
     expect not is_asking(tab)
     for _ in steps { tab.click("Redo") }
-    expect tab.stored(:unsent, "hospital") == done
+    expect saved_text(tab) == done
   }
 }
 
@@ -262,21 +266,21 @@ test "in the sample, Undo asks about a person's delivery but not the crew's, and
 test "a yes undoes nothing if another tab has changed the hospital meanwhile" {
   tab = open_hospital(busy_hospital())
   for step in ["Send cart 4", "Deliver", "Undo"] { tab.click(step) }
-  var hospital = json.decode<Hospital>(tab.stored(:unsent, "hospital") else "")
+  var hospital = saved_hospital(tab)
   hospital.apply(:add_cart, hour(0))
-  tab.store(:unsent, "hospital", json.encode(hospital), is_heard: each(false, true))
+  store_hospital(tab, hospital, is_heard: each(false, true))
   tab.click("Take it back")
   expect tab.is_visible("The hospital has changed meanwhile, so nothing was undone.")
   tab.press("ctrl+z")
-  expect not is_asking(tab) and tab.stored(:unsent, "hospital") == json.encode(hospital)
+  expect not is_asking(tab) and saved_text(tab) == json.encode(hospital)
 }
 
 test "a yes counts however long it takes, and whatever another tab does to the sample" {
   tab = open_hospital(busy_hospital())
-  before = tab.stored(:unsent, "hospital")
+  before = saved_text(tab)
   for step in ["Send cart 4", "Deliver", "Undo"] { tab.click(step) }
   wait(each(1s, 15s, 1h))
   tab.store(:local, "sample", json.encode(Snapshot { hospital: small_hospital(), now: hour(0) }))
   tab.click("Take it back")
-  expect tab.stored(:unsent, "hospital") == before
+  expect saved_text(tab) == before
 }

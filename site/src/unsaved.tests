@@ -6,7 +6,10 @@ import ./rules/hospital { Hospital }
 import ./rules/linen { Counts }
 import ./rules/scenes { hour, monday_at_15, stocked_hospital }
 import ./screens { Screen }
-import ./visits { card, open_hospital_at }
+import ./visits {
+  card, download_backup, erase_hospital, open_hospital_at, restore_backup, saved_text,
+  store_hospital, store_text,
+}
 
 with test_tabs
 
@@ -26,12 +29,6 @@ fn deliver(tab: BrowserTab, cart: Int) {
 fn dismiss_all(tab: BrowserTab) {
   wait(10s)
   if tab.count(role(:button, "Dismiss")) > 0 { tab.click("Dismiss") }
-}
-
-// This is My hospital as the tab has it, whether or not that's saved.
-fn backup(tab: BrowserTab) -> Text {
-  for step in ["More", role(:menuitem, "Backups"), "Download", "Done"] { tab.click(step) }
-  tab.downloads().last()?.text() else panic("nothing was downloaded")
 }
 
 fn is_warning(tab: BrowserTab) -> Bool {
@@ -57,7 +54,7 @@ test "the warning of unsaved work stays on every screen, until that work is save
   deliver(tab, 2)
   expect_warning_everywhere(tab)
 
-  expect json.decode<Hospital>(backup(tab)).carts_at(:ward(1)) == [1, 2]
+  expect json.decode<Hospital>(download_backup(tab)).carts_at(:ward(1)) == [1, 2]
   tab.set_storage_full(false)
   expect is_warning(tab)
 
@@ -83,12 +80,12 @@ test "the sample has My hospital's warning too, which leads to My hospital's bac
 
 test "a backup has the unsaved work, though what was saved before it can't be read" {
   tab = open_alder()
-  tab.store(:unsent, "hospital", "damaged")
+  store_text(tab, "damaged")
   tab.reload()
   tab.set_storage_full(true)
   perform(tab, :change, 5)
   expect is_warning(tab)
-  expect json.decode<Hospital>(backup(tab)).timetable.margin_hours == 5
+  expect json.decode<Hospital>(download_backup(tab)).timetable.margin_hours == 5
 }
 
 test "on a phone, the warning is in sight from far down a screen" {
@@ -109,10 +106,10 @@ test "Undo in a tab with unsaved work doesn't erase what another tab has saved m
   for hours in [5, 6] { perform(tab, :change, hours) }
   tab.set_storage_full(false)
   perform(tab, :other_tab_saves, 2)
-  theirs = tab.stored(:unsent, "hospital")
+  theirs = saved_text(tab)
   tab.click("Undo")
   expect tab.is_visible("5 hours") and is_warning(tab)
-  expect tab.stored(:unsent, "hospital") == theirs
+  expect saved_text(tab) == theirs
 }
 
 type Act =
@@ -137,20 +134,15 @@ fn perform(tab: BrowserTab, act: Act, number: Int) {
     }
     :undo => tab.press("ctrl+z")
     :redo => tab.press("ctrl+shift+z")
-    :erase => for step in ["More", "Erase my hospital", "Erase"] { tab.click(step) }
-    :restore => {
-      for step in ["More", role(:menuitem, "Backups")] { tab.click(step) }
-      tab.add_file("{number}.json", "application/json", json.encode(other).bytes)
-      tab.type(css("input[type=file]"), "{number}.json")
-      tab.click("Replace")
-    }
+    :erase => erase_hospital(tab)
+    :restore => restore_backup(tab, json.encode(other))
     :work_on_sample => {
       was_warning = is_warning(tab)
       for step in ["Sample", role(:tab, "Board"), "Next hour"] { tab.click(step) }
       expect is_warning(tab) == was_warning
       tab.click("My hospital")
     }
-    :other_tab_saves => tab.store(:unsent, "hospital", json.encode(other))
+    :other_tab_saves => store_hospital(tab, other)
   }
 }
 
@@ -163,10 +155,10 @@ test "only Erase and Restore, which ask first, replace what another tab saved ov
   perform(tab, :undo, 0)
   tab.set_storage_full(false)
   perform(tab, :other_tab_saves, 2)
-  theirs = tab.stored(:unsent, "hospital")
+  theirs = saved_text(tab)
   perform(tab, act, 7)
   is_kept = act is not :erase | :restore
-  expect (tab.stored(:unsent, "hospital") == theirs, is_warning(tab)) == (is_kept, is_kept)
+  expect (saved_text(tab) == theirs, is_warning(tab)) == (is_kept, is_kept)
 }
 
 test "whatever is done, and whenever storage is full, the page warns just while work is unsaved" {
@@ -179,7 +171,7 @@ test "whatever is done, and whenever storage is full, the page warns just while 
     tab.set_storage_full(is_full)
     perform(tab, act, index + 1)
     dismiss_all(tab)
-    if backup(tab) != tab.stored(:unsent, "hospital") {
+    if download_backup(tab) != saved_text(tab) {
       expect is_warning(tab)
     } else if not is_full {
       expect not is_warning(tab)

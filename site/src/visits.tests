@@ -1,6 +1,6 @@
 // Helpers for page tests.
 import json
-import test_tabs { BrowserTab, css, open_blank_tab, wait }
+import test_tabs { BrowserTab, css, open_blank_tab, role, wait }
 import ./rules/hospital { Hospital }
 import ./rules/linen { Counts }
 import ./rules/scenes { hour, move, small_hospital }
@@ -20,17 +20,70 @@ pub fn busy_hospital() -> Hospital {
 }
 
 pub fn open_hospital(hospital: Hospital) -> BrowserTab {
-  tab = open_blank_tab()
-  tab.store(:local, "opens-sample", "false")
-  tab.visit("/")
-  tab.store(:unsent, "hospital", json.encode(hospital))
+  tab = open_hospital_at(hospital, 0)
 
   // This keeps the times that are shown clear of a minute's edge.
   wait(30s)
   tab
 }
 
+// The clock is then just at `hours`, so that a ward which just lasts isn't a moment off.
+pub fn open_hospital_at(hospital: Hospital, hours: Int) -> BrowserTab {
+  tab = open_blank_tab()
+  tab.store(:local, "opens-sample", "false")
+  wait(1h * hours)
+  tab.visit("/")
+  store_hospital(tab, hospital)
+  tab
+}
+
+// This is what the browser has of My hospital, which may not be what the tab shows.
+pub fn saved_text(tab: BrowserTab) -> Text? { tab.stored(:unsent, "hospital") }
+
+pub fn saved_hospital(tab: BrowserTab) -> Hospital {
+  json.decode<Hospital>(saved_text(tab) else panic("nothing is saved"))
+}
+
+// Saves My hospital as another tab would. A tab that's frozen doesn't hear of it.
+pub fn store_text(tab: BrowserTab, text: Str, is_heard: Bool = true) {
+  tab.store(:unsent, "hospital", text, is_heard: is_heard)
+}
+
+pub fn store_hospital(tab: BrowserTab, hospital: Hospital, is_heard: Bool = true) {
+  store_text(tab, json.encode(hospital), is_heard: is_heard)
+}
+
+pub fn pick_from_menu(tab: BrowserTab, item: Str) {
+  for step in ["More", role(:menuitem, item)] { tab.click(step) }
+}
+
+// This is My hospital as the tab has it, whether or not that's saved.
+pub fn download_backup(tab: BrowserTab) -> Text {
+  pick_from_menu(tab, "Backups")
+  for step in ["Download", "Done"] { tab.click(step) }
+  tab.downloads().last()?.text() else panic("nothing was downloaded")
+}
+
+// This stops at the page's question, or its refusal.
+pub fn choose_backup(tab: BrowserTab, text: Str) {
+  pick_from_menu(tab, "Backups")
+  tab.add_file("backup.json", "application/json", text.bytes)
+  tab.type(css("input[type=file]"), "backup.json")
+}
+
+pub fn restore_backup(tab: BrowserTab, text: Str) {
+  choose_backup(tab, text)
+  tab.click("Replace")
+}
+
+pub fn erase_hospital(tab: BrowserTab) {
+  pick_from_menu(tab, "Erase my hospital")
+  tab.click("Erase")
+}
+
 pub fn sums(tab: BrowserTab) -> List<Text> { tab.texts(css(".sum b")) }
+
+pub fn rows(tab: BrowserTab) -> List<Text> { tab.texts(css("tbody tr:has(td + td)")) }
 
 pub fn card(number: Int) -> Text { css("#cart-{number}") }
 
@@ -40,15 +93,3 @@ pub fn enter(tab: BrowserTab, title: Str, sheets: Int, towels: Int) {
 }
 
 pub fn open_ward(tab: BrowserTab, name: Str) { tab.click(css(".ranking button", showing: name)) }
-
-pub fn rows(tab: BrowserTab) -> List<Text> { tab.texts(css("tbody tr:has(td + td)")) }
-
-// The clock is then just at `hours`, so that a ward which just lasts isn't a moment off.
-pub fn open_hospital_at(hospital: Hospital, hours: Int) -> BrowserTab {
-  tab = open_blank_tab()
-  tab.store(:local, "opens-sample", "false")
-  wait(1h * hours)
-  tab.visit("/")
-  tab.store(:unsent, "hospital", json.encode(hospital))
-  tab
-}

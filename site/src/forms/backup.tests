@@ -1,39 +1,26 @@
 import json
 import test_tabs { BrowserTab, css, open_tab }
 import ../rules/hospital { Hospital }
-import ../visits { busy_hospital, open_hospital, sums }
+import ../visits {
+  busy_hospital, choose_backup, download_backup, erase_hospital, open_hospital, pick_from_menu,
+  restore_backup, saved_text, store_text, sums,
+}
 
 with test_tabs
 
-fn pick(tab: BrowserTab, item: Str) {
-  tab.click("More")
-  tab.click(item)
-}
-
-fn choose_file(tab: BrowserTab, text: Str) {
-  tab.add_file("backup.json", "application/json", text.bytes)
-  tab.type(css("input[type=file]"), "backup.json")
-}
-
 test "a backup brings back a hospital that was erased" {
   tab = open_hospital(busy_hospital())
-  pick(tab, "Backups")
-  tab.click("Download")
-  tab.click("Done")
-  pick(tab, "Erase my hospital")
-  tab.click("Erase")
+  backup = download_backup(tab)
+  erase_hospital(tab)
   expect tab.count(css(".cart")) == 0
-  pick(tab, "Backups")
-  choose_file(tab, tab.downloads()[0].text())
-  tab.click("Replace")
-  expect tab.stored(:unsent, "hospital") == json.encode(busy_hospital())
+  restore_backup(tab, backup)
+  expect saved_text(tab) == json.encode(busy_hospital())
 }
 
 test "a file that isn't a sound backup is turned down" {
   tab = open_hospital(busy_hospital())
-  pick(tab, "Backups")
   sound = json.encode(busy_hospital())
-  choose_file(
+  choose_backup(
     tab,
     each("hello", `{"name": "some other file"}`, sound.replace(`"sheets":80`, `"sheets":81`)),
   )
@@ -43,11 +30,10 @@ test "a file that isn't a sound backup is turned down" {
 test "erasing can be declined, or undone" {
   tab = open_hospital(busy_hospital())
   before = sums(tab)
-  pick(tab, "Erase my hospital")
+  pick_from_menu(tab, "Erase my hospital")
   tab.click("Cancel")
   expect sums(tab) == before
-  pick(tab, "Erase my hospital")
-  tab.click("Erase")
+  erase_hospital(tab)
   tab.click("Undo")
   expect sums(tab) == before
 }
@@ -56,25 +42,23 @@ test "the sample can be put back as it began" {
   tab = open_tab("/")
   before = tab.texts(css(".ranking"))
   tab.click("Next hour")
-  pick(tab, "Reset the sample")
+  pick_from_menu(tab, "Reset the sample")
   expect tab.texts(css(".ranking")) == before
 }
 
 test "the backup of a hospital that can't be read isn't an empty one" {
   tab = open_hospital(busy_hospital())
-  tab.store(:unsent, "hospital", json.encode(busy_hospital()).replace(`"sheets":80`, `"sheets":81`))
+  store_text(tab, json.encode(busy_hospital()).replace(`"sheets":80`, `"sheets":81`))
   tab.reload()
-  pick(tab, "Backups")
-  tab.click("Download")
-  expect tab.downloads()[0].text().contains("Alder")
+  expect download_backup(tab).contains("Alder")
 }
 
 test "a backup is whatever is saved, whether or not the tab has heard of it or can read it" {
   sound = json.encode(busy_hospital())
   saved = each(sound.replace("Alder", "Ash"), sound.replace("moved", "flew"), sound.first_bytes(99))
   tab = open_hospital(busy_hospital())
-  pick(tab, "Backups")
-  tab.store(:unsent, "hospital", saved, is_heard: each(false, true))
+  pick_from_menu(tab, "Backups")
+  store_text(tab, saved, is_heard: each(false, true))
   tab.click("Download")
   expect tab.downloads()[0].text() == saved
 }
@@ -82,13 +66,12 @@ test "a backup is whatever is saved, whether or not the tab has heard of it or c
 test "a backup has the work that a full store couldn't take" {
   tab = open_hospital(busy_hospital())
   tab.set_storage_full(true)
-  for step in ["Send cart 4", "Deliver", "More", "Backups", "Download"] { tab.click(step) }
-  expect json.decode<Hospital>(tab.downloads()[0].text()).carts_at(:ward(2)) == [2, 4]
+  for step in ["Send cart 4", "Deliver"] { tab.click(step) }
+  expect json.decode<Hospital>(download_backup(tab)).carts_at(:ward(2)) == [2, 4]
 }
 
 test "a backup with an absurd guess is turned down" {
   tab = open_hospital(busy_hospital())
-  pick(tab, "Backups")
-  choose_file(tab, json.encode(busy_hospital()).replace(`:120}`, `:9000000000000000000}`))
+  choose_backup(tab, json.encode(busy_hospital()).replace(`:120}`, `:9000000000000000000}`))
   expect tab.has_text(css("dialog .danger"), "That isn’t a backup")
 }

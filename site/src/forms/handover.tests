@@ -1,8 +1,7 @@
-import json
 import test_tabs { css, open_tab, role }
 import ../rules/linen { Counts }
 import ../rules/scenes { move }
-import ../visits { busy_hospital, card, enter, open_hospital, sums }
+import ../visits { busy_hospital, card, enter, open_hospital, store_hospital, sums }
 
 with test_tabs
 
@@ -91,7 +90,7 @@ test "a tab that missed another's handover can't record it again" {
   tab.click(card(3))
   enter(tab, "On the cart", 30, 60)
   move(edit hospital, 0, 3, :washing, counted: Counts(37, 60))
-  tab.store(:unsent, "hospital", json.encode(hospital), is_heard: false)
+  store_hospital(tab, hospital, is_heard: false)
   tab.click("Wash")
   tab.reload()
   expect tab.name_of(card(3)) == "Cart 3, Washing, 37 sheets and 60 towels"

@@ -2,7 +2,7 @@ import test_tabs { BrowserTab, css, role, wait }
 import ../rules/hospital { Hospital }
 import ../rules/linen { Counts }
 import ../rules/scenes { hour, monday_at_15, move, only_alder, stocked_hospital, three_wards }
-import ../visits { enter, open_hospital_at }
+import ../visits { enter, open_hospital_at, saved_text }
 
 with test_tabs
 
@@ -27,7 +27,7 @@ fn open_line(tab: BrowserTab, showing: Str) { tab.click(css(".line", showing: sh
 
 test "the round lists its deliveries, says that the other lists are empty, and records nothing" {
   tab = open_hospital_at(three_wards(), monday_at_15)
-  saved = tab.stored(:unsent, "hospital")
+  saved = saved_text(tab)
   tab.click("Round")
   expect lines(tab) == [full(1, "Birch"), full(2, "Cedar"), full(3, "Birch"), full(4, "Cedar")]
   for text in ["Nothing to collect.", "Nothing to count.", "No ward is short."] {
@@ -36,7 +36,7 @@ test "the round lists its deliveries, says that the other lists are empty, and r
 
   open_line(tab, "Cart 1")
   tab.click("Cancel")
-  expect tab.stored(:unsent, "hospital") == saved and tab.is_disabled("Undo")
+  expect saved_text(tab) == saved and tab.is_disabled("Undo")
 }
 
 test "a short ward has its item, its time and why" {

@@ -5,7 +5,10 @@ import ../rules/hospital { Hospital }
 import ../rules/linen { Counts }
 import ../rules/places { Place }
 import ../rules/scenes { hour, monday_at_15, move, stocked_hospital, three_wards }
-import ../visits { busy_hospital, card, enter, open_hospital, open_hospital_at, rows, sums }
+import ../visits {
+  busy_hospital, card, download_backup, enter, erase_hospital, open_hospital, open_hospital_at,
+  restore_backup, rows, saved_hospital, saved_text, store_hospital, sums,
+}
 
 with test_tabs
 
@@ -102,14 +105,10 @@ test "a repair is undone without a question, and is saved, backed up and in the 
   tab.reload()
   expect suggestion(tab) == ["Birch", "Send cart 2"]
 
-  for step in ["More", "Backups", "Download", "Done", "More", "Erase my hospital", "Erase"] {
-    tab.click(step)
-  }
-
-  for step in ["More", "Backups"] { tab.click(step) }
-  tab.add_file("backup.json", "application/json", tab.downloads()[0].text().bytes)
-  tab.type(css("input[type=file]"), "backup.json")
-  for step in ["Replace", "Stock", "Repaired cart 1", "Undo"] { tab.click(step) }
+  backup = download_backup(tab)
+  erase_hospital(tab)
+  restore_backup(tab, backup)
+  for step in ["Stock", "Repaired cart 1", "Undo"] { tab.click(step) }
   expect rows(tab)[0] == "Cart 1 In repair 0m 0 0 Repaired"
   for step in ["Redo", "Journal"] { tab.click(step) }
   expect rows(tab)[..2] == [
@@ -125,7 +124,7 @@ test "a delivery closes, unrecorded, when another tab sends its cart for repair"
   expect first.is_visible(role(:dialog, "Deliver cart 1"))
   click_in_stock(second, ["Repair cart 1"])
   expect first.count(role(:dialog)) == 0 and first.is_visible("That cart has already been moved.")
-  saved = json.decode<Hospital>(first.stored(:unsent, "hospital") else "")
+  saved = saved_hospital(first)
   expect saved.journal.entries.all(entry => entry.event is not :moved(_))
   expect suggestion(first) == ["Birch", "Send cart 2"]
 }
@@ -133,9 +132,9 @@ test "a delivery closes, unrecorded, when another tab sends its cart for repair"
 test "a cart on a ward is counted first, is undone in one step, and comes back soiled" {
   set_time_limit(120s)
   tab = open_hospital(busy_hospital())
-  before = tab.stored(:unsent, "hospital")
+  before = saved_text(tab)
   for step in ["Stock", "Repair cart 2", "Repair", "Cancel"] { tab.click(step) }
-  expect tab.stored(:unsent, "hospital") == before
+  expect saved_text(tab) == before
 
   wait(1s)
   tab.click("Repair cart 2")
@@ -143,7 +142,7 @@ test "a cart on a ward is counted first, is undone in one step, and comes back s
   enter(tab, "Still unused", 30, 10)
   expect tab.is_visible("1 sheet and 4 towels will be recorded as missing at Birch.")
   for step in ["Repair", "Undo"] { tab.click(step) }
-  expect tab.stored(:unsent, "hospital") == before
+  expect saved_text(tab) == before
   tab.click("Redo")
   expect rows(tab)[1] == "Cart 2 In repair 0m 39 56 Repaired"
 
@@ -182,18 +181,18 @@ test "a frozen tab goes by where a cart really is, both to send it and to return
 
   hospital.apply(:return_from_repair(4), hour(0))
   for to in [Place.ward(1), :repair(:pickup)] { move(edit hospital, 0, 4, to) }
-  tab.store(:unsent, "hospital", json.encode(hospital), is_heard: false)
+  store_hospital(tab, hospital, is_heard: false)
   tab.click("Repaired cart 4")
   expect tab.is_visible("Cart 4 goes to soiled pickup, since it hasn’t been washed.")
 
   hospital.apply(:return_from_repair(3), hour(0))
-  tab.store(:unsent, "hospital", json.encode(hospital), is_heard: false)
+  store_hospital(tab, hospital, is_heard: false)
   tab.click("Repaired cart 3")
   expect tab.is_visible("That cart is no longer in repair.")
-  expect tab.stored(:unsent, "hospital") == json.encode(hospital)
+  expect saved_text(tab) == json.encode(hospital)
 
   for to in [Place.washing, :store, :ward(1)] { move(edit hospital, 0, 3, to, counted: Counts {}) }
-  tab.store(:unsent, "hospital", json.encode(hospital), is_heard: false)
+  store_hospital(tab, hospital, is_heard: false)
   wait(1s)
   tab.click("Repair cart 3")
   expect tab.is_visible(role(:dialog, "Repair cart 3"))
@@ -215,10 +214,6 @@ test "every cart's buttons fit a phone, a tablet and a laptop" {
   expect tab.bounding_box("Repaired cart 3").x == tab.bounding_box("Repair cart 4").x
 }
 
-fn saved_in(tab: BrowserTab) -> Hospital {
-  json.decode<Hospital>(tab.stored(:unsent, "hospital") else "")
-}
-
 fn press_twice_on_cart_1(tab: BrowserTab, is_phone: Bool) {
   if is_phone { tab.resize(390, 800) }
   tab.click("Stock")
@@ -234,8 +229,8 @@ test "a double click or tap on Repair or Repaired acts once, and later presses a
   entries = three_wards().journal.entries.size
   first = open_hospital_at(three_wards(), monday_at_15)
   press_twice_on_cart_1(first, is_phone)
-  expect saved_in(first).carts_at(:repair(:store)) == [1]
-  expect saved_in(first).journal.entries.size == entries + 1
+  expect saved_hospital(first).carts_at(:repair(:store)) == [1]
+  expect saved_hospital(first).journal.entries.size == entries + 1
   first.click("Board")
   expect suggestion(first) == ["Birch", "Send cart 2"]
   first.close()
@@ -243,12 +238,13 @@ test "a double click or tap on Repair or Repaired acts once, and later presses a
   wait(72h)
   tab = open_tab("/")
   press_twice_on_cart_1(tab, is_phone)
-  expect rows(tab)[0].contains("Clean store") and saved_in(tab).journal.entries.size == entries + 2
+  expect rows(tab)[0].contains("Clean store")
+    and saved_hospital(tab).journal.entries.size == entries + 2
 
   wait(1s)
   for button in ["Repair cart 1", "Repair cart 2"] {
     if is_phone { tab.tap(button) } else { tab.click(button) }
   }
 
-  expect saved_in(tab).carts_at(:repair(:store)) == [1, 2]
+  expect saved_hospital(tab).carts_at(:repair(:store)) == [1, 2]
 }

@@ -1,10 +1,8 @@
-import json
 import test_tabs { BrowserTab, css, open_tab, role, wait }
-import ../rules/hospital { Hospital }
 import ../rules/journal { Event }
 import ../rules/places { Place }
 import ../rules/scenes { hour, move }
-import ../visits { busy_hospital, card, enter, open_hospital, rows, sums }
+import ../visits { busy_hospital, card, enter, open_hospital, rows, saved_hospital, sums }
 
 with test_tabs
 
@@ -107,7 +105,7 @@ fn press(tab: BrowserTab, button: Str, input: Input, pauses: [Duration]) {
 // Gives the journal and the open form's title, and then takes the step back.
 fn outcome(tab: BrowserTab) -> (List<Event>, List<Text>) {
   wait(5s)
-  saved = json.decode<Hospital>(tab.stored(:unsent, "hospital") else "")
+  saved = saved_hospital(tab)
   titles = tab.texts(css("dialog h2"))
   tab.press(if titles.is_empty() { "ctrl+z" } else { "escape" })
   (saved.journal.entries.map(entry => entry.event), titles)

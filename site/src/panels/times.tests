@@ -1,6 +1,8 @@
 import test_tabs { BrowserTab, css, open_blank_tab, open_tab, role, wait }
 import ../rules/hospital { Hospital }
-import ../visits { busy_hospital, open_hospital, sums }
+import ../visits {
+  busy_hospital, download_backup, erase_hospital, open_hospital, restore_backup, sums,
+}
 
 with test_tabs
 
@@ -21,13 +23,6 @@ fn set_margin(tab: BrowserTab, hours: Str) {
 fn settings(tab: BrowserTab) -> List<Text> { tab.texts(css(".times b, .margin b")) }
 
 fn cover(tab: BrowserTab) -> List<Text> { tab.texts(css(".cover dd")) }
-
-fn restore(tab: BrowserTab, backup: Str) {
-  for step in ["More", "Backups"] { tab.click(step) }
-  tab.add_file("backup.json", "application/json", backup.bytes)
-  tab.type(css("input[type=file]"), "backup.json")
-  tab.click("Replace")
-}
 
 test "the next round and the cover time follow the clock" {
   tab = open_hospital(busy_hospital())
@@ -93,7 +88,7 @@ const backup_before_rounds: Str = embed "../rules/backup_before_rounds.json"
 
 test "an older backup asks for a time, and the times are then undone, saved and backed up" {
   tab = open_hospital(Hospital())
-  restore(tab, backup_before_rounds)
+  restore_backup(tab, backup_before_rounds)
   expect sums(tab) == ["198", "2", "200", "300", "0", "300"]
   expect tab.texts(css(".ranking .left")) == ["7h 59m left", "11h 48m left"]
   tab.click("Round")
@@ -108,12 +103,10 @@ test "an older backup asks for a time, and the times are then undone, saved and 
   tab.click("Round")
   expect settings(tab) == ["7:00 AM", "3:00 PM", "5 hours"]
 
-  for step in ["More", "Backups", "Download", "Done", "More", "Erase my hospital", "Erase"] {
-    tab.click(step)
-  }
-
+  backup = download_backup(tab)
+  erase_hospital(tab)
   expect settings(tab) == ["8 hours"]
-  restore(tab, tab.downloads()[0].text())
+  restore_backup(tab, backup)
   expect settings(tab) == ["7:00 AM", "3:00 PM", "5 hours"]
   expect cover(tab) == ["Mon 3:00 PM", "Mon 8:00 PM"]
 }
