@@ -6,10 +6,7 @@ import ./rules/hospital { Hospital }
 import ./rules/linen { Counts }
 import ./rules/scenes { hour, monday_at_15, stocked_hospital }
 import ./screens { Screen }
-import ./visits {
-  card, download_backup, erase_hospital, open_hospital_at, restore_backup, saved_text,
-  store_hospital, store_text,
-}
+import ./visits { card, download_backup, erase_hospital, open_hospital_at, restore_backup, saved_text, store_hospital, store_text }
 
 with test_tabs
 

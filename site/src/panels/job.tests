@@ -1,7 +1,10 @@
 import test_tabs { BrowserTab, css, role, wait }
 import ../rules/hospital { Hospital }
 import ../rules/linen { Counts }
-import ../rules/scenes { hour, monday_at_15, move, only_alder, stocked_hospital, three_wards }
+import ../rules/scenes {
+  hour, monday_at_15, move, only_alder, stocked_hospital, three_wards, tuesday_at_15,
+  wednesday_at_7,
+}
 import ../visits { enter, open_hospital_at, saved_text }
 
 with test_tabs
@@ -107,8 +110,6 @@ test "a cart that's collected with a sheet to spare lists a count too" {
   expect lines(collect_on_tuesday(Counts(1, 12))) == ["Count: Alder"]
 }
 
-const wednesday_at_7 = monday_at_15 + 40
-
 fn count_alder(tab: BrowserTab, sheets: Int, towels: Int) {
   tab.click(css("[aria-label='Count list'] .line", showing: "Alder"))
   enter(tab, "Clean on the ward", sheets, towels)
@@ -118,7 +119,7 @@ fn count_alder(tab: BrowserTab, sheets: Int, towels: Int) {
 test "a ward that used its newest cart first is listed for a count, which shows what it has" {
   set_time_limit(120s)
   var hospital = only_alder(monday_at_15)
-  move(edit hospital, monday_at_15 + 24, 2, :ward(1))
+  move(edit hospital, tuesday_at_15, 2, :ward(1))
   tab = open_hospital_at(hospital, wednesday_at_7)
   tab.click("Round")
   open_line(tab, "Cart 1")

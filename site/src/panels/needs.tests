@@ -4,7 +4,8 @@ import ../rules/hospital { Hospital }
 import ../rules/linen { Counts }
 import ../rules/places { Place, WardId }
 import ../rules/scenes {
-  hour, monday_at_15, move, only_alder, quiet_hospital, stocked_hospital, three_wards,
+  fill_journal, friday_at_15, hour, monday_at_15, move, only_alder, quiet_hospital,
+  stocked_hospital, three_wards, tuesday_at_15,
 }
 import ../visits { busy_hospital, card, open_hospital, open_hospital_at, rows }
 
@@ -62,18 +63,13 @@ test "carts in repair are left out of those that you have, and are counted apart
     == ["The wards need 11 carts", "{advised} Filling 11 would take another 160 towels."]
 }
 
-const tuesday_at_15 = monday_at_15 + 24
-
 test "a circuit whose start has left the journal is timed, across a reload" with test_tabs {
   set_time_limit(120s)
   var hospital = only_alder(monday_at_15)
-  for _ in 0..3000 {
-    hospital.apply(:put_into_service(Counts(1, 1)), hour(monday_at_15))
-  }
-
+  fill_journal(edit hospital, monday_at_15)
   move(edit hospital, tuesday_at_15, 1, :pickup, unused: Counts(16, 36))
   move(edit hospital, tuesday_at_15 + 2, 1, :washing)
-  tab = open_hospital_at(hospital, monday_at_15 + 96)
+  tab = open_hospital_at(hospital, friday_at_15)
   tab.press_in(card(1), "enter")
   tab.click("Put away")
   tab.reload()

@@ -5,10 +5,7 @@ import ../rules/hospital { Hospital }
 import ../rules/linen { Counts }
 import ../rules/places { Place }
 import ../rules/scenes { hour, monday_at_15, move, stocked_hospital, three_wards }
-import ../visits {
-  busy_hospital, card, download_backup, enter, erase_hospital, open_hospital, open_hospital_at,
-  restore_backup, rows, saved_hospital, saved_text, store_hospital, sums,
-}
+import ../visits { busy_hospital, card, download_backup, enter, erase_hospital, open_hospital, open_hospital_at, restore_backup, rows, saved_hospital, saved_text, store_hospital, sums }
 
 with test_tabs
 

@@ -1,8 +1,6 @@
 import test_tabs { BrowserTab, css, open_blank_tab, open_tab, role, wait }
 import ../rules/hospital { Hospital }
-import ../visits {
-  busy_hospital, download_backup, erase_hospital, open_hospital, restore_backup, sums,
-}
+import ../visits { busy_hospital, download_backup, erase_hospital, open_hospital, restore_backup, sums }
 
 with test_tabs
 

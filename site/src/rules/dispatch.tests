@@ -1,7 +1,8 @@
 import ./outlook { Shortage }
 import ./scenes { hour, move, quiet_hospital, small_hospital }
 
-fn go_round(edit hospital: Hospital, at: Int, cart: Int, load: Counts) {
+// The cart visits Alder, and is back in the store within the hour with `load` still on it.
+fn return_untouched(edit hospital: Hospital, at: Int, cart: Int, load: Counts) {
   move(edit hospital, at, cart, :ward(1), counted: load)
   move(edit hospital, at, cart, :pickup, counted: load, unused: load)
   for to in [Place.washing, :store] { move(edit hospital, at, cart, to, counted: load) }
@@ -21,13 +22,13 @@ test "the ward that runs out first is served first, though it has more linen and
 test "of two wards that are out, the one that has been out longer comes first" {
   var hospital = small_hospital()
   expect plan(hospital).ranking[0].name == "Alder"
-  go_round(edit hospital, 1, 1, Counts(40, 60))
+  return_untouched(edit hospital, 1, 1, Counts(40, 60))
   expect plan(hospital).ranking[0].name == "Birch"
 }
 
 test "the cart that has waited longest goes, unless the shelf can't fill it" {
   var hospital = small_hospital()
-  go_round(edit hospital, 1, 1, Counts(38, 60))
+  return_untouched(edit hospital, 1, 1, Counts(38, 60))
   expect plan(hospital).advice == :deliver(Delivery { ward: 2, cart: 2, load: Counts(40, 60) })
   hospital.apply(:write_off(Counts(161, 0)), hour(1))
   expect plan(hospital).advice == :deliver(Delivery { ward: 2, cart: 1, load: Counts(39, 60) })
@@ -37,7 +38,7 @@ test "the cart that has waited longest goes, unless the shelf can't fill it" {
 // comes first, uses only `item`.
 fn cart_for(item: Item, loads: [Counts]) -> CartNumber? {
   var hospital = small_hospital()
-  for index, load in loads { go_round(edit hospital, index + 1, 4 - index, load) }
+  for index, load in loads { return_untouched(edit hospital, index + 1, 4 - index, load) }
   guess = if item is :sheets { Counts(24, 0) } else { Counts(0, 24) }
   hospital.apply(:edit_ward(2, "Birch", guess), hour(5))
   hospital.apply(:write_off(hospital.books.shelf), hour(5))

@@ -3,7 +3,10 @@ import ./backups
 import ./hospital { Change }
 import ./journal
 import ./places { Place, Stage }
-import ./scenes { hour, monday_at_15, move, only_alder, small_hospital, stocked_hospital }
+import ./scenes {
+  fill_journal, friday_at_15, hour, make_circuit, monday_at_15, move, only_alder, restored,
+  small_hospital, stocked_hospital, tuesday_at_15,
+}
 
 expect carts_for(0.0, 36h) == 2
 expect carts_for(2.5, 48h) == 6 and carts_for(2.6, 48h) == 7
@@ -34,20 +37,15 @@ test "a ward goes by its own circuits once it has any, and by the hospital's unt
   expect recommend(hospital).circuit == 51h
 }
 
-fn go_round(edit hospital: Hospital, ward: WardId, from: Int, hours: Int) {
-  for to in [Place.ward(ward), :pickup, :washing] { move(edit hospital, from, 1, to) }
-  move(edit hospital, from + hours, 1, :store)
-}
-
 test "a circuit is the median of just the last 15" {
   var hospital = small_hospital()
-  for hours in 1..=20 { go_round(edit hospital, 1, hours * 100, hours) }
+  for hours in 1..=20 { make_circuit(edit hospital, 1, hours * 100, hours) }
 
   // Those took from 6 to 20 hours. One more or one fewer would move the median by half an hour.
   expect recommend(hospital).needs.map(need => need.circuit) == [13h, 13h]
 
   // Another ward's circuit pushes one out of the hospital's 15, but not out of Alder's.
-  go_round(edit hospital, 2, 2100, 500)
+  make_circuit(edit hospital, 2, 2100, 500)
   expect recommend(hospital).needs.map(need => need.circuit) == [13h, 500h]
   expect recommend(hospital).circuit == 14h
 }
@@ -55,7 +53,7 @@ test "a circuit is the median of just the last 15" {
 test "carts that overtake each other are each timed from their own departure" {
   var hospital = small_hospital()
   move(edit hospital, 0, 2, :ward(2))
-  go_round(edit hospital, 1, 5, 10)
+  make_circuit(edit hospital, 1, 5, 10)
   for to in [Place.pickup, :washing, :store] { move(edit hospital, 50, 2, to) }
   expect recommend(hospital).needs.map(need => need.circuit) == [10h, 50h]
 }
@@ -81,7 +79,7 @@ fn stages_of(hospital: Hospital) -> List<Duration?> {
 test "a circuit with a repair in it isn't timed, nor are its stages, but those around it are" {
   broken_at = each(Place.ward(1), :pickup, :washing)
   var hospital = small_hospital()
-  go_round(edit hospital, 1, 0, 10)
+  make_circuit(edit hospital, 1, 0, 10)
   before = stages_of(hospital)
   move(edit hospital, 20, 1, :ward(1))
   for step, to in [Place.pickup, :washing, :store] {
@@ -103,14 +101,14 @@ test "a circuit with a repair in it isn't timed, nor are its stages, but those a
   }
 
   expect times_of(hospital) == [10h] and stages_of(hospital) == before
-  go_round(edit hospital, 1, 400, 30)
+  make_circuit(edit hospital, 1, 400, 30)
   expect times_of(hospital) == [10h, 30h] and stages_of(hospital) == [0s, 0s, 20h]
 }
 
 test "a repair between two circuits spoils neither, and nor does another cart's" {
   var hospital = small_hospital()
   move(edit hospital, 0, 2, :ward(2))
-  go_round(edit hospital, 1, 0, 10)
+  make_circuit(edit hospital, 1, 0, 10)
   hospital.apply(:send_for_repair(1), hour(10))
   hospital.apply(:return_from_repair(1), hour(90))
   for to in [Place.ward(1), :pickup, :washing] { move(edit hospital, 100, 1, to) }
@@ -122,22 +120,11 @@ test "a repair between two circuits spoils neither, and nor does another cart's"
 test "a circuit is still untimed once the start of its repair has dropped out of the journal" {
   var hospital = small_hospital()
   for to in [Place.ward(1), :repair(:pickup)] { move(edit hospital, 0, 1, to) }
-  for _ in 0..journal.max_entries { hospital.apply(:count_ward(2, Counts {}), hour(1)) }
+  fill_journal(edit hospital, 1, filler: :count_ward(2, Counts {}))
   hospital.apply(:return_from_repair(1), hour(50))
   for to in [Place.washing, :store] { move(edit hospital, 60, 1, to) }
   expect times_of(hospital) == [] and stages_of(hospital) == [none, none, none]
 }
-
-fn fill_journal(edit hospital: Hospital, at: Int) {
-  for _ in 0..journal.max_entries { hospital.apply(:put_into_service(Counts(1, 1)), hour(at)) }
-}
-
-fn restored(hospital: Hospital) -> Hospital {
-  backups.read(json.encode(hospital)) else panic("it can't be read")
-}
-
-const tuesday_at_15 = monday_at_15 + 24
-const friday_at_15 = monday_at_15 + 96
 
 test "a circuit is timed however many entries came since its start, and across a backup" {
   var hospital = only_alder(monday_at_15)

@@ -1,5 +1,5 @@
 import random
-import ./scenes { hour, move, sheets_missing, small_hospital }
+import ./scenes { fill_journal, hour, move, sheets_missing, small_hospital }
 
 test "a handover is written in the journal" {
   var hospital = small_hospital()
@@ -214,7 +214,7 @@ test "each place's losses agree with a plain model, however carts and the shelf 
 
 test "a shortfall is still cancelled once it has dropped out of the journal" {
   var hospital = miscounted_off_alder()
-  for _ in 0..journal.max_entries { hospital.apply(:count_ward(2, Counts {}), hour(1)) }
+  fill_journal(edit hospital, 1, filler: :count_ward(2, Counts {}))
   move(edit hospital, 2, 1, :washing, counted: Counts(38, 60))
   expect sheets_missing(hospital) == [2, 0, 0, 0]
 }

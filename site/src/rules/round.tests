@@ -1,12 +1,13 @@
 import json
 import ./journal
 import ./linen { Counts }
-import ./scenes { hour, monday_at_15, move, only_alder, stocked_hospital, three_wards }
+import ./scenes {
+  fill_journal, hour, monday_at_15, move, only_alder, stocked_hospital, three_wards, tuesday_at_7,
+}
 
 const alder = 1
 const birch = 2
 const cedar = 3
-const tuesday_at_7 = monday_at_15 + 16
 const full = Counts(40, 60)
 
 fn round_of(hospital: Hospital, now: Int = monday_at_15, hours: Int = 24) -> Round {
@@ -214,18 +215,14 @@ test "counts follow the board's ranking, and only the ward's own count or its re
   expect round_of(hospital, now: now).counts == [birch]
 }
 
-fn fill_journal(edit hospital: Hospital) {
-  for _ in 0..journal.max_entries { hospital.apply(:put_into_service(Counts {}), hour(30)) }
-}
-
 test "a full journal forgets neither a collection nor the count that followed it" {
   var hospital = collected_on_tuesday(each(Counts(0, 12), Counts(1, 12)))
-  fill_journal(edit hospital)
+  fill_journal(edit hospital, 30)
   hospital = json.decode<Hospital>(json.encode(hospital))
   expect round_of(hospital, now: 30).counts == [alder]
 
   hospital.apply(:count_ward(alder, full), hour(30))
   expect round_of(hospital, now: 30).counts == []
-  fill_journal(edit hospital)
+  fill_journal(edit hospital, 30)
   expect round_of(hospital, now: 30).counts == []
 }

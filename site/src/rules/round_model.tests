@@ -138,8 +138,8 @@ fn expect_agreement(hospital: Hospital, uncounted: Set<WardId>, now: Int, until:
   }
 }
 
-// None and all are as likely as anything between, since the rules turn on those.
-fn some_of(all: Counts, edit dice: random.Rng) -> Counts {
+// All is twice as likely as none, or as anything between.
+fn often_all_of(all: Counts, edit dice: random.Rng) -> Counts {
   sheets = [0, all.sheets, all.sheets, dice.below(all.sheets + 1)]
   towels = [0, all.towels, all.towels, dice.below(all.towels + 1)]
   Counts(sheets[dice.below(4)], towels[dice.below(4)])
@@ -155,7 +155,7 @@ fn move_a_cart(
   load = copy hospital.books.carts[cart].load
   (place, is_broken) = (copy hospital.books.carts[cart].place, dice.below(6) == 0)
   if place is :ward(ward) {
-    unused = some_of(load, edit dice)
+    unused = often_all_of(load, edit dice)
     uncounted.add(ward)
     stops: List<Place> = if is_broken { [:repair(:pickup)] } else { [:pickup, :washing, :store] }
     for to in stops {
@@ -169,23 +169,23 @@ fn move_a_cart(
   } else if is_broken {
     hospital.apply(:send_for_repair(cart), hour(now))
   } else {
-    packed = some_of(load.plus(hospital.books.shelf).at_most(Counts(45, 65)), edit dice)
+    packed = often_all_of(load.plus(hospital.books.shelf).at_most(Counts(45, 65)), edit dice)
     move(edit hospital, now, cart, :ward(1 + dice.below(3)), counted: packed)
   }
 }
 
 test "the round agrees with really making its handovers, after every step of a run" (seed: u64) {
   var dice = random.new(seed), uncounted = Set<WardId>(), now = 0
-  var hospital = stocked_hospital(0, shelf: some_of(Counts(330, 500), edit dice), carts: 8)
+  var hospital = stocked_hospital(0, shelf: often_all_of(Counts(330, 500), edit dice), carts: 8)
   for ward in 1..=3 {
-    hospital.apply(:add_ward("Ward {ward}", some_of(Counts(48, 96), edit dice)), hour(0))
+    hospital.apply(:add_ward("Ward {ward}", often_all_of(Counts(48, 96), edit dice)), hour(0))
   }
 
   for _ in 0..30 {
     if dice.below(2) == 0 { now += dice.below(12) }
     if dice.below(5) == 0 {
       ward = 1 + dice.below(3)
-      hospital.apply(:count_ward(ward, some_of(Counts(70, 90), edit dice)), hour(now))
+      hospital.apply(:count_ward(ward, often_all_of(Counts(70, 90), edit dice)), hour(now))
       _ = uncounted.swap_remove(ward)
     } else {
       move_a_cart(edit hospital, edit uncounted, now, edit dice)

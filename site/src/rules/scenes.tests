@@ -1,11 +1,22 @@
 // Helpers that set a hospital up for a test.
+import json
+import ./backups
 import ./books { Count }
-import ./hospital { Handover, Hospital }
+import ./hospital { Change, Handover, Hospital }
+import ./journal { max_entries }
 import ./linen { Counts }
-import ./places { Place }
+import ./places { Place, WardId }
 
-// Hour 0 is when a page test's clock starts.
+// Hour 0 is Monday at 9:00, when a page test's clock starts.
 pub fn hour(hours: Int) -> Moment { Moment.from_seconds(1_803_891_600) + 1h * hours }
+
+// With rounds at 7:00 and 15:00 and a margin of 8 hours, the cover time is a day after this.
+pub const monday_at_15 = 6
+
+pub const tuesday_at_7 = monday_at_15 + 16
+pub const tuesday_at_15 = monday_at_15 + 24
+pub const wednesday_at_7 = monday_at_15 + 40
+pub const friday_at_15 = monday_at_15 + 96
 
 // Ward 1 is Alder and ward 2 is Birch. Four empty carts are in the store, and there's plenty of
 // linen.
@@ -28,6 +39,26 @@ pub fn move(
 ) {
   handover = Handover { cart, to, count: Count { pieces: counted }, unused }
   hospital.apply(:hand_over(handover), hour(at))
+}
+
+// Cart 1 goes all the way round by `ward`, and spends the whole time in washing.
+pub fn make_circuit(edit hospital: Hospital, ward: WardId, from: Int, hours: Int) {
+  for to in [Place.ward(ward), :pickup, :washing] { move(edit hospital, from, 1, to) }
+  move(edit hospital, from + hours, 1, :store)
+}
+
+// Pushes every earlier entry out of the journal, but for the latest `kept`.
+pub fn fill_journal(
+  edit hospital: Hospital,
+  at: Int,
+  filler: Change = :put_into_service(Counts(1, 1)),
+  kept: Int = 0,
+) {
+  for _ in kept..max_entries { hospital.apply(filler, hour(at)) }
+}
+
+pub fn restored(hospital: Hospital) -> Hospital {
+  backups.read(json.encode(hospital)) else panic("it can't be read")
 }
 
 // Alder's first cart has just come back untouched after two days. Each ward has a new cart, and
@@ -57,9 +88,6 @@ pub fn stocked_hospital(opened: Int, shelf: Counts = Counts(500, 500), carts: In
   for time in [7 * 60, 15 * 60] { hospital.apply(:add_round_time(time), hour(opened)) }
   hospital
 }
-
-// This is the hour of the ticket's cases, whose cover time is 24 hours later.
-pub const monday_at_15 = 6
 
 // Alder, Birch and Cedar have just been counted, and have 24, 2 and 6 hours left.
 pub fn three_wards(shelf: Counts = Counts(500, 500), carts: Int = 6) -> Hospital {

@@ -2,7 +2,7 @@ import ./journal
 import ./linen { Counts }
 import ./outlook { forecast }
 import ./places { Place }
-import ./scenes { hour, move, small_hospital }
+import ./scenes { fill_journal, hour, move, small_hospital }
 
 // At 24 a day, a sheet goes every hour.
 fn sheets(hospital: Hospital) -> Supply { estimate(hospital, 1, :sheets, 24.0) }
@@ -76,7 +76,7 @@ test "linen that isn't used never runs out" {
 
 test "a cart still counts after its delivery has dropped out of the journal" {
   var hospital = with_delivery()
-  for _ in 0..journal.max_entries { hospital.apply(:count_ward(2, Counts {}), hour(3)) }
+  fill_journal(edit hospital, 3, filler: :count_ward(2, Counts {}))
   expect sheets(hospital).runs_out() == hour(42)
 }
 
@@ -107,7 +107,7 @@ test "a clock that's put back gives a ward no linen" {
 test "carts whose deliveries have dropped out still count in the order that they came" {
   var hospital = with_delivery()
   move(edit hospital, 50, 2, :ward(1))
-  for _ in 0..journal.max_entries { hospital.apply(:count_ward(2, Counts {}), hour(50)) }
+  fill_journal(edit hospital, 50, filler: :count_ward(2, Counts {}))
   if each(false, true) { move(edit hospital, 51, 1, :pickup) }
   expect sheets(hospital).runs_out() == hour(90) and sheets(hospital).left_at(hour(12)) == 30.0
 }

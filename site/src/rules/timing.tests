@@ -5,7 +5,7 @@ import random
 import ./hospital { Hospital }
 import ./linen { Counts }
 import ./places { Place }
-import ./scenes { hour, move, small_hospital }
+import ./scenes { fill_journal, hour, move, small_hospital }
 
 // One cart's way round. `end` is the number of its return's entry, and how long it took.
 data Trip { ward: WardId, left: Int, has_repair: Bool = false, end: (Int, Duration)? = none }
@@ -79,11 +79,9 @@ test "a circuit is timed just while its return is in the journal, unless it had 
     }
 
     // This leaves the last few steps in the journal, and the next push them out one at a time.
-    for _ in 0..3000 - dice.below(30) {
-      hospital.apply(:put_into_service(Counts {}), hour(now))
-      diary.entries += 1
-    }
-
+    kept = dice.below(30)
+    fill_journal(edit hospital, now, kept: kept)
+    diary.entries += 3000 - kept
     hospital = json.decode<Hospital>(json.encode(hospital))
   }
 }
