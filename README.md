@@ -104,7 +104,7 @@ Three more are proved of the whole page (app.stet), and rest on Stet's experimen
 
 **Only tested:**
 
-- Each ward's use and what it has left, by examples and against a plain model on long random runs (outlook.tests). The use is also compared with what a steady ward really gets through, with several carts, a spare, time with nothing or a wrong date (usage.tests).
+- Each ward's use and what it has left, by examples and against a plain model on long random runs (outlook_model.tests). The use is also compared with what a steady ward really gets through, with several carts, a spare, time with nothing or a wrong date (usage.tests).
 - That a repair from a ward leaves the same forecast as a collection (repair.tests).
 - That a steady ward with a true guess, served as suggested, has one or two carts, if it empties one every 8 to 60 hours (dispatch.tests).
 - The rest of a round: the order of its lists, its later carts and loads, that it sends no more than it needs to, which wards are passed over, which carts are collected, and that really making its handovers leaves what it planned. These are tested by examples, and against a model that really makes each handover (round_model.tests).
@@ -112,7 +112,7 @@ Three more are proved of the whole page (app.stet), and rest on Stet's experimen
 - Where the page says that the floor sets a use.
 - Working out the shortfalls of a cart that an earlier version saved (backups.tests).
 - Which wards may need more carts, and the advice that follows, by examples and on random runs (needs.tests).
-- Circuit times and which of them a repair leaves out, by examples and against a model that forgets nothing (timing.tests).
+- Circuit times and which of them a repair leaves out, by examples and against a model that forgets nothing (timing_model.tests).
 - Cart numbers and how many are in repair, the pieces that each place has handled, and which place loses most.
 - That the page warns while any of My hospital's work is unsaved, against what's really stored after each kind of save (unsaved.tests).
 - The rest of the page: that a button makes the right change, that a double click on Repair makes just one, that a form passes on what was typed, what's drawn, dragging, what those seven functions save, backups, Undo and working in two tabs.

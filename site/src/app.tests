@@ -103,11 +103,11 @@ test "nothing that's done at random stops the page, or unbalances its sums" {
   expect figures[0] + figures[1] == figures[2] and figures[3] + figures[4] == figures[5]
 }
 
-const older_hospital: Str = embed "rules/older_backup.json"
+const backup_before_shortfalls: Str = embed "rules/backup_before_shortfalls.json"
 
 test "a hospital that was saved before carts kept their shortfalls still opens" {
   tab = open_hospital(Hospital())
-  store_text(tab, older_hospital)
+  store_text(tab, backup_before_shortfalls)
   tab.reload()
   expect sums(tab) == ["160", "40", "200", "300", "0", "300"]
 }

@@ -1,7 +1,10 @@
 import test_tabs { BrowserTab, css, open_tab, role, wait }
 import ./rules/places { Place }
 import ./rules/scenes { hour, move, small_hospital }
-import ./visits { busy_hospital, card, enter, erase_hospital, open_hospital, saved_hospital, saved_text, store_hospital, sums }
+import ./visits {
+  busy_hospital, card, enter, erase_hospital, open_hospital, saved_hospital, saved_text,
+  store_hospital, sums,
+}
 import ./rules/linen { Counts }
 
 with test_tabs
@@ -64,6 +67,17 @@ test "Undo can't erase another tab's work" {
   expect first.name_of(card(3)).contains("Washing") and second.name_of(card(4)).contains("Birch")
 }
 
+test "Undo can't erase work that the tab didn't hear of" {
+  var hospital = busy_hospital()
+  tab = open_hospital(hospital)
+  tab.press("n")
+  tab.click("Deliver")
+  hospital.apply(:add_cart, hour(0))
+  store_hospital(tab, hospital, is_heard: false)
+  tab.click("Undo")
+  expect saved_text(tab) == json.encode(hospital)
+}
+
 test "work on the sample never reaches a person's own hospital" {
   tab = open_hospital(busy_hospital())
   saved = saved_text(tab)
@@ -73,17 +87,6 @@ test "work on the sample never reaches a person's own hospital" {
   tab.click("My hospital")
   tab.press("ctrl+z")
   expect saved_text(tab) == saved
-}
-
-test "nor can it erase work that the tab didn't hear of" {
-  var hospital = busy_hospital()
-  tab = open_hospital(hospital)
-  tab.press("n")
-  tab.click("Deliver")
-  hospital.apply(:add_cart, hour(0))
-  store_hospital(tab, hospital, is_heard: false)
-  tab.click("Undo")
-  expect saved_text(tab) == json.encode(hospital)
 }
 
 // The tab has made a change, and then missed another tab's collection of cart 1.
@@ -115,14 +118,6 @@ test "undoing an erase in a frozen tab brings back the work that it missed too" 
   tab.click("Undo")
   expect tab.name_of(card(1)).contains("Soiled pickup")
   expect saved_text(tab) == latest and tab.is_disabled("Undo")
-}
-
-test "the person is told when a handover can't be saved" {
-  tab = open_hospital(busy_hospital())
-  tab.set_storage_full(true)
-  tab.press("n")
-  tab.click("Deliver")
-  expect tab.has_text(role(:alert), "save")
 }
 
 test "a count of the shelf in a frozen tab doesn't turn linen that was added since into a loss" {
@@ -169,18 +164,6 @@ test "a count is recorded just if what it counted hasn't changed, even in a froz
   expect saved.journal.entries.size - hospital.journal.entries.size
     == if is_changed { 0 } else { 1 }
   expect tab.count(role(:dialog)) == 0
-}
-
-test "handovers that couldn't be saved are kept, and are saved once there's room" {
-  tab = open_hospital(busy_hospital())
-  for (cart, verb, is_full) in [(4, "Deliver", true), (3, "Wash", true), (3, "Put away", false)] {
-    tab.set_storage_full(is_full)
-    tab.press_in(card(cart), "enter")
-    tab.click(verb)
-  }
-
-  tab.reload()
-  expect tab.name_of(card(4)).contains("Birch") and tab.name_of(card(3)).contains("Clean store")
 }
 
 fn is_asking(tab: BrowserTab) -> Bool { tab.is_visible("Take it back") }

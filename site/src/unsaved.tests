@@ -6,7 +6,10 @@ import ./rules/hospital { Hospital }
 import ./rules/linen { Counts }
 import ./rules/scenes { hour, monday_at_15, stocked_hospital }
 import ./screens { Screen }
-import ./visits { card, download_backup, erase_hospital, open_hospital_at, restore_backup, saved_text, store_hospital, store_text }
+import ./visits {
+  busy_hospital, card, download_backup, erase_hospital, open_hospital, open_hospital_at,
+  restore_backup, saved_text, store_hospital, store_text,
+}
 
 with test_tabs
 
@@ -45,6 +48,7 @@ test "the warning of unsaved work stays on every screen, until that work is save
   tab = open_alder()
   tab.set_storage_full(true)
   deliver(tab, 1)
+  expect is_warning(tab)
   dismiss_all(tab)
   wait(1m)
   expect_warning_everywhere(tab)
@@ -61,6 +65,18 @@ test "the warning of unsaved work stays on every screen, until that work is save
   for cart in 1..=3 {
     expect tab.name_of(card(cart)) == "Cart {cart}, Alder, 40 sheets and 60 towels"
   }
+}
+
+test "handovers that couldn't be saved are kept, and are saved once there's room" {
+  tab = open_hospital(busy_hospital())
+  for (cart, verb, is_full) in [(4, "Deliver", true), (3, "Wash", true), (3, "Put away", false)] {
+    tab.set_storage_full(is_full)
+    tab.press_in(card(cart), "enter")
+    tab.click(verb)
+  }
+
+  tab.reload()
+  expect tab.name_of(card(4)).contains("Birch") and tab.name_of(card(3)).contains("Clean store")
 }
 
 test "the sample has My hospital's warning too, which leads to My hospital's backup" {

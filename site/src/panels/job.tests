@@ -1,10 +1,7 @@
 import test_tabs { BrowserTab, css, role, wait }
 import ../rules/hospital { Hospital }
 import ../rules/linen { Counts }
-import ../rules/scenes {
-  hour, monday_at_15, move, only_alder, stocked_hospital, three_wards, tuesday_at_15,
-  wednesday_at_7,
-}
+import ../rules/scenes { hour, monday_at_15, move, only_alder, stocked_hospital, three_wards, tuesday_at_15, wednesday_at_7 }
 import ../visits { enter, open_hospital_at, saved_text }
 
 with test_tabs

@@ -3,10 +3,7 @@ import test_tabs { css, role }
 import ../rules/hospital { Hospital }
 import ../rules/linen { Counts }
 import ../rules/places { Place, WardId }
-import ../rules/scenes {
-  fill_journal, friday_at_15, hour, monday_at_15, move, only_alder, quiet_hospital,
-  stocked_hospital, three_wards, tuesday_at_15,
-}
+import ../rules/scenes { fill_journal, friday_at_15, hour, monday_at_15, move, only_alder, quiet_hospital, stocked_hospital, three_wards, tuesday_at_15 }
 import ../visits { busy_hospital, card, open_hospital, open_hospital_at, rows }
 
 expect [8, 6].map(owned => advice(owned, fleet.recommend(busy_hospital())))

@@ -56,10 +56,10 @@ test "every backup that the page can make is read back" (changes: List<Change>) 
 
 // The page wrote this before carts kept their shortfalls. Cart 1 left Alder 36 sheets short and is
 // at soiled pickup. Cart 2 left Birch 10 short, and is in washing after 6 were found at pickup.
-const older_backup: Str = embed "older_backup.json"
+const backup_before_shortfalls: Str = embed "backup_before_shortfalls.json"
 
 test "an older backup keeps its losses, and a later find cancels what's left of a shortfall" {
-  var hospital = read(older_backup) else panic("it can't be read")
+  var hospital = read(backup_before_shortfalls) else panic("it can't be read")
   expect sheets_missing(hospital) == [36, 10, -6, 0]
   move(edit hospital, 3, 1, :washing, counted: Counts(38, 60))
   expect sheets_missing(hospital) == [2, 10, -6, 0]
@@ -68,7 +68,7 @@ test "an older backup keeps its losses, and a later find cancels what's left of 
 }
 
 test "a repair doesn't make an older backup's cart forget its shortfalls" {
-  var hospital = read(older_backup) else panic("it can't be read")
+  var hospital = read(backup_before_shortfalls) else panic("it can't be read")
   for change in [Change.send_for_repair(1), :return_from_repair(1)] {
     hospital.apply(change, hour(3))
   }

@@ -88,13 +88,6 @@ test "a ward that uses nothing has only been out since its last piece went" {
   expect ranking[1].shortage == Shortage { at: hour(20), item: :towels }
 }
 
-test "a ward doesn't miss an item that it never uses" {
-  var hospital = small_hospital()
-  hospital.apply(:edit_ward(1, "Alder", Counts(0, 24)), hour(0))
-  move(edit hospital, 0, 1, :ward(1), counted: Counts(0, 10))
-  expect forecast(hospital, 1).shortage == Shortage { at: hour(10), item: :towels }
-}
-
 test "the advice says what's lacking when there can be no delivery" {
   var hospital = Hospital()
   expect plan(hospital).advice is :no_wards
@@ -102,14 +95,6 @@ test "the advice says what's lacking when there can be no delivery" {
   expect plan(hospital).advice is :no_clean_cart
   hospital.apply(:add_cart, hour(0))
   expect plan(hospital).advice is :no_linen(:sheets)
-}
-
-test "a ward is due soon under 12 hours, and urgent under 4" {
-  var hospital = small_hospital()
-  move(edit hospital, 0, 1, :ward(1))
-  alder = forecast(hospital, 1)
-  expect [28, 29, 36, 37, 40].map(hours => alder.urgency(hour(hours)))
-    == [:stocked, :soon, :soon, :urgent, :out]
 }
 
 test "a ward isn't passed over because a spare cart came back untouched" {

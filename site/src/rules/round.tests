@@ -1,5 +1,4 @@
 import json
-import ./journal
 import ./linen { Counts }
 import ./scenes {
   fill_journal, hour, monday_at_15, move, only_alder, stocked_hospital, three_wards, tuesday_at_7,

@@ -1,4 +1,3 @@
-import ./journal
 import ./linen { Counts }
 import ./outlook { forecast }
 import ./places { Place }

@@ -1,87 +1,110 @@
-// The timing against a plain model of README.md's rules, which forgets nothing. It doesn't read the
-// journal, so keep the two apart.
 import json
-import random
-import ./hospital { Hospital }
+import ./fleet { recommend }
+import ./hospital { Change, Hospital }
 import ./linen { Counts }
 import ./places { Place }
-import ./scenes { fill_journal, hour, move, small_hospital }
-
-// One cart's way round. `end` is the number of its return's entry, and how long it took.
-data Trip { ward: WardId, left: Int, has_repair: Bool = false, end: (Int, Duration)? = none }
-
-data Stop { entry: Int, trip: Int, stage: Stage, time: Duration }
-
-// `entries` counts all that were ever made, and `latest` has each cart's latest trip.
-data Diary {
-  entries: Int = 0,
-  trips: List<Trip> = [],
-  stops: List<Stop> = [],
-  latest: Map<CartNumber, Int> = Map(),
+import ./scenes {
+  fill_journal, friday_at_15, hour, make_circuit, monday_at_15, move, only_alder, restored,
+  small_hospital, tuesday_at_15,
 }
 
-fn Diary.move_a_cart(edit self, edit hospital: Hospital, now: Int, edit dice: random.Rng) {
-  number = 1 + dice.below(4)
-  (cart, is_broken) = (copy hospital.books.carts[number], dice.below(9) == 0)
-  @entries += 1
-  if cart.place is :repair(_) {
-    return hospital.apply(:return_from_repair(number), hour(now))
-  }
-
-  if is_broken and cart.place is not :store { @trips[@latest[number]].has_repair = true }
-  if is_broken and cart.place is not :ward(_) {
-    return hospital.apply(:send_for_repair(number), hour(now))
-  }
-
-  next = [Place.ward(1 + dice.below(2)), :pickup, :washing, :store][Int(cart.place.stage())]
-  to = if is_broken { Place.repair(:pickup) } else { next }
-  move(edit hospital, now, number, to)
-  if to is :ward(ward) {
-    @latest[number] = @trips.size
-    @trips.push(Trip { ward, left: now })
-  }
-
-  trip = @latest[number]
-  @stops.push(Stop {
-    entry: @entries,
-    trip,
-    stage: cart.place.stage(),
-    time: hour(now) - cart.since,
-  })
-
-  if to is :store {
-    @trips[trip].end = (@entries, 1h * (now - @trips[trip].left))
-  }
+fn times_of(hospital: Hospital) -> List<Duration> {
+  circuits(hospital.journal).map(circuit => circuit.time)
 }
 
-fn Diary.expect_agreement(self, journal: Journal) {
-  ended = @trips.filter(trip => not trip.has_repair).filter_map(trip => {
-    (entry, time) = try trip.end
-    if entry > @entries - 3000 { (entry, Circuit { ward: trip.ward, time }) } else { none }
-  })
-
-  expect circuits(journal) == ended.sorted_by(it => it.0).map(it => it.1)
-  timed = @stops.filter(stop => stop.entry > @entries - 3000 and not @trips[stop.trip].has_repair)
-  for stage in Stage.all {
-    times = timed.filter(stop => stop.stage == stage).map(stop => stop.time)
-    expect time_in(journal, stage) == typical(times)
-  }
+fn stages_of(hospital: Hospital) -> List<Duration?> {
+  [Stage.ward, :pickup, :washing].map(stage => time_in(hospital.journal, stage))
 }
 
-test "a circuit is timed just while its return is in the journal, unless it had a repair" {
-  set_time_limit(120s)
-  var dice = random.new(each(0..20)), hospital = small_hospital(), diary = Diary {}, now = 0
-  for _ in 0..4 {
-    for _ in 0..40 {
-      now += dice.below(30)
-      diary.move_a_cart(edit hospital, now, edit dice)
-      diary.expect_agreement(hospital.journal)
+test "carts that overtake each other are each timed from their own departure" {
+  var hospital = small_hospital()
+  move(edit hospital, 0, 2, :ward(2))
+  make_circuit(edit hospital, 1, 5, 10)
+  for to in [Place.pickup, :washing, :store] { move(edit hospital, 50, 2, to) }
+  expect recommend(hospital).needs.map(need => need.circuit) == [10h, 50h]
+}
+
+test "a circuit with a repair in it isn't timed, nor are its stages, but those around it are" {
+  broken_at = each(Place.ward(1), :pickup, :washing)
+  var hospital = small_hospital()
+  make_circuit(edit hospital, 1, 0, 10)
+  before = stages_of(hospital)
+  move(edit hospital, 20, 1, :ward(1))
+  for step, to in [Place.pickup, :washing, :store] {
+    now = 100 + step * 100
+    if hospital.books.place_of(1) != broken_at {
+      move(edit hospital, now, 1, to)
+      continue
     }
 
-    // This leaves the last few steps in the journal, and the next push them out one at a time.
-    kept = dice.below(30)
-    fill_journal(edit hospital, now, kept: kept)
-    diary.entries += 3000 - kept
-    hospital = json.decode<Hospital>(json.encode(hospital))
+    if broken_at is :ward(_) {
+      move(edit hospital, now, 1, :repair(:pickup))
+    } else {
+      hospital.apply(:send_for_repair(1), hour(now))
+    }
+
+    expect stages_of(hospital) == before
+    hospital.apply(:return_from_repair(1), hour(now + 50))
+    if broken_at is not :ward(_) { move(edit hospital, now + 60, 1, to) }
   }
+
+  expect times_of(hospital) == [10h] and stages_of(hospital) == before
+  make_circuit(edit hospital, 1, 400, 30)
+  expect times_of(hospital) == [10h, 30h] and stages_of(hospital) == [0s, 0s, 20h]
+}
+
+test "a repair between two circuits spoils neither, and nor does another cart's" {
+  var hospital = small_hospital()
+  move(edit hospital, 0, 2, :ward(2))
+  make_circuit(edit hospital, 1, 0, 10)
+  hospital.apply(:send_for_repair(1), hour(10))
+  hospital.apply(:return_from_repair(1), hour(90))
+  for to in [Place.ward(1), :pickup, :washing] { move(edit hospital, 100, 1, to) }
+  move(edit hospital, 110, 2, :repair(:pickup))
+  move(edit hospital, 120, 1, :store)
+  expect times_of(hospital) == [10h, 20h]
+}
+
+test "a circuit is still untimed once the start of its repair has dropped out of the journal" {
+  var hospital = small_hospital()
+  for to in [Place.ward(1), :repair(:pickup)] { move(edit hospital, 0, 1, to) }
+  fill_journal(edit hospital, 1, filler: :count_ward(2, Counts {}))
+  hospital.apply(:return_from_repair(1), hour(50))
+  for to in [Place.washing, :store] { move(edit hospital, 60, 1, to) }
+  expect times_of(hospital) == [] and stages_of(hospital) == [none, none, none]
+}
+
+test "a circuit is timed however many entries came since its start, and across a backup" {
+  var hospital = only_alder(monday_at_15)
+  fill_journal(edit hospital, monday_at_15)
+  if each(false, true) { hospital = restored(hospital) }
+  move(edit hospital, tuesday_at_15, 1, :pickup, unused: Counts(16, 36))
+  move(edit hospital, tuesday_at_15 + 2, 1, :washing)
+  move(edit hospital, friday_at_15, 1, :store)
+  expect recommend(hospital).circuit == 96h and recommend(hospital).carts == 3
+  expect stages_of(hospital) == [24h, 2h, 70h]
+}
+
+test "a circuit isn't timed, and nor are its stages, however many entries came since its repair" {
+  var hospital = only_alder(monday_at_15)
+  move(edit hospital, tuesday_at_15, 1, :pickup, unused: Counts(16, 36))
+  for change in [Change.send_for_repair(1), :return_from_repair(1)] {
+    hospital.apply(change, hour(tuesday_at_15))
+  }
+
+  fill_journal(edit hospital, tuesday_at_15)
+  if each(false, true) { hospital = restored(hospital) }
+  move(edit hospital, tuesday_at_15 + 2, 1, :washing)
+  move(edit hospital, friday_at_15, 1, :store)
+  expect recommend(hospital).circuit is none and stages_of(hospital) == [none, none, none]
+}
+
+test "an older save's circuit is timed if its start was still in the journal" {
+  var hospital = only_alder(monday_at_15)
+  saved = json.encode(hospital)
+  expect saved.contains(`,"unfinished":[]`)
+  hospital = json.decode<Hospital>(saved.replace(`,"unfinished":[]`, ""))
+  fill_journal(edit hospital, monday_at_15)
+  for to in [Place.pickup, :washing, :store] { move(edit hospital, friday_at_15, 1, to) }
+  expect times_of(hospital) == [96h]
 }
