@@ -4,7 +4,7 @@ import random
 import test_tabs { BrowserTab, css, role, wait }
 import ./rules/hospital { Hospital }
 import ./rules/linen { Counts }
-import ./rules/scenes { hour, monday_at_15, stocked_hospital }
+import ./rules/scenes { monday_at_15, stocked_hospital, unserved_alder }
 import ./screens { Screen }
 import ./visits {
   busy_hospital, card, download_backup, erase_hospital, open_hospital, open_hospital_at,
@@ -13,11 +13,7 @@ import ./visits {
 
 with test_tabs
 
-fn open_alder() -> BrowserTab {
-  var hospital = stocked_hospital(0)
-  hospital.apply(:add_ward("Alder", Counts(24, 24)), hour(0))
-  open_hospital_at(hospital, monday_at_15)
-}
+fn open_alder() -> BrowserTab { open_hospital_at(unserved_alder(), monday_at_15) }
 
 fn deliver(tab: BrowserTab, cart: Int) {
   for step in [role(:tab, "Board"), "Send cart {cart}", role(:button, "Deliver")] {
@@ -77,6 +73,31 @@ test "handovers that couldn't be saved are kept, and are saved once there's room
 
   tab.reload()
   expect tab.name_of(card(4)).contains("Birch") and tab.name_of(card(3)).contains("Clean store")
+}
+
+test "Undo and Redo save too, so either ends the warning once there's room" {
+  tab = open_alder()
+  tab.set_storage_full(true)
+  deliver(tab, 1)
+  tab.set_storage_full(false)
+  expect is_warning(tab)
+  for step in ["Undo", "Take it back"] { tab.click(step) }
+  expect not is_warning(tab)
+  tab.click("Redo")
+  tab.reload()
+  expect tab.name_of(card(1)) == "Cart 1, Alder, 40 sheets and 60 towels"
+}
+
+test "a sample that can't be saved only gets a notice, which can be dismissed" {
+  tab = open_alder()
+  tab.click("Sample")
+  tab.set_storage_full(true)
+  tab.click("Next hour")
+  expect tab.has_text(role(:alert), "couldn't be saved") and not is_warning(tab)
+  tab.click("Dismiss")
+  expect tab.count(role(:alert)) == 0
+  tab.click("My hospital")
+  expect not is_warning(tab)
 }
 
 test "the sample has My hospital's warning too, which leads to My hospital's backup" {

@@ -93,3 +93,13 @@ pub fn enter(tab: BrowserTab, title: Str, sheets: Int, towels: Int) {
 }
 
 pub fn open_ward(tab: BrowserTab, name: Str) { tab.click(css(".ranking button", showing: name)) }
+
+pub fn add_round_time(tab: BrowserTab, time: Str) {
+  tab.click("Add a time")
+  tab.type("Every day at", time)
+  tab.click("Add")
+}
+
+pub fn round_list(tab: BrowserTab, title: Str) -> List<Text> {
+  tab.texts(css("[aria-label='{title} list'] li"))
+}

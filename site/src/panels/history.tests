@@ -1,5 +1,8 @@
 import test_tabs { css, wait }
-import ../visits { busy_hospital, open_hospital, rows }
+import ../rules/linen { Counts }
+import ../rules/places { Place }
+import ../visits { busy_hospital, enter, open_hospital, open_hospital_at, open_ward, rows, sums }
+import ../rules/scenes { monday_at_15, move, only_alder }
 
 with test_tabs
 
@@ -15,6 +18,28 @@ test "the journal lists what happened, newest first, and can be searched" {
   tab.type(css("input[type=search]"), "missing")
   wait(1s)
   expect rows(tab).size == 1
+}
+
+test "a retired cart and the counts of the shelf and a ward each have their line" {
+  var hospital = only_alder(monday_at_15)
+  move(edit hospital, monday_at_15, 1, :pickup, unused: Counts(40, 60))
+  for to in [Place.washing, :store] { move(edit hospital, monday_at_15, 1, to) }
+  tab = open_hospital_at(hospital, monday_at_15)
+  for step in ["Stock", "Retire cart 1", "Count"] { tab.click(step) }
+  enter(tab, "On the shelf", 497, 502)
+  for step in ["Put the extra 2 towels into service", "Record", "Board"] { tab.click(step) }
+  open_ward(tab, "Alder")
+  tab.click("Count its linen")
+  enter(tab, "Clean on the ward", 5, 6)
+  tab.click("Record")
+  expect sums(tab) == ["497", "3", "500", "502", "0", "502"]
+
+  tab.click("Journal")
+  expect rows(tab)[..3] == [
+    "Mar 1, 2027, 3:00 PM Clean linen counted on Alder 5 6",
+    "Mar 1, 2027, 3:00 PM Shelf counted 497 502 3 sheets missing; 2 towels put into service",
+    "Mar 1, 2027, 3:00 PM Cart 1 unloaded and retired 40 60",
+  ]
 }
 
 test "the journal is downloaded for a spreadsheet" {

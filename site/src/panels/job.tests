@@ -1,8 +1,10 @@
 import test_tabs { BrowserTab, css, role, wait }
 import ../rules/hospital { Hospital }
 import ../rules/linen { Counts }
-import ../rules/scenes { hour, monday_at_15, move, only_alder, stocked_hospital, three_wards, tuesday_at_15, wednesday_at_7 }
-import ../visits { enter, open_hospital_at, saved_text }
+import ../rules/scenes {
+  hour, monday_at_15, move, only_alder, three_wards, tuesday_at_15, unserved_alder, wednesday_at_7,
+}
+import ../visits { add_round_time, card, enter, open_hospital_at, round_list, saved_text }
 
 with test_tabs
 
@@ -17,7 +19,7 @@ fn open_round(hospital: Hospital) -> BrowserTab {
 // Every line on the screen, after the title of its list.
 fn lines(tab: BrowserTab) -> List<Text> {
   ["Deliver", "Collect", "Count", "Short"].flat_map(title => {
-    tab.texts(css("[aria-label='{title} list'] li")).map(line => "{title}: {line}")
+    round_list(tab, title).map(line => "{title}: {line}")
   })
 }
 
@@ -141,8 +143,7 @@ test "a ward that used its own linen first is listed for a count, after a collec
     ("Round", css(".line", showing: "Cart 1"), "Collect"),
     ("Stock", "Repair cart 1", "Repair"),
   )
-  var hospital = stocked_hospital(monday_at_15)
-  hospital.apply(:add_ward("Alder", Counts(24, 24)), hour(monday_at_15))
+  var hospital = unserved_alder(opened: monday_at_15)
   hospital.apply(:count_ward(1, Counts(20, 20)), hour(monday_at_15))
   move(edit hospital, monday_at_15, 1, :ward(1))
   tab = open_hospital_at(hospital, wednesday_at_7)
@@ -158,6 +159,21 @@ test "a ward that used its own linen first is listed for a count, after a collec
   expect lines(tab) == [full(2, "Alder")]
   tab.click("Board")
   expect tab.texts(css(".ranking .left")) == ["Out now"]
+}
+
+test "a collection that's made with no round time is listed for a count once there is one" {
+  set_time_limit(120s)
+  tab = open_round(only_alder(monday_at_15))
+  for step in ["Remove 3:00 PM", "Remove 7:00 AM", "Board"] { tab.click(step) }
+  wait(24h)
+  tab.press_in(card(1), "enter")
+  enter(tab, "Still unused", 16, 36)
+  for step in ["Collect", "Round"] { tab.click(step) }
+  expect tab.count(css("[aria-label$=' list']")) == 0
+
+  add_round_time(tab, "07:00")
+  expect tab.count(css("[aria-label$=' list']")) == 4
+  expect lines(tab) == [full(2, "Alder"), "Count: Alder"]
 }
 
 test "a ward that's out with no clean cart is short now, and an empty cart is still collected" {

@@ -3,8 +3,11 @@ import test_tabs { css, role }
 import ../rules/hospital { Hospital }
 import ../rules/linen { Counts }
 import ../rules/places { Place, WardId }
-import ../rules/scenes { fill_journal, friday_at_15, hour, monday_at_15, move, only_alder, quiet_hospital, stocked_hospital, three_wards, tuesday_at_15 }
-import ../visits { busy_hospital, card, open_hospital, open_hospital_at, rows }
+import ../rules/scenes {
+  fill_journal, friday_at_15, hour, monday_at_15, move, only_alder, quiet_hospital,
+  stocked_hospital, three_wards, tuesday_at_15,
+}
+import ../visits { busy_hospital, card, enter, open_hospital, open_hospital_at, round_list, rows }
 
 expect [8, 6].map(owned => advice(owned, fleet.recommend(busy_hospital())))
   == ["so you can spare 2", "which is just right"]
@@ -75,6 +78,24 @@ test "a circuit whose start has left the journal is timed, across a reload" with
   expect rows(tab) == ["Alder learned from 1 collection 24 24 0.60 4d 3"]
 }
 
+test "a removed ward's circuit is timed, with the stages that the journal has" with test_tabs {
+  set_time_limit(120s)
+  var hospital = only_alder(monday_at_15)
+  hospital.apply(:add_ward("Birch", Counts(40, 60)), hour(monday_at_15))
+  move(edit hospital, tuesday_at_15, 1, :pickup, unused: Counts(16, 36))
+  hospital.apply(:close_ward(1), hour(tuesday_at_15))
+  fill_journal(edit hospital, tuesday_at_15)
+  move(edit hospital, tuesday_at_15 + 2, 1, :washing)
+  move(edit hospital, friday_at_15, 1, :store)
+  tab = open_hospital_at(hospital, friday_at_15)
+  tab.click("Carts needed")
+  expect tab.is_visible("A circuit takes about 4d")
+  expect rows(tab) == ["Birch still a guess 40 60 1.00 4d 5"]
+  expect tab.texts(css(".leg")) == ["2h Soiled pickup", "2d 22h Washing"]
+  tab.click("Round")
+  expect tab.is_visible("Nothing to count.")
+}
+
 // Alder is guessed to use 96 of each item a day, and cart 1 has come back after a day there.
 fn busy_alder(carts: Int, unused: Counts) -> Hospital {
   var hospital = only_alder(monday_at_15, carts: carts)
@@ -112,6 +133,27 @@ test "no ward is named if its cart had a sheet left, or its guess gives no more"
     "The wards need 2 carts",
     "You have 2, which is just right. There’s enough linen in the loop to fill 2.",
   ]
+}
+
+test "a used-up cart is forgotten with its entry, but its ward stays under Count" with test_tabs {
+  set_time_limit(120s)
+  var hospital = busy_alder(2, Counts(0, 20))
+  fill_journal(edit hospital, tuesday_at_15, kept: 1)
+  tab = open_hospital_at(hospital, tuesday_at_15)
+  tab.click("Carts needed")
+  expect tab.texts(css(".recommendation :is(h2, li)"))
+    == ["The wards need 2 carts", "Alder may need 5"]
+  tab.click("Round")
+  expect round_list(tab, "Count") == ["Alder"]
+
+  for step in ["Stock", "Add linen"] { tab.click(step) }
+  enter(tab, "New linen", 1, 1)
+  for step in ["Add", "Carts needed"] { tab.click(step) }
+  expect rows(tab) == ["Alder still a guess 96 96 2.40 1d 12h 5"]
+  expect tab.texts(css(".recommendation :is(h2, li)")) == ["The wards need 5 carts"]
+  expect tab.has_text(css(".recommendation"), "You have 2, so add 3.")
+  tab.click("Round")
+  expect round_list(tab, "Count") == ["Alder"]
 }
 
 test "each ward in doubt is named with its own number, and a phone fits the names" with test_tabs {

@@ -4,8 +4,11 @@ import test_tabs { BrowserTab, css, open_tab, role, wait }
 import ../rules/hospital { Hospital }
 import ../rules/linen { Counts }
 import ../rules/places { Place }
-import ../rules/scenes { hour, monday_at_15, move, stocked_hospital, three_wards }
-import ../visits { busy_hospital, card, download_backup, enter, erase_hospital, open_hospital, open_hospital_at, restore_backup, rows, saved_hospital, saved_text, store_hospital, sums }
+import ../rules/scenes { hour, monday_at_15, move, stocked_hospital, three_wards, unserved_alder }
+import ../visits {
+  busy_hospital, card, download_backup, enter, erase_hospital, open_hospital, open_hospital_at,
+  restore_backup, rows, saved_hospital, saved_text, store_hospital, sums,
+}
 
 with test_tabs
 
@@ -211,10 +214,13 @@ test "every cart's buttons fit a phone, a tablet and a laptop" {
   expect tab.bounding_box("Repaired cart 3").x == tab.bounding_box("Repair cart 4").x
 }
 
+// This finds it whether it says Repair or Repaired.
+fn repair_button(cart: Int) -> Text { css(".repair[aria-label$='cart {cart}']") }
+
 fn press_twice_on_cart_1(tab: BrowserTab, is_phone: Bool) {
   if is_phone { tab.resize(390, 800) }
   tab.click("Stock")
-  button = css(".repair[aria-label$='cart 1']")
+  button = repair_button(1)
   if not is_phone { return tab.double_click(button) }
   tab.tap(button)
   tab.tap(button)
@@ -244,4 +250,21 @@ test "a double click or tap on Repair or Repaired acts once, and later presses a
   }
 
   expect saved_hospital(tab).carts_at(:repair(:store)) == [1, 2]
+}
+
+test "the half second runs from the last press, even one that was dropped" {
+  set_time_limit(120s)
+  hospital = unserved_alder()
+  tab = open_hospital_at(hospital, monday_at_15)
+  tab.click("Stock")
+  for pause in [0s, 400ms, 400ms] {
+    wait(pause)
+    tab.click(repair_button(1))
+  }
+
+  expect saved_hospital(tab).carts_at(:repair(:store)) == [1]
+  expect saved_hospital(tab).journal.entries.size == hospital.journal.entries.size + 1
+  wait(600ms)
+  tab.click(repair_button(1))
+  expect saved_hospital(tab).books.place_of(1) == Place.store
 }

@@ -1,16 +1,13 @@
 import test_tabs { BrowserTab, css, open_blank_tab, open_tab, role, wait }
 import ../rules/hospital { Hospital }
-import ../visits { busy_hospital, download_backup, erase_hospital, open_hospital, restore_backup, sums }
+import ../visits {
+  add_round_time, busy_hospital, download_backup, erase_hospital, open_hospital, restore_backup,
+  sums,
+}
 
 with test_tabs
 
 const asks_for_a_time = "Add the time of a daily round, and the whole job will be listed here."
-
-fn add_time(tab: BrowserTab, time: Str) {
-  tab.click("Add a time")
-  tab.type("Every day at", time)
-  tab.click("Add")
-}
 
 fn set_margin(tab: BrowserTab, hours: Str) {
   tab.click("Change the margin")
@@ -25,7 +22,7 @@ fn cover(tab: BrowserTab) -> List<Text> { tab.texts(css(".cover dd")) }
 test "the next round and the cover time follow the clock" {
   tab = open_hospital(busy_hospital())
   tab.click("Round")
-  for time in ["07:00", "15:00"] { add_time(tab, time) }
+  for time in ["07:00", "15:00"] { add_round_time(tab, time) }
   wait(4h + 59m)
   expect cover(tab) == ["Mon 3:00 PM", "Mon 11:00 PM"]
   wait(1m)
@@ -44,27 +41,44 @@ test "the sample's rounds go by its own clock, in the reader's zone" {
   expect cover(tab) == ["Tue 7:00 AM", "Tue 3:00 PM"]
 }
 
-test "a round keeps its time when the clocks change, and the margin keeps its length" {
+// These are 20:00 in New York, on the Saturdays before the clocks go forward and back.
+const march_13 = 24h * 12 + 16h
+const november_6 = 24h * 250 + 15h
+
+fn open_in_new_york(start: Duration) -> BrowserTab {
   tab = open_blank_tab()
   tab.set_time_zone("America/New_York")
-  wait(24h * 12 + 16h)
+  wait(start)
   tab.visit("/")
   for step in ["My hospital", "Round"] { tab.click(step) }
+  tab
+}
 
-  // It's 20:00 on the Saturday before they go forward.
-  add_time(tab, "07:00")
+test "a round keeps its time when the clocks change, and the margin keeps its length" {
+  tab = open_in_new_york(march_13)
+  add_round_time(tab, "07:00")
   expect cover(tab) == ["Sun 7:00 AM", "Sun 3:00 PM"]
-  add_time(tab, "23:00")
+  add_round_time(tab, "23:00")
   expect cover(tab) == ["Sat 11:00 PM", "Sun 8:00 AM"]
+}
+
+test "a round time that the clocks skip moves forward, and one that they repeat is the first" {
+  (start, time, next_round, until) = each(
+    (march_13, "02:30", "Sun 3:30 AM", "Sun 11:30 AM"),
+    (november_6, "01:30", "Sun 1:30 AM", "Sun 8:30 AM"),
+  )
+  tab = open_in_new_york(start)
+  add_round_time(tab, time)
+  expect cover(tab) == [next_round, until]
 }
 
 test "a repeated time, a thirteenth and a margin of 25 are refused, each with a reason" {
   tab = open_hospital(Hospital())
   tab.click("Round")
-  for _ in 0..2 { add_time(tab, "07:00") }
+  for _ in 0..2 { add_round_time(tab, "07:00") }
   expect tab.texts(role(:alert)) == ["There’s already a round at that time."]
   tab.click("Cancel")
-  for minute in 10..22 { add_time(tab, "07:{minute}") }
+  for minute in 10..22 { add_round_time(tab, "07:{minute}") }
   expect tab.texts(role(:alert)) == ["There can’t be more than 12 rounds a day."]
   tab.click("Cancel")
   set_margin(tab, "25")
@@ -92,7 +106,7 @@ test "an older backup asks for a time, and the times are then undone, saved and 
   tab.click("Round")
   expect tab.is_visible(asks_for_a_time)
 
-  for time in ["15:00", "07:00"] { add_time(tab, time) }
+  for time in ["15:00", "07:00"] { add_round_time(tab, time) }
   set_margin(tab, "5")
   tab.click("Undo")
   expect settings(tab) == ["7:00 AM", "3:00 PM", "8 hours"]

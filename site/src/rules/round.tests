@@ -2,6 +2,7 @@ import json
 import ./linen { Counts }
 import ./scenes {
   fill_journal, hour, monday_at_15, move, only_alder, stocked_hospital, three_wards, tuesday_at_7,
+  unserved_alder,
 }
 
 const alder = 1
@@ -140,8 +141,7 @@ test "a ward's carts are tried oldest first, up to the first that stays" {
 }
 
 test "of two carts that came at the same time, the one that was entered first is older" {
-  var hospital = stocked_hospital(0)
-  hospital.apply(:add_ward("Alder", Counts(24, 24)), hour(0))
+  var hospital = unserved_alder()
   move(edit hospital, 0, 6, :ward(alder), counted: Counts(10, 0))
   hospital.apply(:count_ward(alder, Counts {}), hour(0))
   expect stops(round_of(hospital, now: 0)) == [(1, alder)]

@@ -105,10 +105,16 @@ pub fn three_wards(shelf: Counts = Counts(500, 500), carts: Int = 6) -> Hospital
   hospital
 }
 
+// Alder is the only ward, and has had no cart yet.
+pub fn unserved_alder(opened: Int = 0, carts: Int = 6) -> Hospital {
+  var hospital = stocked_hospital(opened, carts: carts)
+  hospital.apply(:add_ward("Alder", Counts(24, 24)), hour(opened))
+  hospital
+}
+
 // Alder is the only ward, and cart 1 went there at the given hour.
 pub fn only_alder(delivered: Int, carts: Int = 6, load: Counts = Counts(40, 60)) -> Hospital {
-  var hospital = stocked_hospital(delivered, carts: carts)
-  hospital.apply(:add_ward("Alder", Counts(24, 24)), hour(delivered))
+  var hospital = unserved_alder(opened: delivered, carts: carts)
   move(edit hospital, delivered, 1, :ward(1), counted: load)
   hospital
 }

@@ -3,10 +3,7 @@ import ./fleet { recommend }
 import ./hospital { Change, Hospital }
 import ./linen { Counts }
 import ./places { Place }
-import ./scenes {
-  fill_journal, friday_at_15, hour, make_circuit, monday_at_15, move, only_alder, restored,
-  small_hospital, tuesday_at_15,
-}
+import ./scenes { fill_journal, friday_at_15, hour, make_circuit, monday_at_15, move, only_alder, restored, small_hospital, tuesday_at_15 }
 
 fn times_of(hospital: Hospital) -> List<Duration> {
   circuits(hospital.journal).map(circuit => circuit.time)
