@@ -71,27 +71,30 @@ pub fn Journal.add(edit self, at: Moment, event: Event) {
     oldest = @entries.remove(0)
     if oldest.event.collected_from() is some(ward) { @uncounted.add(ward) }
     if oldest.event is :ward_counted(ward, _) { _ = @uncounted.swap_remove(ward) }
-    follow_circuit(edit @unfinished, oldest)
+    _ = follow_circuit(edit @unfinished, oldest)
   }
 
   @entries.push(Entry { at, event })
 }
 
-fn follow_circuit(edit unfinished: Map<CartNumber, Unfinished>, entry: Entry) {
-  if entry.event.interrupted_cart() is some(cart) { unfinished[cart] = :had_repair }
-  :moved(move) = entry.event else return
-  if move.to is :ward(ward) { unfinished[move.cart] = :began(ward, entry.at) }
-  if move.to is :store { _ = unfinished.swap_remove(move.cart) }
-}
-
-// The cart whose circuit has this step of a repair in it. A repair of a clean cart falls between
-// two circuits.
-pub fn Event.interrupted_cart(self) -> CartNumber? {
-  match self {
-    :moved(move) if move.to is :repair(_) => move.cart
-    :sent_for_repair(cart, place) | :repaired(cart, place) if place is not :store => cart
-    else => none
+// Brings the circuits that are under way up to date with one more entry, and returns the one that
+// it ends. A circuit is timed if it ends as `began`. One whose start an earlier version dropped
+// isn't in `unfinished`, and ends as none.
+pub fn follow_circuit(edit unfinished: Map<CartNumber, Unfinished>, entry: Entry) -> Unfinished? {
+  match entry.event {
+    :moved(move) => match move.to {
+      :ward(ward) => unfinished[move.cart] = :began(ward, entry.at)
+      :repair(_) => unfinished[move.cart] = :had_repair
+      :store => return unfinished.swap_remove(move.cart)
+      :pickup | :washing => {}
+    }
+    // A repair of a clean cart falls between two circuits.
+    :sent_for_repair(cart, place) | :repaired(cart, place) if place is not :store =>
+      unfinished[cart] = :had_repair
+    else => {}
   }
+
+  none
 }
 
 // A cart that goes from a ward to repair is collected too.

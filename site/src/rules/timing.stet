@@ -1,6 +1,6 @@
 // How long carts take to go round, as learned from the journal.
 import ./books { CartNumber }
-import ./journal { Journal, Move }
+import ./journal { Journal, follow_circuit }
 import ./places { Stage, WardId }
 
 const sample_size = 15
@@ -8,59 +8,42 @@ const sample_size = 15
 // A circuit lasts from leaving the clean store to coming back to it.
 pub data Circuit { ward: WardId, time: Duration }
 
-// `circuit` tells a cart's circuits apart, by how many it had finished before.
-data Leg { at: Moment, move: Move, circuit: Int }
-
-// The journal's handovers, without those of a circuit that has a repair in it.
-fn timed_legs(journal: Journal) -> List<Leg> {
-  var legs = List<Leg>(), finished = Map<CartNumber, Int>(), broken = Set<(CartNumber, Int)>()
-  for cart, circuit in journal.unfinished {
-    if circuit is :had_repair { broken.add((cart, 0)) }
-  }
-
-  for entry in journal.entries {
-    if entry.event.interrupted_cart() is some(cart) {
-      broken.add((cart, finished.get(cart) else 0))
-    }
-
-    :moved(move) = entry.event else continue
-    circuit = finished.get(move.cart) else 0
-    legs.push(Leg { at: entry.at, move, circuit })
-    if move.to is :store { finished[move.cart] = circuit + 1 }
-  }
-
-  if not broken.is_empty() {
-    legs.retain(leg => not broken.has((leg.move.cart, leg.circuit)))
-  }
-
-  legs
-}
-
 // The circuits whose return is in the journal, in the order that they ended.
 pub fn circuits(journal: Journal) -> List<Circuit> {
-  var departures = Map<CartNumber, (WardId, Moment)>(), finished = List<Circuit>()
-  for cart, circuit in journal.unfinished {
-    if circuit is :began(ward, at) { departures[cart] = (ward, at) }
-  }
-
-  for leg in timed_legs(journal) {
-    move = leg.move
-    if move.to is :ward(ward) { departures[move.cart] = (ward, leg.at) }
-    if move.to is :store and departures.get(move.cart) is some((ward, left)) {
-      finished.push(Circuit { ward, time: leg.at - left })
+  var unfinished = copy journal.unfinished, timed = List<Circuit>()
+  for entry in journal.entries {
+    if follow_circuit(edit unfinished, entry) is some(:began(ward, left)) {
+      timed.push(Circuit { ward, time: entry.at - left })
     }
   }
 
-  finished
+  timed
 }
 
+// A cart's time in one stage. `position` is that of the entry which ended it.
+data Leg { position: Int, time: Duration }
+
+// A repair spoils the earlier stages of its circuit too. So each leg is `pending` until its circuit
+// ends, or the journal does.
 pub fn time_in(journal: Journal, stage: Stage) -> Duration? {
-  var times = List<Duration>()
-  for leg in timed_legs(journal) {
-    if leg.move.from.stage() == stage { times.push(leg.at - leg.move.since) }
+  var unfinished = copy journal.unfinished, pending = Map<CartNumber, Leg>(), timed = List<Leg>()
+  for position, entry in journal.entries {
+    ended = follow_circuit(edit unfinished, entry)
+    :moved(move) = entry.event else continue
+    if move.from.stage() == stage {
+      pending[move.cart] = Leg { position, time: entry.at - move.since }
+    }
+
+    if move.to is :store and pending.swap_remove(move.cart) is some(leg) {
+      if ended is not some(:had_repair) { timed.push(leg) }
+    }
   }
 
-  typical(times)
+  for cart, leg in pending {
+    if unfinished.get(cart) is not some(:had_repair) { timed.push(leg) }
+  }
+
+  typical(timed.sorted_by(leg => leg.position).map(leg => leg.time))
 }
 
 // The median of the latest times, so that one forgotten cart doesn't skew it.

@@ -3,7 +3,10 @@ import ./fleet { recommend }
 import ./hospital { Change, Hospital }
 import ./linen { Counts }
 import ./places { Place }
-import ./scenes { fill_journal, friday_at_15, hour, make_circuit, monday_at_15, move, only_alder, restored, small_hospital, tuesday_at_15 }
+import ./scenes {
+  fill_journal, friday_at_15, hour, make_circuit, monday_at_15, move, only_alder, restored,
+  small_hospital, tuesday_at_15,
+}
 
 fn times_of(hospital: Hospital) -> List<Duration> {
   circuits(hospital.journal).map(circuit => circuit.time)
@@ -104,4 +107,14 @@ test "an older save's circuit is timed if its start was still in the journal" {
   fill_journal(edit hospital, monday_at_15)
   for to in [Place.pickup, :washing, :store] { move(edit hospital, friday_at_15, 1, to) }
   expect times_of(hospital) == [96h]
+}
+
+test "a circuit whose start an earlier version dropped isn't timed, but its later stages are" {
+  var hospital = only_alder(monday_at_15)
+  fill_journal(edit hospital, monday_at_15)
+  hospital = json.decode<Hospital>(json.encode(hospital).replace("unfinished", "skipped"))
+  move(edit hospital, tuesday_at_15, 1, :pickup)
+  move(edit hospital, tuesday_at_15 + 2, 1, :washing)
+  move(edit hospital, friday_at_15, 1, :store)
+  expect times_of(hospital) == [] and stages_of(hospital) == [24h, 2h, 70h]
 }
