@@ -69,8 +69,10 @@ pub fn Journal.add(edit self, at: Moment, event: Event) {
 
   if @entries.size >= max_entries {
     oldest = @entries.remove(0)
-    if oldest.event.collected_from() is some(ward) { @uncounted.add(ward) }
-    if oldest.event is :ward_counted(ward, _) { _ = @uncounted.swap_remove(ward) }
+    if oldest.event.count_need() is some(CountNeed { ward, is_needed }) {
+      if is_needed { @uncounted.add(ward) } else { _ = @uncounted.swap_remove(ward) }
+    }
+
     _ = follow_circuit(edit @unfinished, oldest)
   }
 
@@ -104,14 +106,19 @@ fn Event.collected_from(self) -> WardId? {
   ward
 }
 
-// A collected cart can't show which other linen its ward took, or how much more it needed, so the
-// ward should be counted.
-pub fn Journal.needs_count(self, ward: WardId) -> Bool {
-  latest = @entries.last_where(entry => {
-    entry.event.collected_from() == ward or (entry.event is :ward_counted(id, _) and id == ward)
-  })
+// Whether an event leaves a ward in need of a count.
+data CountNeed { ward: WardId, is_needed: Bool }
 
-  if latest is some(entry) { entry.event is :moved(_) } else { @uncounted.has(ward) }
+// A collected cart can't show which other linen its ward took, or how much more it needed. So a
+// collection starts the need, and only the ward's own count ends it.
+fn Event.count_need(self) -> CountNeed? {
+  if self is :ward_counted(ward, _) { return CountNeed { ward, is_needed: false } }
+  CountNeed { ward: try @collected_from(), is_needed: true }
+}
+
+pub fn Journal.needs_count(self, ward: WardId) -> Bool {
+  latest = @entries.last_where(entry => entry.event.count_need()?.ward == ward)
+  latest?.event.count_need()?.is_needed else @uncounted.has(ward)
 }
 
 pub fn Journal.latest_collection(self, ward: WardId) -> Move? {
