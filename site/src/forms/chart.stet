@@ -1,9 +1,9 @@
 // A chart of a ward's clean linen, from three days ago to two days ahead. A unit across is an hour,
 // and a unit down is a hundredth of the scale.
+import ../rules/days { days_between }
 import ../rules/linen { Item }
 import ../rules/outlook { Outlook }
 import ../rules/supply { Level }
-import ../rules/usage { days_between }
 import ../words
 
 const past = 72h

@@ -2,9 +2,9 @@
 import icons { Icon }
 import ../desk
 import ../popup
+import ../rules/days { days_between }
 import ../rules/linen { Item }
 import ../rules/outlook { Outlook }
-import ../rules/usage { days_between }
 import ../words
 
 pub view Ranking() {

@@ -1,5 +1,6 @@
 // How many carts each ward needs. By Little's law, the carts that are out at once are those that
 // leave in a day, times the days that a circuit takes.
+import ./days { in_days }
 import ./hospital { Hospital }
 import ./linen { Counts }
 import ./places { WardId }
@@ -63,6 +64,6 @@ fn in_loads(sheets: F64, towels: F64, full: Counts) -> F64 {
 
 fn carts_for(loads_a_day: F64, circuit: Duration) -> Int {
   // Rounding to hundredths keeps a float's last digit from costing a whole cart.
-  hundredths = (loads_a_day * usage.in_days(circuit) * F64(100 + margin_percent)).round()
+  hundredths = (loads_a_day * in_days(circuit) * F64(100 + margin_percent)).round()
   max(fewest_carts, (hundredths.to_int() else panic("counts and times are bounded")).ceil_div(100))
 }

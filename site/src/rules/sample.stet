@@ -1,11 +1,11 @@
 // A made-up hospital, and a crew that works it by the same rules as a person would.
 import random
 import ./books { CartNumber, Count }
+import ./days { days_between }
 import ./dispatch
 import ./hospital { Change, Handover, Hospital }
 import ./linen { Counts }
 import ./places { Place, WardId }
-import ./usage { days_between }
 
 // This is about twelve days, and ends at a busy hour with a cart at every stage.
 const hours_of_history = 295

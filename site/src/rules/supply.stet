@@ -1,10 +1,10 @@
 // An estimate of the clean linen on a ward. Between counts, it falls at the ward's daily rate.
 import ./books { CartNumber }
+import ./days { day, days_between }
 import ./hospital { Hospital }
 import ./linen { Item, Pieces }
 import ./places { WardId }
 import ./steps { steps_on }
-import ./usage { day, days_between }
 
 pub data Level { at: Moment, pieces: F64 }
 

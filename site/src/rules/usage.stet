@@ -1,11 +1,10 @@
 // How much linen a ward uses, as learned from the carts that have been collected from it.
 import ./books { Cart, CartNumber }
+import ./days { day, in_days }
 import ./hospital { Hospital }
 import ./linen { Counts, Item, Pieces }
 import ./places { WardId }
 import ./steps { Step, Visitor, steps_on }
-
-pub const day = 24h
 
 // A week evens out busy and quiet days, and still follows a ward that changes.
 const memory = day * 7
@@ -20,11 +19,6 @@ pub fn Usage.get(self, item: Item) -> F64 {
     :towels => @towels
   }
 }
-
-// A clock can be put back, and then no time is taken to have passed.
-pub fn days_between(from: Moment, to: Moment) -> F64 { in_days(max(to - from, 0s)) }
-
-pub fn in_days(time: Duration) -> F64 { time.float_seconds() / day.float_seconds() }
 
 type Span { from: Moment, to: Moment }
 
