@@ -61,7 +61,7 @@ pub fn plan_round(hospital: Hospital, ranking: [Outlook], now: Moment, until: Mo
       == (hospital.journal.needs_count(ward) and ranking.any(ranked => ranked.ward == ward))
   }
 
-  claim is_in_store(hospital, result.deliveries)
+  claim can_be_sent(hospital, result.deliveries)
   claim starts_at_top(hospital, ranking, result.deliveries, until)
 
   // No ward is said to lack a clean cart while one is left.
@@ -69,7 +69,7 @@ pub fn plan_round(hospital: Hospital, ranking: [Outlook], now: Moment, until: Mo
     short.cause is :no_linen or sends_every_cart(hospital, result.deliveries)
   }
 
-  (deliveries, passed_over) = send_carts(hospital, ranking, now, until)
+  Sending { deliveries, passed_over } = send_carts(hospital, ranking, now, until)
   short = lacks_after(ranking, deliveries, now, until).map(lack => {
     cause: Cause = if passed_over.has(lack.ward) { :no_linen } else { :no_clean_cart }
     Short { ward: lack.ward, shortage: lack.shortage, cause }
@@ -80,22 +80,19 @@ pub fn plan_round(hospital: Hospital, ranking: [Outlook], now: Moment, until: Mo
   Round { deliveries, collections, counts, short }
 }
 
-// Returns the deliveries, and the wards that were passed over.
-fn send_carts(
-  hospital: Hospital,
-  ranking: [Outlook],
-  now: Moment,
-  until: Moment,
-) -> (List<Delivery>, List<WardId>) {
-  claim is_in_store(hospital, result.0)
-  claim starts_at_top(hospital, ranking, result.0, until)
-  claim every lack in lacks_after(ranking, result.0, now, until) {
-    result.1.has(lack.ward) or sends_every_cart(hospital, result.0)
+// A ward is `passed_over` if no clean cart can be packed with any of what it lacks.
+data Sending { deliveries: List<Delivery>, passed_over: List<WardId> }
+
+fn send_carts(hospital: Hospital, ranking: [Outlook], now: Moment, until: Moment) -> Sending {
+  claim can_be_sent(hospital, result.deliveries)
+  claim starts_at_top(hospital, ranking, result.deliveries, until)
+  claim every lack in lacks_after(ranking, result.deliveries, now, until) {
+    result.passed_over.has(lack.ward) or sends_every_cart(hospital, result.deliveries)
   }
 
   var ahead = copy hospital, deliveries = List<Delivery>(), passed_over = List<WardId>()
   loop {
-    invariant is_in_store(hospital, deliveries)
+    invariant can_be_sent(hospital, deliveries)
     invariant every item: Item {
       ahead.books.shelf.get(item)
         == hospital.books.shelf.get(item) - off_shelf(hospital, deliveries, item)
@@ -122,7 +119,7 @@ fn send_carts(
     }
   }
 
-  (deliveries, passed_over)
+  Sending { deliveries, passed_over }
 }
 
 fn send(edit hospital: Hospital, delivery: Delivery, now: Moment) {
@@ -236,7 +233,8 @@ fn newer_than(
   planned.plus(Counts(loads.sum(load => load.sheets), loads.sum(load => load.towels)))
 }
 
-// This is for a ward's oldest cart, which came with `load`.
+// This is for a ward's oldest cart, which came with `load`. It can go once its share of an item is
+// spent, which is under one piece, unless the ward needs its share of another before `until`.
 fn can_spare(
   before: Outlook,
   after: Outlook,
@@ -245,28 +243,37 @@ fn can_spare(
   now: Moment,
   until: Moment,
 ) -> Bool {
-  var is_used_up = false
+  var has_spent_share = false
   for item in Item.all {
     if before.use.get(item) == 0.0 { continue }
     share = before.supply(item).share_at(now, newer.get(item))
     if share > 0.0 and after.supply(item).runs_out() is some(at) and at < until { return false }
-    if share < 1.0 and load.get(item) > 0 { is_used_up = true }
+    if share < 1.0 and load.get(item) > 0 { has_spent_share = true }
   }
 
-  is_used_up
+  has_spent_share
 }
 
-// Only clean carts go, each once, with no more than was on those carts and the shelf.
-spec fn is_in_store(hospital: Hospital, deliveries: [Delivery]) -> Bool {
-  (every sent in deliveries { hospital.books.place_of(sent.cart) is some(:store) })
-    and (every later in 0..deliveries.size {
-      every earlier in 0..later { deliveries[earlier].cart != deliveries[later].cart }
-    })
+// The store can make all these deliveries at once.
+spec fn can_be_sent(hospital: Hospital, deliveries: [Delivery]) -> Bool {
+  has_only_clean_carts(hospital, deliveries)
+    and has_each_cart_once(deliveries)
     and every item: Item {
       off_shelf(hospital, deliveries, item) <= hospital.books.shelf.get(item)
     }
 }
 
+spec fn has_only_clean_carts(hospital: Hospital, deliveries: [Delivery]) -> Bool {
+  every sent in deliveries { hospital.books.place_of(sent.cart) is some(:store) }
+}
+
+spec fn has_each_cart_once(deliveries: [Delivery]) -> Bool {
+  every later in 0..deliveries.size {
+    every earlier in 0..later { deliveries[earlier].cart != deliveries[later].cart }
+  }
+}
+
+// What the deliveries take beyond what was already on their carts.
 spec fn off_shelf(hospital: Hospital, deliveries: [Delivery], item: Item) -> Int {
   deliveries.sum(
     sent => sent.load.get(item) - (hospital.books.carts.get(sent.cart)?.load.get(item) else 0)

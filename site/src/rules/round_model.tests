@@ -79,12 +79,12 @@ fn oldest_first(hospital: Hospital, ward: WardId) -> List<Int> {
 // Returns what's unused on the ward's oldest cart, if that can go.
 fn spare_share(hospital: Hospital, today: Outlook, now: Int, until: Int) -> Counts? {
   loads = oldest_first(hospital, today.ward).map(cart => hospital.books.carts[cart].load)
-  var unused = List<Int>(), is_used_up = false
+  var unused = List<Int>(), has_spent_share = false
   for item in Item.all {
     (left, hourly) = (left_of(hospital, today, item, now), today.use.get(item) / 24.0)
     newer = F64(loads[1..].sum(load => load.get(item)))
     share = max(0.0, left - reserve_of(hospital, today, item, now) - newer)
-    if share < 1.0 - 1e-7 and loads[0].get(item) > 0 and hourly > 0.0 { is_used_up = true }
+    if share < 1.0 - 1e-7 and loads[0].get(item) > 0 and hourly > 0.0 { has_spent_share = true }
 
     // A forecast is rounded to the second.
     wanted = min(left, hourly * (F64(until - now) - 0.5 / 3600.0))
@@ -92,7 +92,7 @@ fn spare_share(hospital: Hospital, today: Outlook, now: Int, until: Int) -> Coun
     unused.push((share + 1e-7).floor().to_int() else panic("a share is finite"))
   }
 
-  if is_used_up { Counts(unused[0], unused[1]) } else { none }
+  if has_spent_share { Counts(unused[0], unused[1]) } else { none }
 }
 
 fn collect_all(
