@@ -7,11 +7,11 @@ import widgets/tooltips
 import ./commands
 import ./desk
 import ./forms/forms { OpenPopup }
-import ./panels/history { History }
-import ./panels/job { Job }
+import ./panels/board_screen { BoardScreen }
+import ./panels/journal_screen { JournalScreen }
 import ./panels/losses { Losses }
 import ./panels/needs { Needs }
-import ./panels/overview { Overview }
+import ./panels/round_screen { RoundScreen }
 import ./panels/stock { Stock }
 import ./popup
 import ./screens { Screen }
@@ -66,12 +66,12 @@ view Page() {
       }
       <tabs.Panel id="screens" class="screen">
         match screens.current {
-          :board => <Overview/>
-          :round => <Job/>
+          :board => <BoardScreen/>
+          :round => <RoundScreen/>
           :needs => <Needs/>
           :losses => <Losses/>
           :stock => <Stock/>
-          :journal => <History/>
+          :journal => <JournalScreen/>
         }
       </tabs.Panel>
     </main>

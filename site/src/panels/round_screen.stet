@@ -7,8 +7,8 @@ import ../rules/round { Round, Short }
 import ../words
 import ./times { CoverTimes, Times }
 
-pub view Job() {
-  <div class="job">
+pub view RoundScreen() {
+  <div class="round-screen">
     if desk.cover is some(cover) and desk.round is some(round) {
       <div class="stack">
         <CoverTimes cover={cover}/>
@@ -17,7 +17,7 @@ pub view Job() {
             "There’s nothing to do. Every ward lasts until the cover time."
           </p>
         } else {
-          <Lists round={round}/>
+          <RoundLists round={round}/>
         }
       </div>
     }
@@ -27,43 +27,43 @@ pub view Job() {
 
 fn name_of(ward: WardId) -> Text { desk.shown.name_of(:ward(ward)) }
 
-view Lists(round: Round) {
-  <Lines
+view RoundLists(round: Round) {
+  <RoundList
     title="Deliver"
     size={round.deliveries.size}
     hint="In this order."
     empty="Nothing to deliver."
   >
     for next in round.deliveries key next.cart {
-      <Line on.click={popup.hand_over(next.cart, :ward(next.ward), load: next.load)}>
+      <RoundLine on.click={popup.hand_over(next.cart, :ward(next.ward), load: next.load)}>
         <b>"Cart {next.cart} to {name_of(next.ward)}"</b>
         <small>" {next.load.in_words()}"</small>
-      </Line>
+      </RoundLine>
     }
-  </Lines>
-  <Lines
+  </RoundList>
+  <RoundList
     title="Collect"
     size={round.collections.size}
     hint="Once the deliveries are made."
     empty="Nothing to collect."
   >
     for spare in round.collections {
-      <Line on.click={popup.hand_over(spare.cart, :pickup)}>
+      <RoundLine on.click={popup.hand_over(spare.cart, :pickup)}>
         <b>"Cart {spare.cart} from {name_of(spare.ward)}"</b>
-      </Line>
+      </RoundLine>
     }
-  </Lines>
-  <Lines
+  </RoundList>
+  <RoundList
     title="Count"
     size={round.counts.size}
     hint="After a collection, only a count shows what the ward has left."
     empty="Nothing to count."
   >
     for ward in round.counts {
-      <Line on.click={popup.open(:count_ward(ward))}><b>{name_of(ward)}</b></Line>
+      <RoundLine on.click={popup.open(:count_ward(ward))}><b>{name_of(ward)}</b></RoundLine>
     }
-  </Lines>
-  <Lines
+  </RoundList>
+  <RoundList
     title="Short"
     size={round.short.size}
     hint="These won’t last, even after the deliveries."
@@ -74,10 +74,10 @@ view Lists(round: Round) {
         <b>{name_of(short.ward)}</b><span>" {explain(short)}"</span>
       </li>
     }
-  </Lines>
+  </RoundList>
 }
 
-view Lines(title: Str, size: Int, hint: Str, empty: Str, children: view()) {
+view RoundList(title: Str, size: Int, hint: Str, empty: Str, children: view()) {
   <section class="panel" aria-label="{title} list">
     <header>
       <h2>{title}</h2>
@@ -89,7 +89,7 @@ view Lines(title: Str, size: Int, hint: Str, empty: Str, children: view()) {
   </section>
 }
 
-view Line(on.click, children: view()) {
+view RoundLine(on.click, children: view()) {
   <li>
     <button class="line plain" on.click={on.click()}>
       <span>children()</span>

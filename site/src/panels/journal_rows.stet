@@ -8,16 +8,16 @@ import ../rules/ledger { Difference }
 import ../rules/linen { Counts }
 import ../rules/places { Place }
 
-pub data Line { number: Int, at: Moment, what: Text, sheets: Int?, towels: Int?, note: Text }
-pub Line is fields.Fields
+pub data JournalRow { number: Int, at: Moment, what: Text, sheets: Int?, towels: Int?, note: Text }
+pub JournalRow is fields.Fields
 
-// The newest line comes first.
-pub fn lines_of(hospital: Hospital) -> List<Line> {
-  var lines = List<Line>()
+// The newest row comes first.
+pub fn rows_of(hospital: Hospital) -> List<JournalRow> {
+  var rows = List<JournalRow>()
   for number, entry in reverse hospital.journal.entries {
     (what, pieces) = describe(hospital, entry.event)
     note = note_on(entry.event)
-    lines.push(Line {
+    rows.push(JournalRow {
       number,
       at: entry.at,
       what,
@@ -27,7 +27,7 @@ pub fn lines_of(hospital: Hospital) -> List<Line> {
     })
   }
 
-  lines
+  rows
 }
 
 fn describe(hospital: Hospital, event: Event) -> (Text, Counts?) {
@@ -75,11 +75,11 @@ fn remarks(difference: Difference, unused: Counts) -> Text {
     .join("; ")
 }
 
-pub fn as_csv(lines: [Line]) -> Text {
+pub fn as_csv(rows: [JournalRow]) -> Text {
   var writer = csv.Writer.for_people(',')
   writer.write_row(["When (UTC)", "What", "Sheets", "Towels", "Note"])
-  for line in lines {
-    writer.write_row(["{line.at}", line.what, cell(line.sheets), cell(line.towels), line.note])
+  for row in rows {
+    writer.write_row(["{row.at}", row.what, cell(row.sheets), cell(row.towels), row.note])
   }
 
   // Excel needs this mark to read the file as UTF-8.

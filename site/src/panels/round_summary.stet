@@ -4,7 +4,7 @@ import ../desk
 import ../screens
 import ../words
 
-pub view JobSummary() {
+pub view RoundSummary() {
   <section class="panel summary">
     <header>
       <h2>"The round"</h2>

@@ -1,17 +1,17 @@
-// The first screen: the board, and beside it what a distributor checks all day.
+// The Board screen: the ring, and beside it what a distributor checks all day.
 import ../board/board { Board }
 import ./balance { Balance }
 import ./findings { Findings }
 import ./guide { Guide }
-import ./job_summary { JobSummary }
 import ./ranking { Ranking }
+import ./round_summary { RoundSummary }
 
-pub view Overview() {
-  <div class="overview">
+pub view BoardScreen() {
+  <div class="board-screen">
     <Board/>
     <div class="panels">
       <Guide/>
-      <JobSummary/>
+      <RoundSummary/>
       <Ranking/>
       <Findings/>
       <Balance/>

@@ -1,13 +1,13 @@
-// The journal's screen.
+// The Journal screen.
 import browser
 import icons { Icon }
 import locale
 import extra/data_table { DataTable, column }
 import ../desk
 import ../rules/journal { max_entries }
-import ./lines { as_csv, lines_of }
+import ./journal_rows { as_csv, rows_of }
 
-pub view History() {
+pub view JournalScreen() {
   live columns = [
     column("at", "When"),
     column("what", "What", cell_class: "wrap"),
@@ -15,17 +15,13 @@ pub view History() {
     column("towels", "Towels"),
     column("note", "Note", sortable: false, cell_class: "wrap"),
   ]
-  live rows = lines_of(desk.shown)
-  live table = data_table.table(@rows, line => "{line.number}", @columns)
+  live rows = rows_of(desk.shown)
+  live table = data_table.table(@rows, row => "{row.number}", @columns)
 
   <section class="panel">
     <DataTable table={@table} label="Journal" empty="Every handover and count will be listed here.">
-      view cell(line, field) {
-        if field == "at" {
-          "{locale.date_time(line.at)}"
-        } else {
-          "{@table.cell_text(line, field)}"
-        }
+      view cell(row, field) {
+        if field == "at" { "{locale.date_time(row.at)}" } else { "{@table.cell_text(row, field)}" }
       }
       view buttons() {
         <button on.click={Files.download(File([as_csv(@rows)], "linen-journal.csv"))}>

@@ -1,4 +1,4 @@
-.job { display: grid; grid-template-columns: minmax(0, 1fr); gap: 1rem; align-items: start; max-width: 70rem; margin-inline: auto }
+.round-screen { display: grid; grid-template-columns: minmax(0, 1fr); gap: 1rem; align-items: start; max-width: 70rem; margin-inline: auto }
 
 .lines { display: grid; grid-template-columns: minmax(0, 1fr); gap: 0.5rem; margin: 0; padding: 0; list-style: none }
 li { margin: 0 }
@@ -12,5 +12,5 @@ b { display: block; font-size: 1.05rem; white-space: normal; overflow-wrap: anyw
 small { color: var(--muted-foreground); font-size: 0.95rem }
 
 @media (min-width: 60rem) {
-  .job { grid-template-columns: minmax(0, 1fr) 23rem }
+  .round-screen { grid-template-columns: minmax(0, 1fr) 23rem }
 }

@@ -20,7 +20,7 @@ test "the journal lists what happened, newest first, and can be searched" {
   expect rows(tab).size == 1
 }
 
-test "a retired cart and the counts of the shelf and a ward each have their line" {
+test "a retired cart and the counts of the shelf and a ward each have their row" {
   var hospital = only_alder(monday_at_15)
   move(edit hospital, monday_at_15, 1, :pickup, unused: Counts(40, 60))
   for to in [Place.washing, :store] { move(edit hospital, monday_at_15, 1, to) }

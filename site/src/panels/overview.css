@@ -1,6 +1,0 @@
-.overview { display: grid; grid-template-columns: minmax(0, 1fr); gap: 1rem 1.5rem; align-items: start }
-.panels { display: grid; grid-template-columns: minmax(0, 1fr); gap: 0.75rem }
-
-@media (min-width: 60rem) {
-  .overview { grid-template-columns: minmax(0, 1.65fr) minmax(23rem, 1fr) }
-}
