@@ -1,6 +1,7 @@
 // The keyboard's shortcuts.
 import widgets/shortcuts { Command }
 import ./desk
+import ./plans
 import ./popup
 
 pub type Id = deliver | undo | redo
@@ -13,7 +14,7 @@ pub const all: List<Command<Id>> = [
 
 pub fn run(id: Id) {
   match id {
-    :deliver => if desk.plan.advice is :deliver(next) {
+    :deliver => if plans.board.advice is :deliver(next) {
       popup.hand_over(next.cart, :ward(next.ward))
     }
     :undo => desk.step_back()

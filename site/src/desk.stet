@@ -6,9 +6,6 @@ import widgets/dialog
 import widgets/toasts
 import ./rules/dispatch { Delivery }
 import ./rules/hospital { Change, Hospital }
-import ./rules/outlook { Outlook }
-import ./rules/places { Place }
-import ./rules/round { plan_round }
 import ./rules/sample
 
 // The sample has a clock of its own, so its wards don't all run out between two visits.
@@ -42,9 +39,6 @@ pub var is_sample = @opens_sample.value
 
 pub live shown = if @is_sample { @sample_slot.value.hospital } else { @own_slot.value }
 pub live now = if @is_sample { @sample_slot.value.now } else { @clock }
-pub live plan = dispatch.plan(@shown)
-pub live cover = @shown.timetable.cover(@now)
-pub live round = @cover.map(cover => plan_round(@shown, @plan.ranking, @now, cover.until))
 pub live can_undo = @history.can_undo()
 pub live can_redo = @history.can_redo()
 
@@ -59,10 +53,6 @@ task keep_time {
     await sleep(10s)
     @clock = Clock.now()
   }
-}
-
-pub fn outlook_at(place: Place) -> Outlook? {
-  @plan.ranking.first_where(ranked => place == :ward(ranked.ward))
 }
 
 fn sample_at(moment: Moment) -> Snapshot {

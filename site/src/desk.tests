@@ -1,7 +1,10 @@
 import test_tabs { BrowserTab, css, open_tab, role, wait }
 import ./rules/places { Place }
 import ./rules/scenes { hour, move, small_hospital }
-import ./visits { busy_hospital, card, enter, erase_hospital, open_hospital, saved_hospital, saved_text, store_hospital, sums }
+import ./visits {
+  busy_hospital, card, enter, erase_hospital, open_hospital, saved_hospital, saved_text,
+  store_hospital, sums,
+}
 import ./rules/linen { Counts }
 
 with test_tabs

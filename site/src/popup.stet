@@ -1,6 +1,7 @@
 // Which dialog is open.
 import widgets/toasts
 import ./desk
+import ./plans
 import ./rules/books { Cart, CartNumber }
 import ./rules/hospital { Change }
 import ./rules/linen { Counts }
@@ -92,7 +93,7 @@ pub fn hand_over(number: CartNumber, to: Place, load: Counts? = none) {
 pub fn move_on(number: CartNumber) {
   match desk.shown.books.place_of(number) else return {
     :store => {
-      first = desk.plan.ranking.first() else return toasts.show("Add a ward to send it to.")
+      first = plans.board.ranking.first() else return toasts.show("Add a ward to send it to.")
       hand_over(number, :ward(first.ward))
     }
     :ward(_) => hand_over(number, :pickup)

@@ -1,5 +1,6 @@
 // A cart's card on the board.
 import ../desk
+import ../plans
 import ../rules/books { Cart }
 import ../rules/linen { Item }
 import ./geometry { Point, percent, polar }
@@ -13,7 +14,7 @@ pub view Card(cart: Cart, spot: Spot, is_small: Bool, held_at: Point?, ...button
 
   <button
     class="cart plain"
-    class.suggested={desk.plan.advice is :deliver(next) and next.cart == spot.cart}
+    class.suggested={plans.board.advice is :deliver(next) and next.cart == spot.cart}
     class.number-only={is_small}
     class.held={held_at is not none}
     id="cart-{spot.cart}"

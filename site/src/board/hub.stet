@@ -1,5 +1,6 @@
 // The middle of the ring, which says what to do next.
 import ../desk
+import ../plans
 import ../popup
 import ../words
 import ./track { shorten }
@@ -9,7 +10,7 @@ const most_letters = 64
 
 pub view Hub() {
   <section class="hub" aria-label="Next delivery">
-    if desk.plan.ranking.first() is some(first) {
+    if plans.board.ranking.first() is some(first) {
       <h2>"Next delivery"</h2>
       <Name name={shorten(first.name, most_letters)}/>
       <p class="reason">{words.shortage(first, desk.now)}</p>
@@ -26,7 +27,7 @@ view Name(name: Str) {
 }
 
 view NextStep() {
-  match desk.plan.advice {
+  match plans.board.advice {
     :deliver(next) => <button
       class="primary"
       on.click={popup.hand_over(next.cart, :ward(next.ward))}

@@ -1,5 +1,6 @@
 // The drawing of the ring itself, on which the cart cards lie.
 import ../desk
+import ../plans
 import ../popup
 import ../rules/places { Place }
 import ../words
@@ -47,7 +48,7 @@ pub view Track(sectors: [Sector], aim: Aim?) {
 }
 
 view SectorShape(index: Int, sector: Sector, welcome: Welcome?) {
-  live outlook = desk.outlook_at(sector.place)
+  live outlook = plans.outlook_at(sector.place)
   live detail = if @outlook is some(outlook) {
     words.time_left(outlook, desk.now)
   } else {

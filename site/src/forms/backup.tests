@@ -1,7 +1,10 @@
 import json
 import test_tabs { BrowserTab, css, open_tab }
 import ../rules/hospital { Hospital }
-import ../visits { busy_hospital, choose_backup, download_backup, erase_hospital, open_hospital, pick_from_menu, restore_backup, saved_text, store_text, sums }
+import ../visits {
+  busy_hospital, choose_backup, download_backup, erase_hospital, open_hospital, pick_from_menu,
+  restore_backup, saved_text, store_text, sums,
+}
 
 with test_tabs
 

@@ -3,6 +3,7 @@ import widgets/dialog
 import widgets/shortcuts
 import ../commands
 import ../desk
+import ../plans
 import ../popup { Popup }
 import ./backup { BackupDialog }
 import ./handover { HandoverForm }
@@ -23,7 +24,9 @@ view DialogFor(current: Popup) {
       destination={to}
       planned={load}
     />
-    :ward(id) => if desk.outlook_at(:ward(id)) is some(outlook) { <WardDetails outlook={outlook}/> }
+    :ward(id) => if plans.outlook_at(:ward(id)) is some(outlook) {
+      <WardDetails outlook={outlook}/>
+    }
     :add_ward => <WardForm id={none}/>
     :edit_ward(id) => <WardForm id={id}/>
     :count_ward(id) => <WardCountForm id={id}/>

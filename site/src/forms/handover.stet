@@ -1,6 +1,7 @@
 // The count that's taken as a cart moves on.
 import icons { Icon }
 import ../desk
+import ../plans
 import ../rules/books { Cart, CartNumber, Count }
 import ../rules/dispatch
 import ../rules/hospital { Change, Handover }
@@ -91,7 +92,7 @@ table hint(wording: Wording) -> Str {
 view Destination(edit to: Place) {
   if @to is :ward(ward) {
     <select aria-label="Ward" value={ward} on.change={@to = :ward(value)}>
-      for outlook in desk.plan.ranking {
+      for outlook in plans.board.ranking {
         <option value="{outlook.ward}">{outlook.name}</option>
       }
     </select>

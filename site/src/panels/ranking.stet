@@ -1,6 +1,7 @@
 // The wards, in the order that they'll run out.
 import icons { Icon }
 import ../desk
+import ../plans
 import ../popup
 import ../rules/days { days_between }
 import ../rules/linen { Item }
@@ -15,9 +16,11 @@ pub view Ranking() {
         <Icon name={icons.plus}/>"Add ward"
       </button>
     </header>
-    if desk.plan.ranking.is_empty() { <p class="muted">"Your wards will be ranked here."</p> }
+    if plans.board.ranking.is_empty() { <p class="muted">"Your wards will be ranked here."</p> }
     <ol class="ranking">
-      for index, outlook in desk.plan.ranking { <li><Row rank={index + 1} outlook={outlook}/></li> }
+      for index, outlook in plans.board.ranking {
+        <li><Row rank={index + 1} outlook={outlook}/></li>
+      }
     </ol>
   </section>
 }

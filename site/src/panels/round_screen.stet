@@ -1,6 +1,7 @@
 // The Round screen, which lists the whole job.
 import icons { Icon }
 import ../desk
+import ../plans
 import ../popup
 import ../rules/places { WardId }
 import ../rules/round { Round, Short }
@@ -9,15 +10,15 @@ import ./times { CoverTimes, Times }
 
 pub view RoundScreen() {
   <div class="round-screen">
-    if desk.cover is some(cover) and desk.round is some(round) {
+    if plans.round is some(round) {
       <div class="stack">
-        <CoverTimes cover={cover}/>
-        if round.is_empty() {
+        <CoverTimes cover={round.cover}/>
+        if round.lists.is_empty() {
           <p class="alert success">
             "There’s nothing to do. Every ward lasts until the cover time."
           </p>
         } else {
-          <RoundLists round={round}/>
+          <RoundLists round={round.lists}/>
         }
       </div>
     }

@@ -1,6 +1,7 @@
 // The round in brief, for the board.
 import icons { Icon }
 import ../desk
+import ../plans { PlannedRound }
 import ../screens
 import ../words
 
@@ -9,20 +10,20 @@ pub view RoundSummary() {
     <header>
       <h2>"The round"</h2>
       <button on.click={open_round()}>
-        if desk.round is none { "Set a round time" } else { "Open the round" }
+        if plans.round is none { "Set a round time" } else { "Open the round" }
         <Icon name={icons.chevron_right}/>
       </button>
     </header>
-    if desk.cover is some(cover) and desk.round is some(round) {
+    if plans.round is some(PlannedRound { cover, lists }) {
       <dl>
-        <div><dt>"Deliver"</dt><dd>"{round.deliveries.size}"</dd></div>
-        <div><dt>"Collect"</dt><dd>"{round.collections.size}"</dd></div>
-        <div><dt>"Count"</dt><dd>"{round.counts.size}"</dd></div>
-        <div><dt>"Short"</dt><dd>"{round.short.size}"</dd></div>
+        <div><dt>"Deliver"</dt><dd>"{lists.deliveries.size}"</dd></div>
+        <div><dt>"Collect"</dt><dd>"{lists.collections.size}"</dd></div>
+        <div><dt>"Count"</dt><dd>"{lists.counts.size}"</dd></div>
+        <div><dt>"Short"</dt><dd>"{lists.short.size}"</dd></div>
       </dl>
-      if not round.short.is_empty() {
+      if not lists.short.is_empty() {
         <p class="alert warning">
-          "{round.short.size.with_noun("ward", "wards")} won’t last until "
+          "{lists.short.size.with_noun("ward", "wards")} won’t last until "
           "{words.day_and_time(cover.until)}, even after the round."
         </p>
       }

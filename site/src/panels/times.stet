@@ -2,6 +2,7 @@
 import icons { Icon }
 import locale
 import ../desk
+import ../plans
 import ../popup
 import ../rules/timetable { Cover, RoundTime, time_of_day }
 import ../words
@@ -17,11 +18,11 @@ pub view Times() {
   <section class="panel">
     <header>
       <h2>"Round times"</h2>
-      <button class.primary={desk.cover is none} on.click={popup.open(:add_round_time)}>
+      <button class.primary={plans.round is none} on.click={popup.open(:add_round_time)}>
         <Icon name={icons.plus}/>"Add a time"
       </button>
     </header>
-    if desk.cover is none {
+    if plans.round is none {
       <p>"Add the time of a daily round, and the whole job will be listed here."</p>
     } else {
       <ul class="times">
