@@ -14,20 +14,24 @@ import ./panels/needs { Needs }
 import ./panels/round_screen { RoundScreen }
 import ./panels/stock { Stock }
 import ./popup
+import ./saves
 import ./screens { Screen }
 import ./toolbar { Toolbar }
 
 // Erasing a hospital or restoring a backup goes round the rules, so the person has to say yes.
-claim before desk.restore(_) { dialog.confirm returned true }
+claim before desk.replace_hospital(_) { dialog.confirm returned true }
 
-// So does taking back a delivery that a person entered, since the cart then counts as clean.
+// No other step may ask to overwrite another tab's work without one.
+claim before saves.replace(_, on_clash) { on_clash is :keep_theirs or dialog.confirm returned true }
+
+// A cart counts as clean once its delivery is taken back, so one that a person entered takes a yes.
 claim before desk.take_back(undone) { undone.delivery is none or dialog.confirm returned true }
 
 // Nothing else on the page may save. A new kind of change belongs in `Hospital.apply`, and not
 // here.
 claim never uses Storage.set except [
   desk.apply,
-  desk.restore,
+  desk.replace_hospital,
   desk.step_back,
   desk.step_forward,
   desk.work_sample_hour,
@@ -57,8 +61,8 @@ view Page() {
       <Toolbar/>
     </header>
     <main>
-      if desk.has_unsaved_work { <UnsavedWarning/> }
-      if desk.is_unreadable {
+      if saves.has_unsaved_work { <UnsavedWarning/> }
+      if saves.is_unreadable {
         <p class="alert danger" role="alert">
           "The hospital that’s saved in this browser couldn’t be read. A change will replace it, "
           "so download it from Backups first."

@@ -6,6 +6,7 @@ import ./rules/books { Cart, CartNumber }
 import ./rules/hospital { Change }
 import ./rules/linen { Counts }
 import ./rules/places { Place, WardId }
+import ./saves
 import ./words
 
 // A count keeps its cart or the shelf as it was at the start, since another tab may change it.
@@ -63,7 +64,7 @@ pub fn add_cart() {
 
 // A cart on a ward is counted first.
 pub fn send_for_repair(number: CartNumber) {
-  desk.catch_up()
+  saves.catch_up()
   if desk.shown.books.place_of(number) is some(:ward(_)) {
     hand_over(number, :repair(:pickup))
   } else {
@@ -73,7 +74,7 @@ pub fn send_for_repair(number: CartNumber) {
 
 // The person is told where to take the cart, so that mustn't go by what a frozen tab last saw.
 pub fn return_from_repair(number: CartNumber) {
-  desk.catch_up()
+  saves.catch_up()
   some(:repair(back_to)) = desk.shown.books.place_of(number)
     else return toasts.show(words.explain(:not_in_repair), kind: :warning)
   make(:return_from_repair(number), "Cart {number} {words.on_return(back_to)}.")

@@ -54,6 +54,6 @@ action ask_to_erase() {
 
   question = "Erase all your wards, carts and counts?"
   if await dialog.confirm(question, accept: "Erase", is_destructive: true) {
-    desk.restore(Hospital())
+    desk.replace_hospital(Hospital())
   }
 }

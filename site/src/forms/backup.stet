@@ -5,12 +5,13 @@ import widgets/dialog
 import ../desk
 import ../popup
 import ../rules/backups
+import ../saves
 
 pub view BackupDialog() {
   var is_bad_file = false
 
   fn download() {
-    Files.download(File([desk.backup_text()], "linen-cart-loop.json"))
+    Files.download(File([saves.backup_text()], "linen-cart-loop.json"))
   }
 
   action restore(file: File) {
@@ -25,7 +26,7 @@ pub view BackupDialog() {
       accept: "Replace",
       is_destructive: true,
     ) {
-      desk.restore(hospital)
+      desk.replace_hospital(hospital)
       popup.finish("The backup is restored.")
     }
   }

@@ -3,6 +3,7 @@ import widgets/dialog
 import ../desk
 import ../popup
 import ../rules/hospital { Change }
+import ../saves
 import ../words
 
 // `change` is none until the fields are filled in. `done` is what's said once it has been made.
@@ -13,7 +14,7 @@ pub view ChangeForm(title: Str, accept: Str, change: Change?, done: Str, childre
     wanted = change else return
 
     // A dialog that's outdated closes by itself, and says why.
-    desk.catch_up()
+    saves.catch_up()
     if popup.why_outdated is not none { return }
 
     desk.apply(wanted) catch refusal {
