@@ -7,6 +7,7 @@ import widgets/tooltips
 import ./commands
 import ./desk
 import ./forms/forms { OpenPopup }
+import ./history
 import ./panels/board_screen { BoardScreen }
 import ./panels/journal_screen { JournalScreen }
 import ./panels/losses { Losses }
@@ -14,6 +15,7 @@ import ./panels/needs { Needs }
 import ./panels/round_screen { RoundScreen }
 import ./panels/stock { Stock }
 import ./popup
+import ./sample_controls
 import ./saves
 import ./screens { Screen }
 import ./toolbar { Toolbar }
@@ -25,18 +27,18 @@ claim before desk.replace_hospital(_) { dialog.confirm returned true }
 claim before saves.replace(_, on_clash) { on_clash is :keep_theirs or dialog.confirm returned true }
 
 // A cart counts as clean once its delivery is taken back, so one that a person entered takes a yes.
-claim before desk.take_back(undone) { undone.delivery is none or dialog.confirm returned true }
+claim before history.take_back(undone) { undone.delivery is none or dialog.confirm returned true }
 
 // Nothing else on the page may save. A new kind of change belongs in `Hospital.apply`, and not
 // here.
 claim never uses Storage.set except [
   desk.apply,
   desk.replace_hospital,
-  desk.step_back,
-  desk.step_forward,
-  desk.work_sample_hour,
-  desk.reset_sample,
   desk.show_sample,
+  history.step_back,
+  history.step_forward,
+  sample_controls.work_hour,
+  sample_controls.reset,
 ]
 
 view Page() {

@@ -1,6 +1,7 @@
 // The keyboard's shortcuts.
 import widgets/shortcuts { Command }
 import ./desk
+import ./history
 import ./plans
 import ./popup
 
@@ -17,7 +18,7 @@ pub fn run(id: Id) {
     :deliver => if plans.board.advice is :deliver(next) {
       popup.hand_over(next.cart, :ward(next.ward))
     }
-    :undo => desk.step_back()
-    :redo => desk.step_forward()
+    :undo => history.step_back()
+    :redo => history.step_forward()
   }
 }

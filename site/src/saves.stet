@@ -3,6 +3,7 @@
 import json
 import storage
 import ./desk { Snapshot }
+import ./history
 import ./real_clock
 import ./rules/hospital { Change, Hospital }
 import ./rules/sample
@@ -39,7 +40,7 @@ fn take_outside_change(of_sample: Bool) {
   real_clock.update()
 
   // Undoing a step from before it would erase the other tab's work.
-  if of_sample == desk.is_sample { desk.clear_history() }
+  if of_sample == desk.is_sample { history.clear() }
 }
 
 // A tab that was frozen may not have heard of another tab's work.

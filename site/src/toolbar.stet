@@ -3,8 +3,10 @@ import icons { Icon }
 import widgets/dialog
 import widgets/menus { Menu, MenuItem }
 import ./desk
+import ./history
 import ./popup
 import ./rules/hospital { Hospital }
+import ./sample_controls
 
 pub view Toolbar() {
   <div class="row end toolbar">
@@ -18,8 +20,8 @@ pub view Toolbar() {
       class="ghost icon"
       aria-label="Undo"
       data-tip="Undo"
-      disabled={not desk.can_undo}
-      on.click={desk.step_back()}
+      disabled={not history.can_undo}
+      on.click={history.step_back()}
     >
       <Icon name={icons.undo_2}/>
     </button>
@@ -27,8 +29,8 @@ pub view Toolbar() {
       class="ghost icon"
       aria-label="Redo"
       data-tip="Redo"
-      disabled={not desk.can_redo}
-      on.click={desk.step_forward()}
+      disabled={not history.can_redo}
+      on.click={history.step_forward()}
     >
       <Icon name={icons.redo_2}/>
     </button>
@@ -41,7 +43,7 @@ view MoreMenu() {
     view label() { <Icon name={icons.ellipsis}/> }
     <MenuItem on.click={popup.open(:shortcuts)}>"Keyboard shortcuts"</MenuItem>
     if desk.is_sample {
-      <MenuItem on.click={desk.reset_sample()}>"Reset the sample"</MenuItem>
+      <MenuItem on.click={sample_controls.reset()}>"Reset the sample"</MenuItem>
     } else {
       <MenuItem on.click={popup.open(:backups)}>"Backups"</MenuItem>
       <MenuItem on.click={ask_to_erase()}>"Erase my hospital"</MenuItem>

@@ -1,5 +1,5 @@
 import json
-import test_tabs { BrowserTab, css, open_tab }
+import test_tabs { css }
 import ../rules/hospital { Hospital }
 import ../visits {
   busy_hospital, choose_backup, download_backup, erase_hospital, open_hospital, pick_from_menu,
@@ -36,14 +36,6 @@ test "erasing can be declined, or undone" {
   erase_hospital(tab)
   tab.click("Undo")
   expect sums(tab) == before
-}
-
-test "the sample can be put back as it began" {
-  tab = open_tab("/")
-  before = tab.texts(css(".ranking"))
-  tab.click("Next hour")
-  pick_from_menu(tab, "Reset the sample")
-  expect tab.texts(css(".ranking")) == before
 }
 
 test "the backup of a hospital that can't be read isn't an empty one" {

@@ -1,7 +1,9 @@
 // What to do on the board, and the sample's clock.
 import icons { Icon }
 import ../desk
+import ../history
 import ../popup
+import ../sample_controls
 import ../words
 
 // This is a little longer than a card takes to glide.
@@ -25,10 +27,10 @@ view SampleClock() {
 
   // The crew waits while a dialog is open, so it can't overtake a count or Undo's question.
   task play {
-    run while @is_playing and popup.current is none and not desk.step_back.running
+    run while @is_playing and popup.current is none and not history.step_back.running
 
     loop {
-      desk.work_sample_hour()
+      sample_controls.work_hour()
       await sleep(time_per_hour)
     }
   }
@@ -45,6 +47,6 @@ view SampleClock() {
         <Icon name={icons.play}/>"Watch it run"
       }
     </button>
-    <button class="small" on.click={desk.work_sample_hour()}>"Next hour"</button>
+    <button class="small" on.click={sample_controls.work_hour()}>"Next hour"</button>
   </div>
 }

@@ -1,4 +1,5 @@
 import test_tabs { BrowserTab, css, open_tab, wait }
+import ./visits { pick_from_menu }
 
 with test_tabs
 
@@ -13,6 +14,14 @@ test "the sample's time only passes when it's asked to, and that can be undone" 
   expect clock(tab) == "Mon 10:00 AM" and tab.texts(css(".ranking")) != before
   tab.click("Undo")
   expect clock(tab) == "Mon 9:00 AM" and tab.texts(css(".ranking")) == before
+}
+
+test "the sample can be put back as it began" {
+  tab = open_tab("/")
+  before = tab.texts(css(".ranking"))
+  tab.click("Next hour")
+  pick_from_menu(tab, "Reset the sample")
+  expect tab.texts(css(".ranking")) == before
 }
 
 test "the sample runs until it's paused, and waits for a dialog" {

@@ -1,3 +1,4 @@
+import json
 import test_tabs { BrowserTab, css, open_tab, role, wait }
 import ./rules/scenes { hour, small_hospital }
 import ./visits {
