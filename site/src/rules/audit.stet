@@ -1,5 +1,6 @@
 // What a change should do to the books, in plain numbers. `Hospital.apply` is proved to do just
-// this. It doesn't use the ledger's arithmetic, so it can't share a slip in that.
+// this. It doesn't use the ledger's arithmetic, so it can't share a slip in that. For the same
+// reason it writes out README.md's limits, such as 3000, and doesn't use the code's constants.
 import ./books { Books, Cart, CartNumber, Count }
 import ./hospital { Change, Handover, Hospital, Ward }
 import ./journal { Entry }

@@ -28,7 +28,7 @@ pub type Books {
   pub readonly ledger: Ledger = Ledger(),
   pub readonly next_number: CartNumber = 1,
 }
-  // For each item, the pieces in the loop plus the recorded losses are those put into service.
+  // Rule 2. For each item, the pieces in the loop plus the losses are those put into service.
   claim @shelf.sheets
       + @carts.values().sum(cart => cart.load.sheets)
       + @ledger.missing.sheets

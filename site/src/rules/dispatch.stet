@@ -39,39 +39,37 @@ spec fn is_best(hospital: Hospital, item: Item, number: CartNumber) -> Bool {
     }
 }
 
+// The claims follow README.md's proved rules, and have their numbers.
 pub fn plan(hospital: Hospital) -> Plan {
+  // Rule 3. Every open ward is ranked once.
   claim result.ranking.size == hospital.open_wards().size
   claim every id, ward in hospital.wards {
     ward.is_closed != result.ranking.any(ranked => ranked.ward == id)
   }
 
-  // Each row is its own ward's forecast, and nothing else.
+  // Rule 3. Each row is its own ward's forecast, and nothing else.
   claim every ranked in result.ranking { identical(ranked, forecast(hospital, ranked.ward)) }
 
+  // Rule 3. No ward is ranked below one that runs out later.
   claim every later in 0..result.ranking.size {
     every earlier in 0..later {
       not runs_out_before(result.ranking[later], result.ranking[earlier])
     }
   }
 
-  // In a tie for first place, the ward that was added first has it.
+  // Rule 3. In a tie for first place, the ward that was added first has it.
   claim every other in result.ranking {
     result.ranking[0].shortage?.at != other.shortage?.at or result.ranking[0].ward <= other.ward
   }
 
-  // A round chooses its carts by `delivery_to` as well.
-  claim if result.ranking.first() is some(first) {
-    result.advice == delivery_to(hospital, first.ward, lacked(first))
-  }
-
-  // The next delivery is for the ward that's expected to run out first.
+  // Rule 3. The next delivery is for the ward that's expected to run out first.
   claim if result.advice is :deliver(next) {
     result.ranking.first() is some(first)
       and next.ward == first.ward
       and every other in result.ranking { not runs_out_before(other, first) }
   }
 
-  // No ward is passed over for one that has longer left. This doesn't go by the ranking.
+  // Rule 3 again, without going by the ranking: no ward is passed over for one with longer left.
   claim if result.advice is :deliver(next) {
     hospital.wards.get(next.ward) is some(served)
       and not served.is_closed
@@ -80,16 +78,7 @@ pub fn plan(hospital: Hospital) -> Plan {
       }
   }
 
-  // Nobody is sent for a cart that isn't clean, or for linen that isn't there.
-  claim if result.advice is :deliver(next) {
-    hospital.books.carts.get(next.cart) is some(cart)
-      and cart.place is :store
-      and not next.load.is_empty()
-      and next.load.sheets <= cart.load.sheets + hospital.books.shelf.sheets
-      and next.load.towels <= cart.load.towels + hospital.books.shelf.towels
-  }
-
-  // The cart is packed as full as it can be, and no clean cart would be better.
+  // Rule 3. The cart is packed as full as it can be, and no clean cart would be better.
   claim if result.advice is :deliver(next) {
     hospital.books.carts.get(next.cart) is some(cart)
       and next.load.sheets == packable(hospital, cart, :sheets)
@@ -98,18 +87,33 @@ pub fn plan(hospital: Hospital) -> Plan {
       and is_best(hospital, lacked(first), next.cart)
   }
 
-  // Linen that's already on a clean cart is offered too, though the shelf has none.
+  // Rule 3. No ward is left waiting while there's a clean cart, and linen on the shelf.
+  claim every _, cart in hospital.books.carts {
+    if cart.place is :store and hospital.books.shelf.covers(Counts(1, 1)) {
+      result.ranking.is_empty() or result.advice is :deliver(_)
+    }
+  }
+
+  // Rule 3. Linen that's already on a clean cart is offered too, though the shelf has none.
   claim every _, cart in hospital.books.carts {
     if cart.place is :store and result.ranking.first() is some(first) {
       cart.load.get(lacked(first)) == 0 or result.advice is :deliver(_)
     }
   }
 
-  // No ward is left waiting while there's a clean cart, and linen on the shelf.
-  claim every _, cart in hospital.books.carts {
-    if cart.place is :store and hospital.books.shelf.covers(Counts(1, 1)) {
-      result.ranking.is_empty() or result.advice is :deliver(_)
-    }
+  // Rule 6 rests on this, since a round chooses its carts by `delivery_to` as well.
+  claim if result.ranking.first() is some(first) {
+    result.advice == delivery_to(hospital, first.ward, lacked(first))
+  }
+
+  // Rules 3 and 7. Nobody is sent for a cart that isn't clean, or for linen that isn't there. This
+  // doesn't go by `is_best` or `packable`, and they don't rule out an empty load.
+  claim if result.advice is :deliver(next) {
+    hospital.books.carts.get(next.cart) is some(cart)
+      and cart.place is :store
+      and not next.load.is_empty()
+      and next.load.sheets <= cart.load.sheets + hospital.books.shelf.sheets
+      and next.load.towels <= cart.load.towels + hospital.books.shelf.towels
   }
 
   var ranking = hospital.open_wards().map(ward => forecast(hospital, ward))

@@ -62,11 +62,11 @@ pub type Hospital {
   pub readonly timetable: Timetable = Timetable(),
 }
   claim @full_load.sheets > 0 and @full_load.towels > 0
-  // No cart is stranded on a ward that the board doesn't show.
+  // Rule 10. No cart is stranded on a ward that the board doesn't show.
   claim every _, cart in @books.carts {
     if cart.place is :ward(id) { is_open_in(@wards, id) }
   }
-  // No soiled cart skips washing, in `apply` or in any method that's added beside it.
+  // Rule 1. No soiled cart skips washing, in `apply` or in any method that's added beside it.
   claim every pub method {
     every cart: CartNumber {
       hygiene.is_hygienic_step(old @books.place_of(cart), @books.place_of(cart))
@@ -106,12 +106,43 @@ pub fn Hospital.carts_at(self, place: Place) -> List<CartNumber> {
     .sorted_by(number => (@books.carts[number].since, number))
 }
 
-// This is the only way to change a hospital.
+// This is the only way to change a hospital. Its claims follow README.md's proved rules, and have
+// their numbers. The plain statement of rule 1 is on Hospital, and that of rule 2 is on Books.
 pub fn Hospital.apply(edit self, change: Change, now: Moment) {
+  spec books = old @books
+
+  // A refused change alters nothing, and so breaks no rule.
   claim if fails { identical(self, old self) }
 
-  // A place is charged with what its own count is short by, and credited with its share of a find.
-  spec books = old @books
+  // Rule 1. A cart only becomes clean when it's counted out of washing, and so never by a repair.
+  claim every number, cart in books.carts {
+    if hygiene.is_clean(@books.place_of(number)) and not hygiene.is_clean(cart.place) {
+      cart.place is :washing and change is :hand_over(_)
+    }
+  }
+
+  // Rule 1. A cart arrives where it was sent with what was counted, and no other cart is touched.
+  claim if succeeds and change is :hand_over(handover) {
+    @books.carts.get(handover.cart) is some(cart)
+      and (cart.place, cart.load, cart.since) == (handover.to, handover.count.pieces, now)
+      and every other: CartNumber {
+        other == handover.cart or @books.carts.get(other) == books.carts.get(other)
+      }
+  }
+
+  // Rule 1. Nothing else but its own repair moves a cart, and only a clean one is added, emptied or
+  // taken off the books. Rule 10 implies this, but only if audit.stet is right.
+  claim if change is not :hand_over(_) {
+    every number: CartNumber {
+      @books.carts.get(number) == books.carts.get(number)
+        or (change is :send_for_repair(named) | :return_from_repair(named) and named == number)
+        or (books.place_of(number) is none | some(:store)
+          and @books.place_of(number) is none | some(:store))
+    }
+  }
+
+  // Rule 2. A place is charged with what its own count is short by, and credited with its share of
+  // a find.
   claim if succeeds {
     every place: Place {
       every item: Item {
@@ -123,12 +154,12 @@ pub fn Hospital.apply(edit self, change: Change, now: Moment) {
     }
   }
 
-  // No shortfall is cancelled by more than its size, however many finds there are.
+  // Rule 2. No shortfall is cancelled by more than its size, however many finds there are.
   claim if succeeds and change is :hand_over(handover) {
     audit.cancels_once(old self, self, handover)
   }
 
-  // The books can't be made to balance by linen that nobody put into service or wrote off.
+  // Rule 2. The books can't be made to balance by linen that nobody put into service or wrote off.
   claim if succeeds {
     every item: Item {
       @books.ledger.put_into_service.get(item) - books.ledger.put_into_service.get(item)
@@ -138,86 +169,59 @@ pub fn Hospital.apply(edit self, change: Change, now: Moment) {
     }
   }
 
-  // A cart arrives where it was sent with what was counted, and no other cart is touched.
-  claim if succeeds and change is :hand_over(handover) {
-    @books.carts.get(handover.cart) is some(cart)
-      and (cart.place, cart.load, cart.since) == (handover.to, handover.count.pieces, now)
-      and every other: CartNumber {
-        other == handover.cart or @books.carts.get(other) == books.carts.get(other)
-      }
-  }
-
-  // The forecasts learn from the journal, so it has each count once, just as it was given.
+  // Rule 3. The forecasts learn from the journal, so it has each count once, just as it was given.
   claim if succeeds {
     audit.is_recorded(@journal.entries.last(), books, change, now)
       and audit.keeps_history(old @journal.entries, @journal.entries, change)
   }
 
-  // However a cart leaves a ward, and whatever is on it, that ward then needs a count.
-  claim every number, cart in books.carts {
-    if cart.place is :ward(ward) and @books.place_of(number) != cart.place {
-      @journal.needs_count(ward)
-    }
-  }
-
-  // Only its own count ends that, and nothing but a collection starts it.
-  claim if succeeds {
-    every ward: WardId {
-      @journal.needs_count(ward) == audit.needs_count(old self, change, ward)
-    }
-  }
-
-  // Nothing else but its own repair moves a cart, and only a clean one is added, emptied or taken
-  // off the books.
-  claim if change is not :hand_over(_) {
-    every number: CartNumber {
-      @books.carts.get(number) == books.carts.get(number)
-        or (change is :send_for_repair(named) | :return_from_repair(named) and named == number)
-        or (books.place_of(number) is none | some(:store)
-          and @books.place_of(number) is none | some(:store))
-    }
-  }
-
-  // That cart is the one that was named, unloading it doesn't retire it, and a repair changes
-  // only its place and its wait.
-  claim if succeeds and change is not :hand_over(_) {
-    every number: CartNumber {
-      @books.carts.get(number) == audit.cart_after(books, change, now, number)
-    }
-  }
-
-  // A cart in repair isn't handed over, unloaded or retired. It stays as it is until it returns.
+  // Rule 7. A cart in repair stays as it is until it returns.
   claim every number, cart in books.carts {
     if cart.place is :repair(_) and change != :return_from_repair(number) {
       @books.carts.get(number) == cart
     }
   }
 
-  // A repair is no way into the clean store. A cart only becomes clean when it's counted out of
-  // washing.
-  claim every number, cart in books.carts {
-    if hygiene.is_clean(@books.place_of(number)) and not hygiene.is_clean(cart.place) {
-      cart.place is :washing and change is :hand_over(_)
+  // Rules 8 and 10. A repair changes only a cart's place and its wait. Adding, unloading or
+  // retiring a cart does just that, to just that cart.
+  claim if succeeds and change is not :hand_over(_) {
+    every number: CartNumber {
+      @books.carts.get(number) == audit.cart_after(books, change, now, number)
     }
   }
 
-  // A ward only leaves the ranking when it's removed, and no new one takes over its losses.
+  // Rules 8 and 10. A change is accepted just when it's allowed, so the other rules aren't kept by
+  // refusing everything.
+  claim if audit.is_allowed(old self, change) is some(is_allowed) { succeeds == is_allowed }
+
+  // Rule 9. However a cart leaves a ward, and whatever is on it, that ward then needs a count.
+  claim every number, cart in books.carts {
+    if cart.place is :ward(ward) and @books.place_of(number) != cart.place {
+      @journal.needs_count(ward)
+    }
+  }
+
+  // Rule 9. Only its own count ends that, and nothing but a collection starts it.
+  claim if succeeds {
+    every ward: WardId {
+      @journal.needs_count(ward) == audit.needs_count(old self, change, ward)
+    }
+  }
+
+  // Rule 10. The guesses and the full load are as they were given.
+  claim if succeeds { audit.sets_ward(old @wards, @wards, change, now) }
+  claim @full_load
+    == if succeeds and change is :set_full_load(load) { load } else { old @full_load }
+
+  // Rule 10. So are the round times and the margin, and no other change touches them.
+  claim if succeeds { audit.sets_timetable(old @timetable, @timetable, change) }
+
+  // Rule 10. A ward stays until it's removed, and no new one takes over its losses.
   claim every id, ward in old @wards {
     @wards.get(id) == ward
       or (change == :close_ward(id) and @wards.get(id) == Ward { ..ward, is_closed: true })
       or (change is :edit_ward(edited, _, _) and edited == id and @is_open(id))
   }
-
-  // The forecasts and the packing go by the guesses and the full load that were given.
-  claim if succeeds { audit.sets_ward(old @wards, @wards, change, now) }
-  claim @full_load
-    == if succeeds and change is :set_full_load(load) { load } else { old @full_load }
-
-  // The round times and the margin are as they were given, and no other change touches them.
-  claim if succeeds { audit.sets_timetable(old @timetable, @timetable, change) }
-
-  // The rules aren't kept by refusing everything: a change is accepted just when it's allowed.
-  claim if audit.is_allowed(old self, change) is some(is_allowed) { succeeds == is_allowed }
 
   if not Counts(max_count, max_count).covers(change.pieces()) { fail Refusal.count_too_large }
   match change {

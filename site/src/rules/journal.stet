@@ -6,6 +6,7 @@ import ./linen { Counts, Item }
 import ./places { Place, WardId }
 
 // A browser gives a page about 5 MB, so older entries are dropped. The ledger keeps their totals.
+// Claims write this number out on purpose, so that a slip here fails their proof.
 pub const max_entries = 3000
 
 // A finished handover. The cart had been at `from` since `since`, and arrived there with

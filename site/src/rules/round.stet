@@ -26,15 +26,15 @@ pub fn Round.is_empty(self) -> Bool {
 }
 
 // `ranking` is the board's, and `until` is the cover time. The rates of use stay as they are in the
-// ranking, so no ward's history is read again.
+// ranking, so no ward's history is read again. The claims have the numbers of README.md's rules.
 pub fn plan_round(hospital: Hospital, ranking: [Outlook], now: Moment, until: Moment) -> Round {
-  // The deliveries leave every ward lasting, or it's listed as short.
+  // Rule 4. The deliveries leave every ward lasting, or it's listed as short.
   claim every ranked in ranking {
     supplied(ranked, result.deliveries, now).lasts(until)
       or result.short.any(short => short.ward == ranked.ward)
   }
 
-  // No shortage is made up.
+  // Rule 4. No shortage is made up.
   claim every short in result.short {
     short.shortage.at < until and any ranked in ranking {
       ranked.ward == short.ward
@@ -42,7 +42,12 @@ pub fn plan_round(hospital: Hospital, ranking: [Outlook], now: Moment, until: Mo
     }
   }
 
-  // A ward that lasts still does once a listed cart has gone, with all that are older.
+  // Rule 4. No ward is said to lack a clean cart while one is left.
+  claim every short in result.short {
+    short.cause is :no_linen or sends_every_cart(hospital, result.deliveries)
+  }
+
+  // Rule 4. A ward that lasts still does once a listed cart has gone, with all that are older.
   claim every spare in result.collections {
     any ranked in ranking {
       ranked.ward == spare.ward
@@ -50,23 +55,21 @@ pub fn plan_round(hospital: Hospital, ranking: [Outlook], now: Moment, until: Mo
     }
   }
 
-  // Only a cart that's on its ward is collected, and so never one in repair.
+  // Rule 5. Only clean carts go, each once, with no more linen than the store has.
+  claim can_be_sent(hospital, result.deliveries)
+
+  // Rule 6, from which `starts_with_suggestion` follows.
+  claim starts_at_top(hospital, ranking, result.deliveries, until)
+
+  // Rule 7. Only a cart that's on its ward is collected, and so never one in repair.
   claim every spare in result.collections {
     hospital.books.place_of(spare.cart) == :ward(spare.ward)
   }
 
-  // Count lists just the wards that need one.
+  // Rule 9. Count lists just the wards that need one.
   claim every ward: WardId {
     result.counts.has(ward)
       == (hospital.journal.needs_count(ward) and ranking.any(ranked => ranked.ward == ward))
-  }
-
-  claim can_be_sent(hospital, result.deliveries)
-  claim starts_at_top(hospital, ranking, result.deliveries, until)
-
-  // No ward is said to lack a clean cart while one is left.
-  claim every short in result.short {
-    short.cause is :no_linen or sends_every_cart(hospital, result.deliveries)
   }
 
   Sending { deliveries, passed_over } = send_carts(hospital, ranking, now, until)

@@ -4,6 +4,7 @@ import locale
 import time { TimeOfDay }
 import ./refusal { Refusal }
 
+// Claims write these numbers out on purpose, so that a slip here fails their proof.
 pub const max_times = 12
 pub const max_margin = 24
 
