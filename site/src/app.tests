@@ -1,10 +1,12 @@
 import json
-import test_tabs { css, open_tab, role }
+import test_tabs { css, open_tab, role, wait }
 import ./rules/hospital { Hospital }
 import ./rules/linen { Counts }
 import ./rules/places { Place }
 import ./rules/scenes { hour, move, three_wards }
-import ./visits { busy_hospital, card, open_hospital, store_text, sums }
+import ./visits {
+  add_round_time, busy_hospital, card, enter, open_hospital, round_list, store_text, sums,
+}
 
 with test_tabs
 
@@ -21,6 +23,40 @@ test "a person's own hospital starts empty, and is shown again after a reload" {
   tab.click("My hospital")
   tab.reload()
   expect tab.count(css(".cart")) == 0 and tab.is_visible("Your wards will be ranked here.")
+}
+
+test "README.md's example works as shown, whether the round is near or a day away" {
+  set_time_limit(120s)
+  nothing_to_do = "There’s nothing to do. Every ward lasts until the cover time."
+
+  // From 6:00, the round at 7:00 that's planned for is the next day's.
+  wait(each(20h, 21h))
+  tab = open_tab("/")
+  for step in ["My hospital", "Add your first ward"] { tab.click(step) }
+  tab.type("Name", "Alder")
+  enter(tab, "Daily use", 24, 24)
+  for step in ["Save", "Stock", "Add a cart", "Add a cart", "Add linen"] { tab.click(step) }
+  enter(tab, "New linen", 500, 500)
+  for step in ["Add", "Board", "Send cart 1", role(:button, "Deliver")] { tab.click(step) }
+  expect tab.name_of(card(1)) == "Cart 1, Alder, 40 sheets and 60 towels"
+  expect tab.texts(css(".ranking .left")) == ["1d 16h left"]
+
+  tab.click("Round")
+  add_round_time(tab, "07:00")
+  expect tab.is_visible(nothing_to_do)
+
+  wait(1m)
+  for step in ["Board", card(1)] { tab.click(step) }
+  enter(tab, "Still unused", 38, 58)
+  for step in [role(:button, "Collect"), "Round"] { tab.click(step) }
+  expect round_list(tab, "Deliver") == ["Cart 2 to Alder 40 sheets and 60 towels"]
+  expect round_list(tab, "Count") == ["Alder"] and tab.count(css(".lines li")) == 2
+
+  for step in [css(".line", showing: "Cart 2"), role(:button, "Deliver")] { tab.click(step) }
+  tab.click(css(".line", showing: "Alder"))
+  enter(tab, "Clean on the ward", 40, 60)
+  tab.click("Record")
+  expect tab.is_visible(nothing_to_do)
 }
 
 test "saved books that don't balance aren't shown, and the page says so" {
